@@ -1,0 +1,24 @@
+// The guide is the crew's moves.
+import ../share/equipment { Equipment }
+import ../share/family { Family }
+
+// A form shows the message that follows each `where`.
+pub type MoveName = Text
+  where not it.is_blank() and it.char_count() <= 60, "Enter a name of up to 60 characters."
+
+pub type Goal = Text
+  where not it.is_blank() and it.char_count() <= 100, "Enter a goal of up to 100 characters."
+
+pub type Instructions = Text
+  where it.char_count() <= 2_000, "Keep the instructions to 2,000 characters."
+
+// What a coach writes about a move. `goal` says when it's fair to tick it.
+pub data MoveDetails {
+  name: MoveName,
+  family: Family,
+  goal: Goal,
+  instructions: Instructions,
+  needs: List<Equipment>,
+}
+
+pub data Move { details: MoveDetails }

@@ -1,0 +1,10 @@
+// The guide, as a member reads it.
+import server/backend { User }
+import ./guide { MoveDetails }
+import ./state { State }
+
+pub data ListedMove { key id: Text, details: MoveDetails }
+
+export query list(_user: User, db: State) -> List<ListedMove> {
+  db.moves.all().map(row => ListedMove { id: row.key(), details: row.value().details })
+}
