@@ -1,5 +1,6 @@
 // The guide, as a member reads it.
 import server/backend { User }
+import ./access
 import ./guide { MoveDetails }
 import ./state { State }
 
@@ -8,3 +9,5 @@ pub data ListedMove { key id: Text, details: MoveDetails }
 export query list(_user: User, db: State) -> List<ListedMove> {
   db.moves.all().map(row => ListedMove { id: row.key(), details: row.value().details })
 }
+
+export query one(_user: User, db: State, id: Text) -> MoveDetails { access.move(db, id).details }

@@ -4,6 +4,8 @@ import calls { CallError }
 import site
 import ./layout { Layout }
 import ./account_screen
+import ./move_form
+import ./move_screen
 import ./moves_screen
 import ./people_screen
 import ./reset_screens

@@ -1,0 +1,48 @@
+.equipment-picture {
+  flex: none;
+  width: var(--picture-size, 1.25rem);
+  height: var(--picture-size, 1.25rem);
+  fill: none;
+  stroke-linecap: round;
+  stroke-linejoin: round;
+}
+.frame { stroke: var(--frame-color, currentColor); stroke-width: 2.2 }
+.grip { stroke: var(--grip-color, currentColor); stroke-width: 3 }
+
+.needs { display: flex; flex-wrap: wrap; gap: 0.35rem; margin: 0; padding: 0; list-style: none }
+.needs li {
+  display: flex;
+  align-items: center;
+  gap: 0.35rem;
+  min-height: 1.75rem;
+  margin: 0;
+  padding: 0.15rem 0.55rem;
+  border-radius: 0.5rem;
+  background: var(--muted);
+  font-size: 0.82rem;
+}
+
+.equipment-tile {
+  --picture-size: 3.5rem;
+  position: relative;
+  display: grid;
+  grid-template-columns: 1fr;
+  align-content: start;
+  justify-items: center;
+  gap: 0.2rem;
+  width: auto;
+  padding: 0.9rem 0.6rem;
+  border: 2px dashed var(--border);
+  border-radius: var(--radius);
+  color: var(--muted-foreground);
+  text-align: center;
+  cursor: pointer;
+}
+.equipment-tile :global(input) { position: absolute; inset: 0.6rem 0.6rem auto auto }
+.equipment-tile:has(:checked) {
+  --frame-color: var(--primary-text);
+  --grip-color: #e0a100;
+  border: 2px solid var(--primary);
+  background: var(--tint);
+  color: var(--foreground);
+}

@@ -1,0 +1,52 @@
+// What coaches do to the guide.
+import calls { Edit, Seen }
+import unicode
+import server/backend { Tx, User }
+import ../share/equipment
+import ./access
+import ./guide { Move, MoveDetails }
+import ./state { State }
+
+// Returns the new move's id.
+export mutation add_move(user: User, edit db: State, edit tx: Tx, details: MoveDetails) -> Text {
+  access.check_changes_guide(user)
+  id = tx.new_id()
+  db.moves.insert(id, Move { details: checked_details(db, id, details) })
+  id
+}
+
+export mutation edit_move(
+  user: User,
+  edit db: State,
+  id: Text,
+  details: Edit<MoveDetails>,
+) -> MoveDetails {
+  var move = access.move_to_change(db, user, id)
+  move.details = checked_details(db, id, details.over(move.details))
+  db.moves.put(id, move)
+  move.details
+}
+
+export mutation remove_move(user: User, edit db: State, id: Text, seen: Seen<MoveDetails>) {
+  move = access.move_to_change(db, user, id)
+  seen.check_unchanged(move.details)
+  db.moves.remove(id)
+}
+
+export query details(user: User, db: State, id: Text) -> MoveDetails {
+  access.move_to_change(db, user, id).details
+}
+
+// The form for a new move asks this first, so that a member isn't left to fill it in for nothing.
+export query check_may_add(user: User) { access.check_changes_guide(user) }
+
+// Returns what's to be saved for the move `id`, unless another move has that name.
+fn checked_details(db: State, id: Str, typed: MoveDetails) -> MoveDetails {
+  name = unicode.trim(typed.name)
+  if db.moves.find(it => it.name, unicode.name_key(name)) is some((other_id, _))
+      and other_id != id {
+    fail calls.invalid("The guide already has a move with that name.", field: "name")
+  }
+
+  MoveDetails { ..typed, name, needs: equipment.in_order(typed.needs) }
+}

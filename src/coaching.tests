@@ -1,0 +1,95 @@
+import test_tabs { css }
+import server/scenarios { wait }
+import ./account { joined }
+import ./crew { new_coach, new_move }
+import ./guide { details_of }
+import ./main { play }
+import ./moves
+
+with scenarios
+
+test "a coach describes a move, edits it and removes it" with test_tabs {
+  play(() => {
+    tab = new_coach().open_tab("/")
+    tab.click("Add a move")
+    tab.type("Name", " Bar dip ")
+    tab.type("Goal for a tick", "8 reps")
+    tab.type("How to do it", "Keep your elbows in.")
+    tab.click("Bench")
+    tab.click("Low bar")
+    tab.click("Add the move")
+    expect tab.texts(css("h1, .goal, .instructions"))
+      == ["Bar dip", "8 reps", "Keep your elbows in."]
+    expect tab.texts(css(".needs li")) == ["Low bar", "Bench"]
+
+    tab.click("Edit")
+    tab.click("Bench")
+    tab.click("Save")
+    expect tab.texts(css(".needs li")) == ["Low bar"]
+
+    tab.click("Edit")
+    tab.click("Remove this move")
+    tab.click("Remove")
+    expect tab.is_visible("The guide has no moves yet.")
+  })
+}
+
+test "a name that's taken or blank is refused, in any alphabet" with test_tabs {
+  play(() => {
+    coach = new_coach()
+    _ = new_move(coach, "Вихід силою")
+    tab = coach.open_tab("/moves/new")
+    tab.type("Name", "ВИХІД СИЛОЮ ")
+    tab.type("Goal for a tick", "1 rep")
+    tab.click("Add the move")
+    expect tab.is_visible("The guide already has a move with that name.")
+    expect tab.value("Goal for a tick") == "1 rep"
+
+    tab.type("Name", "\u{a0}")
+    tab.click("Add the move")
+    expect tab.is_visible("Enter a name of up to 60 characters.")
+  })
+}
+
+test "a member has no way to write in the guide, with the page or without it" with test_tabs {
+  play(() => {
+    (squat, olha) = (new_move(new_coach(), "Squat"), joined("olha"))
+    refusal = "Only coaches can change moves and their links."
+    expect not olha.open_tab("/").is_visible("Add a move")
+    expect not olha.open_tab("/moves/{squat}").is_visible("Edit")
+    expect olha.open_tab("/moves/new").is_visible(refusal)
+    expect olha.open_tab("/moves/{squat}/edit").is_visible(refusal)
+
+    renaming = Server.coaching.edit_move(squat, Edit.of(details_of("Squat"), details_of("Sit")))
+    removing = Server.coaching.remove_move(squat, Seen.of(details_of("Squat")))
+    expect new_move(olha, "Nap") fails e and e.message == refusal
+    expect olha.send(renaming) fails e and e.message == refusal
+    expect olha.send(removing) fails e and e.message == refusal
+  })
+}
+
+test "a coach whose screen is behind can't overwrite or remove another's edit" {
+  play(() => {
+    (taras, iryna) = (new_coach(), new_coach("iryna"))
+    (squat, seen) = (new_move(taras, "Squat"), details_of("Squat"))
+    _ = iryna.send(Server.coaching.edit_move(squat, Edit.of(seen, details_of("Air squat"))))
+
+    late_edit = Server.coaching.edit_move(squat, Edit.of(seen, details_of("Deep squat")))
+    late_removal = Server.coaching.remove_move(squat, Seen.of(seen))
+    expect taras.send(late_edit) fails e and e.code == "changed_elsewhere"
+    expect taras.send(late_removal) fails e and e.code == "changed_elsewhere"
+  })
+}
+
+test "a move is added once, even if the reply is lost" with test_tabs {
+  play(() => {
+    coach = new_coach()
+    tab = coach.open_tab("/moves/new")
+    tab.type("Name", "Squat")
+    tab.type("Goal for a tick", "20 reps")
+    tab.set_network(:lost_reply(1))
+    tab.click("Add the move")
+    wait(45s)
+    expect tab.texts(css("h1")) == ["Squat"] and coach.send(Server.moves.list()).size == 1
+  })
+}
