@@ -5,6 +5,7 @@ import server/backend { Tx, User }
 import ../share/equipment
 import ./access
 import ./guide { Move, MoveDetails }
+import ./links
 import ./state { State }
 
 // Returns the new move's id.
@@ -30,6 +31,13 @@ export mutation edit_move(
 export mutation remove_move(user: User, edit db: State, id: Text, seen: Seen<MoveDetails>) {
   move = access.move_to_change(db, user, id)
   seen.check_unchanged(move.details)
+
+  // Dropping its links along with it would suggest harder moves to people who aren't ready.
+  harder = links.next_after(db.guide(), id).map(next => access.move(db, next).details.name)
+  if not harder.is_empty() {
+    fail calls.invalid("This move leads up to {harder.join(", ")}. Unlink it first.")
+  }
+
   db.moves.remove(id)
 }
 

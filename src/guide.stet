@@ -1,4 +1,4 @@
-// The guide is the crew's moves.
+// The guide is the crew's moves, and the links between them.
 import ../share/equipment { Equipment }
 import ../share/family { Family }
 
@@ -21,4 +21,7 @@ pub data MoveDetails {
   needs: List<Equipment>,
 }
 
-pub data Move { details: MoveDetails }
+// `lead_ups` has the ids of the moves that lead directly up to this one.
+pub data Move { details: MoveDetails, lead_ups: List<Text> = [] }
+
+pub type Guide = Map<Text, Move>  // by id

@@ -2,4 +2,11 @@ pub fn details_of(name: Str, needs: [Equipment] = [], family: Family = :pull) ->
   MoveDetails { name, family, goal: "5 reps", instructions: "", needs }
 }
 
-pub fn move_named(name: Str) -> Move { Move { details: details_of(name) } }
+pub fn move_named(name: Str, after: List<Text> = []) -> Move {
+  Move { details: details_of(name), lead_ups: after }
+}
+
+// Each row has a move's name, which is also its id, and its lead-ups.
+pub fn guide_of(rows: List<(Text, List<Text>)>) -> Guide {
+  Map.of(rows, ((name, lead_ups)) => (name, move_named(name, after: lead_ups)))
+}

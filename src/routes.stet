@@ -4,6 +4,7 @@ import server/http
 import ./account
 import ./account_mail
 import ./coaching
+import ./linking
 import ./moves
 import ./people
 import ./reset
@@ -20,6 +21,7 @@ pub fn config() -> http.Config {
 pub fn add(edit router: backend.Router) {
   account.add_routes(edit router)
   coaching.add_routes(edit router)
+  linking.add_routes(edit router)
   moves.add_routes(edit router)
   people.add_routes(edit router)
   reset.add_routes(edit router)

@@ -4,7 +4,8 @@ import unicode
 import server/members
 import server/saved_state
 import server/store
-import ./guide { Move }
+import ./guide { Guide, Move }
+import ./links
 import ./roles { Role }
 
 // A form shows the message that follows each `where`.
@@ -26,6 +27,8 @@ pub type State {
 }
 
 pub State is store.Tables
+
+pub fn State.guide(self) -> Guide { @moves.all().to_map() }
 
 pub const database = saved_state.Database<State>.new()
 
@@ -57,5 +60,14 @@ pub State is saved_state.Stored {
     is_guide_unchanged = moves.all_changes(before.moves, (_, _, _) => false)
     kept_guide = tx.keeps_rule("only a coach can change the guide", is_guide_unchanged or is_coach)
     proved require kept_guide
+  }
+
+  // These are tested after every change too, and on the rows that a new release starts with.
+  fn invariants(before: State, after: State, edit checks: saved_state.Checks) {
+    is_guide_unchanged = after.moves.all_changes(before.moves, (_, _, _) => false)
+    checks.guard_rule(
+      "every lead-up is in the guide, and no move leads up to itself",
+      is_guide_unchanged or links.are_all_reachable(after.guide()),
+    )
   }
 }

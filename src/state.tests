@@ -5,6 +5,8 @@ import ./guide { move_named }
 fn sample_state() -> State {
   var sample = State {}
   sample.moves.insert("hang", move_named("Hang"))
+  sample.moves.insert("row", move_named("Row"))
+  sample.moves.insert("pull-up", move_named("Pull-up", after: ["hang"]))
   sample
 }
 
@@ -28,5 +30,16 @@ test "only a coach can set someone else's name" {
 test "only a coach can add, edit or remove a move" {
   expect takes_a_coach(db => db.moves.put("squat", move_named("Squat")))
   expect takes_a_coach(db => db.moves.put("hang", move_named("Dead hang")))
-  expect takes_a_coach(db => db.moves.remove("hang"))
+  expect takes_a_coach(db => db.moves.remove("row"))
+}
+
+test "only a coach can add or remove a link" {
+  expect takes_a_coach(db => db.moves.put("pull-up", move_named("Pull-up", after: ["hang", "row"])))
+  expect takes_a_coach(db => db.moves.put("pull-up", move_named("Pull-up")))
+}
+
+test "not even a coach can make a circle, or remove a lead-up" {
+  circular = move_named("Hang", after: ["pull-up"])
+  expect not is_allowed("taras", :coach, db => db.moves.put("hang", circular))
+  expect not is_allowed("taras", :coach, db => db.moves.remove("hang"))
 }
