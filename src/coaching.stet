@@ -6,6 +6,7 @@ import ../share/equipment
 import ./access
 import ./guide { Move, MoveDetails }
 import ./links
+import ./starter_guide { StarterMove, starter_moves }
 import ./state { State }
 
 // Returns the new move's id.
@@ -39,6 +40,20 @@ export mutation remove_move(user: User, edit db: State, id: Text, seen: Seen<Mov
   }
 
   db.moves.remove(id)
+}
+
+export mutation load_starter_guide(user: User, edit db: State, edit tx: Tx) {
+  access.check_changes_guide(user)
+  if db.moves.size() > 0 { fail calls.invalid("The guide already has moves in it.") }
+
+  var ids_by_name = Map<Text, Text>()
+  for starter in starter_moves { ids_by_name[starter.name] = tx.new_id() }
+  for starter in starter_moves {
+    StarterMove { name, family, needs, after, goal, instructions } = starter
+    details = MoveDetails { name, family, goal, instructions, needs }
+    lead_ups = after.map(easier => ids_by_name[easier])
+    db.moves.insert(ids_by_name[name], Move { details, lead_ups })
+  }
 }
 
 export query details(user: User, db: State, id: Text) -> MoveDetails {

@@ -63,6 +63,7 @@ test "a member has no way to write in the guide, with the page or without it" wi
     renaming = Server.coaching.edit_move(squat, Edit.of(details_of("Squat"), details_of("Sit")))
     removing = Server.coaching.remove_move(squat, Seen.of(details_of("Squat")))
     expect new_move(olha, "Nap") fails e and e.message == refusal
+    expect olha.send(Server.coaching.load_starter_guide()) fails e and e.message == refusal
     expect olha.send(renaming) fails e and e.message == refusal
     expect olha.send(removing) fails e and e.message == refusal
   })
@@ -91,5 +92,16 @@ test "a move is added once, even if the reply is lost" with test_tabs {
     tab.click("Add the move")
     wait(45s)
     expect tab.texts(css("h1")) == ["Squat"] and coach.send(Server.moves.list()).size == 1
+  })
+}
+
+test "a coach can load the starter guide, but only into an empty one" with test_tabs {
+  play(() => {
+    coach = new_coach()
+    expect not joined("olha").open_tab("/").is_visible("Load the starter guide")
+    coach.open_tab("/").click("Load the starter guide")
+    expect coach.send(Server.moves.list()).size == 46
+    expect coach.send(Server.coaching.load_starter_guide()) fails e
+      and e.message == "The guide already has moves in it."
   })
 }
