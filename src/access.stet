@@ -2,6 +2,7 @@
 import calls
 import server/backend { User }
 import ./guide { Move }
+import ./park { Park }
 import ./roles { Role }
 import ./state { State }
 
@@ -29,4 +30,16 @@ pub fn check_changes_guide(user: User) {
 pub fn move_to_change(db: State, user: User, id: Str) -> Move {
   check_changes_guide(user)
   move(db, id)
+}
+
+// ## Parks
+// Every member may read and correct them.
+
+pub fn park(db: State, id: Str) -> Park {
+  db.parks.get(id) else fail calls.not_found("That park is no longer listed.")
+}
+
+pub fn park_to_remove(db: State, user: User, id: Str) -> Park {
+  if not is_coach(user) { fail calls.forbidden("Only a coach can remove a park.") }
+  park(db, id)
 }

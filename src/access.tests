@@ -13,6 +13,8 @@ test "each route keeps users apart" with scenarios {
     :shared("/_calls/account/join"),
     :shared("/_calls/reset/*"),
     :shared("/_calls/moves/*"),
+    :shared("/_calls/parks/*"),
+    :shared("/_calls/park_upkeep/* except /_calls/park_upkeep/remove"),
   ])
 }
 
@@ -47,7 +49,9 @@ fn set_up_users(name: Str) -> Customer {
   Customer {
     people: [user],
     staff: [copy admin, copy clerk],  // They may see every user's data.
-    staff_only: ["/_calls/people/*", "/_calls/coaching/*", "/_calls/linking/*"],
+    staff_only: [
+      "/_calls/people/*", "/_calls/coaching/*", "/_calls/linking/*", "/_calls/park_upkeep/remove",
+    ],
     refused: [(signed_out, "/_calls/account/my_name"), (clerk, only_for_head_coaches)],
     leavers: [(leaver, admin.new_call(Server.people.set_disabled(leaver_id, true)))],
   }

@@ -2,6 +2,8 @@
 import server/scenarios { TestClient }
 import ../share/equipment { Equipment }
 import ./guide { details_of }
+import ./park { ParkDetails }
+import ./park_upkeep
 import ./people { invited }
 import ./coaching
 import ./linking
@@ -18,4 +20,9 @@ pub fn new_move(
   id = coach.send(Server.coaching.add_move(details_of(name, needs)))
   for easier in after { coach.send(Server.linking.link(easier, id)) }
   id
+}
+
+// Returns the park's id.
+pub fn new_park(member: TestClient, name: Str, items: [Equipment]) -> Text {
+  member.send(Server.park_upkeep.add(ParkDetails { name, directions: "" }, items))
 }

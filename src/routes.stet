@@ -6,6 +6,8 @@ import ./account_mail
 import ./coaching
 import ./linking
 import ./moves
+import ./park_upkeep
+import ./parks
 import ./people
 import ./reset
 import ./state { database }
@@ -23,6 +25,8 @@ pub fn add(edit router: backend.Router) {
   coaching.add_routes(edit router)
   linking.add_routes(edit router)
   moves.add_routes(edit router)
+  park_upkeep.add_routes(edit router)
+  parks.add_routes(edit router)
   people.add_routes(edit router)
   reset.add_routes(edit router)
   backend.add_sign_out(edit router, database)

@@ -6,6 +6,7 @@ import server/saved_state
 import server/store
 import ./guide { Guide, Move }
 import ./links
+import ./park { Park, Report }
 import ./roles { Role }
 
 // A form shows the message that follows each `where`.
@@ -20,10 +21,22 @@ pub MoveIndexes is store.Indexes<Text, Move> {
   }
 }
 
+pub data ParkIndexes { name: store.Index<Text> }
+
+pub ParkIndexes is store.Indexes<Text, Park> {
+  fn add_keys(edit self, _id: Text, saved: Park) {
+    @name.add_unique(unicode.name_key(saved.details.name))
+  }
+}
+
 pub type State {
   // By user id. Show these to others, and not email addresses.
   pub names: store.Table<Text, UserName> = store.Table(),
   pub moves: store.Table<Text, Move, store.InMemory, MoveIndexes> = store.Table(),  // by id
+  pub parks: store.Table<Text, Park, store.InMemory, ParkIndexes> = store.Table(),  // by id
+
+  // By the park's id and then the report's, so each park's are together and in order.
+  pub reports: store.Table<(Text, Text), Report> = store.Table(),
 }
 
 pub State is store.Tables
@@ -51,7 +64,7 @@ pub State is saved_state.Stored {
   // This runs after every change, whichever mutation, job or sign-up made it. If a rule is broken,
   // nothing is saved. state.tests breaks each one on purpose.
   fn rules(before: State, after: State, edit tx: saved_state.Tx) {
-    State { names, moves } = after
+    State { names, moves, parks, reports } = after
     is_coach = tx.role >= Role.coach.rank()
 
     only_own_name = names.all_changes(before.names, (member_id, _, _) => member_id == tx.user_id)
@@ -60,6 +73,25 @@ pub State is saved_state.Stored {
     is_guide_unchanged = moves.all_changes(before.moves, (_, _, _) => false)
     kept_guide = tx.keeps_rule("only a coach can change the guide", is_guide_unchanged or is_coach)
     proved require kept_guide
+
+    no_park_goes = parks.all_changes(before.parks, (_, _, new_park) => new_park is not none)
+    kept_parks = tx.keeps_rule("only a coach can remove a park", no_park_goes or is_coach)
+    proved require kept_parks
+
+    is_reported = parks.all_changes(before.parks, (id, _, new_park) => {
+      new_park is none or reports.count_under(id) > before.reports.count_under(id)
+    })
+
+    kept_reported = tx.keeps_rule("every change to a park is reported", is_reported)
+    proved require kept_reported
+
+    is_honest = reports.all_changes(before.reports, ((park_id, _), old_report, new_report) => {
+      report = new_report else return not parks.has(park_id)
+      old_report is none and report.author_id == tx.user_id and report.at == tx.now
+    })
+
+    kept_honest = tx.keeps_rule("a report says who and when, and lasts as its park does", is_honest)
+    proved require kept_honest
   }
 
   // These are tested after every change too, and on the rows that a new release starts with.

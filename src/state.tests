@@ -2,11 +2,19 @@
 // would notice if a rule were weakened or removed.
 import ./guide { move_named }
 
+const obolon = Park { details: park.ParkDetails { name: "Obolon", directions: "" }, equipment: [] }
+
+fn report_by(author_id: Str, at: Moment = Moment.epoch()) -> Report {
+  Report { author_id, at, change: :confirmed }
+}
+
 fn sample_state() -> State {
   var sample = State {}
   sample.moves.insert("hang", move_named("Hang"))
   sample.moves.insert("row", move_named("Row"))
   sample.moves.insert("pull-up", move_named("Pull-up", after: ["hang"]))
+  sample.parks.insert("obolon", obolon)
+  sample.reports.insert(("obolon", "1"), report_by("ivan"))
   sample
 }
 
@@ -42,4 +50,27 @@ test "not even a coach can make a circle, or remove a lead-up" {
   circular = move_named("Hang", after: ["pull-up"])
   expect not is_allowed("taras", :coach, db => db.moves.put("hang", circular))
   expect not is_allowed("taras", :coach, db => db.moves.remove("hang"))
+}
+
+test "a park changes only with a report that says truly who changed it, and when" {
+  expect is_change_allowed(report_by("olha"))
+  expect not is_change_allowed(none)
+  expect not is_change_allowed(report_by("ivan"))
+  expect not is_change_allowed(report_by("olha", Moment.epoch() + 1h))
+}
+
+fn is_change_allowed(report: Report?) -> Bool {
+  is_allowed("olha", :member, db => {
+    db.parks.put("obolon", Park { ..obolon, equipment: [:rope] })
+    if report is some(added) { db.reports.put(("obolon", "2"), added) }
+  })
+}
+
+test "a report can't be rewritten, and goes only when a coach removes its park" {
+  expect not is_allowed("taras", :coach, db => db.reports.put(("obolon", "1"), report_by("taras")))
+  expect not is_allowed("taras", :coach, db => db.reports.remove(("obolon", "1")))
+  expect takes_a_coach(db => {
+    db.parks.remove("obolon")
+    db.reports.remove(("obolon", "1"))
+  })
 }

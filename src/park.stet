@@ -1,0 +1,15 @@
+// What's saved about a park.
+import ../share/equipment { Equipment }
+
+pub type ParkName = Text
+  where not it.is_blank() and it.char_count() <= 60, "Enter a name of up to 60 characters."
+
+pub type Directions = Text where it.char_count() <= 300, "Keep the directions to 300 characters."
+
+pub data ParkDetails { name: ParkName, directions: Directions }
+pub data Park { details: ParkDetails, equipment: List<Equipment> }
+
+pub type ParkChange = added | edited | found(Equipment) | lost(Equipment) | confirmed
+
+// Any member may change a park, so each change is kept with who made it.
+pub data Report { author_id: Text, at: Moment, change: ParkChange }

@@ -1,0 +1,60 @@
+// The parks, as a member reads them.
+import server/backend { User }
+import ../share/equipment { Equipment }
+import ./access
+import ./account
+import ./park { Park, ParkChange, ParkDetails, Report }
+import ./state { State }
+
+pub data ShownReport { key id: Text, author: Text, at: Moment, change: ParkChange }
+
+// `last_check` is the newest report that says anything about the equipment.
+pub data ShownPark {
+  key id: Text,
+  details: ParkDetails,
+  equipment: List<Equipment>,
+  last_check: ShownReport?,
+}
+
+const history_size = 12
+
+// They're in order of name.
+export query list(_user: User, db: State) -> List<ShownPark> {
+  db.parks.all_by(it => it.name).map(row => shown_park(db, row.key(), row.value()))
+}
+
+export query one(_user: User, db: State, id: Text) -> ShownPark {
+  shown_park(db, id, access.park(db, id))
+}
+
+// The latest changes, newest first.
+export query history(_user: User, db: State, id: Text) -> List<ShownReport> {
+  latest = db.reports.all().under(id).reversed().limit(history_size)
+  latest.map(row => shown_report(db, row.key().1, row.value()))
+}
+
+fn shown_park(db: State, id: Str, saved: Park) -> ShownPark {
+  ShownPark {
+    id,
+    details: saved.details,
+    equipment: saved.equipment,
+    last_check: last_check(db, id),
+  }
+}
+
+fn last_check(db: State, park_id: Str) -> ShownReport? {
+  for row in db.reports.all().under(park_id).reversed() {
+    if row.value().change is not :edited { return shown_report(db, row.key().1, row.value()) }
+  }
+
+  none
+}
+
+fn shown_report(db: State, id: Str, saved: Report) -> ShownReport {
+  ShownReport {
+    id,
+    author: account.name_of(db, saved.author_id),
+    at: saved.at,
+    change: saved.change,
+  }
+}
