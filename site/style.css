@@ -6,6 +6,8 @@
 :root {
   --radius: 0.75rem;
   --font-size: 1rem;
+  --blue: #1857c4;
+  --deep-blue: #0f3a86;
   --yellow: #ffd23f;
   --tint: color-mix(in srgb, var(--primary) 9%, var(--background));
 }
@@ -16,6 +18,28 @@ main { overflow-wrap: break-word }
 
 .brand img { width: 1.9rem; height: 1.9rem }
 .account-link { color: inherit; text-decoration: none }
+
+.with-aside { display: grid; grid-template-columns: minmax(0, 1fr); gap: 2rem 3rem; align-items: start }
+@media (min-width: 56rem) {
+  .with-aside { grid-template-columns: minmax(0, 1fr) 21rem }
+}
+
+.cards {
+  display: grid;
+  grid-template-columns: repeat(auto-fill, minmax(min(18rem, 100%), 1fr));
+  gap: 0.9rem;
+  padding: 0;
+  list-style: none;
+}
+.cards > .card { position: relative; display: flex; flex-direction: column; gap: 0.5rem; margin: 0; padding: 1rem }
+.cards footer { margin-top: auto }
+
+.covers-card { color: inherit; text-decoration: none }
+.covers-card::after { content: ""; position: absolute; inset: 0 }
+.card:has(.covers-card:hover) { border-color: var(--primary) }
+
+.park-card { overflow: hidden }
+.park-card .park-scene { margin: -1rem -1rem 0.4rem }
 
 .tiles { display: grid; grid-template-columns: repeat(auto-fill, minmax(8.5rem, 1fr)); gap: 0.6rem }
 

@@ -7,6 +7,9 @@ import ./account_screen
 import ./move_form
 import ./move_screen
 import ./moves_screen
+import ./park_form
+import ./park_screen
+import ./parks_screen
 import ./people_screen
 import ./reset_screens
 import ./sign_in { SignInForm }

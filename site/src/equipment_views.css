@@ -22,13 +22,32 @@
   font-size: 0.82rem;
 }
 
+.park-scene {
+  --frame-color: #cfe0ff;
+  --grip-color: var(--yellow);
+  display: flex;
+  align-items: end;
+  justify-content: center;
+  gap: 1.5%;
+  height: var(--scene-height, 6rem);
+  padding-inline: 0.75rem;
+  border-bottom: 0.6rem solid var(--deep-blue);
+  background: var(--blue);
+}
+.park-scene .equipment-picture, .tree {
+  flex: 0 1 calc(var(--scene-height, 6rem) * 0.72);
+  width: auto;
+  min-width: 0;
+  height: auto;
+}
+.tree { color: #5b8be0; stroke-width: 1; translate: 0 8% }
+
 .equipment-tile {
   --picture-size: 3.5rem;
   position: relative;
-  display: grid;
-  grid-template-columns: 1fr;
-  align-content: start;
-  justify-items: center;
+  display: flex;
+  flex-direction: column;
+  align-items: center;
   gap: 0.2rem;
   width: auto;
   padding: 0.9rem 0.6rem;
@@ -39,7 +58,7 @@
   cursor: pointer;
 }
 .equipment-tile :global(input) { position: absolute; inset: 0.6rem 0.6rem auto auto }
-.equipment-tile:has(:checked) {
+.equipment-tile:has(:global(:checked)) {
   --frame-color: var(--primary-text);
   --grip-color: #e0a100;
   border: 2px solid var(--primary);

@@ -1,4 +1,5 @@
 // How equipment is drawn.
+import icons { Icon }
 import ../../share/equipment { Equipment }
 
 // Each drawing is 48 units square, and stands on its bottom edge. This is the part that holds it
@@ -49,6 +50,15 @@ pub view Needs(needs: [Equipment]) {
       <li><EquipmentPicture item={item}/>{item.label}</li>
     }
   </ul>
+}
+
+// A park's equipment, standing side by side between two trees.
+pub view ParkScene(items: [Equipment]) {
+  <div class="park-scene" aria-hidden="true">
+    <Icon class="tree" name={icons.tree_deciduous}/>
+    for item in items key item { <EquipmentPicture item={item}/> }
+    <Icon class="tree" name={icons.tree_pine}/>
+  </div>
 }
 
 // A large label for the checkbox that's given as its child.

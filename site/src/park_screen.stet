@@ -1,0 +1,74 @@
+// One park, where members keep its list of equipment correct.
+import calls
+import icons { Icon }
+import widgets/toasts
+import ../../share/equipment { Equipment }
+import ../../src/park_upkeep
+import ../../src/parks { ShownPark }
+import ./equipment_views { EquipmentTile }
+import ./layout { Shell }
+import ./park_reports { History, LastCheck }
+
+view ParkScreen(id: Text) at "/parks/{id}" in Shell {
+  live park = await Server.parks.one(id)
+  live reports = await Server.parks.history(id)
+
+  <title>{@park.details.name}</title>
+  <main class="flow">
+    <header>
+      <hgroup>
+        <h1>{@park.details.name}</h1>
+        <p>{@park.details.directions}</p>
+      </hgroup>
+      <a class="button ghost" href="/parks/{id}/edit"><Icon name={icons.pencil}/>"Edit"</a>
+    </header>
+    <div class="with-aside">
+      <EquipmentList park={@park}/>
+      <aside class="stack">
+        <h2>"Latest changes"</h2>
+        <History reports={@reports}/>
+      </aside>
+    </div>
+  </main>
+}
+
+view EquipmentList(park: ShownPark) {
+  live decision = calls.deciding_on(park.equipment)
+
+  <div class="stack">
+    <hgroup>
+      <h2>"What's here"</h2>
+      <p>"Tick what's there and safe to use. Each change is saved for the whole crew."</p>
+    </hgroup>
+    <div class="tiles">
+      for item in Equipment.all { <EquipmentSwitch park={park} item={item}/> }
+    </div>
+    <div class="row">
+      <button
+        on.click={
+          await Server.park_upkeep.confirm(park.id, @decision.seen)
+          toasts.show("Thanks for checking!", kind: :success)
+        }
+      >
+        <Icon name={icons.check_check}/>"This list is still right"
+      </button>
+      <span class="muted"><LastCheck report={park.last_check}/></span>
+    </div>
+  </div>
+}
+
+// The box shows what's being saved until the server replies, and goes back if that's refused.
+view EquipmentSwitch(park: ShownPark, item: Equipment) {
+  live saving = Server.park_upkeep.set_equipment.pending.last_where(
+    call => call.args.id == park.id and call.args.item == item
+  )
+
+  <EquipmentTile item={item}>
+    <input
+      type="checkbox"
+      aria-label={item.label}
+      checked={@saving?.args.is_there else park.equipment.has(item)}
+      on.change={Server.park_upkeep.set_equipment(park.id, item, checked)}
+    />
+  </EquipmentTile>
+}

@@ -1,0 +1,37 @@
+// All the parks.
+import icons { Icon }
+import ../../src/parks { ShownPark }
+import ./equipment_views { ParkScene }
+import ./layout { Shell }
+import ./park_reports { LastCheck }
+import ./wording
+
+view ParksScreen() at "/parks" in Shell {
+  live all_parks = await Server.parks.list()
+
+  <title>"Parks"</title>
+  <main class="flow">
+    <header>
+      <hgroup>
+        <h1>"Parks"</h1>
+        <p>"Anyone in the crew can correct these lists."</p>
+      </hgroup>
+      <a class="button primary" href="/parks/new"><Icon name={icons.plus}/>"Add a park"</a>
+    </header>
+    if @all_parks.is_empty() {
+      <p class="empty">"There are no parks yet. Add the one where you train."</p>
+    }
+    <ul class="cards">
+      for park in @all_parks { <ParkCard park={park}/> }
+    </ul>
+  </main>
+}
+
+view ParkCard(park: ShownPark) {
+  <li class="card park-card">
+    <ParkScene items={park.equipment}/>
+    <h2><a class="covers-card" href="/parks/{park.id}">{park.details.name}</a></h2>
+    <p>{wording.equipment_list(park.equipment)}</p>
+    <footer class="muted"><LastCheck report={park.last_check}/></footer>
+  </li>
+}
