@@ -1,8 +1,10 @@
 // Who may see and do what. Queries and mutations ask here, and don't test the user themselves.
 import calls
 import server/backend { User }
+import server/private_rows
 import ./guide { Move }
 import ./park { Park }
+import ./progress { Progress }
 import ./roles { Role }
 import ./state { State }
 
@@ -42,4 +44,12 @@ pub fn park(db: State, id: Str) -> Park {
 pub fn park_to_remove(db: State, user: User, id: Str) -> Park {
   if not is_coach(user) { fail calls.forbidden("Only a coach can remove a park.") }
   park(db, id)
+}
+
+// ## Progress
+
+// This is the only way to look inside a saved Progress, and no role gets past it.
+pub fn own_progress(db: State, user: User) -> Progress {
+  stored = db.progress.get(user.id) else return Progress {}
+  stored.read(private_rows.read_as(user.id)) else Progress {}
 }

@@ -2,8 +2,10 @@ import server/access_test { Customer }
 import server/scenarios { anonymous }
 import server/two_worlds
 import ./account { joined, signed_in }
+import ./crew { new_coach, new_move, new_park }
 import ./main { play }
 import ./people { invited }
+import ./training
 
 // This fails if a user can see or change what's another's, or use what's only for coaches. It finds
 // each export by itself. What the crew is meant to share is listed here.
@@ -14,6 +16,7 @@ test "each route keeps users apart" with scenarios {
     :shared("/_calls/reset/*"),
     :shared("/_calls/moves/*"),
     :shared("/_calls/parks/*"),
+    :shared_input("/_calls/training/choose_park", "park_id"),
     :shared("/_calls/park_upkeep/* except /_calls/park_upkeep/remove"),
   ])
 }
@@ -33,6 +36,22 @@ test "only coaches can tell what a member's email address is" with scenarios {
   })
 }
 
+test "nobody else can tell what a member has ticked, starred or chosen" with scenarios {
+  set_time_limit(5m)
+  two_worlds.run(play, worlds => {
+    (coach, olha) = (new_coach(), joined("olha"))
+    hang = new_move(coach, "Hang", [:high_bar])
+    dip = new_move(coach, "Ring dip", [:rings], after: [hang])
+    obolon = new_park(coach, "Obolon", [:high_bar])
+    others = [signed_in("admin"), coach, joined("ivan"), anonymous()]
+    _ = worlds.secretly(owner: olha, outsiders: others, () => {
+      olha.send(Server.training.choose_park(obolon))
+      olha.send(Server.training.set_favorite(dip, true))
+      olha.post_call(Server.training.set_ticked(hang, true))
+    })
+  })
+}
+
 // List what a lower role may use after `except`, so that a route that's added later is refused too.
 const only_for_head_coaches = """
   /_calls/people/* except /_calls/people/list /_calls/people/invite /_calls/people/withdraw
@@ -48,7 +67,7 @@ fn set_up_users(name: Str) -> Customer {
     (invited("clerk-{name}", :coach), invited("left-{name}", :coach))
   Customer {
     people: [user],
-    staff: [copy admin, copy clerk],  // They may see every user's data.
+    staff: [copy admin, copy clerk],
     staff_only: [
       "/_calls/people/*", "/_calls/coaching/*", "/_calls/linking/*", "/_calls/park_upkeep/remove",
     ],

@@ -2,11 +2,13 @@
 // synced to a log on disk before the reply is sent.
 import unicode
 import server/members
+import server/private_rows { Private }
 import server/saved_state
 import server/store
 import ./guide { Guide, Move }
 import ./links
 import ./park { Park, Report }
+import ./progress { Progress }
 import ./roles { Role }
 
 // A form shows the message that follows each `where`.
@@ -37,6 +39,7 @@ pub type State {
 
   // By the park's id and then the report's, so each park's are together and in order.
   pub reports: store.Table<(Text, Text), Report> = store.Table(),
+  pub progress: store.Table<Text, Private<Progress>> = store.Table(),  // by user id
 }
 
 pub State is store.Tables
@@ -50,8 +53,7 @@ pub const store_options: saved_state.Options = saved_state.Options {
   members: members.Options {
     token_transport: :cookie,
     names: :confirmed_emails,
-    // So that an admin who leaves can be removed by another. Any admin can then demote or disable
-    // the rest, so say that in your README.
+    // This lets a head coach who leaves be removed by another.
     top_role: Role.head_coach.rank(),
   },
 }
@@ -64,11 +66,18 @@ pub State is saved_state.Stored {
   // This runs after every change, whichever mutation, job or sign-up made it. If a rule is broken,
   // nothing is saved. state.tests breaks each one on purpose.
   fn rules(before: State, after: State, edit tx: saved_state.Tx) {
-    State { names, moves, parks, reports } = after
+    State { names, moves, parks, reports, progress } = after
     is_coach = tx.role >= Role.coach.rank()
 
     only_own_name = names.all_changes(before.names, (member_id, _, _) => member_id == tx.user_id)
     tx.guard_rule("only a coach can set someone else's name", only_own_name or is_coach)
+
+    only_own_progress = progress.all_changes(before.progress, (member_id, _, new_row) => {
+      member_id == tx.user_id and (new_row is none or new_row?.owner == member_id)
+    })
+
+    kept_progress = tx.keeps_rule("only a member can change her own ticks", only_own_progress)
+    proved require kept_progress
 
     is_guide_unchanged = moves.all_changes(before.moves, (_, _, _) => false)
     kept_guide = tx.keeps_rule("only a coach can change the guide", is_guide_unchanged or is_coach)

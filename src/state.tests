@@ -15,6 +15,7 @@ fn sample_state() -> State {
   sample.moves.insert("pull-up", move_named("Pull-up", after: ["hang"]))
   sample.parks.insert("obolon", obolon)
   sample.reports.insert(("obolon", "1"), report_by("ivan"))
+  sample.progress.insert("olha", Private("olha", Progress {}))
   sample
 }
 
@@ -73,4 +74,18 @@ test "a report can't be rewritten, and goes only when a coach removes its park" 
     db.parks.remove("obolon")
     db.reports.remove(("obolon", "1"))
   })
+}
+
+test "not even a head coach can add, change or remove someone else's ticks" {
+  ticked = Progress { ticks: Set<Text>.of(["hang"]) }
+  expect is_allowed("olha", :member, db => db.progress.put("olha", Private("olha", ticked)))
+  expect not is_allowed("olha", :member, db => db.progress.put("olha", Private("ivan", ticked)))
+
+  (member_id, owner) = (each("olha", "ivan"), each("olha", "ivan", "taras"))
+  expect not is_allowed(
+    "taras",
+    :head_coach,
+    db => db.progress.put(member_id, Private(owner, ticked)),
+  )
+  expect not is_allowed("taras", :head_coach, db => db.progress.remove("olha"))
 }

@@ -17,7 +17,7 @@ view MovesScreen() at "/" in Shell {
     if @all_moves.is_empty() { <EmptyGuide is_coach={@is_coach}/> }
     <ul class="list">
       for move in @all_moves {
-        <li><a href="/moves/{move.id}">{move.details.name}</a></li>
+        <li><a href="/moves/{move.id}">{move.name}</a></li>
       }
     </ul>
   </main>
