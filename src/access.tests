@@ -6,6 +6,7 @@ import ./crew { new_coach, new_move, new_park }
 import ./main { play }
 import ./people { invited }
 import ./training
+import ./coaching
 
 // This fails if a user can see or change what's another's, or use what's only for coaches. It finds
 // each export by itself. What the crew is meant to share is listed here.
@@ -16,7 +17,9 @@ test "each route keeps users apart" with scenarios {
     :shared("/_calls/reset/*"),
     :shared("/_calls/moves/*"),
     :shared("/_calls/parks/*"),
-    :shared_input("/_calls/training/choose_park", "park_id"),
+    :shared_input("/_calls/training/*", "park_id"),
+    :shared_input("/_calls/training/*", "move_id"),
+    :shared_input("/_calls/training/*", "move_ids"),
     :shared("/_calls/park_upkeep/* except /_calls/park_upkeep/remove"),
   ])
 }
@@ -33,6 +36,9 @@ test "only coaches can tell what a member's email address is" with scenarios {
       () => admin.post_call(Server.people.invite("Ann", "ann@example.com", :member)),
       () => admin.post_call(Server.people.invite("Ann", "amy@example.com", :member)),
     )
+
+    // The test can't make up this call by itself.
+    for other in [bo, anonymous()] { _ = other.post_call(Server.coaching.load_starter_guide()) }
   })
 }
 
@@ -49,6 +55,9 @@ test "nobody else can tell what a member has ticked, starred or chosen" with sce
       olha.send(Server.training.set_favorite(dip, true))
       olha.post_call(Server.training.set_ticked(hang, true))
     })
+
+    // The test can't make up this call by itself.
+    for other in others { _ = other.post_call(Server.coaching.load_starter_guide()) }
   })
 }
 
@@ -65,6 +74,7 @@ fn set_up_users(name: Str) -> Customer {
   expect signed_out.post("/_calls/sign_out", "").status() == 204
   ((clerk, _), (leaver, leaver_id)) =
     (invited("clerk-{name}", :coach), invited("left-{name}", :coach))
+  user.send(Server.training.tick_all([new_move(admin, "Move for {name}")]))
   Customer {
     people: [user],
     staff: [copy admin, copy clerk],
