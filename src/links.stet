@@ -8,6 +8,16 @@ pub fn next_after(guide: Guide, id: Str) -> List<Text> {
   guide.keys().filter(harder => lead_ups_of(guide, harder).has(id))
 }
 
+// The direct lead-ups of all these moves, each once.
+pub fn one_step_back(guide: Guide, ids: [Text]) -> List<Text> {
+  var found = List<Text>()
+  for easier in ids.flat_map(id => lead_ups_of(guide, id)) {
+    if not found.has(easier) { found.push(easier) }
+  }
+
+  found
+}
+
 // Every move that leads up to `id`, directly or through others.
 pub fn all_easier_than(guide: Guide, id: Str) -> Set<Text> {
   var found = Set<Text>(), waiting = lead_ups_of(guide, id)

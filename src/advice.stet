@@ -1,0 +1,66 @@
+// What to suggest to a member at a park. These are the app's main rules, as plain functions.
+import ../share/equipment { Equipment }
+import ./guide { Guide }
+import ./links
+
+// All that advice depends on. `equipment` is what the park has.
+pub data Visit { guide: Guide, ticks: Set<Text>, equipment: List<Equipment> }
+
+// Where a member stands with a move.
+pub type Standing =
+  | ticked
+  | ready            // It's new to her, and she can try it here.
+  | lacks_equipment  // She has ticked its lead-ups, but can't try it here.
+  | lacks_lead_ups
+
+pub fn missing(needs: [Equipment], equipment: [Equipment]) -> List<Equipment> {
+  needs.filter(item => not equipment.has(item))
+}
+
+fn Visit.has_equipment_for(self, id: Str) -> Bool {
+  @guide.get(id) is some(move) and move.details.needs.all(item => @equipment.has(item))
+}
+
+pub fn Visit.standing(self, id: Str) -> Standing {
+  if @ticks.has(id) { return :ticked }
+  if not links.lead_ups_of(@guide, id).all(easier => @ticks.has(easier)) { return :lacks_lead_ups }
+  if @has_equipment_for(id) { :ready } else { :lacks_equipment }
+}
+
+// The ids of the moves to suggest as new.
+pub fn Visit.ready_to_try(self) -> List<Text> {
+  claim every id: Text {
+    result.has(id)
+      == (@guide.get(id) is some(move)
+        and not @ticks.has(id)
+        and (every easier in move.lead_ups { @ticks.has(easier) })
+        and (every item in move.details.needs { @equipment.has(item) }))
+  }
+
+  @guide.keys().filter(id => @standing(id) is :ready)
+}
+
+// Whether a move may take a favorite's place.
+fn Visit.can_offer(self, id: Str) -> Bool {
+  claim result
+    == (@guide.get(id) is some(move)
+      and (@ticks.has(id) or (every easier in move.lead_ups { @ticks.has(easier) }))
+      and (every item in move.details.needs { @equipment.has(item) }))
+
+  @has_equipment_for(id) and @standing(id) is :ticked | :ready
+}
+
+// The moves that tie for nearest, each `steps` links back from a favorite.
+pub data Nearest { ids: List<Text>, steps: Size }
+
+// Looks back from a favorite one link at a time, through moves that she can't do here too.
+pub fn Visit.nearest_easier(self, favorite: Text) -> Nearest? {
+  var layer: List<Text> = [favorite]
+  for steps in 1..=@guide.size {
+    layer = links.one_step_back(@guide, layer)
+    ids = layer.filter(id => @can_offer(id))
+    if not ids.is_empty() { return Nearest { ids, steps } }
+  }
+
+  none
+}
