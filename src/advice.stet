@@ -55,8 +55,35 @@ pub data Nearest { ids: List<Text>, steps: Size }
 
 // Looks back from a favorite one link at a time, through moves that she can't do here too.
 pub fn Visit.nearest_easier(self, favorite: Text) -> Nearest? {
+  // What's offered leads up to the favorite, and she can do it here.
+  claim if result is some(nearest) {
+    nearest.steps >= 1 and not nearest.ids.is_empty() and every id in nearest.ids {
+      links.leads_up_in(@guide, id, favorite, nearest.steps) and @can_offer(id)
+    }
+  }
+
+  // If any easier move would do, one that's at least as near is offered. A chain that's longer than
+  // the guide would have to go round in a circle.
+  claim every id: Text {
+    every steps in 1..=@guide.size {
+      if links.leads_up_in(@guide, id, favorite, steps) and @can_offer(id) {
+        result is some(nearest) and nearest.steps <= steps
+      }
+    }
+  }
+
   var layer: List<Text> = [favorite]
   for steps in 1..=@guide.size {
+    invariant every id: Text {
+      layer.has(id) == links.leads_up_in(@guide, id, favorite, steps - 1)
+    }
+
+    invariant every id: Text {
+      every fewer in 1..steps {
+        not (links.leads_up_in(@guide, id, favorite, fewer) and @can_offer(id))
+      }
+    }
+
     layer = links.one_step_back(@guide, layer)
     ids = layer.filter(id => @can_offer(id))
     if not ids.is_empty() { return Nearest { ids, steps } }

@@ -8,10 +8,25 @@ pub fn next_after(guide: Guide, id: Str) -> List<Text> {
   guide.keys().filter(harder => lead_ups_of(guide, harder).has(id))
 }
 
+// Whether a chain of exactly `steps` links leads from `easier` up to `harder`.
+pub spec fn leads_up_in(guide: Guide, easier: Text, harder: Text, steps: Int) -> Bool {
+  if steps <= 0 { return easier == harder }
+  any between: Text {
+    leads_up_in(guide, between, harder, steps - 1) and lead_ups_of(guide, between).has(easier)
+  }
+}
+
 // The direct lead-ups of all these moves, each once.
 pub fn one_step_back(guide: Guide, ids: [Text]) -> List<Text> {
+  claim every easier: Text {
+    result.has(easier) == (any id in ids { lead_ups_of(guide, id).has(easier) })
+  }
+
+  with_repeats = ids.flat_map(id => lead_ups_of(guide, id))
   var found = List<Text>()
-  for easier in ids.flat_map(id => lead_ups_of(guide, id)) {
+  for at, easier in with_repeats {
+    invariant every id: Text { found.has(id) == with_repeats[..at].has(id) }
+
     if not found.has(easier) { found.push(easier) }
   }
 

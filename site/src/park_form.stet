@@ -14,6 +14,7 @@ view NewParkScreen() at "/parks/new" in Shell {
   <title>"Add a park"</title>
   <main class="flow narrow">
     <h1>"Add a park"</h1>
+    // allow(unchecked-edit): This form only adds, and every field starts blank.
     <form
       on.submit={
         id = await Server.park_upkeep.add(form)
