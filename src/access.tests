@@ -17,6 +17,7 @@ test "each route keeps users apart" with scenarios {
     :shared("/_calls/reset/*"),
     :shared("/_calls/moves/*"),
     :shared("/_calls/parks/*"),
+    :shared_reply("/_calls/today/plan"),  // It names the crew's moves and parks.
     :shared_input("/_calls/training/*", "park_id"),
     :shared_input("/_calls/training/*", "move_id"),
     :shared_input("/_calls/training/*", "move_ids"),
@@ -75,6 +76,7 @@ fn set_up_users(name: Str) -> Customer {
   ((clerk, _), (leaver, leaver_id)) =
     (invited("clerk-{name}", :coach), invited("left-{name}", :coach))
   user.send(Server.training.tick_all([new_move(admin, "Move for {name}")]))
+  user.send(Server.training.choose_park(new_park(user, "Park for {name}", [])))
   Customer {
     people: [user],
     staff: [copy admin, copy clerk],

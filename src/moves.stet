@@ -6,8 +6,7 @@ import ./outlook { Outlook, ShownMove }
 import ./state { State }
 
 export query list(user: User, db: State) -> List<ShownMove> {
-  mine = Outlook(db, user)
-  mine.show_all(mine.guide.keys())
+  Outlook(db, access.own_progress(db, user)).show_guide()
 }
 
 export query one(_user: User, db: State, id: Text) -> MoveDetails { access.move(db, id).details }

@@ -1,13 +1,11 @@
-// The guide as it looks to one member.
+// The guide as it looks to one member, at the park that she has chosen.
 import unicode
-import server/backend { User }
 import ../share/equipment { Equipment }
 import ../share/family { Family }
-import ./access
-import ./guide { Guide }
+import ./advice { Standing, Visit }
 import ./links
-import ./progress { Progress }
 import ./state { State }
+import ./progress
 
 pub data ShownMove {
   key id: Text,
@@ -15,31 +13,36 @@ pub data ShownMove {
   family: Family,
   goal: Text,
   needs: List<Equipment>,
+  missing: List<Equipment>,  // This is what it needs and her park lacks.
   lead_ups: List<Text>,
   level: Int,
-  is_ticked: Bool,
+  standing: Standing,
   is_favorite: Bool,
 }
 
-pub data Outlook { guide: Guide, levels: Map<Text, Int>, progress: Progress }
+pub data Outlook { visit: Visit, levels: Map<Text, Int>, favorites: Set<Text> }
 
-pub fn Outlook.new(db: State, user: User) -> Outlook {
-  moves = db.guide()
-  Outlook { levels: links.levels(moves), guide: moves, progress: access.own_progress(db, user) }
+// Until she has chosen a park, she's taken to have no equipment.
+pub fn Outlook.new(db: State, own: progress.Progress) -> Outlook {
+  chosen = if own.park_id is some(id) { db.parks.get(id) } else { none }
+  visit = Visit { guide: db.guide(), ticks: own.ticks, equipment: chosen?.equipment else [] }
+
+  Outlook { levels: links.levels(visit.guide), visit, favorites: own.favorites }
 }
 
 pub fn Outlook.show(self, id: Str) -> ShownMove {
-  move = @guide[id]
+  move = @visit.guide[id]
   ShownMove {
     id,
     name: move.details.name,
     family: move.details.family,
     goal: move.details.goal,
     needs: move.details.needs,
+    missing: advice.missing(move.details.needs, @visit.equipment),
     lead_ups: move.lead_ups,
     level: @levels[id],
-    is_ticked: @progress.ticks.has(id),
-    is_favorite: @progress.favorites.has(id),
+    standing: @visit.standing(id),
+    is_favorite: @favorites.has(id),
   }
 }
 
@@ -47,3 +50,5 @@ pub fn Outlook.show(self, id: Str) -> ShownMove {
 pub fn Outlook.show_all(self, ids: [Text]) -> List<ShownMove> {
   ids.map(id => @show(id)).sorted_by(move => (move.level, unicode.name_key(move.name)))
 }
+
+pub fn Outlook.show_guide(self) -> List<ShownMove> { @show_all(@visit.guide.keys()) }

@@ -3,6 +3,7 @@ import server/backend { User }
 import ../share/equipment { Equipment }
 import ./access
 import ./account
+import ./advice
 import ./park { Park, ParkChange, ParkDetails, Report }
 import ./state { State }
 
@@ -15,6 +16,8 @@ pub data ShownPark {
   equipment: List<Equipment>,
   last_check: ShownReport?,
 }
+
+pub data ParkLink { key id: Text, name: Text }
 
 const history_size = 12
 
@@ -33,7 +36,14 @@ export query history(_user: User, db: State, id: Text) -> List<ShownReport> {
   latest.map(row => shown_report(db, row.key().1, row.value()))
 }
 
-fn shown_park(db: State, id: Str, saved: Park) -> ShownPark {
+pub fn with_everything(db: State, needs: [Equipment]) -> List<ParkLink> {
+  by_name = db.parks.all_by(it => it.name).to_list()
+  by_name
+    .filter(((_, saved)) => advice.missing(needs, saved.equipment).is_empty())
+    .map(((id, saved)) => ParkLink { id, name: saved.details.name })
+}
+
+pub fn shown_park(db: State, id: Str, saved: Park) -> ShownPark {
   ShownPark {
     id,
     details: saved.details,

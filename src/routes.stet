@@ -11,6 +11,7 @@ import ./parks
 import ./people
 import ./reset
 import ./state { database }
+import ./today
 import ./training
 
 // To keep one user from filling the server, add `calls_per_tenant` (`stet doc OVERLOAD`).
@@ -30,6 +31,7 @@ pub fn add(edit router: backend.Router) {
   parks.add_routes(edit router)
   people.add_routes(edit router)
   reset.add_routes(edit router)
+  today.add_routes(edit router)
   training.add_routes(edit router)
   backend.add_sign_out(edit router, database)
   router.background(() => account_mail.send_codes(database))

@@ -11,7 +11,7 @@ import ./moves
 with scenarios
 
 fn ticked_by(member: TestClient) -> List<Text> {
-  member.send(Server.moves.list()).filter(move => move.is_ticked).map(move => move.name)
+  member.send(Server.moves.list()).filter(move => move.standing is :ticked).map(move => move.name)
 }
 
 test "each member has her own ticks, which last through a crash" {
