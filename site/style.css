@@ -41,6 +41,15 @@ main { overflow-wrap: break-word }
 .park-card { overflow: hidden }
 .park-card .park-scene { margin: -1rem -1rem 0.4rem }
 
+.star { color: var(--muted-foreground) }
+.star[aria-pressed=true] svg { color: light-dark(#b57f00, var(--yellow)); fill: var(--yellow) }
+.badge.ready { background: var(--yellow); color: #2b2200 }
+
+.goal-card { display: grid; gap: 0.9rem; padding: 1.25rem; border-radius: var(--radius); background: var(--tint) }
+.goal-card .goal { font-size: 1.5rem; font-weight: 700 }
+.instructions { max-width: 60ch; font-size: 1.05rem; line-height: 1.6; white-space: pre-line }
+.roomy { gap: 2rem }
+
 .tiles { display: grid; grid-template-columns: repeat(auto-fill, minmax(8.5rem, 1fr)); gap: 0.6rem }
 
 .sign-in { width: 100%; max-width: 24rem; margin-inline: auto }

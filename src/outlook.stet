@@ -5,7 +5,7 @@ import ../share/family { Family }
 import ./advice { Standing, Visit }
 import ./links
 import ./state { State }
-import ./progress
+import ./progress { Progress }
 
 pub data ShownMove {
   key id: Text,
@@ -23,7 +23,7 @@ pub data ShownMove {
 pub data Outlook { visit: Visit, levels: Map<Text, Int>, favorites: Set<Text> }
 
 // Until she has chosen a park, she's taken to have no equipment.
-pub fn Outlook.new(db: State, own: progress.Progress) -> Outlook {
+pub fn Outlook.new(db: State, own: Progress) -> Outlook {
   chosen = if own.park_id is some(id) { db.parks.get(id) } else { none }
   visit = Visit { guide: db.guide(), ticks: own.ticks, equipment: chosen?.equipment else [] }
 

@@ -22,6 +22,8 @@
   font-size: 0.82rem;
 }
 
+.needs .missing { background: light-dark(#fdeae6, #40211c); color: light-dark(#a3290f, #ffb4a3) }
+
 .park-scene {
   --frame-color: #cfe0ff;
   --grip-color: var(--yellow);

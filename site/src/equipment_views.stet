@@ -42,12 +42,15 @@ pub view EquipmentPicture(item: Equipment) {
   </svg>
 }
 
-// What a move needs.
-pub view Needs(needs: [Equipment]) {
+// What a move needs, with a mark on whatever the park lacks.
+pub view Needs(needs: [Equipment], missing: [Equipment] = []) {
   <ul class="needs" aria-label="Equipment needed">
     if needs.is_empty() { <li>"No equipment"</li> }
     for item in needs key item {
-      <li><EquipmentPicture item={item}/>{item.label}</li>
+      <li class.missing={missing.has(item)}>
+        <EquipmentPicture item={item}/>
+        if missing.has(item) { "No {item.label.lower_ascii()} here" } else { {item.label} }
+      </li>
     }
   </ul>
 }

@@ -1,24 +1,79 @@
-// One move.
+// One move, with the easier and harder ones next to it.
 import icons { Icon }
 import ../../src/account
-import ../../src/moves
+import ../../src/moves { MovePage }
+import ../../src/training
 import ./equipment_views { Needs }
 import ./layout { Shell }
+import ./move_links { Neighbors }
+import ./move_views { MoveLinks, ParkLinks, StandingBadge, Star, TickBox }
 
 view MoveScreen(id: Text) at "/moves/{id}" in Shell {
-  live details = await Server.moves.one(id)
+  live page = await Server.moves.one(id)
   live is_coach = await Server.account.is_coach()
+  live move = @page.move
 
-  <title>{@details.name}</title>
+  <title>{@move.name}</title>
   <main class="flow">
     <header>
-      <h1>{@details.name}</h1>
-      if @is_coach {
-        <a class="button" href="/moves/{id}/edit"><Icon name={icons.pencil}/>"Edit"</a>
-      }
+      <hgroup>
+        <h1>{@move.name}</h1>
+        <p class="row">
+          <span class="level">"{@move.family.label}, level {@move.level}"</span>
+          <StandingBadge move={@move}/>
+        </p>
+      </hgroup>
+      <div class="row">
+        <Star move={@move}/>
+        if @is_coach {
+          <a class="button ghost" href="/moves/{id}/edit"><Icon name={icons.pencil}/>"Edit"</a>
+        }
+      </div>
     </header>
-    <p class="goal">{@details.goal}</p>
-    <p class="instructions">{@details.instructions}</p>
-    <Needs needs={@details.needs}/>
+    <div class="with-aside">
+      <div class="stack roomy">
+        <GoalCard page={@page}/>
+        if not @page.instructions.is_blank() {
+          <div class="stack">
+            <h2>"How to do it"</h2>
+            <p class="instructions">{@page.instructions}</p>
+          </div>
+        }
+        <div class="stack">
+          <h2>"What it needs"</h2>
+          <Needs needs={@move.needs}/>
+          if not @move.needs.is_empty() { <ParkLinks parks={@page.parks}/> }
+        </div>
+      </div>
+      <aside class="stack roomy">
+        <Neighbors page={@page} side={:easier} is_coach={@is_coach}/>
+        <Neighbors page={@page} side={:harder} is_coach={@is_coach}/>
+      </aside>
+    </div>
   </main>
+}
+
+view GoalCard(page: MovePage) {
+  live unticked = page.unticked_before
+
+  <div class="goal-card">
+    <div>
+      <small class="muted">"Goal for a tick"</small>
+      <p class="goal">{page.move.goal}</p>
+    </div>
+    <label>
+      <TickBox move={page.move}/>"I can do this" <small>"Only you see your ticks."</small>
+    </label>
+    if page.move.standing is :ticked and not @unticked.is_empty() {
+      <p>"These lead up to it, and aren't ticked: " <MoveLinks moves={@unticked}/></p>
+      <div>
+        <button
+          class="primary"
+          on.click={await Server.training.tick_all(@unticked.map(move => move.id))}
+        >
+          "Tick {@unticked.size.with_noun("easier move", "easier moves")} too"
+        </button>
+      </div>
+    }
+  </div>
 }

@@ -1,0 +1,89 @@
+// The moves that are linked to one, and a coach's tools for changing those links.
+import icons { Icon }
+import text_search
+import widgets/combobox
+import widgets/dialog
+import ../../src/linking
+import ../../src/moves { MovePage }
+import ../../src/outlook { ShownMove }
+import ./move_views { StandingBadge, TickBox }
+
+pub table Side | heading: Str             | if_empty: Str                     | add_label: Str {
+  easier       | "Easier: its lead-ups"   | "None, so anyone can start here." | "Add an easier move"
+  harder       | "Harder: where it leads" | "Nothing follows it yet."         | "Add a harder move"
+}
+
+// The easier and the harder end of the link between a move and a neighbor on this side.
+fn Side.ends(self, move: ShownMove, neighbor: ShownMove) -> (ShownMove, ShownMove) {
+  if self is :easier { (neighbor, move) } else { (move, neighbor) }
+}
+
+pub view Neighbors(page: MovePage, side: Side, is_coach: Bool) {
+  live neighbors = if side is :easier { page.easier } else { page.harder }
+
+  <div class="stack neighbors {side.name}">
+    <h2>{side.heading}</h2>
+    if @neighbors.is_empty() {
+      <p class="muted">{side.if_empty}</p>
+    } else {
+      <ul class="list">
+        for neighbor in @neighbors {
+          <li>
+            <TickBox move={neighbor}/>
+            <div><a href="/moves/{neighbor.id}">{neighbor.name}</a></div>
+            <StandingBadge move={neighbor}/>
+            if is_coach {
+              (easier, harder) = side.ends(page.move, neighbor)
+              <UnlinkButton easier={easier} harder={harder} aria-label="Unlink {neighbor.name}"/>
+            }
+          </li>
+        }
+      </ul>
+    }
+    if is_coach { <LinkPicker page={page} side={side}/> }
+  </div>
+}
+
+view UnlinkButton(easier: ShownMove, harder: ShownMove, ...button) {
+  <button
+    class="ghost icon small"
+    on.click={
+      detail = "{harder.name} will be suggested to people who haven't ticked {easier.name}."
+      if await dialog.confirm("Unlink these moves?", detail: detail, accept: "Unlink") {
+        await Server.linking.unlink(easier.id, harder.id)
+      }
+    }
+    ...
+  >
+    <Icon name={icons.x}/>
+  </button>
+}
+
+view LinkPicker(page: MovePage, side: Side) {
+  var typed = ""
+  live all_moves = Server.moves.list()
+  live taken = (page.easier + page.harder).map(move => move.id)
+  live options = (@all_moves else []).filter(move => {
+    move.id != page.move.id and not @taken.has(move.id) and text_search.contains(move.name, @typed)
+  })
+
+  action link(neighbor: ShownMove) {
+    queue if running
+
+    @typed = ""
+    (easier, harder) = side.ends(page.move, neighbor)
+    await Server.linking.link(easier.id, harder.id)
+  }
+
+  <combobox.Combobox
+    aria-label={side.add_label}
+    placeholder="{side.add_label}…"
+    mode={:auto_highlight}
+    text={@typed}
+    options={@options}
+    on.input={@typed = value}
+    on.pick={link(value)}
+  >
+    view row(move) { {move.name} }
+  </combobox.Combobox>
+}

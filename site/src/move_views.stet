@@ -1,0 +1,59 @@
+// Small parts that show a move, or change where a member stands with it. A tick or a star shows
+// what's being saved until the server replies, and goes back if that's refused.
+import icons { Icon }
+import ../../src/outlook { ShownMove }
+import ../../src/parks { ParkLink }
+import ../../src/training
+import ./wording
+
+pub view TickBox(move: ShownMove) {
+  live saving = Server.training.set_ticked.pending_for(move.id)
+
+  <input
+    type="checkbox"
+    aria-label="I can do {move.name}"
+    checked={@saving?.is_ticked else (move.standing is :ticked)}
+    on.change={Server.training.set_ticked(move.id, checked)}
+  />
+}
+
+pub view Star(move: ShownMove) {
+  live is_on = Server.training.set_favorite.pending_for(move.id)?.is_favorite else move.is_favorite
+
+  <button
+    class="ghost icon star"
+    aria-label="Favorite {move.name}"
+    aria-pressed={@is_on}
+    on.click={Server.training.set_favorite(move.id, not @is_on)}
+  >
+    <Icon name={icons.star}/>
+  </button>
+}
+
+pub view StandingBadge(move: ShownMove) {
+  match move.standing {
+    :ticked => <span class="badge primary">"Can do"</span>
+    :ready => <span class="badge ready">"Ready to try"</span>
+    :lacks_equipment => <span class="badge">
+      "Needs {wording.equipment_list(move.missing).lower_ascii()}"
+    </span>
+    :lacks_lead_ups => <span class="badge">"Lead-ups first"</span>
+  }
+}
+
+pub view MoveLinks(moves: [ShownMove]) {
+  for i, move in moves {
+    if i > 0 { ", " }
+    <a href="/moves/{move.id}">{move.name}</a>
+  }
+}
+
+pub view ParkLinks(parks: [ParkLink]) {
+  <p class="park-links muted">
+    if parks.is_empty() { "No listed park has everything for it." } else { "Possible at " }
+    for i, park in parks {
+      if i > 0 { ", " }
+      <a href="/parks/{park.id}">{park.name}</a>
+    }
+  </p>
+}
