@@ -14,6 +14,9 @@
 
 h1 { font-size: clamp(1.6rem, 4vw, 2.1rem); font-weight: 800; letter-spacing: -0.02em }
 h2 { font-size: 1.2rem; font-weight: 700 }
+h3 { font-size: 1.05rem; font-weight: 700 }
+h3 a { color: inherit; text-decoration: none }
+h3 a:hover { text-decoration: underline }
 main { overflow-wrap: break-word }
 
 .brand img { width: 1.9rem; height: 1.9rem }
@@ -34,6 +37,9 @@ main { overflow-wrap: break-word }
 .cards > .card { position: relative; display: flex; flex-direction: column; gap: 0.5rem; margin: 0; padding: 1rem }
 .cards footer { margin-top: auto }
 
+.card-title { display: flex; align-items: center; justify-content: space-between; gap: 0.5rem; margin-block: -0.3rem }
+.card-title h3 { min-width: 0 }
+.card:has(.covers-card) button { position: relative }
 .covers-card { color: inherit; text-decoration: none }
 .covers-card::after { content: ""; position: absolute; inset: 0 }
 .card:has(.covers-card:hover) { border-color: var(--primary) }
@@ -48,6 +54,7 @@ main { overflow-wrap: break-word }
 .goal-card { display: grid; gap: 0.9rem; padding: 1.25rem; border-radius: var(--radius); background: var(--tint) }
 .goal-card .goal { font-size: 1.5rem; font-weight: 700 }
 .instructions { max-width: 60ch; font-size: 1.05rem; line-height: 1.6; white-space: pre-line }
+.park-links { font-size: 0.9rem }
 .roomy { gap: 2rem }
 
 .tiles { display: grid; grid-template-columns: repeat(auto-fill, minmax(8.5rem, 1fr)); gap: 0.6rem }

@@ -10,7 +10,7 @@ with scenarios
 
 test "a coach describes a move, edits it and removes it" with test_tabs {
   play(() => {
-    tab = new_coach().open_tab("/")
+    tab = new_coach().open_tab("/moves")
     tab.click("Add a move")
     tab.type("Name", " Bar dip ")
     tab.type("Goal for a tick", "8 reps")
@@ -55,7 +55,7 @@ test "a member has no way to write in the guide, with the page or without it" wi
   play(() => {
     (squat, olha) = (new_move(new_coach(), "Squat"), joined("olha"))
     refusal = "Only coaches can change moves and their links."
-    expect not olha.open_tab("/").is_visible("Add a move")
+    expect not olha.open_tab("/moves").is_visible("Add a move")
     expect not olha.open_tab("/moves/{squat}").is_visible("Edit")
     expect olha.open_tab("/moves/new").is_visible(refusal)
     expect olha.open_tab("/moves/{squat}/edit").is_visible(refusal)
@@ -98,8 +98,8 @@ test "a move is added once, even if the reply is lost" with test_tabs {
 test "a coach can load the starter guide, but only into an empty one" with test_tabs {
   play(() => {
     coach = new_coach()
-    expect not joined("olha").open_tab("/").is_visible("Load the starter guide")
-    coach.open_tab("/").click("Load the starter guide")
+    expect not joined("olha").open_tab("/moves").is_visible("Load the starter guide")
+    coach.open_tab("/moves").click("Load the starter guide")
     expect coach.send(Server.moves.list()).size == 46
     expect coach.send(Server.coaching.load_starter_guide()) fails e
       and e.message == "The guide already has moves in it."

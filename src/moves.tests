@@ -11,7 +11,7 @@ test "the guide is for those who have joined, and a sign-out clears every tab" w
   play(() => {
     expect anonymous().send(Server.moves.list()) fails e and e.kind is :signed_out
 
-    tab = open_tab("/")
+    tab = open_tab("/moves")
     join_by_form(tab, "olha")
     expect tab.is_visible("The guide has no moves yet.")
     open_tab("/account").click("Sign out")

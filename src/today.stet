@@ -28,7 +28,7 @@ pub data Plan {
 export query plan(user: User, db: State) -> Plan? { plan_for(db, access.own_progress(db, user)) }
 
 // It's none if she hasn't chosen a park, or if hers has been removed.
-fn plan_for(db: State, own: Progress) -> Plan? {
+pub fn plan_for(db: State, own: Progress) -> Plan? {
   park_id = try own.park_id
   chosen = try db.parks.get(park_id)
   mine = Outlook(db, own)

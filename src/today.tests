@@ -1,79 +1,97 @@
-// This makes a plan from a generated State, and compares it with a plain model that works
-// on positions, and shares no code with it.
-import ../share/equipment { Equipment }
-import ./guide { Move, details_of }
-import ./park { Park, ParkDetails }
+import calls { Seen }
+import test_tabs { BrowserTab, css }
+import server/scenarios { TestClient, becomes_true, wait }
+import ./account { joined }
+import ./crew { new_coach, new_move, new_park }
+import ./linking
+import ./main { play }
+import ./park { ParkDetails }
+import ./park_upkeep
+import ./training
 
-// A move's lead-ups are given by how far back in the list they are, so there are no circles.
-type Distance = Int where 1 <= it <= 3
-data DrawnMove { back: List<Distance>, needs_bar: Bool, needs_rope: Bool, is_ticked: Bool }
-data DrawnCrew { moves: List<DrawnMove>, has_bar: Bool, has_rope: Bool }
+with scenarios, test_tabs
 
-fn DrawnCrew.lead_ups(self, at: Int) -> List<Int> {
-  [1, 2, 3].filter(back => back <= at and @moves[at].back.has(back)).map(back => at - back)
+// `ids` has those of the moves and the parks, by name.
+data Crew { coach: TestClient, olha: TestClient, ids: Map<Text, Text> }
+
+fn Crew.new() -> Crew {
+  coach = new_coach()
+  var ids = Map<Text, Text>()
+  ids["Squat"] = new_move(coach, "Squat")
+  ids["Hang"] = new_move(coach, "Hang", [:high_bar])
+  ids["Row"] = new_move(coach, "Row", [:low_bar])
+  ids["Pull-up"] = new_move(coach, "Pull-up", [:high_bar], after: [ids["Hang"], ids["Row"]])
+  ids["Muscle-up"] = new_move(coach, "Muscle-up", [:high_bar, :rings], after: [ids["Pull-up"]])
+  ids["Hydropark"] = new_park(coach, "Hydropark", [:high_bar, :low_bar, :rings])
+  ids["Obolon"] = new_park(coach, "Obolon", [:high_bar, :low_bar])
+  ids["Podil"] = new_park(coach, "Podil", [:low_bar])
+  ids["Lawn"] = new_park(coach, "Lawn", [])
+  Crew { coach, olha: joined("olha"), ids }
 }
 
-fn DrawnCrew.suits(self, at: Int) -> Bool {
-  (@has_bar or not @moves[at].needs_bar) and (@has_rope or not @moves[at].needs_rope)
+fn ready(tab: BrowserTab) -> List<Text> { tab.texts(css(".ready-card h3")) }
+
+fn change_park(tab: BrowserTab, name: Str) {
+  tab.click("Change park")
+  tab.click(css("[role=menuitemradio]", text: name))
 }
 
-fn DrawnCrew.is_prepared(self, at: Int) -> Bool {
-  @lead_ups(at).all(easier => @moves[easier].is_ticked)
+test "a move is suggested once all its lead-ups are ticked, and only where it can be done" {
+  play(() => {
+    tab = Crew().olha.open_tab("/")
+    tab.click("Train at Obolon")
+    expect ready(tab) == ["Hang", "Row", "Squat"]
+    expect tab.texts(css(".banner :is(h1, p)")) == ["Obolon", "High bar, Low bar"]
+    tab.click("I can do Hang")
+    expect ready(tab) == ["Row", "Squat"]
+    tab.click("I can do Row")
+    expect ready(tab) == ["Squat", "Pull-up"]
+    expect tab.texts(css(".tally")) == ["You've ticked 2 of 5 moves. Tick what you can do"]
+
+    change_park(tab, "Podil")
+    expect ready(tab) == ["Squat"]
+    expect tab.texts(css(".elsewhere :is(h3, .park-links, .missing)"))
+      == ["Pull-up", "Possible at Hydropark, Obolon", "No high bar here"]
+  })
 }
 
-// How many links back from `favorite` each move is, for those that she could do here.
-fn DrawnCrew.stand_ins(self, favorite: Int) -> Map<Int, Int> {
-  var steps = Map<Int, Int>()
-  steps[favorite] = 0
-  for at in reverse 0..=favorite {
-    so_far = steps.get(at) else continue
-    for easier in @lead_ups(at) {
-      steps[easier] = min(steps.get(easier) else @moves.size, so_far + 1)
-    }
-  }
-
-  steps.retain(
-    (at, _) => at != favorite and @suits(at) and (@moves[at].is_ticked or @is_prepared(at))
-  )
-  steps
+test "a tick is saved though its reply is lost, and can be undone" {
+  play(() => {
+    tab = Crew().olha.open_tab("/")
+    tab.click("Train at Lawn")
+    tab.set_network(:lost_reply(1))
+    tab.click("I can do Squat")
+    expect becomes_true(45s, () => tab.is_visible("Undo"))
+    expect tab.is_visible("All your next moves need something that this park doesn't have.")
+    tab.click("Undo")
+    expect ready(tab) == ["Squat"]
+  })
 }
 
-fn items(has_bar: Bool, has_rope: Bool) -> List<Equipment> {
-  Equipment.all.filter(item => (item is :high_bar and has_bar) or (item is :rope and has_rope))
+test "her open screen follows a new link, a corrected list and a removed park" {
+  play(() => {
+    Crew { coach, olha, ids } = Crew()
+    tab = olha.open_tab("/")
+    tab.click("Train at Obolon")
+    coach.send(Server.linking.link(ids["Squat"], ids["Row"]))
+    expect becomes_true(15s, () => ready(tab) == ["Hang", "Squat"])
+    coach.send(Server.park_upkeep.set_equipment(ids["Obolon"], :high_bar, false))
+    expect becomes_true(15s, () => ready(tab) == ["Squat"])
+
+    obolon = ParkDetails { name: "Obolon", directions: "" }
+    coach.send(Server.park_upkeep.remove(ids["Obolon"], Seen.of(obolon)))
+    expect becomes_true(15s, () => tab.is_visible("Where are you training today?"))
+    expect olha.send(Server.training.choose_park(ids["Obolon"])) fails e
+      and e.message == "That park is no longer listed."
+  })
 }
 
-// Every move is one of her favorites.
-fn DrawnCrew.plan(self) -> Plan {
-  var db = State {}, own = Progress { park_id: "park" }
-  for at, move in @moves {
-    details = details_of("{at}", items(move.needs_bar, move.needs_rope))
-    db.moves.insert("{at}", Move { details, lead_ups: @lead_ups(at).map(easier => "{easier}") })
-    _ = own.favorites.add("{at}")
-    if move.is_ticked { _ = own.ticks.add("{at}") }
-  }
-
-  obolon = ParkDetails { name: "Obolon", directions: "" }
-  db.parks.insert("park", Park { details: obolon, equipment: items(@has_bar, @has_rope) })
-  plan_for(db, own) else panic("she has a park")
-}
-
-test "a plan agrees with the model" (crew: DrawnCrew) {
-  found = crew.plan()
-  expect found.favorites.size == crew.moves.size
-  for at, drawn in crew.moves {
-    is_next = not drawn.is_ticked and crew.is_prepared(at)
-    expect found.ready.any(move => move.id == "{at}") == (is_next and crew.suits(at))
-    expect found.elsewhere.any(it => it.move.id == "{at}") == (is_next and not crew.suits(at))
-
-    favorite = found.favorites.first_where(it => it.move.id == "{at}") else panic("not listed")
-    expect (favorite.advice is :equipment_missing(_)) == not crew.suits(at)
-    if favorite.advice is :equipment_missing(swap) { expect_nearest(swap, crew.stand_ins(at)) }
-  }
-}
-
-fn expect_nearest(swap: Swap?, stand_ins: Map<Int, Int>) {
-  expect swap?.steps == stand_ins.values().min()
-  offered = swap else return
-  nearest = stand_ins.keys().filter(at => stand_ins[at] == offered.steps)
-  expect offered.moves.filter_map(move => move.id.to_int()).sorted() == nearest.sorted()
+test "an empty guide and a finished one are each explained" {
+  play(() => {
+    coach = new_coach()
+    coach.send(Server.training.choose_park(new_park(coach, "Lawn", [])))
+    expect coach.open_tab("/").is_visible("The coaches haven't added any moves yet.")
+    coach.send(Server.training.set_ticked(new_move(coach, "Squat"), true))
+    expect coach.open_tab("/").is_visible("You can do it all! Ask a coach for more.")
+  })
 }

@@ -36,7 +36,8 @@ pub view Shell(children: view()) in Layout {
     <header>
       <a class="brand" href="/"><img src="/logo.svg" alt=""/>"The Next Easier Move"</a>
       <nav>
-        <NavLink section="" icon={icons.waypoints} label="Moves"/>
+        <NavLink section="" icon={icons.sun} label="Today"/>
+        <NavLink section="moves" icon={icons.waypoints} label="Moves"/>
         <NavLink section="parks" icon={icons.trees} label="Parks"/>
         if @is_coach {
           <NavLink section="people" icon={icons.users} label="People"/>

@@ -30,7 +30,7 @@ view NewMoveScreen() at "/moves/new" in Shell {
     >
       <MoveFields move={edit @draft}/>
       <footer>
-        <button type="button" on.click={router.push("/")}>"Cancel"</button>
+        <button type="button" on.click={router.push("/moves")}>"Cancel"</button>
         <button class="primary">"Add the move"</button>
       </footer>
     </form>
@@ -49,7 +49,7 @@ view EditMoveScreen(id: Text) at "/moves/{id}/edit" in Shell {
     question = "Remove {@details.name}?"
     if await dialog.confirm(question, detail: detail, accept: "Remove", is_destructive: true) {
       await Server.coaching.remove_move(id, @decision.seen)
-      router.push("/")
+      router.push("/moves")
     }
   }
 

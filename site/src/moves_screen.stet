@@ -4,7 +4,7 @@ import ../../src/moves
 import ./layout { Shell }
 import ../../src/account
 
-view MovesScreen() at "/" in Shell {
+view MovesScreen() at "/moves" in Shell {
   live all_moves = await Server.moves.list()
   live is_coach = await Server.account.is_coach()
 

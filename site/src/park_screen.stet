@@ -8,6 +8,7 @@ import ../../src/parks { ShownPark }
 import ./equipment_views { EquipmentTile }
 import ./layout { Shell }
 import ./park_reports { History, LastCheck }
+import ./parks_screen { TrainHere }
 
 view ParkScreen(id: Text) at "/parks/{id}" in Shell {
   live park = await Server.parks.one(id)
@@ -20,7 +21,10 @@ view ParkScreen(id: Text) at "/parks/{id}" in Shell {
         <h1>{@park.details.name}</h1>
         <p>{@park.details.directions}</p>
       </hgroup>
-      <a class="button ghost" href="/parks/{id}/edit"><Icon name={icons.pencil}/>"Edit"</a>
+      <div class="row">
+        <a class="button ghost" href="/parks/{id}/edit"><Icon name={icons.pencil}/>"Edit"</a>
+        <TrainHere park={@park} class="primary"/>
+      </div>
     </header>
     <div class="with-aside">
       <EquipmentList park={@park}/>

@@ -1,6 +1,8 @@
 // All the parks.
 import icons { Icon }
+import router
 import ../../src/parks { ShownPark }
+import ../../src/training
 import ./equipment_views { ParkScene }
 import ./layout { Shell }
 import ./park_reports { LastCheck }
@@ -18,20 +20,38 @@ view ParksScreen() at "/parks" in Shell {
       </hgroup>
       <a class="button primary" href="/parks/new"><Icon name={icons.plus}/>"Add a park"</a>
     </header>
-    if @all_parks.is_empty() {
-      <p class="empty">"There are no parks yet. Add the one where you train."</p>
-    }
-    <ul class="cards">
-      for park in @all_parks { <ParkCard park={park}/> }
-    </ul>
+    <ParkCards parks={@all_parks}/>
   </main>
 }
 
-view ParkCard(park: ShownPark) {
-  <li class="card park-card">
-    <ParkScene items={park.equipment}/>
-    <h2><a class="covers-card" href="/parks/{park.id}">{park.details.name}</a></h2>
-    <p>{wording.equipment_list(park.equipment)}</p>
-    <footer class="muted"><LastCheck report={park.last_check}/></footer>
-  </li>
+pub view ParkCards(parks: [ShownPark]) {
+  if parks.is_empty() {
+    <p class="empty">"There are no parks yet. Add the one where you train."</p>
+  }
+  <ul class="cards">
+    for park in parks {
+      <li class="card park-card">
+        <ParkScene items={park.equipment}/>
+        <h2><a class="covers-card" href="/parks/{park.id}">{park.details.name}</a></h2>
+        <p>{wording.equipment_list(park.equipment)}</p>
+        <footer class="row">
+          <span class="muted"><LastCheck report={park.last_check}/></span>
+          <TrainHere park={park} class="end"/>
+        </footer>
+      </li>
+    }
+  </ul>
+}
+
+pub view TrainHere(park: ShownPark, ...button) {
+  <button
+    aria-label="Train at {park.details.name}"
+    on.click={
+      await Server.training.choose_park(park.id)
+      router.push("/")
+    }
+    ...
+  >
+    "Train here"
+  </button>
 }
