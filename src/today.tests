@@ -95,3 +95,58 @@ test "an empty guide and a finished one are each explained" {
     expect coach.open_tab("/").is_visible("You can do it all! Ask a coach for more.")
   })
 }
+
+fn favorite_advice(tab: BrowserTab) -> List<Text> {
+  tab.texts(css(".favorite :is(.missing, .advice, .swap a, .badge)"))
+}
+
+test "a favorite gives way to the nearest easier move that she can do at each park" {
+  play(() => {
+    Crew { olha, ids, .. } = Crew()
+    olha.send(Server.training.set_favorite(ids["Muscle-up"], true))
+    olha.send(Server.training.tick_all([ids["Hang"], ids["Row"]]))
+    tab = olha.open_tab("/")
+    tab.click("Train at Obolon")
+    expect favorite_advice(tab)
+      == ["No rings here", "Do this instead, 1 step easier", "Pull-up", "Ready to try"]
+    expect tab.texts(css(".favorite .park-links")) == ["Possible at Hydropark"]
+
+    change_park(tab, "Podil")
+    expect favorite_advice(tab)
+      == ["No high bar here", "No rings here", "Do this instead, 2 steps easier", "Row", "Can do"]
+    change_park(tab, "Lawn")
+    expect favorite_advice(tab).last() == "No easier move suits both you and this park."
+
+    change_park(tab, "Hydropark")
+    expect favorite_advice(tab) == ["Tick first: Pull-up"]
+    tab.click("I can do Pull-up")
+    expect favorite_advice(tab) == ["This park has all that it needs."]
+  })
+}
+
+test "of two easier moves that are just as near, the one that she can do comes first" {
+  play(() => {
+    Crew { olha, ids, .. } = Crew()
+    olha.send(Server.training.set_favorite(ids["Muscle-up"], true))
+    olha.send(Server.training.set_favorite(ids["Pull-up"], true))
+    olha.send(Server.training.set_ticked(ids["Row"], true))
+    tab = olha.open_tab("/")
+    tab.click("Train at Obolon")
+    expect tab.texts(css(".swap a")) == ["Row", "Hang"] and tab.is_visible("Tick first: Hang")
+
+    tab.click("Favorite Muscle-up")
+    expect tab.texts(css(".favorite h3")) == ["Pull-up"]
+  })
+}
+
+test "of two that she can do, the harder comes first" {
+  play(() => {
+    Crew { coach, olha, ids } = Crew()
+    coach.send(Server.linking.link(ids["Hang"], ids["Muscle-up"]))
+    olha.send(Server.training.set_favorite(ids["Muscle-up"], true))
+    olha.send(Server.training.tick_all([ids["Hang"], ids["Pull-up"]]))
+    tab = olha.open_tab("/")
+    tab.click("Train at Obolon")
+    expect tab.texts(css(".swap a")) == ["Pull-up", "Hang"]
+  })
+}

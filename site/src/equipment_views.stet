@@ -42,15 +42,19 @@ pub view EquipmentPicture(item: Equipment) {
   </svg>
 }
 
-// What a move needs, with a mark on whatever the park lacks.
-pub view Needs(needs: [Equipment], missing: [Equipment] = []) {
+// What a move needs.
+pub view Needs(needs: [Equipment]) {
   <ul class="needs" aria-label="Equipment needed">
     if needs.is_empty() { <li>"No equipment"</li> }
-    for item in needs key item {
-      <li class.missing={missing.has(item)}>
-        <EquipmentPicture item={item}/>
-        if missing.has(item) { "No {item.label.lower_ascii()} here" } else { {item.label} }
-      </li>
+    for item in needs key item { <li><EquipmentPicture item={item}/>{item.label}</li> }
+  </ul>
+}
+
+// What today's park lacks for a move.
+pub view Missing(items: [Equipment]) {
+  <ul class="needs" aria-label="Equipment missing">
+    for item in items key item {
+      <li class="missing"><EquipmentPicture item={item}/>"No {item.label.lower_ascii()} here"</li>
     }
   </ul>
 }

@@ -17,6 +17,8 @@
 @media (min-width: 56rem) {
   .banner { --scene-height: 8.5rem; grid-template-columns: minmax(0, 5fr) minmax(0, 6fr) }
   .banner-words { padding: 1.5rem 0 1.4rem 1.75rem; border-bottom: 0.6rem solid var(--deep-blue) }
+  .plan { grid-template-rows: auto 1fr }
+  .beside { grid-row: span 2 }
 }
 
 .ready-card { border-inline-start: 4px solid var(--yellow) }

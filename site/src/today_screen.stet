@@ -6,7 +6,8 @@ import ../../src/outlook { ShownMove }
 import ../../src/parks { ShownPark }
 import ../../src/today { Elsewhere, Plan }
 import ../../src/training
-import ./equipment_views { Needs, ParkScene }
+import ./equipment_views { Missing, Needs, ParkScene }
+import ./favorites { Favorites }
 import ./layout { Shell }
 import ./move_views { ParkLinks, Star }
 import ./park_reports { LastCheck }
@@ -21,8 +22,14 @@ view TodayScreen() at "/" in Shell {
   <main class="flow">
     if @plan is some(plan) {
       <ParkBanner park={plan.park} all_parks={@all_parks}/>
-      <div class="with-aside">
+      if not plan.favorites.is_empty() {
+        <a class="button narrow-only" href="#favorites">
+          <Icon name={icons.star}/>"Skip to your favorites"
+        </a>
+      }
+      <div class="with-aside plan">
         <ReadyMoves plan={plan}/>
+        <aside class="beside"><Favorites favorites={plan.favorites}/></aside>
         if not plan.elsewhere.is_empty() { <OtherParks waiting={plan.elsewhere}/> }
       </div>
     } else {
@@ -97,7 +104,14 @@ view ReadyCard(move: ShownMove) {
     <p class="muted">"{move.family.label} · {move.goal}"</p>
     <footer class="row">
       <Needs needs={move.needs}/>
-      <button class="end" aria-label="I can do {move.name}" on.click={tick(move.id, move.name)}>
+      <button
+        class="end"
+        aria-label="I can do {move.name}"
+        on.click={
+          await Server.training.set_ticked(move.id, true)
+          offer_undo(move.id, move.name)
+        }
+      >
         <Icon name={icons.check}/>"I can do it"
       </button>
     </footer>
@@ -105,10 +119,9 @@ view ReadyCard(move: ShownMove) {
 }
 
 // This is outside the card, which goes as soon as its move is ticked.
-action tick(move_id: Text, name: Text) {
-  skip if running for move_id
+action offer_undo(move_id: Text, name: Text) {
+  overlap if running
 
-  await Server.training.set_ticked(move_id, true)
   if await toasts.show_with_button("{name} is ticked.", "Undo", kind: :success) {
     await Server.training.set_ticked(move_id, false)
   }
@@ -127,7 +140,7 @@ view OtherParks(waiting: [Elsewhere]) {
             <h3><a href="/moves/{entry.move.id}">{entry.move.name}</a></h3>
             <ParkLinks parks={entry.parks}/>
           </div>
-          <Needs needs={entry.move.missing} missing={entry.move.missing}/>
+          <Missing items={entry.move.missing}/>
         </li>
       }
     </ul>
