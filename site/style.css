@@ -51,6 +51,23 @@ main { overflow-wrap: break-word }
 .star[aria-pressed=true] svg { color: light-dark(#b57f00, var(--yellow)); fill: var(--yellow) }
 .badge.ready { background: var(--yellow); color: #2b2200 }
 
+.families { display: grid; grid-auto-columns: minmax(0, 1fr); grid-auto-flow: column; gap: 0.35rem; border: 0; box-shadow: none }
+.families [role=tab] {
+  display: grid;
+  grid-template-columns: minmax(0, 1fr);
+  justify-items: center;
+  gap: 0.15rem;
+  height: auto;
+  margin: 0;
+  padding: 0.6rem 0.2rem;
+  border: 2px solid var(--border);
+  border-radius: var(--radius);
+  box-shadow: none;
+  font-size: clamp(0.85rem, 2.5vw, 1.05rem);
+}
+.families [aria-selected=true] { border-color: var(--primary); background: var(--tint) }
+.families progress { width: 75%; height: 0.3rem }
+
 .goal-card { display: grid; gap: 0.9rem; padding: 1.25rem; border-radius: var(--radius); background: var(--tint) }
 .goal-card .goal { font-size: 1.5rem; font-weight: 700 }
 .instructions { max-width: 60ch; font-size: 1.05rem; line-height: 1.6; white-space: pre-line }

@@ -1,6 +1,7 @@
 // Scenes run the real main on a simulated network, disk and clock.
 import server/scenarios
-import ./account { joined }  // so that stet eval has it
+import ./account { joined }        // so that stet eval has it
+import ./crew { seasoned_member }  // the same, for screenshots
 
 // Starts the server and runs a scene.
 pub fn play(scene: fn()) {

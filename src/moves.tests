@@ -1,9 +1,10 @@
-import test_tabs { css, open_tab }
+import test_tabs { BrowserTab, css, open_tab }
 import server/scenarios { anonymous }
 import ./account { join_by_form, joined }
 import ./crew { new_coach, new_move, new_park }
 import ./main { play }
 import ./training
+import ./coaching
 
 with scenarios
 
@@ -32,6 +33,7 @@ test "a move shows its neighbors, where she stands with each, and the parks for 
     expect tab.texts(css(".easier :is(a, .badge)"))
       == ["Hang", "Ready to try", "Row", "Needs low bar"]
     expect tab.texts(css(".harder :is(a, .badge)")) == ["Muscle-up", "Lead-ups first"]
+    expect tab.is_visible("Pull, level 2")
     expect tab.texts(css(".park-links a")) == ["Hydropark"]
     expect not tab.is_visible("Unlink Hang") and not tab.is_visible("Add an easier move")
   })
@@ -85,7 +87,63 @@ test "a coach links a move both ways, is told of a circle, and unlinks it" with 
   })
 }
 
-fn pick(tab: test_tabs.BrowserTab, field: Str, typed: Str) {
+fn pick(tab: BrowserTab, field: Str, typed: Str) {
   tab.type(field, typed)
   tab.press("enter")
+}
+
+// Olha's map of the starter guide, at a park that has only a high bar.
+fn starter_map() -> BrowserTab {
+  olha = joined("olha")
+  new_coach().send(Server.coaching.load_starter_guide())
+  olha.send(Server.training.choose_park(new_park(olha, "Obolon", [:high_bar])))
+  olha.open_tab("/moves")
+}
+
+test "a tick on the map lights up what comes next, and counts toward its family" with test_tabs {
+  play(() => {
+    tab = starter_map()
+    expect tab.texts(css(".node.ready a")) == ["Dead hang"]
+    expect tab.texts(css(".node.lacks_equipment a")) == ["Incline row"]
+
+    tab.click("I can do Dead hang")
+    expect tab.texts(css(".node.ticked a")) == ["Dead hang"]
+    expect tab.texts(css(".node.ready a")) == ["Scapular pull"]
+    expect tab.texts(css(".families small"))
+      == ["1 of 11", "0 of 10", "0 of 10", "0 of 8", "0 of 7"]
+
+    // The core's map borrows two pulls, one of which is the hang.
+    tab.click(css(".families strong", text: "Core"))
+    expect tab.count(css(".node")) == 12 and tab.texts(css(".node small")) == ["Pull", "Pull"]
+    expect tab.count(css(".lines path")) == 12 and tab.count(css(".lines .done")) == 1
+  })
+}
+
+test "a line runs from a lead-up down to its move, on a phone too" with test_tabs {
+  play(() => {
+    coach = new_coach()
+    _ = new_move(coach, "Pull-up", after: [new_move(coach, "Hang"), new_move(coach, "Row")])
+    tab = coach.open_tab("/moves")
+    tab.resize(360, 800)
+    [hang, _, pull_up] = tab.bounding_boxes(css(".node")) else panic("there are three moves")
+    line = tab.bounding_boxes(css(".lines path"))[0]
+    expect is_near(line.x, hang.x + hang.width / 2.0) and is_near(line.y, hang.y + hang.height)
+    expect is_near(line.x + line.width, pull_up.x + pull_up.width / 2.0)
+    expect is_near(line.y + line.height, pull_up.y)
+    expect not tab.overflows_horizontally(css("html"))
+  })
+}
+
+fn is_near(a: F64, b: F64) -> Bool { (a - b).abs() < 2.0 }
+
+test "a search finds moves of every family, by name or by equipment" with test_tabs {
+  play(() => {
+    tab = starter_map()
+    tab.type("Search", "NEGATIVE ")
+    expect tab.texts(css(".results h3")) == ["Negative dip", "Negative pull-up"]
+    tab.type("Search", "parallettes")
+    expect tab.texts(css(".results h3")) == ["Elbow lever", "Tuck sit", "L-sit"]
+    tab.type("Search", "backflip")
+    expect tab.is_visible("No move matches that.")
+  })
 }

@@ -19,7 +19,9 @@ view MoveScreen(id: Text) at "/moves/{id}" in Shell {
       <hgroup>
         <h1>{@move.name}</h1>
         <p class="row">
-          <span class="level">"{@move.family.label}, level {@move.level}"</span>
+          <a class="level" href="/moves?family={@move.family.name}">
+            "{@move.family.label}, level {@move.level}"
+          </a>
           <StandingBadge move={@move}/>
         </p>
       </hgroup>

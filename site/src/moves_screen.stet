@@ -1,26 +1,99 @@
-// The whole guide.
+// The whole guide, as a map of each family or as the results of a search.
+import icons { Icon }
+import text_search
+import widgets/tabs
+import ../../share/family { Family }
+import ../../src/account
 import ../../src/coaching
 import ../../src/moves
+import ../../src/outlook { ShownMove }
 import ./layout { Shell }
-import ../../src/account
+import ./move_map { Legend, MoveMap }
+import ./move_views { StandingBadge, Star, TickBox }
+import ./wording
 
-view MovesScreen() at "/moves" in Shell {
-  live all_moves = await Server.moves.list()
+view MovesScreen(edit family: Family = :pull, edit search: Text = "") at "/moves" in Shell {
+  live guide = await Server.moves.list()
   live is_coach = await Server.account.is_coach()
 
   <title>"Moves"</title>
   <main class="flow">
     <header>
-      <h1>"Moves"</h1>
-      if @is_coach { <a class="button primary" href="/moves/new">"Add a move"</a> }
+      <hgroup>
+        <h1>"Moves"</h1>
+        <p>"Tick what you can do, and follow the lines down. Only you see your ticks."</p>
+      </hgroup>
+      <div class="row">
+        <div>
+          <input
+            type="search"
+            aria-label="Search"
+            placeholder="Move or equipment"
+            value={edit @search}
+          />
+        </div>
+        if @is_coach {
+          <a class="button primary" href="/moves/new"><Icon name={icons.plus}/>"Add a move"</a>
+        }
+      </div>
     </header>
-    if @all_moves.is_empty() { <EmptyGuide is_coach={@is_coach}/> }
-    <ul class="list">
-      for move in @all_moves {
-        <li><a href="/moves/{move.id}">{move.name}</a></li>
-      }
-    </ul>
+    if @guide.is_empty() {
+      <EmptyGuide is_coach={@is_coach}/>
+    } else if @search.is_blank() {
+      <FamilyTabs guide={@guide} chosen={edit @family}/>
+    } else {
+      <SearchResults guide={@guide} search={@search.trim()}/>
+    }
   </main>
+}
+
+view FamilyTabs(guide: [ShownMove], edit chosen: Family) {
+  <tabs.Tabs
+    id="families"
+    class="families"
+    aria-label="Families"
+    items={Family.all}
+    selected={@chosen}
+    on.select={@chosen = value}
+  >
+    view label(tab) {
+      members = guide.filter(move => move.family == tab)
+      ticked = members.count(move => move.standing is :ticked)
+      <strong>{tab.label}</strong>
+      <small>"{ticked} of {members.size}"</small>
+      <progress aria-hidden="true" value={ticked} max={max(members.size, 1)}></progress>
+    }
+  </tabs.Tabs>
+  <tabs.Panel id="families" class="stack">
+    if guide.any(move => move.family == @chosen) {
+      <Legend/>
+      <MoveMap guide={guide} family={@chosen}/>
+    } else {
+      <p class="empty">"This family has no moves yet."</p>
+    }
+  </tabs.Panel>
+}
+
+view SearchResults(guide: [ShownMove], search: Str) {
+  live found = guide.filter(move => {
+    text_search.contains(move.name, search)
+      or text_search.contains(wording.equipment_list(move.needs), search)
+  })
+
+  if @found.is_empty() { <p class="empty">"No move matches that."</p> }
+  <ul class="list results">
+    for move in @found {
+      <li>
+        <TickBox move={move}/>
+        <div>
+          <h3><a href="/moves/{move.id}">{move.name}</a></h3>
+          <small>"{move.family.label} · {wording.equipment_list(move.needs)}"</small>
+        </div>
+        <StandingBadge move={move}/>
+        <Star move={move}/>
+      </li>
+    }
+  </ul>
 }
 
 view EmptyGuide(is_coach: Bool) {

@@ -1,0 +1,94 @@
+// One family's moves as a map, on which a member ticks and stars them.
+import ../../share/family { Family }
+import ../../src/advice { Standing }
+import ../../src/outlook { ShownMove }
+import ./equipment_views { EquipmentPicture }
+import ./map_layout { Node, Spot }
+import ./move_views { StandingBadge, Star, TickBox }
+
+// These are in pixels. The columns stretch to fit the screen, between their two limits.
+const node_height = 78
+const row_gap = 36
+const row_height = node_height + row_gap
+const min_column_width = 108.0
+const max_column_width = 210.0
+
+pub view MoveMap(guide: [ShownMove], family: Family) {
+  live layout = map_layout.arrange(guide, family)
+  live height = @layout.rows * row_height - row_gap
+
+  <div class="map-frame">
+    <div
+      class="map"
+      style.height="{@height}px"
+      style.min-width="{@layout.columns * min_column_width}px"
+      style.max-width="{@layout.columns * max_column_width}px"
+    >
+      <svg class="lines" viewBox="0 0 100 {@height}" preserveAspectRatio="none" aria-hidden="true">
+        for line in @layout.lines key (line.easier, line.harder) {
+          <path class.done={line.is_done} d={path_through(line.spots, @layout.columns)}/>
+        }
+      </svg>
+      for node in @layout.nodes key node.move.id {
+        <MapNode node={node} columns={@layout.columns} is_guest={node.move.family != family}/>
+      }
+    </div>
+  </div>
+}
+
+view MapNode(node: Node, columns: F64, is_guest: Bool) {
+  live move = node.move
+
+  <div
+    class="node {@move.standing.name}"
+    style.top="{node.spot.row * row_height}px"
+    style.left="{percent_across(node.spot, columns)}%"
+    style.width="{92.0 / columns}%"
+    style.height="{node_height}px"
+  >
+    <a href="/moves/{@move.id}">{@move.name}</a>
+    <span class="sr-only"><StandingBadge move={@move}/></span>
+    <div class="controls">
+      <label><TickBox move={@move}/></label>
+      <span class="pictures">
+        if is_guest {
+          <small>{@move.family.label}</small>
+        } else {
+          for item in @move.needs key item { <EquipmentPicture item={item}/> }
+        }
+      </span>
+      <Star move={@move}/>
+    </div>
+  </div>
+}
+
+fn percent_across(spot: Spot, columns: F64) -> F64 { 50.0 + 100.0 * spot.x / columns }
+
+// A line curves in the gaps between rows, and goes straight down through any row that it crosses.
+fn path_through(spots: [Spot], columns: F64) -> Text {
+  var path = ""
+  for i in 1..spots.size {
+    (from, to) = (percent_across(spots[i - 1], columns), percent_across(spots[i], columns))
+    bottom = spots[i].row * row_height
+    (top, middle) = (bottom - row_gap, bottom - row_gap / 2)
+    path.add(if i == 1 { "M" } else { "L" })
+    path.add("{from} {top}C{from} {middle} {to} {middle} {to} {bottom}")
+  }
+
+  path
+}
+
+table legend_label(standing: Standing) -> Str {
+  :ticked          => "Can do"
+  :ready           => "Ready to try"
+  :lacks_equipment => "Needs equipment"
+  :lacks_lead_ups  => "Lead-ups first"
+}
+
+pub view Legend() {
+  <div class="row legend">
+    for standing in Standing.all {
+      <small><span class="swatch {standing.name}"></span>{legend_label(standing)}</small>
+    }
+  </div>
+}
