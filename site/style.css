@@ -9,6 +9,8 @@
   --blue: #1857c4;
   --deep-blue: #0f3a86;
   --yellow: #ffd23f;
+  --ready-edge: light-dark(#ecc84e, #7d6412);
+  --ready-tint: light-dark(#fffbea, #221d0b);
   --tint: color-mix(in srgb, var(--primary) 9%, var(--background));
 }
 
@@ -17,6 +19,7 @@ h2 { font-size: 1.2rem; font-weight: 700 }
 h3 { font-size: 1.05rem; font-weight: 700 }
 h3 a { color: inherit; text-decoration: none }
 h3 a:hover { text-decoration: underline }
+.stack > h2, .cards :is(h2, h3) { margin: 0 }
 main { overflow-wrap: break-word }
 
 .brand img { width: 1.9rem; height: 1.9rem }
@@ -47,7 +50,7 @@ main { overflow-wrap: break-word }
 .park-card { overflow: hidden }
 .park-card .park-scene { margin: -1rem -1rem 0.4rem }
 
-.star { color: var(--muted-foreground) }
+.star { background: none; color: var(--muted-foreground) }
 .star[aria-pressed=true] svg { color: light-dark(#b57f00, var(--yellow)); fill: var(--yellow) }
 .badge.ready { background: var(--yellow); color: #2b2200 }
 
@@ -72,9 +75,10 @@ main { overflow-wrap: break-word }
 .goal-card .goal { font-size: 1.5rem; font-weight: 700 }
 .instructions { max-width: 60ch; font-size: 1.05rem; line-height: 1.6; white-space: pre-line }
 .park-links { font-size: 0.9rem }
+.list > li > input { align-self: center; margin-block: 0 }
 .roomy { gap: 2rem }
 
-.tiles { display: grid; grid-template-columns: repeat(auto-fill, minmax(8.5rem, 1fr)); gap: 0.6rem }
+.tiles { display: grid; grid-template-columns: repeat(auto-fill, minmax(9.5rem, 1fr)); gap: 0.6rem }
 
 .sign-in { width: 100%; max-width: 24rem; margin-inline: auto }
 .signed-out { visibility: hidden }

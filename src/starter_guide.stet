@@ -238,7 +238,7 @@ pub const starter_moves: List<StarterMove> = [
     name: "Dragon flag",
     family: :core,
     needs: [:bench],
-    after: ["Decline sit-up", "Hollow hold"],
+    after: ["Decline sit-up", "Wall bar leg raise"],
     goal: "3 slow reps",
     instructions: "Grip the bench behind your head and rise onto your shoulder blades, not your neck. Lower in one straight line.",
   },

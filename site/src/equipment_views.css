@@ -18,7 +18,7 @@
   margin: 0;
   padding: 0.15rem 0.55rem;
   border-radius: 0.5rem;
-  background: var(--muted);
+  background: color-mix(in srgb, var(--foreground) 6%, transparent);
   font-size: 0.82rem;
 }
 
@@ -42,6 +42,8 @@
   min-width: 0;
   height: auto;
 }
+.crowded { flex-wrap: wrap; align-content: end; row-gap: 0.2rem }
+.park-scene.crowded > :global(svg) { flex-basis: 12.5%; max-height: calc(var(--scene-height, 6rem) * 0.4) }
 .tree { color: #5b8be0; stroke-width: 1; translate: 0 8% }
 
 .equipment-tile {

@@ -61,7 +61,7 @@ pub view Missing(items: [Equipment]) {
 
 // A park's equipment, standing side by side between two trees.
 pub view ParkScene(items: [Equipment]) {
-  <div class="park-scene" aria-hidden="true">
+  <div class="park-scene" class.crowded={items.size > 8} aria-hidden="true">
     <Icon class="tree" name={icons.tree_deciduous}/>
     for item in items key item { <EquipmentPicture item={item}/> }
     <Icon class="tree" name={icons.tree_pine}/>

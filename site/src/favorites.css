@@ -7,4 +7,5 @@
   background: var(--tint);
 }
 .swap > div { display: grid; gap: 0.15rem }
+.swap :global(.badge.primary) { background: var(--background) }
 .swap-name { font-size: 1.1rem; font-weight: 700 }

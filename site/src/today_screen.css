@@ -11,7 +11,7 @@
 .banner-words { display: grid; gap: 0.25rem; padding: 1.1rem 1.25rem 0 }
 .banner :global(small), .banner-words a { color: #e3edff }
 .banner-words a { text-decoration: underline }
-.banner h1 { min-width: 0 }
+.banner h1 { min-width: 0; margin-inline-end: 0.5rem }
 .change-park { background: var(--yellow); color: #2b2200 }
 
 @media (min-width: 56rem) {
@@ -21,4 +21,7 @@
   .beside { grid-row: span 2 }
 }
 
-.ready-card { border-inline-start: 4px solid var(--yellow) }
+.plan { padding-top: 0.75rem }
+.ready-card { border-color: var(--ready-edge); background: var(--ready-tint) }
+.ready-card footer button { border: 1px solid var(--ready-edge); background: var(--background) }
+.tally a { white-space: nowrap }
