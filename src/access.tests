@@ -17,7 +17,7 @@ test "each route keeps users apart" with scenarios {
     :shared("/_calls/reset/*"),
     :shared("/_calls/moves/*"),
     :shared("/_calls/parks/*"),
-    :shared_reply("/_calls/today/plan"),  // It names the crew's moves and parks.
+    :shared_reply("/_calls/today/*"),  // They name the crew's moves and parks.
     :shared_input("/_calls/training/*", "park_id"),
     :shared_input("/_calls/training/*", "move_id"),
     :shared_input("/_calls/training/*", "move_ids"),

@@ -105,6 +105,7 @@ test "a tick on the map lights up what comes next, and counts toward its family"
     tab = starter_map()
     expect tab.texts(css(".node.ready a")) == ["Dead hang"]
     expect tab.texts(css(".node.lacks_equipment a")) == ["Incline row"]
+    expect tab.is_visible("Ready to try at Obolon")
 
     tab.click("I can do Dead hang")
     expect tab.texts(css(".node.ticked a")) == ["Dead hang"]

@@ -1,7 +1,7 @@
 // A member's plan for the park that she has chosen.
 import server/backend { User }
 import ./access
-import ./advice { Nearest }
+import ./advice { Nearest, Visit }
 import ./outlook { Outlook, ShownMove }
 import ./parks { ParkLink, ShownPark }
 import ./progress { Progress }
@@ -26,6 +26,22 @@ pub data Plan {
 }
 
 export query plan(user: User, db: State) -> Plan? { plan_for(db, access.own_progress(db, user)) }
+
+// How many new moves she's ready to try at each park, by its id.
+export query ready_counts(user: User, db: State) -> Map<Text, Int> {
+  var visit = Visit { guide: db.guide(), ticks: access.own_progress(db, user).ticks, equipment: [] }
+  var counts = Map<Text, Int>()
+  for row in db.parks.all() {
+    visit.equipment = row.value().equipment
+    counts[row.key()] = visit.ready_to_try().size
+  }
+
+  counts
+}
+
+export query park_name(user: User, db: State) -> Text? {
+  db.parks.get(try access.own_progress(db, user).park_id)?.details.name
+}
 
 // It's none if she hasn't chosen a park, or if hers has been removed.
 pub fn plan_for(db: State, own: Progress) -> Plan? {

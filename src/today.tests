@@ -150,3 +150,14 @@ test "of two that she can do, the harder comes first" {
     expect tab.texts(css(".swap a")) == ["Pull-up", "Hang"]
   })
 }
+
+test "each park says how many new moves it has for her" {
+  play(() => {
+    Crew { olha, ids, .. } = Crew()
+    olha.send(Server.training.tick_all([ids["Squat"], ids["Pull-up"]]))
+    expect olha.open_tab(each("/", "/parks")).texts(css(".park-card :is(h2, .badge)")) == [
+      "Hydropark", "3 new moves for you", "Lawn", "0 new moves for you",
+      "Obolon", "2 new moves for you", "Podil", "1 new move for you",
+    ]
+  })
+}

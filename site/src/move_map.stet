@@ -2,6 +2,7 @@
 import ../../share/family { Family }
 import ../../src/advice { Standing }
 import ../../src/outlook { ShownMove }
+import ../../src/today
 import ./equipment_views { EquipmentPicture }
 import ./map_layout { Node, Spot }
 import ./move_views { StandingBadge, Star, TickBox }
@@ -86,9 +87,16 @@ table legend_label(standing: Standing) -> Str {
 }
 
 pub view Legend() {
+  live park_name = Server.today.park_name()
+
   <div class="row legend">
     for standing in Standing.all {
-      <small><span class="swatch {standing.name}"></span>{legend_label(standing)}</small>
+      <small>
+        <span class="swatch {standing.name}"></span>
+        {legend_label(standing)} if standing is :ready and @park_name is some(some(name)) {
+          " at {name}"
+        }
+      </small>
     }
   </div>
 }

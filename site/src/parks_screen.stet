@@ -2,6 +2,7 @@
 import icons { Icon }
 import router
 import ../../src/parks { ShownPark }
+import ../../src/today
 import ../../src/training
 import ./equipment_views { ParkScene }
 import ./layout { Shell }
@@ -10,6 +11,7 @@ import ./wording
 
 view ParksScreen() at "/parks" in Shell {
   live all_parks = await Server.parks.list()
+  live ready_counts = await Server.today.ready_counts()
 
   <title>"Parks"</title>
   <main class="flow">
@@ -20,11 +22,11 @@ view ParksScreen() at "/parks" in Shell {
       </hgroup>
       <a class="button primary" href="/parks/new"><Icon name={icons.plus}/>"Add a park"</a>
     </header>
-    <ParkCards parks={@all_parks}/>
+    <ParkCards parks={@all_parks} ready_counts={@ready_counts}/>
   </main>
 }
 
-pub view ParkCards(parks: [ShownPark]) {
+pub view ParkCards(parks: [ShownPark], ready_counts: Map<Text, Int>) {
   if parks.is_empty() {
     <p class="empty">"There are no parks yet. Add the one where you train."</p>
   }
@@ -33,6 +35,12 @@ pub view ParkCards(parks: [ShownPark]) {
       <li class="card park-card">
         <ParkScene items={park.equipment}/>
         <h2><a class="covers-card" href="/parks/{park.id}">{park.details.name}</a></h2>
+        count = ready_counts.get(park.id) else 0
+        <div>
+          <span class="badge" class.ready={count > 0}>
+            "{count.with_noun("new move", "new moves")} for you"
+          </span>
+        </div>
         <p>{wording.equipment_list(park.equipment)}</p>
         <footer class="row">
           <span class="muted"><LastCheck report={park.last_check}/></span>

@@ -17,6 +17,7 @@ import ./wording
 view TodayScreen() at "/" in Shell {
   live plan = await Server.today.plan()
   live all_parks = await Server.parks.list()
+  live ready_counts = await Server.today.ready_counts()
 
   <title>"Today"</title>
   <main class="flow">
@@ -40,7 +41,7 @@ view TodayScreen() at "/" in Shell {
         </hgroup>
         <a class="button" href="/parks/new"><Icon name={icons.plus}/>"Add a park"</a>
       </header>
-      <ParkCards parks={@all_parks}/>
+      <ParkCards parks={@all_parks} ready_counts={@ready_counts}/>
     }
   </main>
 }
