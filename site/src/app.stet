@@ -12,8 +12,8 @@ import ./park_screen
 import ./parks_screen
 import ./people_screen
 import ./reset_screens
-import ./sign_in { SignInForm }
 import ./today_screen
+import ./welcome { Welcome }
 
 const config = site.Config {}
 
@@ -22,7 +22,7 @@ const config = site.Config {}
 view ErrorPage(error: CallError) at else in Layout {
   // If a session has just ended, the layout is already offering a sign-in.
   if error.kind is :signed_out and not Server.session_ended {
-    <SignInForm/>
+    <Welcome/>
   } else {
     <main class="flow narrow">
       <h1>{error.message}</h1>
