@@ -50,6 +50,13 @@ pub fn park_to_remove(db: State, user: User, id: Str) -> Park {
 
 // This is the only way to look inside a saved Progress, and no role gets past it.
 pub fn own_progress(db: State, user: User) -> Progress {
+  claim if db.progress.row(user.id) is some(row)
+      and row.read(private_rows.read_as(user.id)) is some(own) {
+    identical(result, own)
+  } else {
+    result.ticks.size == 0 and result.favorites.size == 0 and result.park_id is none
+  }
+
   stored = db.progress.get(user.id) else return Progress {}
   stored.read(private_rows.read_as(user.id)) else Progress {}
 }

@@ -41,7 +41,7 @@ pub fn Visit.ready_to_try(self) -> List<Text> {
 }
 
 // Whether a move may take a favorite's place.
-fn Visit.can_offer(self, id: Str) -> Bool {
+pub fn Visit.can_offer(self, id: Str) -> Bool {
   claim result
     == (@guide.get(id) is some(move)
       and (@ticks.has(id) or (every easier in move.lead_ups { @ticks.has(easier) }))

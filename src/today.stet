@@ -2,7 +2,9 @@
 import server/backend { User }
 import ./access
 import ./advice { Nearest, Visit }
+import ./guide { Guide }
 import ./outlook { Outlook, ShownMove }
+import ./park { Park }
 import ./parks { ParkLink, ShownPark }
 import ./progress { Progress }
 import ./state { State }
@@ -29,11 +31,14 @@ export query plan(user: User, db: State) -> Plan? { plan_for(db, access.own_prog
 
 // How many new moves she's ready to try at each park, by its id.
 export query ready_counts(user: User, db: State) -> Map<Text, Int> {
-  var visit = Visit { guide: db.guide(), ticks: access.own_progress(db, user).ticks, equipment: [] }
-  var counts = Map<Text, Int>()
-  for row in db.parks.all() {
-    visit.equipment = row.value().equipment
-    counts[row.key()] = visit.ready_to_try().size
+  count_ready(db.guide(), access.own_progress(db, user).ticks, db.parks.all().to_map())
+}
+
+fn count_ready(guide: Guide, ticks: Set<Text>, all_parks: Map<Text, Park>) -> Map<Text, Int> {
+  var visit = Visit { guide, ticks, equipment: [] }, counts = Map<Text, Int>()
+  for id, saved in all_parks {
+    visit.equipment = saved.equipment
+    counts[id] = visit.ready_to_try().size
   }
 
   counts
@@ -45,6 +50,24 @@ export query park_name(user: User, db: State) -> Text? {
 
 // It's none if she hasn't chosen a park, or if hers has been removed.
 pub fn plan_for(db: State, own: Progress) -> Plan? {
+  claim (result is not none) == (own.park_id is some(id) and db.parks.row(id) is not none)
+
+  // She's shown every new move that suits her, and no other.
+  claim if result is some(made) {
+    every id: Text {
+      (any move in made.ready { move.id == id }) == (suits(db, own, id) and not own.ticks.has(id))
+    }
+  }
+
+  // A favorite never gives way to a move that she isn't ready for, or to bars that aren't there.
+  claim if result is some(made) {
+    every favorite in made.favorites {
+      if favorite.advice is :equipment_missing(some(swap)) {
+        every move in swap.moves { suits(db, own, move.id) }
+      }
+    }
+  }
+
   park_id = try own.park_id
   chosen = try db.parks.get(park_id)
   mine = Outlook(db, own)
@@ -65,7 +88,21 @@ pub fn plan_for(db: State, own: Progress) -> Plan? {
   }
 }
 
+// By the saved rows, her park has all that the move needs, and she has ticked either it or all of
+// its direct lead-ups.
+spec fn suits(db: State, own: Progress, id: Text) -> Bool {
+  own.park_id is some(park_id)
+    and db.parks.row(park_id) is some(chosen)
+    and db.moves.row(id) is some(move)
+    and (every item in move.details.needs { chosen.equipment.has(item) })
+    and (own.ticks.has(id) or (every easier in move.lead_ups { own.ticks.has(easier) }))
+}
+
 fn advice_for(mine: Outlook, favorite: ShownMove) -> FavoriteAdvice {
+  claim if result is :equipment_missing(some(swap)) {
+    every move in swap.moves { mine.visit.can_offer(move.id) }
+  }
+
   if not favorite.missing.is_empty() {
     nearest = mine.visit.nearest_easier(favorite.id)
     return :equipment_missing(nearest.map(found => swap_for(mine, found)))
