@@ -80,3 +80,11 @@ fn expect_nearest(swap: Swap?, stand_ins: Map<Int, Int>) {
   nearest = stand_ins.keys().filter(at => stand_ins[at] == offered.steps)
   expect offered.moves.filter_map(move => move.id.to_int()).sorted() == nearest.sorted()
 }
+
+test "a plan for a guide of 500 moves, all of them favorites, is still right" {
+  first = DrawnMove { back: [], needs_bar: false, needs_rope: false, is_ticked: true }
+  later = DrawnMove { back: [1, 2], needs_bar: true, needs_rope: false, is_ticked: false }
+  moves = List.filled_by(500, at => if at == 0 { first } else { later })
+  found = DrawnCrew { moves, has_bar: false, has_rope: false }.plan()
+  expect found.favorites[499].advice is :equipment_missing(some(swap)) and swap.steps == 250
+}

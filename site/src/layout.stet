@@ -36,11 +36,11 @@ pub view Shell(children: view()) in Layout {
     <header>
       <a class="brand" href="/"><img src="/logo.svg" alt=""/>"The Next Easier Move"</a>
       <nav>
-        <NavLink section="" icon={icons.sun} label="Today"/>
-        <NavLink section="moves" icon={icons.waypoints} label="Moves"/>
-        <NavLink section="parks" icon={icons.trees} label="Parks"/>
+        <NavLink to="/" icon={icons.sun} label="Today"/>
+        <NavLink to="/moves" icon={icons.waypoints} label="Moves"/>
+        <NavLink to="/parks" icon={icons.trees} label="Parks"/>
         if @is_coach {
-          <NavLink section="people" icon={icons.users} label="People"/>
+          <NavLink to="/people" icon={icons.users} label="People"/>
         }
       </nav>
       <a class="row account-link" href="/account" aria-label="Your account">
@@ -54,10 +54,10 @@ pub view Shell(children: view()) in Layout {
   <toasts.ToastList/>
 }
 
-view NavLink(section: Str, icon: icons.Drawing, label: Str) {
-  live is_current = (router.segments().first() else "") == section
+view NavLink(to: Href, icon: icons.Drawing, label: Str) {
+  live is_current = "/" + (router.segments().first() else "") == "{to}"
 
-  <a href="/{section}" aria-current={if @is_current { "page" }}>
+  <a href={to} aria-current={if @is_current { "page" }}>
     <Icon name={icon}/>{label}
   </a>
 }
