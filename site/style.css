@@ -20,7 +20,7 @@ h3 { font-size: 1.05rem; font-weight: 700 }
 h3 a { color: inherit; text-decoration: none }
 h3 a:hover { text-decoration: underline }
 .stack > h2, .cards :is(h2, h3) { margin: 0 }
-main { overflow-wrap: break-word }
+main :is(h1, h2, h3, p, a, small) { overflow-wrap: anywhere }
 
 .brand img { width: 1.9rem; height: 1.9rem }
 .account-link { color: inherit; text-decoration: none }
@@ -66,9 +66,10 @@ main { overflow-wrap: break-word }
   border: 2px solid var(--border);
   border-radius: var(--radius);
   box-shadow: none;
-  font-size: clamp(0.85rem, 2.5vw, 1.05rem);
+  font-size: clamp(0.78rem, 2.5vw, 1.05rem);
 }
 .families [aria-selected=true] { border-color: var(--primary); background: var(--tint) }
+.families small { font-size: 0.88em }
 .families progress { width: 75%; height: 0.3rem }
 
 .goal-card { display: grid; gap: 0.9rem; padding: 1.25rem; border-radius: var(--radius); background: var(--tint) }

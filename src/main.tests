@@ -1,8 +1,9 @@
 // Scenes run the real main on a simulated network, disk and clock.
 import test_tabs { css }
 import server/scenarios
-import ./account { joined, signed_in }  // so that stet eval has it
-import ./crew { seasoned_member }
+import ./account { joined, signed_in }
+import ./crew { new_move, new_park, seasoned_member }
+import ./training
 
 // Starts the server and runs a scene.
 pub fn play(scene: fn()) {
@@ -37,6 +38,32 @@ test "each link in the bar opens its screen, and is marked while it's open"
     ] {
       tab.click(label)
       expect tab.address() == address and tab.texts(css("header nav [aria-current]")) == [label]
+    }
+  })
+}
+
+test "the longest names don't push any screen wider than a phone" with scenarios, test_tabs {
+  set_time_limit(2m)
+  play(() => {
+    (coach, name) = (signed_in("admin"), "Щ".repeat(60))
+    (park_id, move_id) = (new_park(coach, name, [:rope]), new_move(coach, name, [:rope]))
+    favorite = new_move(coach, "Ring dip", [:rings], after: [move_id])
+    coach.send(Server.training.choose_park(park_id))
+    coach.send(Server.training.set_favorite(favorite, true))
+
+    tab = coach.open_tab("/account")
+    tab.resize(360, 800)
+    for address in [
+      "/",
+      "/moves",
+      "/moves?search=rope",
+      "/moves/{move_id}",
+      "/moves/{favorite}",
+      "/parks",
+      "/parks/{park_id}",
+    ] {
+      tab.visit(address)
+      expect not tab.overflows_horizontally(css("html"))
     }
   })
 }

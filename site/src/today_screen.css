@@ -8,7 +8,7 @@
   background: var(--blue);
   color: white;
 }
-.banner-words { display: grid; gap: 0.25rem; padding: 1.1rem 1.25rem 0 }
+.banner-words { display: grid; gap: 0.4rem; padding: 1.1rem 1.25rem 0.5rem }
 .banner :global(small), .banner-words a { color: #e3edff }
 .banner-words a { text-decoration: underline }
 .banner h1 { min-width: 0; margin-inline-end: 0.5rem }
