@@ -4,6 +4,7 @@
 - **May anyone join?** For now, yes, with a confirmed email address. A stranger could then spoil a park's list, though under their own name, and a coach can disable them. To go by invitation only, change share/joining.stet.
 - **Should the easier move be offered if she isn't ready for it?** We say no, since that would suggest a new move whose lead-ups she hasn't ticked. The app looks further back instead.
 - **Do coaches need to add kinds of equipment?** For now there's a fixed list, in share/equipment.stet, so that a move and a park always call a thing by the same name.
+- **Will a coach review the starter guide?** Its goals and links were written by the programmer.
 - **Should the screens be in Ukrainian?** They're in English, as the brief is. What people type can be in any language.
 
 ## Rules that always hold
@@ -31,3 +32,14 @@ Parks:
 
 7. Every change to a park is recorded with who made it and when, and nobody can rewrite that record while the park is listed.
 8. Only a coach removes a park.
+
+## Other rules that people will notice
+- A member may tick any move, even before its lead-ups. Ticking or unticking one never changes another, but a ticked move's screen offers to tick all that leads up to it.
+- A move with no lead-ups is ready for anyone, and one that needs no equipment suits every park. One kind of equipment never stands in for another.
+- If easier moves tie for nearest, all are shown. One that she has ticked comes first, then the higher level, and then the order of names.
+- If no easier move will do, she's told so, and which parks have everything for the favorite.
+- A move's level is 1 if it has no lead-ups, and otherwise one above its highest lead-up.
+- Her park stays chosen, on all her devices, until she changes it or it's removed. With none, only moves that need no equipment are marked as ready.
+- A move can't be removed while it's a lead-up for another. Once it's removed, it no longer shows in anyone's ticks or favorites. Editing a move keeps them.
+- A park counts as checked when someone adds it, corrects its equipment or confirms its list. Its screen shows the last 12 changes.
+- The starter guide can only be loaded into an empty guide.
