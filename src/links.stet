@@ -1,7 +1,12 @@
 // Following the links between moves.
 import ./guide { Guide }
 
-pub fn lead_ups_of(guide: Guide, id: Str) -> List<Text> { guide.get(id)?.lead_ups else [] }
+pub fn lead_ups_of(guide: Guide, id: Str) -> List<Text> {
+  // The search and its claims both call this, so only this claim would notice a mistake in it.
+  claim if guide.get(id) is some(move) { result == move.lead_ups } else { result.is_empty() }
+
+  guide.get(id)?.lead_ups else []
+}
 
 // The moves that `id` is a direct lead-up for.
 pub fn next_after(guide: Guide, id: Str) -> List<Text> {
