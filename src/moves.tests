@@ -112,6 +112,8 @@ test "a tick on the map lights up what comes next, and counts toward its family"
     expect tab.texts(css(".node.ready a")) == ["Scapular pull"]
     expect tab.texts(css(".families small"))
       == ["1 of 11", "0 of 10", "0 of 10", "0 of 8", "0 of 7"]
+    pull_bar = css("[aria-selected=true] progress")
+    expect tab.attribute(pull_bar, "value") == "1" and tab.attribute(pull_bar, "max") == "11"
 
     // The core's map borrows two pulls, one of which is the hang.
     tab.click(css(".families strong", text: "Core"))

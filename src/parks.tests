@@ -3,6 +3,7 @@ import server/scenarios { becomes_true, wait }
 import ./account { joined }
 import ./crew { new_coach, new_park }
 import ./main { play }
+import ./park_upkeep
 
 with scenarios, test_tabs
 
@@ -74,5 +75,17 @@ test "only a coach is offered a park's removal" {
     tab.click("Remove this park")
     tab.click("Remove")
     expect tab.address() == "/parks" and tab.count(css(".park-card")) == 0
+  })
+}
+
+test "a park shows its last twelve changes" {
+  play(() => {
+    olha = joined("olha")
+    id = new_park(olha, "Obolon", [])
+    for item in Equipment.all { olha.send(Server.park_upkeep.set_equipment(id, item, true)) }
+
+    shown = olha.open_tab("/parks/{id}").texts(css(".history p"))
+    expect shown.size == 12
+    expect shown[0] == "olha added the rope" and shown[11] == "olha added the high bar"
   })
 }

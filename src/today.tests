@@ -2,7 +2,9 @@ import calls { Seen }
 import test_tabs { BrowserTab, css }
 import server/scenarios { TestClient, becomes_true, wait }
 import ./account { joined }
+import ./coaching
 import ./crew { new_coach, new_move, new_park }
+import ./guide { details_of }
 import ./linking
 import ./main { play }
 import ./park { ParkDetails }
@@ -159,5 +161,19 @@ test "each park says how many new moves it has for her" {
       "Hydropark", "3 new moves for you", "Lawn", "0 new moves for you",
       "Obolon", "2 new moves for you", "Podil", "1 new move for you",
     ]
+  })
+}
+
+test "a removed move leaves her count and her favorites" {
+  play(() => {
+    Crew { coach, olha, ids } = Crew()
+    olha.send(Server.training.tick_all([ids["Squat"], ids["Hang"]]))
+    olha.send(Server.training.set_favorite(ids["Squat"], true))
+    coach.send(Server.coaching.remove_move(ids["Squat"], Seen.of(details_of("Squat"))))
+
+    tab = olha.open_tab("/")
+    tab.click("Train at Obolon")
+    expect tab.texts(css(".tally")) == ["You've ticked 1 of 4 moves. Tick what you can do"]
+    expect tab.is_visible("Star the moves that you love, and they'll be here.")
   })
 }
