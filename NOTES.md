@@ -1,22 +1,18 @@
 # Notes
 
 ## Open questions
-- **May anyone join?** For now, yes, with a confirmed email address. A stranger could then spoil a park's list, though under their own name, and a coach can disable them. To go by invitation only, change share/joining.stet.
-- **Should the easier move be offered if she isn't ready for it?** We say no, since that would suggest a new move whose lead-ups she hasn't ticked. The app looks further back instead.
-- **Do coaches need to add kinds of equipment?** For now there's a fixed list, in share/equipment.stet, so that a move and a park always call a thing by the same name.
-- **Will a coach review the starter guide?** Its goals and links were written by the programmer.
-- **Should the screens be in Ukrainian?** They're in English, as the brief is. What people type can be in any language.
+There are none.
 
 ## Rules that always hold
 Who may do what:
-- **A visitor** can join and sign in, and sees nothing of the crew's.
+- **A visitor** can join and sign in, and sees nothing of the crew's. Anyone with a confirmed email address may join.
 - **A member** reads every move and park, adds parks and corrects them, and keeps her own ticks, favorites and choice of park.
 - **A coach** is a member who also writes, links and removes moves, removes parks, and invites and disables members.
 - **A head coach** is a coach who also gives out roles.
 
 Suggestions:
 1. A move is suggested to me as new only when I've ticked all its direct lead-ups, and the park has everything that it needs. Every such move that I haven't ticked is suggested.
-2. If the park lacks something for a favorite of mine, I'm offered the nearest easier move: the one that's fewest links back, out of those that the park has everything for and that I've ticked or am ready to try.
+2. If the park lacks something for a favorite of mine, I'm offered the nearest easier move: the one that's fewest links back, out of those that the park has everything for. A move is offered only if I've ticked it or all its direct lead-ups, and otherwise the app looks further back.
 
 Privacy:
 
@@ -43,3 +39,5 @@ Parks:
 - A move can't be removed while it's a lead-up for another. Once it's removed, it no longer shows in anyone's ticks or favorites. Editing a move keeps them.
 - A park counts as checked when someone adds it, corrects its equipment or confirms its list. Its screen shows the last 12 changes.
 - The starter guide can only be loaded into an empty guide.
+- The kinds of equipment are a fixed list, which coaches can't add to.
+- The screens are in English. What people type can be in any language.

@@ -9,6 +9,8 @@ It's written in Stet. Its tests and `stet run --watch` need Node 22.15 or later.
 
 Open http://127.0.0.1:8081 and sign in with those, as the head coach. Under Moves, load the starter guide or write your own, and then add a park. Mail, such as a code to join, is printed in the terminal. The server also starts with no settings, but then has no coach.
 
+A coach ought to check the starter guide before the crew trains by it, since its goals and links were written by the programmer.
+
 To check a change, run `stet prove --thorough` and `stet test --thorough --scripts`.
 
 ## What's proved
