@@ -1,9 +1,16 @@
 // Parks and moves go by the Ukrainian alphabet, wherever they're listed by name.
+import random
 import test_tabs { css }
-import server/scenarios
+import unicode
+import server/scenarios { TestClient }
 import ./account { joined }
 import ./crew { new_coach, new_move, new_park }
 import ./main { play }
+import ./moves
+import ./outlook { ShownMove }
+import ./park_upkeep
+import ./parks
+import ./today { Plan }
 import ./training
 
 test "Ukrainian parks are in the same alphabetical order on every screen"
@@ -65,4 +72,87 @@ test "moves that tie go by the alphabet, unless she has ticked one" with scenari
     tab.click("I can do Планка")
     expect tab.texts(css(".swap-name")) == ["Планка"] and tab.is_visible("Just as near: Підйом ніг")
   })
+}
+
+// A name is drawn as its letters' places in this alphabet, so its right order is known without
+// reading any text.
+const model_alphabet = "abcdefghijklmnopqrstuvwxyzабвгґдеєжзиіїйклмнопрстуфхцчшщьюя"
+const letter_count = model_alphabet.char_count()
+
+type Spelling = List<Int>
+
+// Some keyboards send й and ї as a letter and then a mark.
+type Typing = lowercase | capitals | separate_marks
+
+fn typed_name(spelling: Spelling, typing: Typing) -> Text {
+  letters = model_alphabet.chars.list()
+  name = spelling.map(place => "{letters[place]}").join("")
+  match typing {
+    :lowercase => name
+    :capitals => unicode.upper(name)
+    :separate_marks => unicode.nfd(name)
+  }
+}
+
+// A scene gets few runs, and the first generated values are all small. So each run draws many names
+// from a seed.
+test "every list of parks or moves is in the alphabet's order" (seed: u32) with scenarios {
+  var rng = random.new(seed), typings = Map<Spelling, Typing>()
+  for _ in 0..40 {
+    spelling = List.filled_by(1 + rng.below(4), _ => rng.below(letter_count))
+    typings[spelling] = Typing.all[rng.below(Typing.all.size)]
+  }
+
+  names = typings.keys().map(spelling => typed_name(spelling, typings[spelling]))
+  in_order = typings.keys().sorted().map(spelling => typed_name(spelling, typings[spelling]))
+  play(() => expect_listed(names, in_order))
+}
+
+test "each letter has its place, at the start of a name and inside it" with scenarios {
+  (typing, is_inside) = (each(Typing.all), each(false, true))
+  in_order = List.filled_by(
+    letter_count,
+    place => typed_name(if is_inside { [40, place] } else { [place] }, typing),
+  )
+  play(() => expect_listed(in_order.reversed(), in_order))
+}
+
+// Gives each name to a park and to a move, and reads every list that the server sends of them.
+fn expect_listed(names: [Text], in_order: List<Text>) {
+  coach = new_coach()
+  for name in names { _ = new_park(coach, name, [:rope, :rings]) }
+  first = new_move(coach, "First")
+  ids = names.map(name => new_move(coach, name, [:rope], after: [first]))
+  favorite = new_move(coach, "Favorite", [:rings], after: ids)
+  expect coach.send(Server.parks.list()).map(park => park.details.name) == in_order
+  expect names_of(coach.send(Server.moves.list())) == ["First"] + in_order + ["Favorite"]
+  expect names_of(coach.send(Server.moves.one(first)).harder) == in_order
+
+  coach.send(Server.training.set_ticked(first, true))
+  coach.send(Server.training.set_favorite(favorite, true))
+  page = coach.send(Server.moves.one(favorite))
+  expect names_of(page.easier) == in_order and names_of(page.unticked_before) == in_order
+  expect page.parks.map(park => park.name) == in_order
+
+  her_park = new_park(coach, "Her park", [:rope])
+  coach.send(Server.training.choose_park(her_park))
+  with_rope = plan_of(coach)
+  expect names_of(with_rope.ready) == in_order
+  expect with_rope.favorites[0].parks.map(park => park.name) == in_order
+  expect with_rope.favorites[0].advice is :equipment_missing(some(swap))
+    and names_of(swap.moves) == in_order
+
+  coach.send(Server.park_upkeep.set_equipment(her_park, :rope, false))
+  coach.send(Server.park_upkeep.set_equipment(her_park, :rings, true))
+  with_rings = plan_of(coach)
+  expect with_rings.elsewhere.map(entry => entry.move.name) == in_order
+  expect with_rings.elsewhere[0].parks.map(park => park.name) == in_order
+  expect with_rings.favorites[0].advice is :lead_ups_first(lead_ups)
+    and names_of(lead_ups) == in_order
+}
+
+fn names_of(shown: [ShownMove]) -> List<Text> { shown.map(move => move.name) }
+
+fn plan_of(member: TestClient) -> Plan {
+  member.send(Server.today.plan()) else panic("she has a park")
 }
