@@ -29,10 +29,15 @@ Parks:
 7. Every change to a park is recorded with who made it and when, and nobody can rewrite that record while the park is listed.
 8. Only a coach removes a park.
 
+Names:
+
+9. Parks and moves that go by name are in the same order on every screen: a to z, and then the Ukrainian alphabet, ignoring case.
+
 ## Other rules that people will notice
 - A member may tick any move, even before its lead-ups. Ticking or unticking one never changes another, but a ticked move's screen offers to tick all that leads up to it.
 - A move with no lead-ups is ready for anyone, and one that needs no equipment suits every park. One kind of equipment never stands in for another.
 - If easier moves tie for nearest, all are shown. One that she has ticked comes first, then the higher level, and then the order of names.
+- Parks are listed by name, and moves by level and then by name.
 - If no easier move will do, she's told so, and which parks have everything for the favorite.
 - A move's level is 1 if it has no lead-ups, and otherwise one above its highest lead-up.
 - Her park stays chosen, on all her devices, until she changes it or it's removed. With none, only moves that need no equipment are marked as ready.

@@ -2,6 +2,8 @@
 
 A calisthenics crew's exercise guide. Coaches describe moves and link easier ones to harder ones, and members keep each park's list of equipment correct. A member ticks what she can do on a map of the moves, and chooses a park. She then sees what she's ready to try there, and the nearest easier move for any favorite that the park lacks the bars for. NOTES.md has the rules.
 
+The names of parks and moves go from a to z, and then by the Ukrainian alphabet, ignoring case. Other characters have a fixed order, but not an alphabetical one: they go by their Unicode numbers, and come before any Ukrainian letter. So é comes after z, ы before а, and "Park 10" before "Park 2", and a space or an apostrophe counts as a character.
+
 ## Starting it
 It's written in Stet. Its tests and `stet run --watch` need Node 22.15 or later.
 
@@ -24,7 +26,7 @@ These are about calls that return, and take Stet's store and sign-in on trust.
 The server checks on every change, without a proof, that links make no circle, that every lead-up exists, and that names are unique.
 
 ## What's only tested
-That her plan reaches her screen, and everything that the page draws, including the map and each park's count of new moves. So are accounts, the wording of refusals, screens that are out of date, people acting at once, lost replies and crashes. One test compares whole plans with a plain model, and another checks that outsiders get the same replies with a member's ticks and without them.
+That her plan reaches her screen, and everything that the page draws, including the map and each park's count of new moves. So are the order of names, accounts, the wording of refusals, screens that are out of date, people acting at once, lost replies and crashes. One test compares whole plans with a plain model, and another checks that outsiders get the same replies with a member's ticks and without them.
 
 Ticks aren't encrypted, so whoever can read the server's disk can read them.
 

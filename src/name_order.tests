@@ -156,3 +156,15 @@ fn names_of(shown: [ShownMove]) -> List<Text> { shown.map(move => move.name) }
 fn plan_of(member: TestClient) -> Plan {
   member.send(Server.today.plan()) else panic("she has a park")
 }
+
+test "two names tie only if they count as the same" (a: Text, b: Text) {
+  expect (sort_key(a) == sort_key(b)) == (unicode.name_key(a) == unicode.name_key(b))
+}
+
+test "other characters go by their Unicode numbers, before any Ukrainian letter" {
+  in_order: List<Text> = [
+    "100", "Park 10", "Park 2", "z", "é", "ы", "а", "Лук", "Лук 2", "Лук'янівка", "Лук’янівка",
+    "Лука",
+  ]
+  expect in_order.reversed().sorted_by(name => sort_key(name)) == in_order
+}

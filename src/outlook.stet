@@ -1,9 +1,9 @@
 // The guide as it looks to one member, at the park that she has chosen.
-import unicode
 import ../share/equipment { Equipment }
 import ../share/family { Family }
 import ./advice { Standing, Visit }
 import ./links
+import ./name_order
 import ./state { State }
 import ./progress { Progress }
 
@@ -48,7 +48,7 @@ pub fn Outlook.show(self, id: Str) -> ShownMove {
 
 // The easiest come first, and those of one level are in order of name.
 pub fn Outlook.show_all(self, ids: [Text]) -> List<ShownMove> {
-  ids.map(id => @show(id)).sorted_by(move => (move.level, unicode.name_key(move.name)))
+  ids.map(id => @show(id)).sorted_by(move => (move.level, name_order.sort_key(move.name)))
 }
 
 pub fn Outlook.show_guide(self) -> List<ShownMove> { @show_all(@visit.guide.keys()) }

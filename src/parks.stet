@@ -23,7 +23,7 @@ const history_size = 12
 
 // They're in order of name.
 export query list(_user: User, db: State) -> List<ShownPark> {
-  db.parks.all_by(it => it.name).map(row => shown_park(db, row.key(), row.value()))
+  db.parks.all_by(it => it.alphabetical).map(row => shown_park(db, row.key(), row.value()))
 }
 
 export query one(_user: User, db: State, id: Text) -> ShownPark {
@@ -37,7 +37,7 @@ export query history(_user: User, db: State, id: Text) -> List<ShownReport> {
 }
 
 pub fn with_everything(db: State, needs: [Equipment]) -> List<ParkLink> {
-  by_name = db.parks.all_by(it => it.name).to_list()
+  by_name = db.parks.all_by(it => it.alphabetical).to_list()
   by_name
     .filter(((_, saved)) => advice.missing(needs, saved.equipment).is_empty())
     .map(((id, saved)) => ParkLink { id, name: saved.details.name })

@@ -7,6 +7,7 @@ import server/saved_state
 import server/store
 import ./guide { Guide, Move }
 import ./links
+import ./name_order
 import ./park { Park, Report }
 import ./progress { Progress }
 import ./roles { Role }
@@ -23,11 +24,15 @@ pub MoveIndexes is store.Indexes<Text, Move> {
   }
 }
 
-pub data ParkIndexes { name: store.Index<Text> }
+pub data ParkIndexes {
+  name: store.Index<Text>,  // This finds a name that's taken. Its order isn't one to show.
+  alphabetical: store.Index<Text>,
+}
 
 pub ParkIndexes is store.Indexes<Text, Park> {
   fn add_keys(edit self, _id: Text, saved: Park) {
     @name.add_unique(unicode.name_key(saved.details.name))
+    @alphabetical.add(name_order.sort_key(saved.details.name))
   }
 }
 
