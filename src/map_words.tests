@@ -1,8 +1,10 @@
 // A family's name has to be readable wherever the map shows it.
-import test_tabs { BoundingBox, BrowserTab, css }
+import test_tabs { BoundingBox, BrowserTab, css, open_blank_tab }
 import server/scenarios
+import ../share/family { Family }
 import ./coaching
 import ./crew { new_coach }
+import ./guide { details_of }
 import ./linking
 import ./main { play }
 import ./moves
@@ -30,6 +32,39 @@ test "the starter guide's borrowed moves name their families whole on a phone" {
     }
   })
 }
+
+// Each family borrows from all the others, so on a phone the boxes are as narrow as they get. The
+// moves' names fill both of their lines, and a touch screen has a larger star.
+test "every family's name is whole on every map, from 360 pixels up" {
+  set_time_limit(3m)
+  play(() => {
+    coach = new_coach()
+    lead_ups = Family.all.map(
+      it => coach.send(Server.coaching.add_move(details_of(long_name(it), family: it)))
+    )
+    for it in Family.all {
+      harder = coach.send(Server.coaching.add_move(details_of("Hard {it.name}", family: it)))
+      for easier in lead_ups { coach.send(Server.linking.link(easier, harder)) }
+    }
+
+    coach.open_tab("/", browser: "phone").close()  // This signs that browser in.
+    tab = open_blank_tab(browser: "phone")
+    if each(false, true) { tab.add_touch_screen() }
+    for shown in Family.all {
+      tab.visit("/moves?family={shown.name}")
+      for width in [360, 390, 520, 768, 1280] {
+        tab.resize(width, 800)
+        expect tab.bounding_box(css(".families [aria-selected=true] strong")).height <= tallest_line
+        expect not tab.overflows_horizontally(css(".families [role=tab]"))
+        for guest in Family.all.filter(other => other != shown) {
+          expect_readable(tab, long_name(guest), guest.label)
+        }
+      }
+    }
+  })
+}
+
+fn long_name(of: Family) -> Text { "The {of.name} move whose name is too long for its box" }
 
 // In pixels. Two lines of any text that can be read are taller than this.
 const tallest_line = 23.0
