@@ -54,7 +54,8 @@ test "every family's name is whole on every map, from 360 pixels up" {
       tab.visit("/moves?family={shown.name}")
       for width in [360, 390, 520, 768, 1280] {
         tab.resize(width, 800)
-        expect tab.bounding_box(css(".families [aria-selected=true] strong")).height <= tallest_line
+        expect tab.bounding_box(css(".families [aria-selected=true] strong")).height
+          <= tallest_tab_line
         expect not tab.overflows_horizontally(css(".families [role=tab]"))
         for guest in Family.all.filter(other => other != shown) {
           expect_readable(tab, long_name(guest), guest.label)
@@ -66,8 +67,9 @@ test "every family's name is whole on every map, from 360 pixels up" {
 
 fn long_name(of: Family) -> Text { "The {of.name} move whose name is too long for its box" }
 
-// In pixels. Two lines of any text that can be read are taller than this.
+// These are in pixels. Two lines take at least 28 in a box, and 35 in a tab, whose type is larger.
 const tallest_line = 23.0
+const tallest_tab_line = 25.0
 
 // The family's name is on one line, uncut, inside the move's box and clear of all else in there.
 fn expect_readable(tab: BrowserTab, move_name: Str, family_name: Str) {

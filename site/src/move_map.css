@@ -19,13 +19,14 @@
 .node {
   position: absolute;
   display: grid;
-  grid-template: minmax(0, 1fr) 32px / minmax(0, 1fr);
+  grid-template: "family" auto "name" minmax(0, 1fr) "controls" 32px / minmax(0, 1fr);
   align-items: center;
   padding-top: 4px;
   border-radius: var(--radius);
   translate: -50%;
 }
 .node > a {
+  grid-area: name;
   display: -webkit-box;
   -webkit-box-orient: vertical;
   -webkit-line-clamp: 2;
@@ -41,7 +42,16 @@
 .node > a:hover { text-decoration: underline }
 .node.lacks_lead_ups { color: var(--muted-foreground) }
 
-.controls { display: flex; align-items: center; justify-content: space-between }
+/* This has a line to itself, since a phone has no room for it between the tick and the star. */
+.family {
+  grid-area: family;
+  justify-self: center;
+  font-size: 12px;
+  line-height: 14px;
+  white-space: nowrap;
+}
+
+.controls { grid-area: controls; display: flex; align-items: center; justify-content: space-between }
 .controls label { display: flex; flex: none; padding: 4px 8px }
 .pictures { display: flex; gap: 2px; overflow: hidden; color: var(--muted-foreground) }
 

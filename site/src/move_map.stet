@@ -8,7 +8,7 @@ import ./map_layout { Node, Spot }
 import ./move_views { StandingBadge, Star, TickBox }
 
 // These are in pixels. The columns stretch to fit the screen, between their two limits.
-const node_height = 78
+const node_height = 92
 const row_gap = 36
 const row_height = node_height + row_gap
 const min_column_width = 108.0
@@ -48,13 +48,12 @@ view MapNode(node: Node, columns: F64, is_guest: Bool) {
     style.height="{node_height}px"
   >
     <a href="/moves/{@move.id}">{@move.name}</a>
+    if is_guest { <small class="family muted">{@move.family.label}</small> }
     <span class="sr-only"><StandingBadge move={@move}/></span>
     <div class="controls">
       <label><TickBox move={@move}/></label>
       <span class="pictures">
-        if is_guest {
-          <small>{@move.family.label}</small>
-        } else {
+        if not is_guest {
           for item in @move.needs key item { <EquipmentPicture item={item}/> }
         }
       </span>
