@@ -42,6 +42,7 @@ Names:
 - A move's level is 1 if it has no lead-ups, and otherwise one above its highest lead-up.
 - A family's map also shows its direct lead-ups from other families, each with its own family's name above it. That name is whole, on one line, and clear of the tick and the star, from 360 pixels up.
 - Her park stays chosen, on all her devices, until she changes it or it's removed. With none, only moves that need no equipment are marked as ready.
+- Her park's card and its own screen say "Your park", to her alone, and have "Go to Today" in place of "Train here".
 - A move can't be removed while it's a lead-up for another. Once it's removed, it no longer shows in anyone's ticks or favorites. Editing a move keeps them.
 - A park counts as checked when someone adds it, corrects its equipment or confirms its list. Its screen shows the last 12 changes.
 - The starter guide can only be loaded into an empty guide.

@@ -19,14 +19,14 @@ To check a change, run `stet prove --thorough` and `stet test --thorough --scrip
 These are about calls that return, and take Stet's store and sign-in on trust.
 - **New moves.** The plan that's made from a member's ticks suggests exactly the unticked moves whose direct lead-ups she has all ticked, and whose equipment is all at her park.
 - **Easier moves.** What's offered in a favorite's place can be done at her park, and she has ticked either it or all its lead-ups. The search gives only moves that lead up to the favorite, and finds the nearest such move if there is one. That Today runs this search for the right favorites, and how it orders a tie, is only tested.
-- **Private ticks.** No mutation changes another member's ticks, favorites or choice of park. One function alone can look inside them, and it gives only the caller's own. The five queries that use it answer the same whatever anyone else has ticked.
+- **Private ticks.** No mutation changes another member's ticks, favorites or choice of park. One function alone can look inside them, and it gives only the caller's own. The six queries that use it answer the same whatever anyone else has ticked, starred or chosen.
 - **Coaches.** No mutation lets anyone below a coach change a move or a link, or remove a park.
 - **Parks.** Each change to a park adds a report with its true author and time, which stays as it is until the park is removed. That the report names the right change is only tested.
 
 The server checks on every change, without a proof, that links make no circle, that every lead-up exists, and that names are unique.
 
 ## What's only tested
-That her plan reaches her screen, and everything that the page draws, including the map and each park's count of new moves. So are the order of names, accounts, the wording of refusals, screens that are out of date, people acting at once, lost replies and crashes. One test compares whole plans with a plain model, and another checks that outsiders get the same replies with a member's ticks and without them.
+That her plan reaches her screen, and everything that the page draws, including the map, the mark on her park and each park's count of new moves. So are the order of names, accounts, the wording of refusals, screens that are out of date, people acting at once, lost replies and crashes. One test compares whole plans with a plain model, and another checks that outsiders get the same replies with a member's ticks and without them.
 
 Ticks aren't encrypted, so whoever can read the server's disk can read them.
 

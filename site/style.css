@@ -42,17 +42,19 @@ main :is(h1, h2, h3, p, a, small) { overflow-wrap: anywhere }
 
 .card-title { display: flex; align-items: center; justify-content: space-between; gap: 0.5rem; margin-block: -0.3rem }
 .card-title h3 { min-width: 0 }
-.card:has(.covers-card) button { position: relative }
+.card:has(.covers-card) :is(button, .button) { position: relative }
 .covers-card { color: inherit; text-decoration: none }
 .covers-card::after { content: ""; position: absolute; inset: 0 }
 .card:has(.covers-card:hover) { border-color: var(--primary) }
 
 .park-card { overflow: hidden }
+.park-card.chosen { border-color: var(--primary); box-shadow: 0 0 0 1px var(--primary) }
 .park-card .park-scene { margin: -1rem -1rem 0.4rem }
 
 .star { background: none; color: var(--muted-foreground) }
 .star[aria-pressed=true] svg { color: light-dark(#b57f00, var(--yellow)); fill: var(--yellow) }
 .badge.ready { background: var(--yellow); color: #2b2200 }
+.badge.your-park { background: var(--blue); color: white }
 
 .families { display: grid; grid-auto-columns: minmax(0, 1fr); grid-auto-flow: column; gap: 0.35rem; border: 0; box-shadow: none }
 .families [role=tab] {

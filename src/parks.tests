@@ -1,9 +1,12 @@
-import test_tabs { css }
+import calls { Seen }
+import test_tabs { BrowserTab, css }
 import server/scenarios { becomes_true, wait }
 import ./account { joined }
 import ./crew { new_coach, new_park }
 import ./main { play }
+import ./park { ParkDetails }
 import ./park_upkeep
+import ./training
 
 with scenarios, test_tabs
 
@@ -87,5 +90,76 @@ test "a park shows its last twelve changes" {
     shown = olha.open_tab("/parks/{id}").texts(css(".history p"))
     expect shown.size == 12
     expect shown[0] == "olha added the rope" and shown[11] == "olha added the high bar"
+  })
+}
+
+test "each member sees her own park marked, and the mark moves when she changes it" {
+  play(() => {
+    coach = new_coach()
+    ids = Map.of(
+      ["Оболонь", "Ірпінь", "Голосіївський", "Гідропарк", "Лук'янівка", "Лісова", "Євбаз"],
+      name => (Text(name), new_park(coach, name, [:high_bar])),
+    )
+    (olha, iryna) =
+      (joined("olha").open_tab("/parks"), joined("iryna").open_tab("/parks/{ids["Лісова"]}"))
+    olha.click("Train at Оболонь")
+    iryna.click("Train at Лісова")
+    expect olha.address() == "/" and iryna.address() == "/"
+    expect_marked(olha, ids, ["Оболонь"])
+    expect_marked(iryna, ids, ["Лісова"])
+    expect_marked(coach.open_tab("/"), ids, [])
+
+    olha.click("Train at Євбаз")
+    expect_marked(olha, ids, ["Євбаз"])
+    expect_marked(iryna, ids, ["Лісова"])
+  })
+}
+
+// Reads each park's screen and then the cards, where it leaves the tab. `ids` is by name.
+fn expect_marked(tab: BrowserTab, ids: Map<Text, Text>, marked: List<Text>) {
+  for name, id in ids {
+    tab.visit("/parks/{id}")
+    expect tab.is_visible("Your park") == marked.has(name)
+    expect tab.is_visible("Go to Today") == marked.has(name)
+    expect tab.is_visible("Train at {name}") != marked.has(name)
+  }
+
+  tab.click("Parks")
+  expect tab.texts(css(".park-card:has(.your-park) h2")) == marked
+  expect tab.texts(css(".park-card:has(a[href='/']) h2")) == marked
+  for name, _ in ids { expect tab.is_visible("Train at {name}") != marked.has(name) }
+}
+
+test "her park's card and its screen both lead on to Today, on a phone too" {
+  play(() => {
+    olha = joined("olha")
+    id = new_park(olha, "Оболонь", [])
+    olha.send(Server.training.choose_park(id))
+    tab = olha.open_tab(each("/parks", "/parks/{id}"))
+
+    // This needs a real browser, where the click would miss a link that the card's own covered.
+    tab.resize(360, 800)
+    expect tab.is_visible("Your park") and not tab.overflows_horizontally(css("html"))
+    tab.click("Go to Today")
+    expect tab.address() == "/" and tab.texts(css("h1")) == ["Оболонь"]
+  })
+}
+
+test "the mark follows a choice on her other device, and goes with a removed park" {
+  play(() => {
+    (coach, olha) = (new_coach(), joined("olha"))
+    olha.send(Server.training.choose_park(new_park(olha, "Podil", [])))
+    id = new_park(olha, "Obolon", [])
+    tab = olha.open_tab("/parks")
+    olha.send(Server.training.choose_park(id))
+    expect becomes_true(15s, () => tab.texts(css(".park-card:has(.your-park) h2")) == ["Obolon"])
+
+    coach.send(Server.park_upkeep.remove(id, Seen.of(ParkDetails {
+      name: "Obolon",
+      directions: "",
+    })))
+
+    expect becomes_true(15s, () => tab.texts(css(".park-card h2")) == ["Podil"])
+    expect not tab.is_visible("Your park")
   })
 }

@@ -30,10 +30,11 @@ fn replies(
   db: State,
   user: User,
   move_id: Text?,
-) -> (Plan?, Map<Text, Int>, Text?, List<ShownMove>, MovePage?) {
+) -> (Plan?, Map<Text, Int>, Text?, Text?, List<ShownMove>, MovePage?) {
   (
     today.plan(user, db),
     today.ready_counts(user, db),
+    today.chosen_park_id(user, db),
     today.park_name(user, db),
     moves.list(user, db),
     if move_id is some(id) { moves.one(user, db, id) } else { none },

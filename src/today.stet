@@ -44,6 +44,11 @@ fn count_ready(guide: Guide, ticks: Set<Text>, all_parks: Map<Text, Park>) -> Ma
   counts
 }
 
+// The park may have been removed since she chose it, and then no listed one has this id.
+export query chosen_park_id(user: User, db: State) -> Text? {
+  access.own_progress(db, user).park_id
+}
+
 export query park_name(user: User, db: State) -> Text? {
   db.parks.get(try access.own_progress(db, user).park_id)?.details.name
 }

@@ -5,25 +5,33 @@ import widgets/toasts
 import ../../share/equipment { Equipment }
 import ../../src/park_upkeep
 import ../../src/parks { ShownPark }
+import ../../src/today
 import ./equipment_views { EquipmentTile }
 import ./layout { Shell }
 import ./park_reports { History, LastCheck }
-import ./parks_screen { TrainHere }
+import ./parks_screen { GoToToday, TrainHere, YourPark }
 
 view ParkScreen(id: Text) at "/parks/{id}" in Shell {
   live park = await Server.parks.one(id)
   live reports = await Server.parks.history(id)
+  live chosen_id = await Server.today.chosen_park_id()
+  live is_chosen = @chosen_id == id
 
   <title>{@park.details.name}</title>
   <main class="flow">
     <header>
       <hgroup>
         <h1>{@park.details.name}</h1>
+        if @is_chosen { <p><YourPark/></p> }
         <p>{@park.details.directions}</p>
       </hgroup>
       <div class="row">
         <a class="button ghost" href="/parks/{id}/edit"><Icon name={icons.pencil}/>"Edit"</a>
-        <TrainHere park={@park} class="primary"/>
+        if @is_chosen {
+          <GoToToday class="primary"/>
+        } else {
+          <TrainHere park={@park} class="primary"/>
+        }
       </div>
     </header>
     <div class="with-aside">
