@@ -31,7 +31,7 @@ That her plan reaches her screen, and everything that the page draws, including 
 Ticks aren't encrypted, so whoever can read the server's disk can read them.
 
 ## Reading the code
-- src/state.stet has the data and its rules, src/access.stet says who may do what, and src/advice.stet decides what to suggest. src/routes.stet lists the files that the page calls.
+- src/state.stet has the data and its rules, src/access.stet says who may do what, src/advice.stet decides what to suggest, and src/name_order.stet puts names in order. src/routes.stet lists the files that the page calls.
 - site/src/app.stet lists the screens. share/ has the lists of equipment and of families.
 - Most .tests files in src/ open the real page. For screenshots, `seasoned_member()` sets up a crew in `stet eval src/main.stet`.
 
