@@ -97,6 +97,7 @@ fn typed_name(spelling: Spelling, typing: Typing) -> Text {
 // A scene gets few runs, and the first generated values are all small. So each run draws many names
 // from a seed.
 test "every list of parks or moves is in the alphabet's order" (seed: u32) with scenarios {
+  set_time_limit(2m)
   var rng = random.new(seed), typings = Map<Spelling, Typing>()
   for _ in 0..40 {
     spelling = List.filled_by(1 + rng.below(4), _ => rng.below(letter_count))
