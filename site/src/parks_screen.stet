@@ -58,9 +58,7 @@ pub view YourPark() {
   <span class="badge your-park"><Icon name={icons.map_pin}/>"Your park"</span>
 }
 
-pub view GoToToday(...a) {
-  <a class="button" href="/" ...>"Go to Today"</a>
-}
+pub view GoToToday(...a) {<a class="button" href="/" ...>"Go to Today"</a>}
 
 pub view TrainHere(park: ShownPark, ...button) {
   <button
