@@ -1,20 +1,39 @@
 // The order of the names of parks and moves. Unicode's own order won't do, as it has є, і, ї and ґ
 // after я, and extra/text_order doesn't know any one language's alphabet.
+part proofs/name_order
+
 import unicode
 
 const alphabet: List<Char> = "абвгґдеєжзиіїйклмнопрстуфхцчшщьюя".chars.list()
 
-// Any other character, such as a Latin letter, comes before the alphabet, in Unicode's order. Two
-// names share a key only if they count as the same, so no list has a tie to break in its own way.
+// Any other character, such as a Latin letter, comes before the alphabet, in Unicode's order.
 pub fn sort_key(name: Str) -> Text {
+  spec whole_key = utf8_chars(unicode.name_key(name)).flat_map(spelled)
+  claim utf8_chars(result) == whole_key
+
   var key = ""
   for character in unicode.name_key(name).chars {
+    invariant utf8_chars(key) + utf8_chars(_rest).flat_map(spelled) == whole_key
+
     if alphabet.find(character) is some(place) {
+      proof spells_letter(key, character, place)
       key.add("1{place.zero_pad(2)}")
     } else {
+      proof spells_other(key, character)
       key.add("0{character}")
     }
   }
 
   key
+}
+
+// Two names share a key only if they count as the same, so no list has a tie to break in its own
+// way.
+pub proof fn only_the_same_names_tie(a: Text, b: Text) {
+  claim (sort_key(a) == sort_key(b)) == (unicode.name_key(a) == unicode.name_key(b))
+
+  reads_back(utf8_chars(unicode.name_key(a)))
+  reads_back(utf8_chars(unicode.name_key(b)))
+  utf8_back(unicode.name_key(a), unicode.name_key(b))
+  utf8_back(sort_key(a), sort_key(b))
 }
