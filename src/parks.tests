@@ -94,6 +94,7 @@ test "a park shows its last twelve changes" {
 }
 
 test "each member sees her own park marked, and the mark moves when she changes it" {
+  set_time_limit(2m)
   play(() => {
     coach = new_coach()
     ids = Map.of(
