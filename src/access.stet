@@ -2,6 +2,7 @@
 import calls
 import server/backend { User }
 import server/private_rows
+import ./facts
 import ./guide { Move }
 import ./park { Park }
 import ./progress { Progress }
@@ -50,12 +51,7 @@ pub fn park_to_remove(db: State, user: User, id: Str) -> Park {
 
 // This is the only way to look inside a saved Progress, and no role gets past it.
 pub fn own_progress(db: State, user: User) -> Progress {
-  claim if db.progress.row(user.id) is some(row)
-      and row.read(private_rows.read_as(user.id)) is some(own) {
-    identical(result, own)
-  } else {
-    result.ticks.size == 0 and result.favorites.size == 0 and result.park_id is none
-  }
+  claim identical(result, facts.saved_progress(db, user))
 
   stored = db.progress.get(user.id) else return Progress {}
   stored.read(private_rows.read_as(user.id)) else Progress {}

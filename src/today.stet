@@ -2,6 +2,7 @@
 import server/backend { User }
 import ./access
 import ./advice { Nearest, Visit }
+import ./facts { her_park, saved_progress }
 import ./guide { Guide }
 import ./outlook { Outlook, ShownMove }
 import ./park { Park }
@@ -27,7 +28,12 @@ pub data Plan {
   move_count: Int,
 }
 
-export query plan(user: User, db: State) -> Plan? { plan_for(db, access.own_progress(db, user)) }
+export query plan(user: User, db: State) -> Plan? {
+  // It's made from the caller's own saved row, so all that `plan_for` claims is true of hers.
+  claim succeeds and identical(result, plan_for(db, saved_progress(db, user)))
+
+  plan_for(db, access.own_progress(db, user))
+}
 
 // How many new moves she's ready to try at each park, by its id.
 export query ready_counts(user: User, db: State) -> Map<Text, Int> {
@@ -46,10 +52,14 @@ fn count_ready(guide: Guide, ticks: Set<Text>, all_parks: Map<Text, Park>) -> Ma
 
 // The park may have been removed since she chose it, and then no listed one has this id.
 export query chosen_park_id(user: User, db: State) -> Text? {
+  claim succeeds and result == saved_progress(db, user).park_id
+
   access.own_progress(db, user).park_id
 }
 
 export query park_name(user: User, db: State) -> Text? {
+  claim succeeds and result == her_park(db, saved_progress(db, user))?.details.name
+
   db.parks.get(try access.own_progress(db, user).park_id)?.details.name
 }
 
