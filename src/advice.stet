@@ -27,15 +27,22 @@ pub fn Visit.standing(self, id: Str) -> Standing {
   if @has_equipment_for(id) { :ready } else { :lacks_equipment }
 }
 
+pub spec fn Visit.is_ready_for(self, id: Text) -> Bool {
+  @guide.get(id) is some(move)
+    and not @ticks.has(id)
+    and (every easier in move.lead_ups { @ticks.has(easier) })
+    and (every item in move.details.needs { @equipment.has(item) })
+}
+
+pub spec fn Visit.ready_count(self) -> Int {
+  opaque
+  @guide.keys().count(id => @is_ready_for(id))
+}
+
 // The ids of the moves to suggest as new.
 pub fn Visit.ready_to_try(self) -> List<Text> {
-  claim every id: Text {
-    result.has(id)
-      == (@guide.get(id) is some(move)
-        and not @ticks.has(id)
-        and (every easier in move.lead_ups { @ticks.has(easier) })
-        and (every item in move.details.needs { @equipment.has(item) }))
-  }
+  claim every id: Text { result.has(id) == @is_ready_for(id) }
+  claim result.size == @ready_count()
 
   @guide.keys().filter(id => @standing(id) is :ready)
 }

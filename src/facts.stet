@@ -14,3 +14,18 @@ pub spec fn saved_progress(db: State, user: User) -> Progress {
 
 // It's none if she hasn't chosen a park, or if hers has been removed.
 pub spec fn her_park(db: State, own: Progress) -> Park? { db.parks.row(try own.park_id) }
+
+// The move is in the guide, and the park has all that it needs. With no park, it needs nothing.
+pub spec fn is_equipped(db: State, place: Park?, id: Text) -> Bool {
+  db.moves.row(id) is some(move)
+    and every item in move.details.needs { place is some(saved) and saved.equipment.has(item) }
+}
+
+pub spec fn has_lead_ups(db: State, own: Progress, id: Text) -> Bool {
+  db.moves.row(id) is some(move) and every easier in move.lead_ups { own.ticks.has(easier) }
+}
+
+// This is the rule for suggesting a move as new.
+pub spec fn is_ready(db: State, own: Progress, place: Park?, id: Text) -> Bool {
+  not own.ticks.has(id) and has_lead_ups(db, own, id) and is_equipped(db, place, id)
+}

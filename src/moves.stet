@@ -1,12 +1,17 @@
 // The guide, as a member reads it.
 import server/backend { User }
 import ./access
+import ./facts { saved_progress }
 import ./links
-import ./outlook { Outlook, ShownMove }
+import ./outlook { Outlook, ShownMove, are_true_for, lists }
 import ./parks { ParkLink }
 import ./state { State }
 
 export query list(user: User, db: State) -> List<ShownMove> {
+  // The map has every move, and marks as ready to try exactly those that are.
+  claim succeeds and are_true_for(result, db, saved_progress(db, user))
+  claim succeeds and every id: Text { lists(result, id) == (db.moves.row(id) is not none) }
+
   Outlook(db, access.own_progress(db, user)).show_guide()
 }
 
@@ -20,6 +25,17 @@ pub data MovePage {
 }
 
 export query one(user: User, db: State, id: Text) -> MovePage {
+  spec own = saved_progress(db, user)
+  claim succeeds == (db.moves.row(id) is not none)
+
+  // The move and its neighbors are marked by the same rule as on the map.
+  claim if succeeds { result.move.id == id and result.move.is_true_for(db, own) }
+  claim if succeeds {
+    are_true_for(result.easier, db, own)
+      and are_true_for(result.harder, db, own)
+      and are_true_for(result.unticked_before, db, own)
+  }
+
   saved = access.move(db, id)
   mine = Outlook(db, access.own_progress(db, user))
   before = links.all_easier_than(mine.visit.guide, id)

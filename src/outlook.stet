@@ -2,6 +2,7 @@
 import ../share/equipment { Equipment }
 import ../share/family { Family }
 import ./advice { Standing, Visit }
+import ./facts { has_lead_ups, her_park, is_equipped, is_ready }
 import ./links
 import ./name_order
 import ./state { State }
@@ -20,10 +21,41 @@ pub data ShownMove {
   is_favorite: Bool,
 }
 
+// The move is in the guide, and each of its marks is what the saved rows call for.
+pub spec fn ShownMove.is_true_for(self, db: State, own: Progress) -> Bool {
+  place = her_park(db, own)
+  db.moves.row(@id) is some(saved)
+    and @name == saved.details.name
+    and @needs == saved.details.needs
+    and @lead_ups == saved.lead_ups
+    and @is_favorite == own.favorites.has(@id)
+    and @missing.is_empty() == is_equipped(db, place, @id)
+    and (@standing is :ticked) == own.ticks.has(@id)
+    and (@standing is :ready) == is_ready(db, own, place, @id)
+    and (@standing is :lacks_lead_ups) != (own.ticks.has(@id) or has_lead_ups(db, own, @id))
+}
+
+pub spec fn are_true_for(shown: [ShownMove], db: State, own: Progress) -> Bool {
+  every move in shown { move.is_true_for(db, own) }
+}
+
+pub spec fn lists(shown: [ShownMove], id: Text) -> Bool {
+  any move in shown { move.id == id }
+}
+
 pub data Outlook { visit: Visit, levels: Map<Text, Int>, favorites: Set<Text> }
+
+pub spec fn Outlook.is_made_from(self, db: State, own: Progress) -> Bool {
+  (every id: Text { identical(@visit.guide.get(id), db.moves.row(id)) })
+    and @visit.equipment == (her_park(db, own)?.equipment else [])
+    and identical(@visit.ticks, own.ticks)
+    and identical(@favorites, own.favorites)
+}
 
 // Until she has chosen a park, she's taken to have no equipment.
 pub fn Outlook.new(db: State, own: Progress) -> Outlook {
+  claim result.is_made_from(db, own)
+
   chosen = if own.park_id is some(id) { db.parks.get(id) } else { none }
   visit = Visit { guide: db.guide(), ticks: own.ticks, equipment: chosen?.equipment else [] }
 
@@ -31,6 +63,13 @@ pub fn Outlook.new(db: State, own: Progress) -> Outlook {
 }
 
 pub fn Outlook.show(self, id: Str) -> ShownMove {
+  claim result.id == id
+  claim every db: State {
+    every own: Progress {
+      if @is_made_from(db, own) { result.is_true_for(db, own) }
+    }
+  }
+
   move = @visit.guide[id]
   ShownMove {
     id,
@@ -48,6 +87,14 @@ pub fn Outlook.show(self, id: Str) -> ShownMove {
 
 // The easiest come first, and those of one level are in order of name.
 pub fn Outlook.show_all(self, ids: [Text]) -> List<ShownMove> {
+  claim every db: State {
+    every own: Progress {
+      if @is_made_from(db, own) { are_true_for(result, db, own) }
+    }
+  }
+
+  claim every id: Text { lists(result, id) == ids.has(id) }
+
   ids.map(id => @show(id)).sorted_by(move => (move.level, name_order.sort_key(move.name)))
 }
 

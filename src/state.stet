@@ -49,7 +49,11 @@ pub type State {
 
 pub State is store.Tables
 
-pub fn State.guide(self) -> Guide { @moves.all().to_map() }
+pub fn State.guide(self) -> Guide {
+  claim every id: Text { identical(result.get(id), @moves.row(id)) }
+
+  @moves.all().to_map()
+}
 
 pub const database = saved_state.Database<State>.new()
 

@@ -2,7 +2,7 @@
 import server/backend { User }
 import ./access
 import ./advice { Nearest, Visit }
-import ./facts { her_park, saved_progress }
+import ./facts { her_park, is_ready, saved_progress }
 import ./guide { Guide }
 import ./outlook { Outlook, ShownMove }
 import ./park { Park }
@@ -37,17 +37,56 @@ export query plan(user: User, db: State) -> Plan? {
 
 // How many new moves she's ready to try at each park, by its id.
 export query ready_counts(user: User, db: State) -> Map<Text, Int> {
-  count_ready(db.guide(), access.own_progress(db, user).ticks, db.parks.all().to_map())
+  spec own = saved_progress(db, user)
+  claim succeeds and every park_id: Text {
+    if db.parks.row(park_id) is some(place) {
+      result.get(park_id) == db.guide().keys().count(id => is_ready(db, own, place, id))
+    } else {
+      not result.has(park_id)
+    }
+  }
+
+  (guide, progress) = (db.guide(), access.own_progress(db, user))
+  prove every place: Park {
+    ready_count(guide, progress.ticks, place)
+      == guide.keys().count(id => is_ready(db, progress, place, id))
+  } by {
+    counts_by_the_rows(db, progress, guide, place)
+  }
+
+  count_ready(guide, progress.ticks, db.parks.all().to_map())
 }
 
 fn count_ready(guide: Guide, ticks: Set<Text>, all_parks: Map<Text, Park>) -> Map<Text, Int> {
+  claim every id: Text { result.has(id) == all_parks.has(id) }
+  claim every id, saved in all_parks { result.get(id) == ready_count(guide, ticks, saved) }
+
   var visit = Visit { guide, ticks, equipment: [] }, counts = Map<Text, Int>()
   for id, saved in all_parks {
+    invariant identical(visit.guide, guide) and identical(visit.ticks, ticks)
+    invariant every done, place in all_parks {
+      _rest.has(done) or counts.get(done) == ready_count(guide, ticks, place)
+    }
+
     visit.equipment = saved.equipment
     counts[id] = visit.ready_to_try().size
   }
 
   counts
+}
+
+spec fn ready_count(guide: Guide, ticks: Set<Text>, place: Park) -> Int {
+  Visit { guide, ticks, equipment: place.equipment }.ready_count()
+}
+
+proof fn counts_by_the_rows(db: State, own: Progress, guide: Guide, place: Park) {
+  require every id: Text { identical(guide.get(id), db.moves.row(id)) }
+  claim ready_count(guide, own.ticks, place)
+    == guide.keys().count(id => is_ready(db, own, place, id))
+
+  visit = Visit { guide, ticks: own.ticks, equipment: place.equipment }
+  unfold visit.ready_count()
+  count_same(guide.keys(), id => visit.is_ready_for(id), id => is_ready(db, own, place, id))
 }
 
 // The park may have been removed since she chose it, and then no listed one has this id.
