@@ -1,5 +1,6 @@
 // What to suggest to a member at a park. These are the app's main rules, as plain functions.
 import ../share/equipment { Equipment }
+import ./chains { leads_up_in }
 import ./guide { Guide }
 import ./links
 
@@ -62,10 +63,12 @@ pub data Nearest { ids: List<Text>, steps: Size }
 
 // Looks back from a favorite one link at a time, through moves that she can't do here too.
 pub fn Visit.nearest_easier(self, favorite: Text) -> Nearest? {
+  spec moves = SpecMap.of(@guide)
+
   // What's offered leads up to the favorite, and she can do it here.
   claim if result is some(nearest) {
     nearest.steps >= 1 and not nearest.ids.is_empty() and every id in nearest.ids {
-      links.leads_up_in(@guide, id, favorite, nearest.steps) and @can_offer(id)
+      leads_up_in(moves, id, favorite, nearest.steps) and @can_offer(id)
     }
   }
 
@@ -73,7 +76,7 @@ pub fn Visit.nearest_easier(self, favorite: Text) -> Nearest? {
   // the guide would have to go round in a circle.
   claim every id: Text {
     every steps in 1..=@guide.size {
-      if links.leads_up_in(@guide, id, favorite, steps) and @can_offer(id) {
+      if leads_up_in(moves, id, favorite, steps) and @can_offer(id) {
         result is some(nearest) and nearest.steps <= steps
       }
     }
@@ -81,13 +84,11 @@ pub fn Visit.nearest_easier(self, favorite: Text) -> Nearest? {
 
   var layer: List<Text> = [favorite]
   for steps in 1..=@guide.size {
-    invariant every id: Text {
-      layer.has(id) == links.leads_up_in(@guide, id, favorite, steps - 1)
-    }
+    invariant every id: Text { layer.has(id) == leads_up_in(moves, id, favorite, steps - 1) }
 
     invariant every id: Text {
       every fewer in 1..steps {
-        not (links.leads_up_in(@guide, id, favorite, fewer) and @can_offer(id))
+        not (leads_up_in(moves, id, favorite, fewer) and @can_offer(id))
       }
     }
 

@@ -1,9 +1,10 @@
-// What the saved rows say about a member, in the words that claims use. None of this runs, and it
-// calls none of the app's code, so a slip there can't change what a claim means.
+// What the saved rows say, in the words that claims use. None of this runs, and it calls none of
+// the exports' helpers, so a slip in one of those can't change what a claim means.
 import server/backend { User }
 import server/private_rows
 import ./park { Park }
 import ./progress { Progress }
+import ./roles { Role }
 import ./state { State }
 
 // Until she has saved something, she has no ticks, no favorites and no park.
@@ -28,4 +29,15 @@ pub spec fn has_lead_ups(db: State, own: Progress, id: Text) -> Bool {
 // This is the rule for suggesting a move as new.
 pub spec fn is_ready(db: State, own: Progress, place: Park?, id: Text) -> Bool {
   not own.ticks.has(id) and has_lead_ups(db, own, id) and is_equipped(db, place, id)
+}
+
+// ## Changes
+
+pub spec fn is_coach(user: User) -> Bool { user.role >= Role.coach.rank() }
+pub spec fn has_move(db: State, id: Text) -> Bool { db.moves.row(id) is not none }
+
+pub spec fn changes_only_move(before: State, after: State, id: Text) -> Bool {
+  identical(after, State { ..before, moves: after.moves }) and every other: Text {
+    other == id or identical(after.moves.row(other), before.moves.row(other))
+  }
 }

@@ -1,4 +1,5 @@
 // Following the links between moves.
+import ./chains { is_link, leads_up }
 import ./guide { Guide }
 
 pub fn lead_ups_of(guide: Guide, id: Str) -> List<Text> {
@@ -11,14 +12,6 @@ pub fn lead_ups_of(guide: Guide, id: Str) -> List<Text> {
 // The moves that `id` is a direct lead-up for.
 pub fn next_after(guide: Guide, id: Str) -> List<Text> {
   guide.keys().filter(harder => lead_ups_of(guide, harder).has(id))
-}
-
-// Whether a chain of exactly `steps` links leads from `easier` up to `harder`.
-pub spec fn leads_up_in(guide: Guide, easier: Text, harder: Text, steps: Int) -> Bool {
-  if steps <= 0 { return easier == harder }
-  any between: Text {
-    leads_up_in(guide, between, harder, steps - 1) and lead_ups_of(guide, between).has(easier)
-  }
 }
 
 // The direct lead-ups of all these moves, each once.
@@ -40,11 +33,37 @@ pub fn one_step_back(guide: Guide, ids: [Text]) -> List<Text> {
 
 // Every move that leads up to `id`, directly or through others.
 pub fn all_easier_than(guide: Guide, id: Str) -> Set<Text> {
+  spec moves = SpecMap.of(guide)
+  claim every easier: Text { result.has(easier) == leads_up(moves, easier, id) }
+
+  prove every between: Text {
+    every easier: Text {
+      if is_link(moves, easier, between) and (between == id or leads_up(moves, between, id)) {
+        leads_up(moves, easier, id)
+      }
+    }
+  } by {
+    chains.link_extends_chain(moves, easier, between, id)
+  }
+
   var found = Set<Text>(), waiting = lead_ups_of(guide, id)
   while waiting.pop() is some(easier) {
+    invariant every seen: Text {
+      if found.has(seen) or waiting.has(seen) { leads_up(moves, seen, id) }
+    }
+
+    invariant every done: Text {
+      every next: Text {
+        if (done == id or found.has(done)) and is_link(moves, next, done) {
+          found.has(next) or waiting.has(next)
+        }
+      }
+    }
+
     if found.add(easier) { waiting += lead_ups_of(guide, easier) }
   }
 
+  proof chains.closed_set_has_all(moves, found, id)
   found
 }
 
