@@ -4,6 +4,8 @@ import unicode
 import server/backend { Tx, User }
 import ../share/equipment
 import ./access
+import ./chains
+import ./facts { is_coach }
 import ./guide { Move, MoveDetails }
 import ./links
 import ./starter_guide { StarterMove, starter_moves }
@@ -11,9 +13,12 @@ import ./state { State }
 
 // Returns the new move's id.
 export mutation add_move(user: User, edit db: State, edit tx: Tx, details: MoveDetails) -> Text {
+  claim if succeeds and (old db).is_sound() { db.is_sound() }
+
   access.check_changes_guide(user)
   id = tx.new_id()
   db.moves.insert(id, Move { details: checked_details(db, id, details) })
+  proof chains.new_move_is_sound((old db).moves.contents(), db.moves.contents(), id)
   id
 }
 
@@ -23,13 +28,18 @@ export mutation edit_move(
   id: Text,
   details: Edit<MoveDetails>,
 ) -> MoveDetails {
+  claim if succeeds and (old db).is_sound() { db.is_sound() }
+
   var move = access.move_to_change(db, user, id)
   move.details = checked_details(db, id, details.over(move.details))
   db.moves.put(id, move)
+  proof chains.safe_edit_is_sound((old db).moves.contents(), db.moves.contents(), id)
   move.details
 }
 
 export mutation remove_move(user: User, edit db: State, id: Text, seen: Seen<MoveDetails>) {
+  claim if succeeds and (old db).is_sound() { db.is_sound() }
+
   move = access.move_to_change(db, user, id)
   seen.check_unchanged(move.details)
 
@@ -40,19 +50,31 @@ export mutation remove_move(user: User, edit db: State, id: Text, seen: Seen<Mov
   }
 
   db.moves.remove(id)
+  proof chains.safe_edit_is_sound((old db).moves.contents(), db.moves.contents(), id)
 }
 
 export mutation load_starter_guide(user: User, edit db: State, edit tx: Tx) {
+  claim succeeds == (is_coach(user) and (old db).moves.size() == 0)
+  claim if fails { identical(db, old db) }
+  claim if succeeds and (old db).is_sound() { db.is_sound() }
+
   access.check_changes_guide(user)
   if db.moves.size() > 0 { fail calls.invalid("The guide already has moves in it.") }
 
+  // Each move comes after its lead-ups, so those are already saved.
   var ids_by_name = Map<Text, Text>()
-  for starter in starter_moves { ids_by_name[starter.name] = tx.new_id() }
   for starter in starter_moves {
+    invariant every _, saved_id in ids_by_name { db.moves.row(saved_id) is not none }
+    invariant if (old db).is_sound() { db.is_sound() }
+
     StarterMove { name, family, needs, after, goal, instructions } = starter
     details = MoveDetails { name, family, goal, instructions, needs }
     lead_ups = after.map(easier => ids_by_name[easier])
-    db.moves.insert(ids_by_name[name], Move { details, lead_ups })
+    id = tx.new_id()
+    spec before = db.moves.contents()
+    db.moves.insert(id, Move { details, lead_ups })
+    proof chains.new_move_is_sound(before, db.moves.contents(), id)
+    ids_by_name[name] = id
   }
 }
 

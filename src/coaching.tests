@@ -5,6 +5,7 @@ import ./crew { new_coach, new_move }
 import ./guide { details_of }
 import ./main { play }
 import ./moves
+import ./starter_guide { starter_moves }
 
 with scenarios
 
@@ -103,5 +104,17 @@ test "a coach can load the starter guide, but only into an empty one" with test_
     expect coach.send(Server.moves.list()).size == 46
     expect coach.send(Server.coaching.load_starter_guide()) fails e
       and e.message == "The guide already has moves in it."
+  })
+}
+
+test "the starter guide is saved with each move's own lead-ups and equipment" {
+  play(() => {
+    coach = new_coach()
+    coach.send(Server.coaching.load_starter_guide())
+    saved = Map.of(coach.send(Server.moves.list()), move => (move.name, move))
+    for starter in starter_moves {
+      expect saved[starter.name].lead_ups == starter.after.map(easier => saved[easier].id)
+      expect saved[starter.name].needs == starter.needs
+    }
   })
 }

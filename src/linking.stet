@@ -19,6 +19,7 @@ export mutation link(user: User, edit db: State, easier_id: Text, harder_id: Tex
       and has_move(old db, harder_id)
       and (is_link(was, easier_id, harder_id) or not makes_circle))
   claim if succeeds { sets_link(old db, db, easier_id, harder_id, true) }
+  claim if succeeds and (old db).is_sound() { db.is_sound() }
 
   var harder = access.move_to_change(db, user, harder_id)
   easier = access.move(db, easier_id)
@@ -35,15 +36,18 @@ export mutation link(user: User, edit db: State, easier_id: Text, harder_id: Tex
 
   harder.lead_ups.push(easier_id)
   db.moves.put(harder_id, harder)
+  proof chains.safe_edit_is_sound((old db).moves.contents(), db.moves.contents(), harder_id)
 }
 
 export mutation unlink(user: User, edit db: State, easier_id: Text, harder_id: Text) {
   claim succeeds == (is_coach(user) and has_move(old db, harder_id))
   claim if succeeds { sets_link(old db, db, easier_id, harder_id, false) }
+  claim if succeeds and (old db).is_sound() { db.is_sound() }
 
   var harder = access.move_to_change(db, user, harder_id)
   harder.lead_ups.retain(id => id != easier_id)
   db.moves.put(harder_id, harder)
+  proof chains.safe_edit_is_sound((old db).moves.contents(), db.moves.contents(), harder_id)
 }
 
 // That one link is now as asked, and nothing else has changed.

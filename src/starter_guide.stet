@@ -3,7 +3,7 @@ import ../share/equipment { Equipment }
 import ../share/family { Family }
 import ./guide { Goal, Instructions, MoveName }
 
-// `after` has the names of its lead-ups.
+// `after` has the names of its lead-ups, which have to come earlier in the list.
 pub data StarterMove {
   name: MoveName,
   family: Family,
@@ -85,22 +85,6 @@ pub const starter_moves: List<StarterMove> = [
     instructions: "Lock the rope between your feet, stand up, and reach higher. Come down hand under hand, and never slide.",
   },
   StarterMove {
-    name: "Muscle-up",
-    family: :pull,
-    needs: [:high_bar],
-    after: ["Chest-to-bar", "Straight bar dip"],
-    goal: "3 clean reps",
-    instructions: "Pull the bar toward your lower ribs, bring both elbows over it together, and press up.",
-  },
-  StarterMove {
-    name: "Ring muscle-up",
-    family: :pull,
-    needs: [:rings],
-    after: ["Muscle-up", "Ring row"],
-    goal: "2 clean reps",
-    instructions: "Use a false grip. Pull the rings to your chest, keep them close as you lean through, and press out.",
-  },
-  StarterMove {
     name: "Incline push-up",
     family: :push,
     needs: [:bench],
@@ -164,6 +148,22 @@ pub const starter_moves: List<StarterMove> = [
     after: ["Dip"],
     goal: "3 sets of 6",
     instructions: "Hold yourself above one bar. Lean over it as you lower, with your legs reaching forward.",
+  },
+  StarterMove {
+    name: "Muscle-up",
+    family: :pull,
+    needs: [:high_bar],
+    after: ["Chest-to-bar", "Straight bar dip"],
+    goal: "3 clean reps",
+    instructions: "Pull the bar toward your lower ribs, bring both elbows over it together, and press up.",
+  },
+  StarterMove {
+    name: "Ring muscle-up",
+    family: :pull,
+    needs: [:rings],
+    after: ["Muscle-up", "Ring row"],
+    goal: "2 clean reps",
+    instructions: "Use a false grip. Pull the rings to your chest, keep them close as you lean through, and press out.",
   },
   StarterMove {
     name: "Ring dip",

@@ -5,6 +5,7 @@ import server/members
 import server/private_rows { Private }
 import server/saved_state
 import server/store
+import ./chains
 import ./guide { Guide, Move }
 import ./links
 import ./name_order
@@ -53,6 +54,14 @@ pub fn State.guide(self) -> Guide {
   claim every id: Text { identical(result.get(id), @moves.row(id)) }
 
   @moves.all().to_map()
+}
+
+pub spec fn State.is_sound(self) -> Bool { chains.is_sound(@moves.contents()) }
+
+pub proof fn new_state_is_sound() {
+  claim State {}.is_sound()
+
+  chains.empty_guide_is_sound(State {}.moves.contents())
 }
 
 pub const database = saved_state.Database<State>.new()
@@ -110,6 +119,11 @@ pub State is saved_state.Stored {
 
     kept_honest = tx.keeps_rule("a report says who and when, and lasts as its park does", is_honest)
     proved require kept_honest
+
+    // No change makes a circle or loses a lead-up, even without the guard in `invariants`.
+    if not tx.skips_proof {
+      proved require if before.is_sound() { after.is_sound() }
+    }
   }
 
   // These are tested after every change too, and on the rows that a new release starts with.
