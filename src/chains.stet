@@ -1,5 +1,6 @@
 // What claims mean by a chain of links, and by a sound guide. None of this runs.
 part proofs/chains
+part proofs/depth
 part proofs/soundness
 
 import ./guide { Move }

@@ -1,5 +1,5 @@
 // Following the links between moves.
-import ./chains { is_link, leads_up }
+import ./chains { depth, is_link, is_ranked, is_sound, leads_up }
 import ./guide { Guide }
 
 pub fn lead_ups_of(guide: Guide, id: Str) -> List<Text> {
@@ -70,18 +70,80 @@ pub fn all_easier_than(guide: Guide, id: Str) -> Set<Text> {
 // A move with no lead-ups is at level 1, and any other is one above its highest lead-up. A move has
 // no level if its lead-ups, or theirs, go round in a circle or name a move that isn't in the guide.
 pub fn levels(guide: Guide) -> Map<Text, Int> {
+  spec moves = SpecMap.of(guide)
+  claim is_ranked(moves, result)
+  claim if is_sound(moves) {
+    every id, _ in guide { result.has(id) }
+  }
+
+  prove every id: Text {
+    if is_sound(moves) and moves.has(id) { depth(moves, id) < guide.size }
+  } by {
+    chains.depth_is_limited(moves, id)
+  }
+
+  prove every harder: Text {
+    every easier: Text {
+      if is_sound(moves) and is_link(moves, easier, harder) {
+        moves.has(easier) and depth(moves, easier) < depth(moves, harder)
+      }
+    }
+  } by {
+    chains.link_goes_deeper(moves, easier, harder)
+  }
+
   var placed = Map<Text, Int>()
   for level in 1..=guide.size {
-    next = guide.keys().filter(id => {
-      not placed.has(id) and lead_ups_of(guide, id).all(easier => placed.has(easier))
-    })
+    invariant is_ranked(moves, placed) and every _, lower in placed { lower < level }
+    invariant every id, _ in guide {
+      if is_sound(moves) and depth(moves, id) < level - 1 { placed.has(id) }
+    }
 
-    if next.is_empty() { break }
-    for id in next { placed[id] = level }
+    next = next_to_place(guide, placed)
+    if next.is_empty() {
+      prove every id, _ in guide {
+        if is_sound(moves) { placed.has(id) }
+      } by {
+        chains.none_is_left_out(moves, placed, id)
+      }
+
+      break
+    }
+
+    place(edit placed, next, level)
   }
 
   placed
 }
 
+fn next_to_place(guide: Guide, placed: Map<Text, Int>) -> List<Text> {
+  claim every id: Text {
+    result.has(id) == chains.is_next(SpecMap.of(guide), placed, id)
+  }
+
+  guide.keys().filter(id => {
+    not placed.has(id) and lead_ups_of(guide, id).all(easier => placed.has(easier))
+  })
+}
+
+fn place(edit placed: Map<Text, Int>, ids: [Text], level: Int) {
+  claim every id: Text {
+    placed.get(id) == if ids.has(id) { some(level) } else { (old placed).get(id) }
+  }
+
+  for id in ids { placed[id] = level }
+}
+
 // Whether a beginner could work her way up to every move.
-pub fn are_all_reachable(guide: Guide) -> Bool { levels(guide).size == guide.size }
+pub fn are_all_reachable(guide: Guide) -> Bool {
+  claim result == is_sound(SpecMap.of(guide))
+
+  placed = levels(guide)
+  proof {
+    pigeonhole(placed.keys(), id => id, guide.keys())
+    if placed.size == guide.size { chains.ranked_guide_is_sound(SpecMap.of(guide), placed) }
+    if is_sound(SpecMap.of(guide)) { pigeonhole(guide.keys(), id => id, placed.keys()) }
+  }
+
+  placed.size == guide.size
+}

@@ -58,6 +58,14 @@ pub fn State.guide(self) -> Guide {
 
 pub spec fn State.is_sound(self) -> Bool { chains.is_sound(@moves.contents()) }
 
+fn State.has_sound_guide(self) -> Bool {
+  claim result == @is_sound()
+
+  copied = @guide()
+  proof chains.copy_is_as_sound(@moves.contents(), SpecMap.of(copied))
+  links.are_all_reachable(copied)
+}
+
 pub proof fn new_state_is_sound() {
   claim State {}.is_sound()
 
@@ -131,7 +139,17 @@ pub State is saved_state.Stored {
     is_guide_unchanged = after.moves.all_changes(before.moves, (_, _, _) => false)
     checks.guard_rule(
       "every lead-up is in the guide, and no move leads up to itself",
-      is_guide_unchanged or links.are_all_reachable(after.guide()),
+      is_guide_unchanged or after.has_sound_guide(),
     )
+
+    // The guard is strict enough, so the proof in `rules` always has a sound guide to start from.
+    prove if before.is_sound()
+        and (every id: Text { before.moves.row(id) == after.moves.row(id) }) {
+      after.is_sound()
+    } by {
+      chains.copy_is_as_sound(before.moves.contents(), after.moves.contents())
+    }
+
+    proved require if before.is_sound() and checks.have_passed() { after.is_sound() }
   }
 }

@@ -88,7 +88,7 @@ proof fn closed_set_has_chain(moves: Moves, found: Set<Text>, harder: Text, step
 }
 
 pub spec fn are_alike(moves: Moves, copied: Moves) -> Bool {
-  every id: Text { identical(moves.get(id), copied.get(id)) }
+  every id: Text { moves.get(id) == copied.get(id) }
 }
 
 pub proof fn copy_has_same_chains(moves: Moves, copied: Moves, harder: Text, steps: Int) {

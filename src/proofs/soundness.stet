@@ -92,3 +92,14 @@ pub proof fn empty_guide_is_sound(moves: Moves) {
 
   unfold is_sound(moves)
 }
+
+pub proof fn copy_is_as_sound(moves: Moves, copied: Moves) {
+  claim if are_alike(moves, copied) { is_sound(moves) == is_sound(copied) }
+
+  if not are_alike(moves, copied) { return }
+  unfold is_sound(moves)
+  unfold is_sound(copied)
+  prove every id: Text { leads_up(moves, id, id) == leads_up(copied, id, id) } by {
+    copy_leads_up_alike(moves, copied, id, id)
+  }
+}
