@@ -48,12 +48,16 @@ pub fn Visit.ready_to_try(self) -> List<Text> {
   @guide.keys().filter(id => @standing(id) is :ready)
 }
 
+// She can do it here, and has ticked either it or all of its direct lead-ups.
+pub spec fn Visit.suits(self, id: Text) -> Bool {
+  @guide.get(id) is some(move)
+    and (@ticks.has(id) or (every easier in move.lead_ups { @ticks.has(easier) }))
+    and (every item in move.details.needs { @equipment.has(item) })
+}
+
 // Whether a move may take a favorite's place.
-pub fn Visit.can_offer(self, id: Str) -> Bool {
-  claim result
-    == (@guide.get(id) is some(move)
-      and (@ticks.has(id) or (every easier in move.lead_ups { @ticks.has(easier) }))
-      and (every item in move.details.needs { @equipment.has(item) }))
+fn Visit.can_offer(self, id: Str) -> Bool {
+  claim result == @suits(id)
 
   @has_equipment_for(id) and @standing(id) is :ticked | :ready
 }
@@ -65,10 +69,10 @@ pub data Nearest { ids: List<Text>, steps: Size }
 pub fn Visit.nearest_easier(self, favorite: Text) -> Nearest? {
   spec moves = SpecMap.of(@guide)
 
-  // What's offered leads up to the favorite, and she can do it here.
+  // What's offered leads up to the favorite, and she can do it here. No move that ties is left out.
   claim if result is some(nearest) {
-    nearest.steps >= 1 and not nearest.ids.is_empty() and every id in nearest.ids {
-      leads_up_in(moves, id, favorite, nearest.steps) and @can_offer(id)
+    1 <= nearest.steps <= @guide.size and not nearest.ids.is_empty() and every id: Text {
+      nearest.ids.has(id) == (leads_up_in(moves, id, favorite, nearest.steps) and @suits(id))
     }
   }
 
@@ -76,7 +80,7 @@ pub fn Visit.nearest_easier(self, favorite: Text) -> Nearest? {
   // the guide would have to go round in a circle.
   claim every id: Text {
     every steps in 1..=@guide.size {
-      if leads_up_in(moves, id, favorite, steps) and @can_offer(id) {
+      if leads_up_in(moves, id, favorite, steps) and @suits(id) {
         result is some(nearest) and nearest.steps <= steps
       }
     }
@@ -87,9 +91,7 @@ pub fn Visit.nearest_easier(self, favorite: Text) -> Nearest? {
     invariant every id: Text { layer.has(id) == leads_up_in(moves, id, favorite, steps - 1) }
 
     invariant every id: Text {
-      every fewer in 1..steps {
-        not (leads_up_in(moves, id, favorite, fewer) and @can_offer(id))
-      }
+      every fewer in 1..steps { not (leads_up_in(moves, id, favorite, fewer) and @suits(id)) }
     }
 
     layer = links.one_step_back(@guide, layer)

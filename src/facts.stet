@@ -31,6 +31,11 @@ pub spec fn is_ready(db: State, own: Progress, place: Park?, id: Text) -> Bool {
   not own.ticks.has(id) and has_lead_ups(db, own, id) and is_equipped(db, place, id)
 }
 
+// Her park has all that the move needs, and she has ticked either it or all of its direct lead-ups.
+pub spec fn suits(db: State, own: Progress, id: Text) -> Bool {
+  is_equipped(db, her_park(db, own), id) and (own.ticks.has(id) or has_lead_ups(db, own, id))
+}
+
 // ## Changes
 
 pub spec fn is_coach(user: User) -> Bool { user.role >= Role.coach.rank() }

@@ -1,10 +1,13 @@
 // A member's plan for the park that she has chosen.
+part proofs/today
+
 import server/backend { User }
 import ./access
-import ./advice { Nearest, Visit }
-import ./facts { her_park, is_ready, saved_progress }
+import ./advice { Visit }
+import ./chains { is_link, leads_up, leads_up_in }
+import ./facts { has_move, her_park, is_equipped, is_ready, saved_progress, suits }
 import ./guide { Guide }
-import ./outlook { Outlook, ShownMove }
+import ./outlook { Outlook, ShownMove, are_true_for, lists }
 import ./park { Park }
 import ./parks { ParkLink, ShownPark }
 import ./progress { Progress }
@@ -75,20 +78,6 @@ fn count_ready(guide: Guide, ticks: Set<Text>, all_parks: Map<Text, Park>) -> Ma
   counts
 }
 
-spec fn ready_count(guide: Guide, ticks: Set<Text>, place: Park) -> Int {
-  Visit { guide, ticks, equipment: place.equipment }.ready_count()
-}
-
-proof fn counts_by_the_rows(db: State, own: Progress, guide: Guide, place: Park) {
-  require every id: Text { identical(guide.get(id), db.moves.row(id)) }
-  claim ready_count(guide, own.ticks, place)
-    == guide.keys().count(id => is_ready(db, own, place, id))
-
-  visit = Visit { guide, ticks: own.ticks, equipment: place.equipment }
-  unfold visit.ready_count()
-  count_same(guide.keys(), id => visit.is_ready_for(id), id => is_ready(db, own, place, id))
-}
-
 // The park may have been removed since she chose it, and then no listed one has this id.
 export query chosen_park_id(user: User, db: State) -> Text? {
   claim succeeds and result == saved_progress(db, user).park_id
@@ -104,12 +93,31 @@ export query park_name(user: User, db: State) -> Text? {
 
 // It's none if she hasn't chosen a park, or if hers has been removed.
 pub fn plan_for(db: State, own: Progress) -> Plan? {
-  claim (result is not none) == (own.park_id is some(id) and db.parks.row(id) is not none)
+  spec place = her_park(db, own)
+  claim (result is none) == (place is none)
+  claim if result is some(made) {
+    made.park.id == own.park_id and made.park.equipment == place?.equipment
+  }
 
   // She's shown every new move that suits her, and no other.
   claim if result is some(made) {
+    are_true_for(made.ready, db, own)
+      and every id: Text { lists(made.ready, id) == is_ready(db, own, place, id) }
+  }
+
+  // Her favorites are the moves that she has starred and that are still in the guide.
+  claim if result is some(made) {
     every id: Text {
-      (any move in made.ready { move.id == id }) == (suits(db, own, id) and not own.ticks.has(id))
+      (any favorite in made.favorites { favorite.move.id == id })
+        == (own.favorites.has(id) and has_move(db, id))
+    }
+  }
+
+  // Each that lacks equipment gets the nearest easier moves, if there are any, and no other does.
+  claim if result is some(made) {
+    every favorite in made.favorites {
+      favorite.move.is_true_for(db, own)
+        and is_right_advice(db, own, favorite.move.id, favorite.advice)
     }
   }
 
@@ -142,32 +150,66 @@ pub fn plan_for(db: State, own: Progress) -> Plan? {
   }
 }
 
-// By the saved rows, her park has all that the move needs, and she has ticked either it or all of
-// its direct lead-ups.
-spec fn suits(db: State, own: Progress, id: Text) -> Bool {
-  own.park_id is some(park_id)
-    and db.parks.row(park_id) is some(chosen)
-    and db.moves.row(id) is some(move)
-    and (every item in move.details.needs { chosen.equipment.has(item) })
-    and (own.ticks.has(id) or (every easier in move.lead_ups { own.ticks.has(easier) }))
+spec fn is_right_advice(db: State, own: Progress, favorite: Text, advice: FavoriteAdvice) -> Bool {
+  has_equipment = is_equipped(db, her_park(db, own), favorite)
+  match advice {
+    :go_ahead => suits(db, own, favorite)
+    :lead_ups_first(lead_ups) => has_equipment and not suits(db, own, favorite) and every id: Text {
+      lists(lead_ups, id) == (is_link(db.moves.contents(), id, favorite) and not own.ticks.has(id))
+    }
+    :equipment_missing(swap) => not has_equipment and is_nearest(db, own, favorite, swap)
+  }
+}
+
+// A swap has all the moves that suit her at that many links back, and no nearer one suits her.
+// There's no swap only if nothing that leads up to the favorite suits her, however far back.
+spec fn is_nearest(db: State, own: Progress, favorite: Text, swap: Swap?) -> Bool {
+  moves = db.moves.contents()
+  if swap is some(offered) {
+    offered.steps >= 1
+      and not offered.moves.is_empty()
+      and are_true_for(offered.moves, db, own)
+      and every id: Text {
+        lists(offered.moves, id)
+            == (suits(db, own, id) and leads_up_in(moves, id, favorite, offered.steps))
+          and every fewer in 1..offered.steps {
+            not (suits(db, own, id) and leads_up_in(moves, id, favorite, fewer))
+          }
+      }
+  } else {
+    every id: Text {
+      if db.is_sound() and leads_up(moves, id, favorite) { not suits(db, own, id) }
+    }
+  }
 }
 
 fn advice_for(mine: Outlook, favorite: ShownMove) -> FavoriteAdvice {
-  claim if result is :equipment_missing(some(swap)) {
-    every move in swap.moves { mine.visit.can_offer(move.id) }
+  claim every db: State {
+    every own: Progress {
+      if mine.is_made_from(db, own) and favorite.is_true_for(db, own) {
+        is_right_advice(db, own, favorite.id, result)
+      }
+    }
   }
 
-  if not favorite.missing.is_empty() {
-    nearest = mine.visit.nearest_easier(favorite.id)
-    return :equipment_missing(nearest.map(found => swap_for(mine, found)))
-  }
-
+  if not favorite.missing.is_empty() { return :equipment_missing(swap_for(mine, favorite.id)) }
   if favorite.standing is not :lacks_lead_ups { return :go_ahead }
   :lead_ups_first(mine.show_all(favorite.lead_ups).filter(move => move.standing is not :ticked))
 }
 
 // In a tie, a move that she can already do comes before a new one, and a harder before an easier.
-fn swap_for(mine: Outlook, nearest: Nearest) -> Swap {
+fn swap_for(mine: Outlook, favorite: Text) -> Swap? {
+  claim every db: State {
+    every own: Progress {
+      if mine.is_made_from(db, own) { is_nearest(db, own, favorite, result) }
+    }
+  } by {
+    searches_the_rows(db, own, mine, favorite)
+  }
+
+  nearest = try mine.visit.nearest_easier(favorite)
   moves = mine.show_all(nearest.ids).sorted_by(move => (move.standing is not :ticked, -move.level))
+  prove every id: Text { lists(moves, id) == nearest.ids.has(id) }
+  prove lists(moves, nearest.ids[0])
   Swap { moves, steps: nearest.steps }
 }

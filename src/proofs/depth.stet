@@ -44,6 +44,40 @@ pub proof fn link_goes_deeper(moves: Moves, easier: Text, harder: Text) {
   )
 }
 
+// A chain that's longer than the guide would have to go round in a circle.
+pub proof fn chain_is_short(moves: Moves, easier: Text, harder: Text) {
+  claim if is_sound(moves) and leads_up(moves, easier, harder) {
+    any steps in 1..=moves.size() { leads_up_in(moves, easier, harder, steps) }
+  }
+
+  if not is_sound(moves) { return }
+  unfold depth(moves, harder)
+  prove every length: Length {
+    if leads_up_in(moves, easier, harder, length.steps) { length.steps <= moves.size() }
+  } by {
+    chain_goes_deeper(moves, harder, length.steps)
+  }
+}
+
+proof fn chain_goes_deeper(moves: Moves, harder: Text, steps: Int) {
+  require is_sound(moves)
+  claim every easier: Text {
+    if leads_up_in(moves, easier, harder, steps) {
+      depth(moves, easier) + steps <= depth(moves, harder)
+    }
+  }
+
+  if steps <= 0 { return }
+  chain_goes_deeper(moves, harder, steps - 1)
+  prove every easier: Text {
+    every between: Text {
+      if is_link(moves, easier, between) { depth(moves, easier) < depth(moves, between) }
+    }
+  } by {
+    link_goes_deeper(moves, easier, between)
+  }
+}
+
 proof fn count_is_less(ids: [Text], few: fn(Text) -> Bool, more: fn(Text) -> Bool, extra: Text) {
   require every id in ids {
     if few(id) { more(id) }
