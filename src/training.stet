@@ -4,11 +4,20 @@
 import server/backend { User }
 import server/private_rows { Private }
 import ./access
+import ./facts { has_move, saved_progress }
 import ./progress { Progress }
 import ./state { State }
 
 // She knows best what she can do, so she may tick a move whose lead-ups she hasn't.
 export mutation set_ticked(user: User, edit db: State, move_id: Text, is_ticked: Bool) {
+  spec was = saved_progress(old db, user)
+  claim succeeds == has_move(old db, move_id)
+  claim if succeeds {
+    ticks = saved_progress(db, user).ticks
+    sets_only(was.ticks, ticks, [move_id], is_ticked)
+      and saves_only(old db, db, user, Progress { ..was, ticks })
+  }
+
   _ = access.move(db, move_id)
   var own = access.own_progress(db, user)
   set_membership(edit own.ticks, move_id, is_ticked)
@@ -16,8 +25,18 @@ export mutation set_ticked(user: User, edit db: State, move_id: Text, is_ticked:
 }
 
 export mutation tick_all(user: User, edit db: State, move_ids: List<Text>) {
+  spec was = saved_progress(old db, user)
+  claim succeeds == (every move_id in move_ids { has_move(old db, move_id) })
+  claim if succeeds {
+    ticks = saved_progress(db, user).ticks
+    sets_only(was.ticks, ticks, move_ids, true)
+      and saves_only(old db, db, user, Progress { ..was, ticks })
+  }
+
   var own = access.own_progress(db, user)
-  for move_id in move_ids {
+  for done, move_id in move_ids {
+    invariant sets_only(was.ticks, own.ticks, move_ids[..done], true)
+
     _ = access.move(db, move_id)
     set_membership(edit own.ticks, move_id, true)
   }
@@ -26,6 +45,14 @@ export mutation tick_all(user: User, edit db: State, move_ids: List<Text>) {
 }
 
 export mutation set_favorite(user: User, edit db: State, move_id: Text, is_favorite: Bool) {
+  spec was = saved_progress(old db, user)
+  claim succeeds == has_move(old db, move_id)
+  claim if succeeds {
+    favorites = saved_progress(db, user).favorites
+    sets_only(was.favorites, favorites, [move_id], is_favorite)
+      and saves_only(old db, db, user, Progress { ..was, favorites })
+  }
+
   _ = access.move(db, move_id)
   var own = access.own_progress(db, user)
   set_membership(edit own.favorites, move_id, is_favorite)
@@ -33,6 +60,10 @@ export mutation set_favorite(user: User, edit db: State, move_id: Text, is_favor
 }
 
 export mutation choose_park(user: User, edit db: State, park_id: Text) {
+  spec was = saved_progress(old db, user)
+  claim succeeds == ((old db).parks.row(park_id) is not none)
+  claim if succeeds { saves_only(old db, db, user, Progress { ..was, park_id }) }
+
   _ = access.park(db, park_id)
   var own = access.own_progress(db, user)
   own.park_id = park_id
@@ -45,4 +76,18 @@ fn set_membership(edit ids: Set<Text>, id: Str, is_in: Bool) {
 
 fn save(edit db: State, user: User, take own: Progress) {
   db.progress.put(user.id, Private(user.id, own))
+}
+
+// Each of these ids is now in the set or out of it, as asked, and any other is as it was.
+spec fn sets_only(before: Set<Text>, after: Set<Text>, ids: [Text], is_in: Bool) -> Bool {
+  every id: Text {
+    after.has(id) == if ids.has(id) { is_in } else { before.has(id) }
+  }
+}
+
+// Her row is now `own`, and nothing else has changed.
+spec fn saves_only(before: State, after: State, user: User, own: Progress) -> Bool {
+  identical(saved_progress(after, user), own)
+    and after.progress.differs_only_at(before.progress, user.id)
+    and identical(after, State { ..before, progress: after.progress })
 }
