@@ -4,6 +4,7 @@ import unicode
 import server/backend { Tx, User }
 import ../share/equipment { Equipment, in_order }
 import ./access
+import ./facts { is_coach }
 import ./park { Park, ParkChange, ParkDetails, Report }
 import ./state { State }
 
@@ -14,6 +15,16 @@ export mutation add(
   details: ParkDetails,
   equipment: List<Equipment>,
 ) -> Text {
+  claim succeeds == is_name_free(old db, details.name, none)
+  claim if succeeds {
+    (old db).parks.row(result) is none
+      and db.parks.row(result) is some(added)
+      and is_as_typed(added.details, details)
+      and every item: Equipment { added.equipment.has(item) == equipment.has(item) }
+  }
+
+  claim if succeeds { reports_only(old db, db, tx, result, :added) }
+
   id = tx.new_id()
   db.parks.insert(id, Park {
     details: checked_details(db, id, details),
@@ -30,6 +41,22 @@ export mutation edit_details(
   id: Text,
   details: Edit<ParkDetails>,
 ) -> ParkDetails {
+  spec found = (old db).parks.row(id)
+  claim succeeds
+    == (found is some(was)
+      and details.over(was.details) returns typed
+      and is_name_free(old db, typed.name, id))
+  claim if succeeds {
+    found is some(was)
+      and is_as_typed(result, details.over(was.details))
+      and db.parks.row(id) == Park { ..was, details: result }
+      and if result == was.details {
+        identical(db, old db)
+      } else {
+        reports_only(old db, db, tx, id, :edited)
+      }
+  }
+
   saved = access.park(db, id)
   edited = checked_details(db, id, details.over(saved.details))
   if edited != saved.details {
@@ -48,6 +75,23 @@ export mutation set_equipment(
   item: Equipment,
   is_there: Bool,
 ) {
+  spec found = (old db).parks.row(id)
+  spec change = if is_there { ParkChange.found(item) } else { ParkChange.lost(item) }
+  claim succeeds == (found is not none)
+  claim if found is some(was) {
+    db.parks.row(id) is some(now) and now.details == was.details and every other: Equipment {
+      now.equipment.has(other) == if other == item { is_there } else { was.equipment.has(other) }
+    }
+  }
+
+  claim if found is some(was) {
+    if was.equipment.has(item) == is_there {
+      identical(db, old db)
+    } else {
+      reports_only(old db, db, tx, id, change)
+    }
+  }
+
   saved = access.park(db, id)
   if saved.equipment.has(item) == is_there { return }
 
@@ -59,11 +103,23 @@ export mutation set_equipment(
 
 // A member vouches only for the list that she saw.
 export mutation confirm(edit db: State, edit tx: Tx, id: Text, seen: Seen<List<Equipment>>) {
+  claim succeeds == ((old db).parks.row(id)?.equipment == seen.value)
+  claim if succeeds {
+    identical(db.parks, old db.parks) and reports_only(old db, db, tx, id, :confirmed)
+  }
+
   seen.check_unchanged(access.park(db, id).equipment)
   record(edit db, edit tx, id, :confirmed)
 }
 
 export mutation remove(user: User, edit db: State, id: Text, seen: Seen<ParkDetails>) {
+  claim succeeds == (is_coach(user) and (old db).parks.row(id)?.details == seen.value)
+  claim if succeeds {
+    db.parks.row(id) is none and changes_only_park(old db, db, id) and every key: (Text, Text) {
+      db.reports.row(key) == if key.0 == id { none } else { (old db).reports.row(key) }
+    }
+  }
+
   seen.check_unchanged(access.park_to_remove(db, user, id).details)
   db.parks.remove(id)
   _ = db.reports.remove_range(:under(id))
@@ -82,4 +138,33 @@ fn checked_details(db: State, id: Str, typed: ParkDetails) -> ParkDetails {
   }
 
   ParkDetails { ..typed, name }
+}
+
+// No park has a name that counts as the same, unless it's the park `id`.
+spec fn is_name_free(db: State, name: Str, id: Text?) -> Bool {
+  every other_id: Text {
+    if db.parks.row(other_id) is some(other) and other_id != id {
+      unicode.name_key(other.details.name) != unicode.name_key(unicode.trim(name))
+    }
+  }
+}
+
+spec fn is_as_typed(saved: ParkDetails, typed: ParkDetails) -> Bool {
+  saved.name == unicode.trim(typed.name) and saved.directions == typed.directions
+}
+
+// Nothing has changed but that park, and the reports.
+spec fn changes_only_park(before: State, after: State, id: Text) -> Bool {
+  after.parks.differs_only_at(before.parks, id)
+    and identical(after, State { ..before, parks: after.parks, reports: after.reports })
+}
+
+// The same, and the reports have only gained one for that park, which names this change.
+spec fn reports_only(before: State, after: State, tx: Tx, id: Text, change: ParkChange) -> Bool {
+  changes_only_park(before, after, id) and any key: (Text, Text) {
+    key.0 == id
+      and before.reports.row(key) is none
+      and after.reports.row(key) == Report { author_id: tx.user_id, at: tx.now, change }
+      and after.reports.differs_only_at(before.reports, key)
+  }
 }
