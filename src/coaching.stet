@@ -2,10 +2,10 @@
 import calls { Edit, Seen }
 import unicode
 import server/backend { Tx, User }
-import ../share/equipment
+import ../share/equipment { Equipment }
 import ./access
-import ./chains
-import ./facts { is_coach }
+import ./chains { is_link }
+import ./facts { changes_only_move, has_move, is_coach }
 import ./guide { Move, MoveDetails }
 import ./links
 import ./starter_guide { StarterMove, starter_moves }
@@ -13,6 +13,15 @@ import ./state { State }
 
 // Returns the new move's id.
 export mutation add_move(user: User, edit db: State, edit tx: Tx, details: MoveDetails) -> Text {
+  claim succeeds == (is_coach(user) and is_name_free(old db, details.name, none))
+  claim if succeeds {
+    not has_move(old db, result)
+      and changes_only_move(old db, db, result)
+      and db.moves.row(result) is some(added)
+      and is_as_typed(added.details, details)
+      and added.lead_ups.is_empty()
+  }
+
   claim if succeeds and (old db).is_sound() { db.is_sound() }
 
   access.check_changes_guide(user)
@@ -28,6 +37,19 @@ export mutation edit_move(
   id: Text,
   details: Edit<MoveDetails>,
 ) -> MoveDetails {
+  spec found = (old db).moves.row(id)
+  claim succeeds
+    == (is_coach(user)
+      and found is some(was)
+      and details.over(was.details) returns typed
+      and is_name_free(old db, typed.name, id))
+  claim if succeeds {
+    found is some(was)
+      and is_as_typed(result, details.over(was.details))
+      and db.moves.row(id) == Move { ..was, details: result }
+      and changes_only_move(old db, db, id)
+  }
+
   claim if succeeds and (old db).is_sound() { db.is_sound() }
 
   var move = access.move_to_change(db, user, id)
@@ -38,6 +60,10 @@ export mutation edit_move(
 }
 
 export mutation remove_move(user: User, edit db: State, id: Text, seen: Seen<MoveDetails>) {
+  spec is_lead_up = any next: Text { is_link((old db).moves.contents(), id, next) }
+  claim succeeds
+    == (is_coach(user) and (old db).moves.row(id)?.details == seen.value and not is_lead_up)
+  claim if succeeds { not has_move(db, id) and changes_only_move(old db, db, id) }
   claim if succeeds and (old db).is_sound() { db.is_sound() }
 
   move = access.move_to_change(db, user, id)
@@ -94,4 +120,19 @@ fn checked_details(db: State, id: Str, typed: MoveDetails) -> MoveDetails {
   }
 
   MoveDetails { ..typed, name, needs: equipment.in_order(typed.needs) }
+}
+
+// No move has a name that counts as the same, unless it's the move `id`.
+spec fn is_name_free(db: State, name: Str, id: Text?) -> Bool {
+  every other_id: Text {
+    if db.moves.row(other_id) is some(other) and other_id != id {
+      unicode.name_key(other.details.name) != unicode.name_key(unicode.trim(name))
+    }
+  }
+}
+
+spec fn is_as_typed(saved: MoveDetails, typed: MoveDetails) -> Bool {
+  saved == MoveDetails { ..typed, name: saved.name, needs: saved.needs }
+    and saved.name == unicode.trim(typed.name)
+    and every item: Equipment { saved.needs.has(item) == typed.needs.has(item) }
 }
