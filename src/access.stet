@@ -1,11 +1,8 @@
 // Who may see and do what. Queries and mutations ask here, and don't test the user themselves.
 import calls
 import server/backend { User }
-import server/private_rows
-import ./facts
 import ./guide { Move }
 import ./park { Park }
-import ./progress { Progress }
 import ./roles { Role }
 import ./state { State }
 
@@ -48,11 +45,4 @@ pub fn park_to_remove(db: State, user: User, id: Str) -> Park {
 }
 
 // ## Progress
-
-// This is the only way to look inside a saved Progress, and no role gets past it.
-pub fn own_progress(db: State, user: User) -> Progress {
-  claim identical(result, facts.saved_progress(db, user))
-
-  stored = db.progress.get(user.id) else return Progress {}
-  stored.read(private_rows.read_as(user.id)) else Progress {}
-}
+// Each member may read and change only her own. own_row.stet has the two functions that do.

@@ -5,11 +5,11 @@ import server/backend { Tx, User }
 import ../share/equipment { Equipment }
 import ./access
 import ./chains { is_link }
-import ./facts { changes_only_move, has_move, is_coach }
+import ./facts { has_move, is_coach }
 import ./guide { Move, MoveDetails }
 import ./links
 import ./starter_guide { StarterMove, starter_moves }
-import ./state { State }
+import ./state { State, changes_only_move }
 
 // Returns the new move's id.
 export mutation add_move(user: User, edit db: State, edit tx: Tx, details: MoveDetails) -> Text {

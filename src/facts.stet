@@ -1,17 +1,10 @@
 // What the saved rows say, in the words that claims use. None of this runs, and it calls none of
 // the exports' helpers, so a slip in one of those can't change what a claim means.
 import server/backend { User }
-import server/private_rows
 import ./park { Park }
 import ./progress { Progress }
 import ./roles { Role }
 import ./state { State }
-
-// Until she has saved something, she has no ticks, no favorites and no park.
-pub spec fn saved_progress(db: State, user: User) -> Progress {
-  row = db.progress.row(user.id) else return Progress {}
-  row.read(private_rows.read_as(user.id)) else Progress {}
-}
 
 // It's none if she hasn't chosen a park, or if hers has been removed.
 pub spec fn her_park(db: State, own: Progress) -> Park? { db.parks.row(try own.park_id) }
@@ -40,9 +33,3 @@ pub spec fn suits(db: State, own: Progress, id: Text) -> Bool {
 
 pub spec fn is_coach(user: User) -> Bool { user.role >= Role.coach.rank() }
 pub spec fn has_move(db: State, id: Text) -> Bool { db.moves.row(id) is not none }
-
-pub spec fn changes_only_move(before: State, after: State, id: Text) -> Bool {
-  identical(after, State { ..before, moves: after.moves }) and every other: Text {
-    other == id or identical(after.moves.row(other), before.moves.row(other))
-  }
-}

@@ -4,9 +4,9 @@ import calls
 import server/backend { User }
 import ./access
 import ./chains { is_link, leads_up }
-import ./facts { changes_only_move, has_move, is_coach }
+import ./facts { has_move, is_coach }
 import ./links
-import ./state { State }
+import ./state { State, changes_only_move }
 
 export mutation link(user: User, edit db: State, easier_id: Text, harder_id: Text) {
   spec was = (old db).moves.contents()

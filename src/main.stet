@@ -12,14 +12,22 @@ import server/earlier_pages
 import server/http
 import server/private_rows
 import server/saved_state
-import ./access
+import ./moves
 import ./people
 import ./privacy  // so that its proof is checked
 import ./routes
 import ./state { database }
+import ./today
+import ./training
 
 // No other code can look at a member's ticks.
-claim never uses private_rows.read_as except [access.own_progress]
+claim never uses private_rows.read_as except [state.State.own_progress]
+
+// Only the exports that privacy.stet covers may ask for them, so add any new one there first.
+claim never uses state.State.own_progress except [
+  today.plan, today.ready_counts, today.chosen_park_id, today.park_name, moves.list, moves.one,
+  training.set_ticked, training.tick_all, training.set_favorite, training.choose_park,
+]
 
 fn main() {
   system.private_file_modes()  // so that this machine's other users can't read what it saves

@@ -1,18 +1,17 @@
 // The guide, as a member reads it.
 import server/backend { User }
 import ./access
-import ./facts { saved_progress }
 import ./links
 import ./outlook { Outlook, ShownMove, are_true_for, lists }
 import ./parks { ParkLink }
-import ./state { State }
+import ./state { State, saved_progress }
 
 export query list(user: User, db: State) -> List<ShownMove> {
   // The map has every move, and marks as ready to try exactly those that are.
   claim succeeds and are_true_for(result, db, saved_progress(db, user))
   claim succeeds and every id: Text { lists(result, id) == (db.moves.row(id) is not none) }
 
-  Outlook(db, access.own_progress(db, user)).show_guide()
+  Outlook(db, db.own_progress(user)).show_guide()
 }
 
 pub data MovePage {
@@ -37,7 +36,7 @@ export query one(user: User, db: State, id: Text) -> MovePage {
   }
 
   saved = access.move(db, id)
-  mine = Outlook(db, access.own_progress(db, user))
+  mine = Outlook(db, db.own_progress(user))
   before = links.all_easier_than(mine.visit.guide, id)
   MovePage {
     move: mine.show(id),

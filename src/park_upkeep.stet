@@ -6,7 +6,7 @@ import ../share/equipment { Equipment, in_order }
 import ./access
 import ./facts { is_coach }
 import ./park { Park, ParkChange, ParkDetails, Report }
-import ./state { State }
+import ./state { State, changes_only_park }
 
 // Returns the new park's id.
 export mutation add(
@@ -153,13 +153,7 @@ spec fn is_as_typed(saved: ParkDetails, typed: ParkDetails) -> Bool {
   saved.name == unicode.trim(typed.name) and saved.directions == typed.directions
 }
 
-// Nothing has changed but that park, and the reports.
-spec fn changes_only_park(before: State, after: State, id: Text) -> Bool {
-  after.parks.differs_only_at(before.parks, id)
-    and identical(after, State { ..before, parks: after.parks, reports: after.reports })
-}
-
-// The same, and the reports have only gained one for that park, which names this change.
+// Nothing has changed but that park, which has one more report. It names this change.
 spec fn reports_only(before: State, after: State, tx: Tx, id: Text, change: ParkChange) -> Bool {
   changes_only_park(before, after, id) and any key: (Text, Text) {
     key.0 == id

@@ -4,7 +4,7 @@ import ../share/equipment { Equipment }
 import ./guide { Move, details_of }
 import ./park { Park, ParkDetails }
 import ./progress { Progress }
-import ./state { State }
+import ./state { empty_state }
 import ./today { Plan, Swap, plan_for }
 
 // A move's lead-ups are given by how far back in the list they are, so there are no circles.
@@ -47,7 +47,7 @@ fn items(has_bar: Bool, has_rope: Bool) -> List<Equipment> {
 
 // Every move is one of her favorites.
 fn DrawnCrew.plan(self) -> Plan {
-  var db = State {}, own = Progress { park_id: "park" }
+  var db = empty_state(), own = Progress { park_id: "park" }
   for at, move in @moves {
     details = details_of("{at}", items(move.needs_bar, move.needs_rope))
     db.moves.insert("{at}", Move { details, lead_ups: @lead_ups(at).map(easier => "{easier}") })

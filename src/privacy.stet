@@ -1,31 +1,22 @@
 // Proves that the queries which read ticks give nothing away about anyone else's. Nothing calls
 // this.
 import server/backend { User }
-import server/private_rows { Private }
 import ./moves { MovePage }
 import ./outlook { ShownMove }
-import ./progress { Progress }
-import ./state { State }
+import ./state { State, differ_only_in_secrets }
 import ./today { Plan }
 
-// Whatever another member's row becomes, a user of any role gets the same replies and refusals.
-pub fn keeps_ticks_secret(
-  edit db: State,
-  user: User,
-  move_id: Text?,
-  other_id: Text,
-  other_row: Private<Progress>,
-) -> ProofOnly<Bool> fails nothing {
+// Whatever other members' rows hold, a user of any role gets the same replies and refusals.
+pub fn keeps_ticks_secret(db: State, other_db: State, user: User, move_id: Text?) -> ProofOnly<Bool>
+    fails nothing {
   claim result
 
-  if other_id == user.id { return proof_only(true) }
-  before = outcome(() => replies(db, user, move_id))
-  db.progress.put(other_id, other_row)
-  after = outcome(() => replies(db, user, move_id))
-  proof_only(identical(before, after))
+  here = outcome(() => replies(db, user, move_id))
+  there = outcome(() => replies(other_db, user, move_id))
+  proof_only(not differ_only_in_secrets(db, other_db, user) or identical(here, there))
 }
 
-// These are all the queries that call `access.own_progress`.
+// main.stet stops any other query from calling `own_progress`.
 fn replies(
   db: State,
   user: User,

@@ -1,6 +1,9 @@
 // What the server saves, and the rules that it follows. Rows are held in memory, and each change is
 // synced to a log on disk before the reply is sent.
+part own_row
+
 import unicode
+import server/backend { User }
 import server/members
 import server/private_rows { Private }
 import server/saved_state
@@ -45,7 +48,7 @@ pub type State {
 
   // By the park's id and then the report's, so each park's are together and in order.
   pub reports: store.Table<(Text, Text), Report> = store.Table(),
-  pub progress: store.Table<Text, Private<Progress>> = store.Table(),  // by user id
+  progress: store.Table<Text, Private<Progress>> = store.Table(),  // by user id
 }
 
 pub State is store.Tables
@@ -152,4 +155,18 @@ pub State is saved_state.Stored {
 
     proved require if before.is_sound() and checks.have_passed() { after.is_sound() }
   }
+}
+
+// ## For claims
+
+pub spec fn changes_only_move(before: State, after: State, id: Text) -> Bool {
+  identical(after, State { ..before, moves: after.moves }) and every other: Text {
+    other == id or identical(after.moves.row(other), before.moves.row(other))
+  }
+}
+
+// Nothing has changed but that park, and the reports.
+pub spec fn changes_only_park(before: State, after: State, id: Text) -> Bool {
+  after.parks.differs_only_at(before.parks, id)
+    and identical(after, State { ..before, parks: after.parks, reports: after.reports })
 }

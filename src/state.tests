@@ -8,6 +8,8 @@ fn report_by(author_id: Str, at: Moment = Moment.epoch()) -> Report {
   Report { author_id, at, change: :confirmed }
 }
 
+pub fn empty_state() -> State { State {} }
+
 fn sample_state() -> State {
   var sample = State {}
   sample.moves.insert("hang", move_named("Hang"))

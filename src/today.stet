@@ -2,16 +2,15 @@
 part proofs/today
 
 import server/backend { User }
-import ./access
 import ./advice { Visit }
 import ./chains { is_link, leads_up, leads_up_in }
-import ./facts { has_move, her_park, is_equipped, is_ready, saved_progress, suits }
+import ./facts { has_move, her_park, is_equipped, is_ready, suits }
 import ./guide { Guide }
 import ./outlook { Outlook, ShownMove, are_true_for, lists }
 import ./park { Park }
 import ./parks { ParkLink, ShownPark }
 import ./progress { Progress }
-import ./state { State }
+import ./state { State, saved_progress }
 
 // `moves` tie for nearest, at `steps` links back, and the best of them comes first.
 pub data Swap { moves: List<ShownMove>, steps: Int }
@@ -35,7 +34,7 @@ export query plan(user: User, db: State) -> Plan? {
   // It's made from the caller's own saved row, so all that `plan_for` claims is true of hers.
   claim succeeds and identical(result, plan_for(db, saved_progress(db, user)))
 
-  plan_for(db, access.own_progress(db, user))
+  plan_for(db, db.own_progress(user))
 }
 
 // How many new moves she's ready to try at each park, by its id.
@@ -49,7 +48,7 @@ export query ready_counts(user: User, db: State) -> Map<Text, Int> {
     }
   }
 
-  (guide, progress) = (db.guide(), access.own_progress(db, user))
+  (guide, progress) = (db.guide(), db.own_progress(user))
   prove every place: Park {
     ready_count(guide, progress.ticks, place)
       == guide.keys().count(id => is_ready(db, progress, place, id))
@@ -82,13 +81,13 @@ fn count_ready(guide: Guide, ticks: Set<Text>, all_parks: Map<Text, Park>) -> Ma
 export query chosen_park_id(user: User, db: State) -> Text? {
   claim succeeds and result == saved_progress(db, user).park_id
 
-  access.own_progress(db, user).park_id
+  db.own_progress(user).park_id
 }
 
 export query park_name(user: User, db: State) -> Text? {
   claim succeeds and result == her_park(db, saved_progress(db, user))?.details.name
 
-  db.parks.get(try access.own_progress(db, user).park_id)?.details.name
+  db.parks.get(try db.own_progress(user).park_id)?.details.name
 }
 
 // It's none if she hasn't chosen a park, or if hers has been removed.

@@ -2,11 +2,10 @@
 //
 // The server's log shows any parameter that's called `id`, so none of these has that name.
 import server/backend { User }
-import server/private_rows { Private }
 import ./access
-import ./facts { has_move, saved_progress }
+import ./facts { has_move }
 import ./progress { Progress }
-import ./state { State }
+import ./state { State, saved_progress, saves_only }
 
 // She knows best what she can do, so she may tick a move whose lead-ups she hasn't.
 export mutation set_ticked(user: User, edit db: State, move_id: Text, is_ticked: Bool) {
@@ -19,9 +18,9 @@ export mutation set_ticked(user: User, edit db: State, move_id: Text, is_ticked:
   }
 
   _ = access.move(db, move_id)
-  var own = access.own_progress(db, user)
+  var own = db.own_progress(user)
   set_membership(edit own.ticks, move_id, is_ticked)
-  save(edit db, user, own)
+  db.save_progress(user, own)
 }
 
 export mutation tick_all(user: User, edit db: State, move_ids: List<Text>) {
@@ -33,7 +32,7 @@ export mutation tick_all(user: User, edit db: State, move_ids: List<Text>) {
       and saves_only(old db, db, user, Progress { ..was, ticks })
   }
 
-  var own = access.own_progress(db, user)
+  var own = db.own_progress(user)
   for done, move_id in move_ids {
     invariant sets_only(was.ticks, own.ticks, move_ids[..done], true)
 
@@ -41,7 +40,7 @@ export mutation tick_all(user: User, edit db: State, move_ids: List<Text>) {
     set_membership(edit own.ticks, move_id, true)
   }
 
-  save(edit db, user, own)
+  db.save_progress(user, own)
 }
 
 export mutation set_favorite(user: User, edit db: State, move_id: Text, is_favorite: Bool) {
@@ -54,9 +53,9 @@ export mutation set_favorite(user: User, edit db: State, move_id: Text, is_favor
   }
 
   _ = access.move(db, move_id)
-  var own = access.own_progress(db, user)
+  var own = db.own_progress(user)
   set_membership(edit own.favorites, move_id, is_favorite)
-  save(edit db, user, own)
+  db.save_progress(user, own)
 }
 
 export mutation choose_park(user: User, edit db: State, park_id: Text) {
@@ -65,17 +64,13 @@ export mutation choose_park(user: User, edit db: State, park_id: Text) {
   claim if succeeds { saves_only(old db, db, user, Progress { ..was, park_id }) }
 
   _ = access.park(db, park_id)
-  var own = access.own_progress(db, user)
+  var own = db.own_progress(user)
   own.park_id = park_id
-  save(edit db, user, own)
+  db.save_progress(user, own)
 }
 
 fn set_membership(edit ids: Set<Text>, id: Str, is_in: Bool) {
   if is_in { _ = ids.add(id) } else { _ = ids.swap_remove(id) }
-}
-
-fn save(edit db: State, user: User, take own: Progress) {
-  db.progress.put(user.id, Private(user.id, own))
 }
 
 // Each of these ids is now in the set or out of it, as asked, and any other is as it was.
@@ -83,11 +78,4 @@ spec fn sets_only(before: Set<Text>, after: Set<Text>, ids: [Text], is_in: Bool)
   every id: Text {
     after.has(id) == if ids.has(id) { is_in } else { before.has(id) }
   }
-}
-
-// Her row is now `own`, and nothing else has changed.
-spec fn saves_only(before: State, after: State, user: User, own: Progress) -> Bool {
-  identical(saved_progress(after, user), own)
-    and after.progress.differs_only_at(before.progress, user.id)
-    and identical(after, State { ..before, progress: after.progress })
 }
