@@ -17,8 +17,15 @@ pub fn check_gives_roles(rank: Int) {
 // ## The guide
 // Every member may read it, and only a coach may change it.
 
-pub fn move(db: State, id: Str) -> Move {
-  db.moves.get(id) else fail calls.not_found("That move is no longer in the guide.")
+fn move_is_gone() -> calls.CallError { calls.not_found("That move is no longer in the guide.") }
+
+pub fn move(db: State, id: Str) -> Move { db.moves.get(id) else fail move_is_gone() }
+
+pub fn check_moves(db: State, ids: [Text]) {
+  claim succeeds == (every id in ids { db.moves.row(id) is not none })
+  claim if fails refusal { identical(refusal, move_is_gone()) }
+
+  for id in ids { _ = move(db, id) }
 }
 
 pub fn check_changes_guide(user: User) {

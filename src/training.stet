@@ -32,14 +32,9 @@ export mutation tick_all(user: User, edit db: State, move_ids: List<Text>) {
       and saves_only(old db, db, user, Progress { ..was, ticks })
   }
 
+  access.check_moves(db, move_ids)
   var own = db.own_progress(user)
-  for done, move_id in move_ids {
-    invariant sets_only(was.ticks, own.ticks, move_ids[..done], true)
-
-    _ = access.move(db, move_id)
-    set_membership(edit own.ticks, move_id, true)
-  }
-
+  own.ticks.extend(move_ids)
   db.save_progress(user, own)
 }
 
