@@ -91,3 +91,12 @@ test "not even a head coach can add, change or remove someone else's ticks" {
   )
   expect not is_allowed("taras", :head_coach, db => db.progress.remove("olha"))
 }
+
+test "the store itself refuses a second move or park whose name counts as the same" {
+  db = sample_state()
+  expect db.moves.has_conflict("other", move_named(" HANG"))
+  expect not db.moves.has_conflict("other", move_named("Dead hang"))
+
+  namesake = Park { ..obolon, details: park.ParkDetails { name: "obolon ", directions: "" } }
+  expect db.parks.has_conflict("other", namesake) and not db.parks.has_conflict("obolon", namesake)
+}

@@ -1,12 +1,13 @@
 import calls { Seen }
 import tasks
-import server/scenarios { TestClient, kill, start }
+import server/scenarios { TestClient, checkpoint, kill, start }
 import ./account { joined }
 import ./coaching
-import ./crew { new_coach, new_move }
+import ./crew { new_coach, new_move, new_park }
 import ./guide { details_of }
 import ./main { play }
 import ./moves
+import ./today
 
 with scenarios
 
@@ -54,5 +55,26 @@ test "a removed move leaves her ticks, and can't be ticked from a screen that's 
     )
     expect olha.send(late_call) fails e and e.message == "That move is no longer in the guide."
     expect ticked_by(olha).is_empty()
+  })
+}
+
+// The log shows a parameter that's called `id`, so merely renaming one would give her away.
+test "what she ticks, stars and chooses reaches no log, metric or mail" {
+  play(() => {
+    (coach, olha) = (new_coach(), joined("olha"))
+    (hang, obolon) = (new_move(coach, "Hang"), new_park(coach, "Obolon", []))
+    since = checkpoint()
+    olha.send(Server.training.set_ticked(hang, true))
+    olha.send(Server.training.tick_all([hang]))
+    olha.send(Server.training.set_favorite(hang, true))
+    olha.send(Server.training.choose_park(obolon))
+    _ = olha.send(Server.today.plan())
+    for secret in [hang, obolon, "Hang", "Obolon"] {
+      expect since.places_reached(secret).is_empty()
+    }
+
+    // This shows that the test can see the log.
+    coach.send(Server.coaching.remove_move(hang, Seen.of(details_of("Hang"))))
+    expect since.places_reached(hang) == [:log]
   })
 }
