@@ -91,7 +91,7 @@ export mutation load_starter_guide(user: User, edit db: State, edit tx: Tx) {
   var ids_by_name = Map<Text, Text>()
   for starter in starter_moves {
     invariant every _, saved_id in ids_by_name { db.moves.row(saved_id) is not none }
-    invariant if (old db).is_sound() { db.is_sound() }
+    invariant if (old db).is_sound() { db.is_sound() }  // It's sound after each move.
 
     StarterMove { name, family, needs, after, goal, instructions } = starter
     details = MoveDetails { name, family, goal, instructions, needs }

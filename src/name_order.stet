@@ -33,7 +33,7 @@ pub proof fn only_the_same_names_tie(a: Text, b: Text) {
   claim (sort_key(a) == sort_key(b)) == (unicode.name_key(a) == unicode.name_key(b))
 
   reads_back(utf8_chars(unicode.name_key(a)))
-  reads_back(utf8_chars(unicode.name_key(b)))
+  reads_back(utf8_chars(unicode.name_key(b)))  // So equal keys give back the same name.
   utf8_back(unicode.name_key(a), unicode.name_key(b))
   utf8_back(sort_key(a), sort_key(b))
 }

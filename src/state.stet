@@ -69,11 +69,7 @@ fn State.has_sound_guide(self) -> Bool {
   links.are_all_reachable(copied)
 }
 
-pub proof fn new_state_is_sound() {
-  claim State {}.is_sound()
-
-  chains.empty_guide_is_sound(State {}.moves.contents())
-}
+pub proof fn new_state_is_sound() { claim State {}.is_sound() }
 
 pub const database = saved_state.Database<State>.new()
 

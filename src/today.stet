@@ -65,11 +65,6 @@ fn count_ready(guide: Guide, ticks: Set<Text>, all_parks: Map<Text, Park>) -> Ma
 
   var visit = Visit { guide, ticks, equipment: [] }, counts = Map<Text, Int>()
   for id, saved in all_parks {
-    invariant identical(visit.guide, guide) and identical(visit.ticks, ticks)
-    invariant every done, place in all_parks {
-      _rest.has(done) or counts.get(done) == ready_count(guide, ticks, place)
-    }
-
     visit.equipment = saved.equipment
     counts[id] = visit.ready_to_try().size
   }

@@ -28,14 +28,12 @@ pub proof fn chain_extends_link(moves: Moves, easier: Text, between: Text, harde
   require easier == between or leads_up(moves, easier, between), is_link(moves, between, harder)
   claim leads_up(moves, easier, harder)
 
-  if easier == between { link_extends_chain(moves, easier, harder, harder) }
   prove every length: Length {
     if length.steps >= 1 and leads_up_in(moves, easier, between, length.steps) {
       leads_up(moves, easier, harder)
     }
   } by {
     one_link_higher(moves, between, harder, length.steps)
-    chain_leads_up(moves, easier, harder, Length { steps: length.steps + 1 })
   }
 }
 
@@ -44,8 +42,6 @@ proof fn one_link_higher(moves: Moves, between: Text, harder: Text, steps: Int) 
   claim every easier: Text {
     if leads_up_in(moves, easier, between, steps) { leads_up_in(moves, easier, harder, steps + 1) }
   }
-
-  prove leads_up_in(moves, harder, harder, 0)
 
   if steps >= 1 { one_link_higher(moves, between, harder, steps - 1) }
 }

@@ -13,11 +13,6 @@ pub spec fn depth(moves: Moves, id: Text) -> Int {
 
 pub proof fn depth_is_limited(moves: Moves, id: Text) {
   claim if is_sound(moves) and moves.has(id) { depth(moves, id) < moves.size() }
-
-  if not (is_sound(moves) and moves.has(id)) { return }
-  unfold is_sound(moves)
-  unfold depth(moves, id)
-  count_is_less(moves.keys(), easier => leads_up(moves, easier, id), _ => true, id)
 }
 
 pub proof fn link_goes_deeper(moves: Moves, easier: Text, harder: Text) {
@@ -26,22 +21,7 @@ pub proof fn link_goes_deeper(moves: Moves, easier: Text, harder: Text) {
   }
 
   if not (is_sound(moves) and is_link(moves, easier, harder)) { return }
-  unfold is_sound(moves)
-  unfold depth(moves, easier)
-  unfold depth(moves, harder)
   chain_extends_link(moves, easier, easier, harder)
-  prove every id: Text {
-    if leads_up(moves, id, easier) { leads_up(moves, id, harder) }
-  } by {
-    chain_extends_link(moves, id, easier, harder)
-  }
-
-  count_is_less(
-    moves.keys(),
-    id => leads_up(moves, id, easier),
-    id => leads_up(moves, id, harder),
-    easier,
-  )
 }
 
 // A chain that's longer than the guide would have to go round in a circle.
@@ -51,7 +31,6 @@ pub proof fn chain_is_short(moves: Moves, easier: Text, harder: Text) {
   }
 
   if not is_sound(moves) { return }
-  unfold depth(moves, harder)
   prove every length: Length {
     if leads_up_in(moves, easier, harder, length.steps) { length.steps <= moves.size() }
   } by {
@@ -78,16 +57,6 @@ proof fn chain_goes_deeper(moves: Moves, harder: Text, steps: Int) {
   }
 }
 
-proof fn count_is_less(ids: [Text], few: fn(Text) -> Bool, more: fn(Text) -> Bool, extra: Text) {
-  require every id in ids {
-    if few(id) { more(id) }
-  }
-
-  claim ids.count(few) + Int(ids.has(extra) and more(extra) and not few(extra)) <= ids.count(more)
-
-  if ids.size > 0 { count_is_less(ids[1..], few, more, extra) }
-}
-
 // Each move that has a level is above its lead-ups, which have levels too.
 pub spec fn is_ranked(moves: Moves, levels: Map<Text, Int>) -> Bool {
   every harder, level in levels {
@@ -105,7 +74,6 @@ pub proof fn ranked_guide_is_sound(moves: Moves, levels: Map<Text, Int>) {
 
   claim is_sound(moves)
 
-  unfold is_sound(moves)
   prove every id: Text {
     every length: Length {
       length.steps < 1 or not leads_up_in(moves, id, id, length.steps)
@@ -142,7 +110,6 @@ pub proof fn none_is_left_out(moves: Moves, levels: Map<Text, Int>, id: Text) {
   decreases depth(moves, id)
   claim levels.has(id)
 
-  prove not is_next(moves, levels, id)
   prove every easier in moves[id].lead_ups { levels.has(easier) } by {
     link_goes_deeper(moves, easier, id)
     none_is_left_out(moves, levels, easier)

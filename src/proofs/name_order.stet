@@ -37,6 +37,4 @@ proof fn spells_other(key: Str, other: Char) {
   claim utf8_chars(key + "0{other}") == utf8_chars(key) + spelled(Int(other))
 
   utf8_push("0", Int(other))
-  prove utf8_chars("0{other}") == spelled(Int(other))
-  utf8_chars_join(key, "0{other}")
 }

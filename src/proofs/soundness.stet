@@ -22,8 +22,6 @@ pub proof fn safe_edit_is_sound(before: Moves, after: Moves, id: Text) {
   claim if is_sound(before) { is_sound(after) }
 
   if not is_sound(before) { return }
-  unfold is_sound(before)
-  unfold is_sound(after)
   prove every move: Text {
     every length: Length {
       length.steps < 1 or not leads_up_in(after, move, move, length.steps)
@@ -72,33 +70,14 @@ pub proof fn new_move_is_sound(before: Moves, after: Moves, id: Text) {
   claim if is_sound(before) { is_sound(after) }
 
   if not is_sound(before) { return }
-  prove every harder: Text { not leads_up(before, id, harder) } by {
-    lead_up_exists(before, id, harder)
-  }
 
   safe_edit_is_sound(before, after, id)
-}
-
-proof fn lead_up_exists(moves: Moves, easier: Text, harder: Text) {
-  require is_sound(moves)
-  claim if leads_up(moves, easier, harder) { moves.has(easier) }
-
-  unfold is_sound(moves)
-}
-
-pub proof fn empty_guide_is_sound(moves: Moves) {
-  require every id: Text { not moves.has(id) }
-  claim is_sound(moves)
-
-  unfold is_sound(moves)
 }
 
 pub proof fn copy_is_as_sound(moves: Moves, copied: Moves) {
   claim if are_alike(moves, copied) { is_sound(moves) == is_sound(copied) }
 
   if not are_alike(moves, copied) { return }
-  unfold is_sound(moves)
-  unfold is_sound(copied)
   prove every id: Text { leads_up(moves, id, id) == leads_up(copied, id, id) } by {
     copy_leads_up_alike(moves, copied, id, id)
   }

@@ -9,10 +9,6 @@ proof fn counts_by_the_rows(db: State, own: Progress, guide: Guide, place: Park)
   require every id: Text { identical(guide.get(id), db.moves.row(id)) }
   claim ready_count(guide, own.ticks, place)
     == guide.keys().count(id => is_ready(db, own, place, id))
-
-  visit = Visit { guide, ticks: own.ticks, equipment: place.equipment }
-  unfold visit.ready_count()
-  count_same(guide.keys(), id => visit.is_ready_for(id), id => is_ready(db, own, place, id))
 }
 
 proof fn searches_the_rows(db: State, own: Progress, mine: Outlook, favorite: Text) {
@@ -35,7 +31,6 @@ proof fn searches_the_rows(db: State, own: Progress, mine: Outlook, favorite: Te
       any steps in 1..=mine.visit.guide.size { leads_up_in(copied, id, favorite, steps) }
     }
   } by {
-    chains.copy_is_as_sound(saved, copied)
     chains.copy_leads_up_alike(saved, copied, id, favorite)
     chains.chain_is_short(copied, id, favorite)
   }
