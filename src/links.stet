@@ -3,7 +3,7 @@ import ./chains { depth, is_link, is_ranked, is_sound, leads_up }
 import ./guide { Guide }
 
 pub fn lead_ups_of(guide: Guide, id: Str) -> List<Text> {
-  // The search and its claims both call this, so only this claim would notice a mistake in it.
+  // `one_step_back` and its claim both call this, so they wouldn't notice a mistake in it.
   claim if guide.get(id) is some(move) { result == move.lead_ups } else { result.is_empty() }
 
   guide.get(id)?.lead_ups else []
