@@ -72,3 +72,15 @@ test "editing a move keeps its links, and a lead-up can't be removed from under 
     coach.send(removing)
   })
 }
+
+test "a refused removal names the harder moves in the order that the move's screen has them" {
+  play(() => {
+    coach = new_coach()
+    hang = new_move(coach, "Вис")
+    pull_up = new_move(coach, "Підтягування", after: [hang])
+    _ = new_move(coach, "Вихід силою", after: [hang, pull_up])
+    _ = new_move(coach, "Кут", after: [hang])
+    expect coach.send(Server.coaching.remove_move(hang, Seen.of(details_of("Вис")))) fails e
+      and e.message == "This move leads up to Кут, Підтягування, Вихід силою. Unlink it first."
+  })
+}
