@@ -1,10 +1,13 @@
 // Parks and moves go by the Ukrainian alphabet, wherever they're listed by name.
+import calls { Seen }
 import random
 import test_tabs { css }
 import unicode
 import server/scenarios { TestClient }
 import ./account { joined }
+import ./coaching
 import ./crew { new_coach, new_move, new_park }
+import ./guide { details_of }
 import ./main { play }
 import ./moves
 import ./outlook { ShownMove }
@@ -118,7 +121,8 @@ test "each letter has its place, at the start of a name and inside it" with scen
   play(() => expect_listed(in_order.reversed(), in_order))
 }
 
-// Gives each name to a park and to a move, and reads every list that the server sends of them.
+// Gives each name to a park and to a move, and reads every list that the server sends of them,
+// in a reply or in a refusal.
 fn expect_listed(names: [Text], in_order: List<Text>) {
   coach = new_coach()
   for name in names { _ = new_park(coach, name, [:rope, :rings]) }
@@ -128,6 +132,8 @@ fn expect_listed(names: [Text], in_order: List<Text>) {
   expect coach.send(Server.parks.list()).map(park => park.details.name) == in_order
   expect names_of(coach.send(Server.moves.list())) == ["First"] + in_order + ["Favorite"]
   expect names_of(coach.send(Server.moves.one(first)).harder) == in_order
+  expect coach.send(Server.coaching.remove_move(first, Seen.of(details_of("First")))) fails e
+    and e.message.contains(in_order.join(", "))
 
   coach.send(Server.training.set_ticked(first, true))
   coach.send(Server.training.set_favorite(favorite, true))
