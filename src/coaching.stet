@@ -8,6 +8,8 @@ import ./chains { is_link }
 import ./facts { has_move, is_coach }
 import ./guide { Move, MoveDetails }
 import ./links
+import ./outlook { Outlook }
+import ./progress { Progress }
 import ./starter_guide { StarterMove, starter_moves }
 import ./state { State, changes_only_move }
 
@@ -70,9 +72,10 @@ export mutation remove_move(user: User, edit db: State, id: Text, seen: Seen<Mov
   seen.check_unchanged(move.details)
 
   // Dropping its links along with it would suggest harder moves to people who aren't ready.
-  harder = links.next_after(db.guide(), id).map(next => access.move(db, next).details.name)
+  harder = links.next_after(db.guide(), id)
   if not harder.is_empty() {
-    fail calls.invalid("This move leads up to {harder.join(", ")}. Unlink it first.")
+    names = Outlook(db, Progress {}).show_all(harder).map(next => next.name)  // in the usual order
+    fail calls.invalid("This move leads up to {names.join(", ")}. Unlink it first.")
   }
 
   db.moves.remove(id)
