@@ -31,6 +31,23 @@ test "a lead-up from another family sits just above the move that needs it" {
   expect layout.rows == 3 and layout.columns == 2.0 and layout.lines.size == 3
 }
 
+test "a chain that goes through another family still runs down the map" {
+  layout = arrange(
+    [
+      shown("hang"),
+      shown("negative", after: ["hang"]),
+      shown("pull-up", after: ["negative"]),
+      shown("lever", after: ["pull-up"], family: :core),
+      shown("lever row", after: ["lever"]),
+    ],
+    :pull,
+  )
+
+  expect layout.nodes.map(node => node.move.id)
+    == ["hang", "negative", "pull-up", "lever", "lever row"]
+  expect layout.rows == 5
+}
+
 expect arrange([shown("hang")], :legs).rows == 0
 
 // Each move is drawn as which of the three before it lead up to it, and whether it's a pull.
