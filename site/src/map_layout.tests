@@ -51,15 +51,22 @@ test "a chain that goes through another family still runs down the map" {
 expect arrange([shown("hang")], :legs).rows == 0
 
 // Each move is drawn as which of the three before it lead up to it, and whether it's a pull.
-test "every link goes down between its two moves, and nothing overlaps a move" (
-  drawn: List<([Bool; 3], Bool)>,
-) {
+type DrawnMove = ([Bool; 3], Bool)
+
+fn guide_from(drawn: [DrawnMove]) -> List<ShownMove> {
   var guide = List<ShownMove>()
   for at, (is_linked, is_pull) in drawn {
     after = [1, 2, 3].filter(back => back <= at and is_linked[back - 1]).map(back => "{at - back}")
     guide.push(shown("{at}", after: after, family: if is_pull { :pull } else { :push }))
   }
 
+  guide
+}
+
+test "every link goes down between its two moves, and nothing overlaps a move" (
+  drawn: List<DrawnMove>,
+) {
+  guide = guide_from(drawn)
   layout = arrange(guide, :pull)
   spots = Map.of(layout.nodes, node => (node.move.id, node.spot))
   var taken = spots.values()
@@ -75,5 +82,26 @@ test "every link goes down between its two moves, and nothing overlaps a move" (
     expect taken.count(other => other.row == spot.row and (other.x - spot.x).abs() < 0.6) == 1
     expect spots.count((_, other) => other.row == spot.row and (other.x - spot.x).abs() < 1.0) == 1
     expect spot.x.abs() + 0.5 <= layout.columns / 2.0 and 0 <= spot.row < layout.rows
+  }
+}
+
+test "a move is below all that leads up to it, through any family, and no row is empty" (
+  drawn: List<DrawnMove>,
+) {
+  guide = guide_from(drawn)
+  layout = arrange(guide, :pull)
+  rows = Map.of(layout.nodes, node => (node.move.id, node.spot.row))
+  expect Set.of(rows.values()).size == layout.rows
+
+  var all_easier = Map<Text, Set<Text>>()
+  for move in guide {
+    all_easier[move.id] =
+      Set.of(move.lead_ups + move.lead_ups.flat_map(id => all_easier[id].keys()))
+  }
+
+  for harder, row in rows {
+    for easier in all_easier[harder] {
+      if rows.get(easier) is some(easier_row) { expect easier_row < row }
+    }
   }
 }
