@@ -1,5 +1,5 @@
-// Arranges one family's moves in rows, with the easiest at the top and each move below its
-// lead-ups.
+// Arranges one family's moves in rows, with the easiest at the top and each move below all that
+// leads up to it.
 import ../../share/family { Family }
 import ../../src/outlook { ShownMove }
 
@@ -21,7 +21,7 @@ const passing_width = 0.25
 // `guide` has to list each move after its lead-ups, as the server does.
 pub fn arrange(guide: [ShownMove], family: Family) -> MapLayout {
   moves = moves_for(guide, family)
-  rows = rows_of(moves)
+  rows = rows_of(moves, nearest_on_map(guide, moves))
   slots = moves.flat_map(move => slots_for(move, rows))
   row_count = (rows.values().max() else -1) + 1
 
@@ -52,15 +52,32 @@ fn moves_for(guide: [ShownMove], family: Family) -> List<ShownMove> {
     .map(move => if move.family == family { move } else { ShownMove { ..move, lead_ups: [] } })
 }
 
-fn rows_of(moves: [ShownMove]) -> Map<Text, Int> {
-  var rows = Map<Text, Int>()
-  for move in moves {
-    rows[move.id] = move.lead_ups.map(id => rows[id] + 1).max() else 0
+// For each move, the nearest easier ones that the map shows. The way there may go through moves of
+// other families that it doesn't.
+fn nearest_on_map(guide: [ShownMove], moves: [ShownMove]) -> Map<Text, Set<Text>> {
+  on_map = Set.of(moves.map(move => move.id))
+  var nearest = Map<Text, Set<Text>>()
+  for move in guide {
+    var found = Set<Text>()
+    for id in move.lead_ups {
+      if on_map.has(id) { found.add(id) } else { found.extend(nearest[id].keys()) }
+    }
+
+    nearest[move.id] = found
   }
 
-  // A move with nothing above it sinks to just over what it leads to, which keeps its lines short.
-  for move in moves.filter(first => first.lead_ups.is_empty()) {
-    next_rows = moves.filter(next => next.lead_ups.has(move.id)).map(next => rows[next.id])
+  nearest
+}
+
+fn rows_of(moves: [ShownMove], easier: Map<Text, Set<Text>>) -> Map<Text, Int> {
+  var rows = Map<Text, Int>()
+  for move in moves {
+    rows[move.id] = easier[move.id].keys().map(id => rows[id] + 1).max() else 0
+  }
+
+  // A move with no line above it sinks to just over what it leads to, which keeps its lines short.
+  for move in reverse moves.filter(first => first.lead_ups.is_empty()) {
+    next_rows = moves.filter(next => easier[next.id].has(move.id)).map(next => rows[next.id])
     rows[move.id] = (next_rows.min() else 1) - 1
   }
 
