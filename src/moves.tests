@@ -87,6 +87,16 @@ test "a coach links a move both ways, is told of a circle, and unlinks it" with 
   })
 }
 
+test "typing Pull-up and pressing Enter links Pull-up, and not Negative pull-up" with test_tabs {
+  play(() => {
+    coach = new_coach()
+    coach.send(Server.coaching.load_starter_guide())
+    tab = coach.open_tab("/moves/{new_move(coach, "Archer pull")}")
+    pick(tab, "Add an easier move", "Pull-up")
+    expect tab.texts(css(".easier a")) == ["Pull-up"]
+  })
+}
+
 fn pick(tab: BrowserTab, field: Str, typed: Str) {
   tab.type(field, typed)
   tab.press("enter")
