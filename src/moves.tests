@@ -1,4 +1,5 @@
 import test_tabs { BrowserTab, css, open_tab }
+import unicode
 import server/scenarios { anonymous }
 import ./account { join_by_form, joined }
 import ./crew { new_coach, new_move, new_park }
@@ -94,6 +95,30 @@ test "typing Pull-up and pressing Enter links Pull-up, and not Negative pull-up"
     tab = coach.open_tab("/moves/{new_move(coach, "Archer pull")}")
     pick(tab, "Add an easier move", "Pull-up")
     expect tab.texts(css(".easier a")) == ["Pull-up"]
+  })
+}
+
+// Some of these names match others, which come first by their level or by the alphabet.
+test "a whole name picks its own move, however it's typed and whatever else matches"
+    with test_tabs {
+  play(() => {
+    coach = new_coach()
+    names: List<Text> = ["Бічний вис", "Вис", "Вис на одній", "Високий вис", "Ві", "Вї"]
+    var after = List<Text>()
+    is_chain = each(false, true)
+    for name in reverse names {
+      id = new_move(coach, name, after: after)
+      if is_chain { after = [id] }
+    }
+
+    for (side, field) in [("easier", "Add an easier move"), ("harder", "Add a harder move")] {
+      for at, name in names {
+        tab = coach.open_tab("/moves/{new_move(coach, "{side} {at}")}")
+        pick(tab, field, if side == "easier" { unicode.upper(name) } else { "{name} " })
+        expect tab.texts(css(".neighbors a")) == [name]
+        tab.close()
+      }
+    }
   })
 }
 
