@@ -38,8 +38,10 @@ Names:
 - A move with no lead-ups is ready for anyone, and one that needs no equipment suits every park. One kind of equipment never stands in for another.
 - If easier moves tie for nearest, all are shown. One that she has ticked comes first, then the higher level, and then the order of names.
 - Parks are listed by name, and moves by level and then by name.
+- When a coach types a move's whole name to link it, that move is offered first, so Enter links it.
 - If no easier move will do, she's told so, and which parks have everything for the favorite.
 - A move's level is 1 if it has no lead-ups, and otherwise one above its highest lead-up.
+- A map draws each move below all that leads up to it, even by way of another family.
 - A family's map also shows its direct lead-ups from other families, each with its own family's name above it. That name is whole, on one line, and clear of the tick and the star, from 360 pixels up.
 - Her park stays chosen, on all her devices, until she changes it or it's removed. With none, only moves that need no equipment are marked as ready.
 - Her park's card and its own screen say "Your park", to her alone, and have "Go to Today" in place of "Train here".

@@ -1,6 +1,7 @@
 // The moves that are linked to one, and a coach's tools for changing those links.
 import icons { Icon }
 import text_search
+import unicode
 import widgets/combobox
 import widgets/dialog
 import ../../src/linking
@@ -63,9 +64,8 @@ view LinkPicker(page: MovePage, side: Side) {
   var typed = ""
   live all_moves = Server.moves.list()
   live taken = (page.easier + page.harder).map(move => move.id)
-  live options = (@all_moves else []).filter(move => {
-    move.id != page.move.id and not @taken.has(move.id) and text_search.contains(move.name, @typed)
-  })
+  live unlinked = (@all_moves else []).filter(move => move.id != page.move.id and not @taken.has(move.id))
+  live options = matching(@unlinked, unicode.trim(@typed))
 
   action link(neighbor: ShownMove) {
     queue if running
@@ -86,4 +86,11 @@ view LinkPicker(page: MovePage, side: Side) {
   >
     view row(move) { {move.name} }
   </combobox.Combobox>
+}
+
+// Enter links the first of these, so a move whose whole name was typed comes before the rest.
+fn matching(all_moves: [ShownMove], typed: Str) -> List<ShownMove> {
+  all_moves
+    .filter(move => text_search.contains(move.name, typed))
+    .sorted_by(move => unicode.name_key(move.name) != unicode.name_key(typed))
 }
