@@ -179,6 +179,8 @@ test "a search finds moves of every family, by name or by equipment" with test_t
     tab = starter_map()
     tab.type("Search", "NEGATIVE ")
     expect tab.texts(css(".results h3")) == ["Negative dip", "Negative pull-up"]
+    tab.type("Search", "\u{a0}Dead hang\u{a0}")
+    expect tab.texts(css(".results h3")) == ["Dead hang"]
     tab.type("Search", "parallettes")
     expect tab.texts(css(".results h3")) == ["Elbow lever", "Tuck sit", "L-sit"]
     tab.type("Search", "backflip")
