@@ -1,6 +1,7 @@
 // The whole guide, as a map of each family or as the results of a search.
 import icons { Icon }
 import text_search
+import unicode
 import widgets/tabs
 import ../../share/family { Family }
 import ../../src/account
@@ -42,7 +43,7 @@ view MovesScreen(edit family: Family = :pull, edit search: Text = "") at "/moves
     } else if @search.is_blank() {
       <FamilyTabs guide={@guide} chosen={edit @family}/>
     } else {
-      <SearchResults guide={@guide} search={@search.trim()}/>
+      <SearchResults guide={@guide} search={unicode.trim(@search)}/>
     }
   </main>
 }
