@@ -70,6 +70,22 @@ test "a tick is saved though its reply is lost, and can be undone" {
   })
 }
 
+test "she can reload or sign out straight after a tick" {
+  play(() => {
+    tab = Crew().olha.open_tab("/")
+    tab.click("Train at Obolon")
+    tab.click("I can do Hang")
+    tab.reload()
+    expect tab.browser_messages().is_empty()
+    expect not tab.has_text(css("body"), "may not have been saved")
+
+    tab.click("I can do Row")
+    tab.click("Your account")
+    tab.click("Sign out")
+    expect tab.is_visible("Sign in")
+  })
+}
+
 test "her open screen follows a new link, a corrected list and a removed park" {
   play(() => {
     Crew { coach, olha, ids } = Crew()
