@@ -27,6 +27,37 @@ test "random presses on the main screens break nothing" with scenarios, test_tab
   })
 }
 
+test "once a press has been saved, nothing warns against leaving" with scenarios, test_tabs {
+  play(() => {
+    coach = signed_in("admin")
+    park = "/parks/{new_park(coach, "Obolon", [])}"
+    lunge = "/moves/{new_move(coach, "Lunge", after: [new_move(coach, "Squat")])}"
+    saves: List<(Text, List<Text>)> = [
+      (park, ["Rope"]),
+      (park, ["This list is still right"]),
+      (park, ["Train at Obolon"]),
+      ("/", ["Favorite Squat"]),
+      ("/", ["I can do Squat"]),
+      ("/", ["I can do Lunge", "Undo"]),
+      ("/moves", ["I can do Squat"]),
+      (lunge, ["I can do Lunge", "Tick 1 easier move too"]),
+      (lunge, ["Unlink Squat", "Unlink"]),
+      ("{lunge}/edit", ["Save"]),
+      ("{lunge}/edit", ["Remove this move", "Remove"]),
+      ("{park}/edit", ["Save"]),
+      ("{park}/edit", ["Remove this park", "Remove"]),
+    ]
+
+    tab = coach.open_tab("/")
+    for (address, presses) in saves {
+      tab.visit(address)
+      for label in presses { tab.click(label) }
+      tab.reload()
+      expect tab.browser_messages().is_empty() and not tab.is_visible("Dismiss")
+    }
+  })
+}
+
 test "each link in the bar opens its screen, and is marked while it's open"
     with scenarios, test_tabs {
   play(() => {
