@@ -86,6 +86,46 @@ test "she can reload or sign out straight after a tick" {
   })
 }
 
+test "each tick has its own Undo, which still works on another screen, and comes again" {
+  play(() => {
+    tab = Crew().olha.open_tab("/")
+    tab.click("Train at Obolon")
+    tab.click("I can do Hang")
+    wait(6s)
+    tab.click("I can do Row")
+    tab.click("Parks")
+    expect tab.count("Undo") == 2
+    wait(6s)
+    tab.set_network(each(:ok, :lost_request(1)))
+    tab.click("Undo")
+    wait(20s)
+    tab.click("Today")
+    expect ready(tab) == ["Row", "Squat"]
+    tab.click("I can do Row")
+    expect tab.is_visible("Row is ticked.")
+  })
+}
+
+test "an Undo that can't be saved says so, and an old offer doesn't come back" {
+  play(() => {
+    Crew { coach, olha, ids } = Crew()
+    tab = olha.open_tab("/")
+    tab.click("Train at Obolon")
+    tab.click("I can do Hang")
+    tab.click("Squat")
+    coach.send(Server.coaching.remove_move(ids["Squat"], Seen.of(details_of("Squat"))))
+    wait(1m)
+    tab.click("Back to the start")
+    expect not tab.is_visible("Undo")
+
+    tab.click("I can do Row")
+    tab.set_network(:offline)
+    tab.click("Undo")
+    wait(1m)
+    expect tab.has_text(css("body"), "The server can't be reached")
+  })
+}
+
 test "her open screen follows a new link, a corrected list and a removed park" {
   play(() => {
     Crew { coach, olha, ids } = Crew()

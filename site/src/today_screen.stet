@@ -1,7 +1,6 @@
 // The first screen: what a member can do at the park that she has chosen.
 import icons { Icon }
 import widgets/menus
-import widgets/toasts
 import ../../src/outlook { ShownMove }
 import ../../src/parks { ShownPark }
 import ../../src/today { Elsewhere, Plan }
@@ -12,6 +11,7 @@ import ./layout { Shell }
 import ./move_views { ParkLinks, Star }
 import ./park_reports { LastCheck }
 import ./parks_screen { ParkCards }
+import ./undo_tick
 import ./wording
 
 view TodayScreen() at "/" in Shell {
@@ -110,22 +110,13 @@ view ReadyCard(move: ShownMove) {
         aria-label="I can do {move.name}"
         on.click={
           await Server.training.set_ticked(move.id, true)
-          offer_undo(move.id, move.name)
+          undo_tick.offer(move)
         }
       >
         <Icon name={icons.check}/>"I can do it"
       </button>
     </footer>
   </li>
-}
-
-// This is outside the card, which goes as soon as its move is ticked.
-action offer_undo(move_id: Text, name: Text) {
-  overlap if running
-
-  if await toasts.show_with_button("{name} is ticked.", "Undo", kind: :success) {
-    await Server.training.set_ticked(move_id, false)
-  }
 }
 
 view OtherParks(waiting: [Elsewhere]) {
