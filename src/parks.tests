@@ -68,6 +68,19 @@ test "a correction shows at once, and goes back if it can't be saved" {
   })
 }
 
+test "she can confirm the list while her own correction is still on its way" {
+  play(() => {
+    olha = joined("olha")
+    tab = olha.open_tab("/parks/{new_park(olha, "Obolon", [:rope])}")
+    tab.set_network(:late_request(1s))
+    tab.click("Rings")
+    tab.click("This list is still right")
+    wait(3s)
+    expect tab.texts(css(".history p"))
+      == ["olha confirmed the list", "olha added the rings", "olha added the park"]
+  })
+}
+
 test "only a coach is offered a park's removal" {
   play(() => {
     olha = joined("olha")
