@@ -81,6 +81,40 @@ test "she can confirm the list while her own correction is still on its way" {
   })
 }
 
+test "on any connection, only someone else's correction stops her from confirming the list" {
+  set_time_limit(2m)
+  play(() => {
+    (olha, ivan) = (joined("olha"), joined("ivan"))
+    (network, has_ivan_corrected) = (each(0..4), each(false, true))
+    presses: List<Text> = ["Rings", "Rope", "Rings"]
+    for count in 0..=presses.size {
+      id = new_park(olha, "Park {count}", [:rope])
+      tab = olha.open_tab("/parks/{id}")
+      if has_ivan_corrected { ivan.send(Server.park_upkeep.set_equipment(id, :pole, true)) }
+      wait(2s)
+
+      // The page may stop her without sending anything.
+      tab.set_network(
+        match network {
+          0 => :ok
+          1 => :late_request(1s)
+          2 => :late_reply(1s)
+          else => :lost_reply(1)
+        },
+        optional: has_ivan_corrected,
+      )
+
+      for label in presses[..count] { tab.click(label) }
+      tab.click("This list is still right")
+      wait(10s)
+      is_confirmed = olha.send(Server.parks.history(id))[0].change is :confirmed
+      expect (count, is_confirmed) == (count, not has_ivan_corrected)
+      tab.set_network(:ok)
+      tab.close()
+    }
+  })
+}
+
 test "only a coach is offered a park's removal" {
   play(() => {
     olha = joined("olha")
