@@ -45,7 +45,16 @@ view ParkScreen(id: Text) at "/parks/{id}" in Shell {
 }
 
 view EquipmentList(park: ShownPark) {
-  live decision = calls.deciding_on(park.equipment)
+  // A box shows what's being saved until the server replies, and goes back if that's refused.
+  live shown = Equipment.all.filter(item => {
+    saving = Server.park_upkeep.set_equipment.pending.last_where(
+      call => call.args.id == park.id and call.args.item == item
+    )
+
+    saving?.args.is_there else park.equipment.has(item)
+  })
+
+  live decision = calls.deciding_on(@shown)
 
   <div class="stack">
     <hgroup>
@@ -53,7 +62,7 @@ view EquipmentList(park: ShownPark) {
       <p>"Tick what's there and safe to use. Each change is saved for the whole crew."</p>
     </hgroup>
     <div class="tiles">
-      for item in Equipment.all { <EquipmentSwitch park={park} item={item}/> }
+      for item in Equipment.all { <EquipmentSwitch park={park} item={item} is_there={@shown.has(item)}/> }
     </div>
     <div class="row">
       <button
@@ -69,17 +78,12 @@ view EquipmentList(park: ShownPark) {
   </div>
 }
 
-// The box shows what's being saved until the server replies, and goes back if that's refused.
-view EquipmentSwitch(park: ShownPark, item: Equipment) {
-  live saving = Server.park_upkeep.set_equipment.pending.last_where(
-    call => call.args.id == park.id and call.args.item == item
-  )
-
+view EquipmentSwitch(park: ShownPark, item: Equipment, is_there: Bool) {
   <EquipmentTile item={item}>
     <input
       type="checkbox"
       aria-label={item.label}
-      checked={@saving?.args.is_there else park.equipment.has(item)}
+      checked={is_there}
       on.change={Server.park_upkeep.set_equipment(park.id, item, checked)}
     />
   </EquipmentTile>
