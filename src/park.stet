@@ -1,6 +1,9 @@
 // What's saved about a park.
 import ../share/equipment { Equipment }
 
+// Anyone who joins may add parks, and every member's first screen loads them all.
+pub const max_parks = 500
+
 pub type ParkName = Text
   where not it.is_blank() and it.char_count() <= 60, "Enter a name of up to 60 characters."
 

@@ -12,7 +12,7 @@ import ./chains
 import ./guide { Guide, Move }
 import ./links
 import ./name_order
-import ./park { Park, Report }
+import ./park { Park, Report, max_parks }
 import ./progress { Progress }
 import ./roles { Role }
 
@@ -111,6 +111,10 @@ pub State is saved_state.Stored {
     no_park_goes = parks.all_changes(before.parks, (_, _, new_park) => new_park is not none)
     kept_parks = tx.keeps_rule("only a coach can remove a park", no_park_goes or is_coach)
     proved require kept_parks
+
+    parks_fit = parks.size() <= max(max_parks, before.parks.size())
+    kept_room = tx.keeps_rule("no park is added to a full list", parks_fit)
+    proved require kept_room
 
     is_reported = parks.all_changes(before.parks, (id, _, new_park) => {
       new_park is none or reports.count_under(id) > before.reports.count_under(id)

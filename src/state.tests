@@ -100,3 +100,22 @@ test "the store itself refuses a second move or park whose name counts as the sa
   namesake = Park { ..obolon, details: park.ParkDetails { name: "obolon ", directions: "" } }
   expect db.parks.has_conflict("other", namesake) and not db.parks.has_conflict("obolon", namesake)
 }
+
+test "no park is added to a full list, but one that's already too long doesn't stop other changes" {
+  (count, adds_one) = (each(499, 500, 501), each(false, true))
+  var before = State {}, tx = saved_state.fake_tx("olha", Moment.epoch(), Role.member.rank())
+  for number in 0..count {
+    details = park.ParkDetails { name: "Park {number}", directions: "" }
+    before.parks.insert("{number}", Park { ..obolon, details })
+  }
+
+  var after = copy before
+  after.names.put("olha", "Olha")
+  if adds_one {
+    after.parks.insert("obolon", obolon)
+    after.reports.insert(("obolon", "1"), report_by("olha"))
+  }
+
+  saved_state.run_rules(before, after, edit tx)
+  expect (tx.broken_rule is none) == (count < 500 or not adds_one)
+}
