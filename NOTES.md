@@ -27,7 +27,7 @@ The guide:
 Parks:
 
 7. Every change to a park is recorded with who made it and when, and nobody can rewrite that record while the park is listed.
-8. Only a coach removes a park.
+8. Only a coach removes a park, and nobody adds one once there are 500.
 
 Names:
 

@@ -5,7 +5,7 @@ import server/backend { Tx, User }
 import ../share/equipment { Equipment, in_order }
 import ./access
 import ./facts { is_coach }
-import ./park { Park, ParkChange, ParkDetails, Report }
+import ./park { Park, ParkChange, ParkDetails, Report, max_parks }
 import ./state { State, changes_only_park }
 
 // Returns the new park's id.
@@ -15,7 +15,7 @@ export mutation add(
   details: ParkDetails,
   equipment: List<Equipment>,
 ) -> Text {
-  claim succeeds == is_name_free(old db, details.name, none)
+  claim succeeds == ((old db).parks.size() < max_parks and is_name_free(old db, details.name, none))
   claim if succeeds {
     (old db).parks.row(result) is none
       and db.parks.row(result) is some(added)
@@ -24,6 +24,10 @@ export mutation add(
   }
 
   claim if succeeds { reports_only(old db, db, tx, result, :added) }
+
+  if db.parks.size() >= max_parks {
+    fail calls.invalid("There's only room for {max_parks} parks. Ask a coach to remove one.")
+  }
 
   id = tx.new_id()
   db.parks.insert(id, Park {
