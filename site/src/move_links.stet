@@ -64,7 +64,8 @@ view LinkPicker(page: MovePage, side: Side) {
   var typed = ""
   live all_moves = Server.moves.list()
   live taken = (page.easier + page.harder).map(move => move.id)
-  live unlinked = (@all_moves else []).filter(move => move.id != page.move.id and not @taken.has(move.id))
+  live unlinked =
+    (@all_moves else []).filter(move => move.id != page.move.id and not @taken.has(move.id))
   live options = matching(@unlinked, unicode.trim(@typed))
 
   action link(neighbor: ShownMove) {

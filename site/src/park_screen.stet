@@ -62,7 +62,9 @@ view EquipmentList(park: ShownPark) {
       <p>"Tick what's there and safe to use. Each change is saved for the whole crew."</p>
     </hgroup>
     <div class="tiles">
-      for item in Equipment.all { <EquipmentSwitch park={park} item={item} is_there={@shown.has(item)}/> }
+      for item in Equipment.all {
+        <EquipmentSwitch park={park} item={item} is_there={@shown.has(item)}/>
+      }
     </div>
     <div class="row">
       <button
