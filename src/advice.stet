@@ -15,6 +15,8 @@ pub type Standing =
   | lacks_lead_ups
 
 pub fn missing(needs: [Equipment], equipment: [Equipment]) -> List<Equipment> {
+  claim result.is_empty() == (every item in needs { equipment.has(item) })
+
   needs.filter(item => not equipment.has(item))
 }
 

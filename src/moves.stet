@@ -1,6 +1,8 @@
 // The guide, as a member reads it.
 import server/backend { User }
 import ./access
+import ./chains { is_link, leads_up }
+import ./facts { has_move }
 import ./links
 import ./outlook { Outlook, ShownMove, are_true_for, lists }
 import ./parks { ParkLink }
@@ -25,6 +27,7 @@ pub data MovePage {
 
 export query one(user: User, db: State, id: Text) -> MovePage {
   spec own = saved_progress(db, user)
+  spec all_moves = db.moves.contents()
   claim succeeds == (db.moves.row(id) is not none)
 
   // The move and its neighbors are marked by the same rule as on the map.
@@ -35,9 +38,30 @@ export query one(user: User, db: State, id: Text) -> MovePage {
       and are_true_for(result.unticked_before, db, own)
   }
 
+  claim if succeeds {
+    every other: Text {
+      lists(result.easier, other) == is_link(all_moves, other, id)
+        and lists(result.harder, other) == is_link(all_moves, id, other)
+    }
+  }
+
+  // One press ticks all of these, so none may be a move that doesn't lead up to this one.
+  claim if succeeds {
+    every other: Text {
+      lists(result.unticked_before, other)
+        == (has_move(db, other) and leads_up(all_moves, other, id) and not own.ticks.has(other))
+    }
+  }
+
+  claim if succeeds { parks.are_all_equipped_for(result.parks, db, id) }
+
   saved = access.move(db, id)
   mine = Outlook(db, db.own_progress(user))
   before = links.all_easier_than(mine.visit.guide, id)
+  prove every other: Text { before.has(other) == leads_up(all_moves, other, id) } by {
+    chains.copy_leads_up_alike(all_moves, SpecMap.of(mine.visit.guide), other, id)
+  }
+
   MovePage {
     move: mine.show(id),
     instructions: saved.details.instructions,

@@ -26,6 +26,8 @@ pub spec fn ShownMove.is_true_for(self, db: State, own: Progress) -> Bool {
   place = her_park(db, own)
   db.moves.row(@id) is some(saved)
     and @name == saved.details.name
+    and @family == saved.details.family
+    and @goal == saved.details.goal
     and @needs == saved.details.needs
     and @lead_ups == saved.lead_ups
     and @is_favorite == own.favorites.has(@id)

@@ -4,6 +4,7 @@ import ../share/equipment { Equipment }
 import ./access
 import ./account
 import ./advice
+import ./facts { is_equipped }
 import ./park { Park, ParkChange, ParkDetails, Report }
 import ./state { State }
 
@@ -36,7 +37,21 @@ export query history(_user: User, db: State, id: Text) -> List<ShownReport> {
   latest.map(row => shown_report(db, row.key().1, row.value()))
 }
 
+// These are just the listed parks that have all that the move needs.
+pub spec fn are_all_equipped_for(found: [ParkLink], db: State, move_id: Text) -> Bool {
+  every id: Text {
+    (any link in found { link.id == id })
+      == (db.parks.row(id) is some(place) and is_equipped(db, place, move_id))
+  }
+}
+
 pub fn with_everything(db: State, needs: [Equipment]) -> List<ParkLink> {
+  claim every move_id: Text {
+    if db.moves.row(move_id) is some(move) and move.details.needs == needs {
+      are_all_equipped_for(result, db, move_id)
+    }
+  }
+
   by_name = db.parks.all_by(it => it.alphabetical).to_list()
   by_name
     .filter(((_, saved)) => advice.missing(needs, saved.equipment).is_empty())

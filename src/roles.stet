@@ -10,6 +10,10 @@ pub table Role.rank(self) -> Int {
   :head_coach => 5
 }
 
+// Whoever joins has rank 0. The claims about coaches go by these ranks, so they'd all still hold if
+// that were enough to be one.
+claim 0 == Role.member.rank() and 0 < Role.coach.rank() < Role.head_coach.rank()
+
 pub fn with_rank(rank: Int) -> Role {
   Role.all.filter(role => role.rank() <= rank).max_by(role => role.rank()) else :member
 }

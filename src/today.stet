@@ -4,7 +4,7 @@ part proofs/today
 import server/backend { User }
 import ./advice { Visit }
 import ./chains { is_link, leads_up, leads_up_in }
-import ./facts { has_move, her_park, is_equipped, is_ready, suits }
+import ./facts { has_lead_ups, has_move, her_park, is_equipped, is_ready, suits }
 import ./guide { Guide }
 import ./outlook { Outlook, ShownMove, are_true_for, lists }
 import ./park { Park }
@@ -97,6 +97,14 @@ pub fn plan_for(db: State, own: Progress) -> Plan? {
   claim if result is some(made) {
     are_true_for(made.ready, db, own)
       and every id: Text { lists(made.ready, id) == is_ready(db, own, place, id) }
+  }
+
+  // The moves for another park are those for which she lacks only the equipment.
+  claim if result is some(made) {
+    every id: Text {
+      (any entry in made.elsewhere { entry.move.id == id })
+        == (not own.ticks.has(id) and has_lead_ups(db, own, id) and not is_equipped(db, place, id))
+    }
   }
 
   // Her favorites are the moves that she has starred and that are still in the guide.
