@@ -1,7 +1,13 @@
 # Notes
 
 ## Open questions
-There are none.
+1. **Should a new move wait until its coach has linked it?** It starts with no lead-ups, so even a one-arm pull-up is suggested to every beginner until she does. It could stay a draft, or its form could ask for lead-ups.
+2. **Should people's names be unique?** Anyone can join as "Head coach" or under another member's name, and a park's history then blames that name. Coaches could be shown the author's email address instead.
+3. **Should a coach be able to read all of a park's changes?** A member can push her own off the screen by confirming the list 12 times, and a park's old name and directions aren't kept.
+4. **Is 500 parks the right limit, and should each account have limits too?** One member can fill the list, which a coach then clears one park at a time. She can also correct a park without end, and each report stays in the server's memory until the park is removed.
+5. **Should names that look alike count as the same?** Лук'янівка and Лук’янівка can both be listed, and so can names that differ by a doubled space or an invisible character. A name can also be just an invisible one, such as a soft hyphen.
+6. **Should disabling a head coach withdraw her invitations?** They stay listed, with their roles, until someone withdraws them under People.
+7. **Are ticks to be hidden from whoever runs the server?** They're on its disk unencrypted, and its log shows who ticked something, and when.
 
 ## Rules that always hold
 Who may do what:

@@ -17,22 +17,23 @@ To check a change, run `stet prove --thorough` and `stet test --thorough --scrip
 
 ## What's proved
 The proofs stop at what the server's queries and mutations return and save. They say nothing of a call that panics or never ends, and they take on trust Stet's store, sign-in and Unicode rules, and that a refused call saves nothing.
-- **New moves.** Today's plan suggests exactly the unticked moves whose direct lead-ups the caller has all ticked, and whose equipment is all at her park, going by her own saved row. The moves that are sent for the map and for a move's screen are marked "Ready to try" by that same rule, and each park's count is the number of such moves there. The map is sent every move, but which neighbors a move's screen lists is only tested.
+- **New moves.** Today's plan suggests exactly the unticked moves whose direct lead-ups the caller has all ticked, and whose equipment is all at her park, going by her own saved row. The moves that are sent for the map and for a move's screen are marked "Ready to try" by that same rule, and each park's count is the number of such moves there. The map is sent every move. "Not at this park" has exactly the moves for which she lacks only the equipment.
+- **A move's screen.** It's sent just the move's direct lead-ups, the moves that follow it, and the parks that have everything for it. The easier moves that it offers to tick at once are exactly the unticked ones that lead up to it.
 - **Favorites.** The plan lists just the moves that she has starred and that are still in the guide. If her park lacks something for one, she's offered all the nearest moves that lead up to it and suit her. A move suits her if the park has its equipment, and she has ticked either it or all its lead-ups. She's offered nothing only if no such move exists, however far back. How a tie is ordered is only tested.
 - **Changes.** Ticking, starring, choosing a park, linking and unlinking do what was asked, and change nothing else. So do adding, editing and removing a move or a park, and correcting or confirming a park's equipment. Each has a claim that says exactly when it's refused, so one that refused everything wouldn't pass. What the starter guide saves is only tested.
 - **Links.** No change makes a circle, or leaves a lead-up that isn't in the guide. The server also checks this at each change, and on the rows that a new release starts with. That check is proved to accept exactly the guides that have neither fault.
-- **Private ticks.** No mutation changes another member's ticks, favorites or choice of park. Exports can read those through just one function, which gives only the caller's own. The six queries and four mutations that call it give the same replies and refusals whatever anyone else has ticked, starred or chosen, and the compiler refuses any other caller until it's listed in src/main.stet. This doesn't cover timing, such as the moment at which open screens refresh after someone's save.
-- **Coaches.** No mutation lets anyone below a coach change a move or a link, or remove a park.
-- **Parks.** Each change to a park adds one report, which names that change with its true author and time, and stays as it is until the park is removed.
+- **Private ticks.** No mutation changes another member's ticks, favorites or choice of park. Exports can read those through just one function, which gives only the caller's own. The six queries and four mutations that call it give the same replies and refusals whatever anyone else has ticked, starred or chosen, and the compiler refuses any other caller until it's listed in src/main.stet. Nor may another file's exports call those queries, though a mutation that was added to src/today.stet or src/moves.stet could, and could then save its caller's ticks for others to read. None of this covers how long a reply takes.
+- **Coaches.** No mutation lets anyone below a coach change a move or a link, or remove a park. Who can make someone a coach is only tested.
+- **Parks.** Each change to a park adds one report, which names that change with its author's account and its time, and stays as it is until the park is removed. The name that's shown for an account is whatever its owner typed. No change adds a park once there are 500.
 - **Names.** Adding or renaming a move or a park is refused if another has a name that counts as the same. Two names share a sort key only if they count as the same. That the keys follow the alphabet, and that every list goes by them, is only tested.
 
 ## What's checked at run time
 On every change, without a proof, the store checks that no two moves or parks have the same name, and that only a coach sets someone else's name.
 
 ## What's only tested
-That a reply reaches her screen, and everything that the page draws, including the map and the mark on her park. So are the lists of what she could try elsewhere and at which parks, a move's exact level, accounts, the wording of refusals, people acting at once, lost replies and crashes, and that ticks stay out of the server's log. One test compares whole plans with a plain model, and another does that for the running server through a long series of drawn calls. A third checks that outsiders get the same replies with a member's ticks and without them.
+That a reply reaches her screen, and everything that the page draws, including the map and the mark on her park. So are the parks that Today names for a move, which items it calls missing, a park's list of changes, a move's exact level, accounts, the wording of refusals, people acting at once, lost replies and crashes, and that ticks stay out of the server's log. One test compares whole plans with a plain model, and another does that for the running server through a long series of drawn calls. A third checks that outsiders get the same replies with a member's ticks and without them.
 
-Ticks aren't encrypted, so whoever can read the server's disk can read them.
+Ticks aren't encrypted, so whoever can read the server's disk can read them. Its log says when each account ticked, starred or chose something, but not what.
 
 ## Reading the code
 - src/state.stet has the data and its rules, src/access.stet says who may do what, src/advice.stet decides what to suggest, and src/name_order.stet puts names in order. src/routes.stet lists the files that the page calls.
