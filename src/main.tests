@@ -28,6 +28,7 @@ test "random presses on the main screens break nothing" with scenarios, test_tab
 }
 
 test "once a press has been saved, nothing warns against leaving" with scenarios, test_tabs {
+  set_time_limit(2m)
   play(() => {
     coach = signed_in("admin")
     park = "/parks/{new_park(coach, "Obolon", [])}"

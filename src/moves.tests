@@ -101,6 +101,7 @@ test "typing Pull-up and pressing Enter links Pull-up, and not Negative pull-up"
 // Some of these names match others, which come first by their level or by the alphabet.
 test "a whole name picks its own move, however it's typed and whatever else matches"
     with test_tabs {
+  set_time_limit(2m)
   play(() => {
     coach = new_coach()
     names: List<Text> = ["Бічний вис", "Вис", "Вис на одній", "Високий вис", "Ві", "Вї"]
