@@ -1,11 +1,12 @@
-import test_tabs { css }
-import server/scenarios { wait }
+import test_tabs { BrowserTab, css }
+import server/scenarios { TestClient, wait }
 import ./account { joined }
-import ./crew { new_coach, new_move }
+import ./crew { new_coach, new_move, new_park }
 import ./guide { details_of }
 import ./main { play }
-import ./moves
+import ./moves { pick }
 import ./starter_guide { starter_moves }
+import ./training
 
 with scenarios
 
@@ -116,5 +117,68 @@ test "the starter guide is saved with each move's own lead-ups and equipment" {
       expect saved[starter.name].lead_ups == starter.after.map(easier => saved[easier].id)
       expect saved[starter.name].needs == starter.needs
     }
+  })
+}
+
+const warning = "With no lead-ups, every beginner will be offered this move."
+
+// Returns the moves' ids, by name.
+fn load_starter_moves(coach: TestClient) -> Map<Text, Text> {
+  coach.send(Server.coaching.load_starter_guide())
+  Map.of(coach.send(Server.moves.list()), move => (move.name, move.id))
+}
+
+fn filled_in(coach: TestClient, name: Str, lead_ups: List<Text>) -> BrowserTab {
+  tab = coach.open_tab("/moves/new")
+  tab.type("Name", name)
+  tab.type("Goal for a tick", "1 rep")
+  for easier in lead_ups { pick(tab, "Lead-ups", easier) }
+  tab
+}
+
+test "a new move is suggested only once she has ticked the lead-ups from its form" with test_tabs {
+  play(() => {
+    (coach, olha) = (new_coach(), joined("olha"))
+    ids = load_starter_moves(coach)
+    olha.send(Server.training.choose_park(new_park(olha, "Obolon", [:high_bar])))
+    today = olha.open_tab("/")
+
+    tab = filled_in(coach, "One-arm pull-up", ["Pull-up", "Chest-to-bar"])
+    expect not tab.is_visible(warning)
+    tab.click("High bar")
+    tab.click("Add the move")
+    expect tab.texts(css(".easier a")) == ["Pull-up", "Chest-to-bar"]
+    wait(5s)
+    expect today.has_text(css(".tally"), "0 of 47 moves")
+    expect today.texts(css(".ready-card h3"))
+      == ["Dead hang", "Glute bridge", "Knee push-up", "Plank", "Squat"]
+
+    for (easier, is_suggested) in [("Pull-up", false), ("Chest-to-bar", true)] {
+      olha.send(Server.training.set_ticked(ids[easier], true))
+      wait(5s)
+      expect today.texts(css(".ready-card h3")).has("One-arm pull-up") == is_suggested
+    }
+  })
+}
+
+test "a new move is refused if a lead-up has gone, and its form keeps everything" with test_tabs {
+  play(() => {
+    (taras, iryna) = (new_coach(), new_coach("iryna"))
+    flag = load_starter_moves(taras)["Human flag"]
+    tab = filled_in(iryna, "Flag walk", ["Human flag"])
+    seen = Seen.of(taras.send(Server.coaching.details(flag)))
+    taras.send(Server.coaching.remove_move(flag, seen))
+    wait(5s)
+
+    tab.click("Add the move")
+    expect tab.is_visible("A lead-up is no longer in the guide. Take it off, or choose another.")
+    expect tab.is_visible("Human flag (removed)") and not tab.is_visible(warning)
+    expect tab.value("Name") == "Flag walk" and tab.value("Goal for a tick") == "1 rep"
+    expect not taras.send(Server.moves.list()).any(move => move.name == "Flag walk")
+
+    tab.click("Remove Human flag")
+    expect tab.is_visible(warning)
+    tab.click("Add the move")
+    expect tab.texts(css("h1")) == ["Flag walk"] and tab.count(css(".easier a")) == 0
   })
 }

@@ -123,7 +123,7 @@ test "a whole name picks its own move, however it's typed and whatever else matc
   })
 }
 
-fn pick(tab: BrowserTab, field: Str, typed: Str) {
+pub fn pick(tab: BrowserTab, field: Str, typed: Str) {
   tab.type(field, typed)
   tab.press("enter")
 }
