@@ -5,7 +5,7 @@ import server/backend { Tx, User }
 import ../share/equipment { Equipment }
 import ./access
 import ./chains { is_link }
-import ./facts { has_move, is_coach }
+import ./facts { has_move, is_coach, suits }
 import ./guide { Move, MoveDetails }
 import ./links
 import ./outlook { Outlook }
@@ -14,14 +14,29 @@ import ./starter_guide { StarterMove, starter_moves }
 import ./state { State, changes_only_move }
 
 // Returns the new move's id.
-export mutation add_move(user: User, edit db: State, edit tx: Tx, details: MoveDetails) -> Text {
+export mutation add_move(
+  user: User,
+  edit db: State,
+  edit tx: Tx,
+  details: MoveDetails,
+  lead_ups: List<Text> = [],
+) -> Text {
   claim succeeds == (is_coach(user) and is_name_free(old db, details.name, none))
   claim if succeeds {
     not has_move(old db, result)
       and changes_only_move(old db, db, result)
       and db.moves.row(result) is some(added)
       and is_as_typed(added.details, details)
-      and added.lead_ups.is_empty()
+      and every id: Text { added.lead_ups.has(id) == lead_ups.has(id) }
+  }
+
+  // From the moment that it's saved, it's suggested to nobody who hasn't ticked them all.
+  claim if succeeds {
+    every own: Progress {
+      if suits(db, own, result) and not own.ticks.has(result) {
+        every id in lead_ups { own.ticks.has(id) }
+      }
+    }
   }
 
   claim if succeeds and (old db).is_sound() { db.is_sound() }
