@@ -1,13 +1,12 @@
 # Notes
 
 ## Open questions
-1. **Should a new move wait until its coach has linked it?** It starts with no lead-ups, so even a one-arm pull-up is suggested to every beginner until she does. It could stay a draft, or its form could ask for lead-ups.
-2. **Should people's names be unique?** Anyone can join as "Head coach" or under another member's name, and a park's history then blames that name. Coaches could be shown the author's email address instead.
-3. **Should a coach be able to read all of a park's changes?** A member can push her own off the screen by confirming the list 12 times, and a park's old name and directions aren't kept.
-4. **Is 500 parks the right limit, and should each account have limits too?** One member can fill the list, which a coach then clears one park at a time. She can also correct a park without end, and each report stays in the server's memory until the park is removed.
-5. **Should names that look alike count as the same?** Лук'янівка and Лук’янівка can both be listed, and so can names that differ by a doubled space or an invisible character. A name can also be just an invisible one, such as a soft hyphen.
-6. **Should disabling a head coach withdraw her invitations?** They stay listed, with their roles, until someone withdraws them under People.
-7. **Are ticks to be hidden from whoever runs the server?** They're on its disk unencrypted, and its log shows who ticked something, and when.
+1. **Should people's names be unique?** Anyone can join as "Head coach" or under another member's name, and a park's history then blames that name. Coaches could be shown the author's email address instead.
+2. **Should a coach be able to read all of a park's changes?** A member can push her own off the screen by confirming the list 12 times, and a park's old name and directions aren't kept.
+3. **Is 500 parks the right limit, and should each account have limits too?** One member can fill the list, which a coach then clears one park at a time. She can also correct a park without end, and each report stays in the server's memory until the park is removed.
+4. **Should names that look alike count as the same?** Лук'янівка and Лук’янівка can both be listed, and so can names that differ by a doubled space or an invisible character. A name can also be just an invisible one, such as a soft hyphen.
+5. **Should disabling a head coach withdraw her invitations?** They stay listed, with their roles, until someone withdraws them under People.
+6. **Are ticks to be hidden from whoever runs the server?** They're on its disk unencrypted, and its log shows who ticked something, and when.
 
 ## Rules that always hold
 Who may do what:
@@ -17,7 +16,7 @@ Who may do what:
 - **A head coach** is a coach who also gives out roles.
 
 Suggestions:
-1. A move is suggested to me as new only when I've ticked all its direct lead-ups, and the park has everything that it needs. Every such move that I haven't ticked is suggested.
+1. A move is suggested to me as new only when I've ticked all its direct lead-ups, and the park has everything that it needs. Every such move that I haven't ticked is suggested. A new move is saved together with its lead-ups, so this holds from its first moment.
 2. If the park lacks something for a favorite of mine, I'm offered the nearest easier move: the one that's fewest links back, out of those that the park has everything for. A move is offered only if I've ticked it or all its direct lead-ups, and otherwise the app looks further back.
 
 Privacy:
@@ -42,6 +41,7 @@ Names:
 ## Other rules that people will notice
 - A member may tick any move, even before its lead-ups. Ticking or unticking one never changes another, but a ticked move's screen offers to tick all that leads up to it.
 - A move with no lead-ups is ready for anyone, and one that needs no equipment suits every park. One kind of equipment never stands in for another.
+- The form for a new move says that every beginner will be offered it, while no lead-up is chosen. If a chosen one is removed meanwhile, it's marked, and the move is refused until the coach takes it off. A lead-up that's typed but not picked stops the form too.
 - If easier moves tie for nearest, all are shown. One that she has ticked comes first, then the higher level, and then the order of names.
 - Parks are listed by name, and moves by level and then by name.
 - When a coach types a move's whole name to link it, that move is offered first, so Enter links it.

@@ -17,7 +17,7 @@ To check a change, run `stet prove --thorough` and `stet test --thorough --scrip
 
 ## What's proved
 The proofs stop at what the server's queries and mutations return and save. They say nothing of a call that panics or never ends, and they take on trust Stet's store, sign-in and Unicode rules, and that a refused call saves nothing.
-- **New moves.** Today's plan suggests exactly the unticked moves whose direct lead-ups the caller has all ticked, and whose equipment is all at her park, going by her own saved row. The moves that are sent for the map and for a move's screen are marked "Ready to try" by that same rule, and each park's count is the number of such moves there. The map is sent every move. "Not at this park" has exactly the moves for which she lacks only the equipment.
+- **New moves.** Today's plan suggests exactly the unticked moves whose direct lead-ups the caller has all ticked, and whose equipment is all at her park, going by her own saved row. The moves that are sent for the map and for a move's screen are marked "Ready to try" by that same rule, and each park's count is the number of such moves there. The map is sent every move. "Not at this park" has exactly the moves for which she lacks only the equipment. A move is added with exactly the lead-ups that were sent, in one change, or not at all.
 - **A move's screen.** It's sent just the move's direct lead-ups, the moves that follow it, and the parks that have everything for it. The easier moves that it offers to tick at once are exactly the unticked ones that lead up to it.
 - **Favorites.** The plan lists just the moves that she has starred and that are still in the guide. If her park lacks something for one, she's offered all the nearest moves that lead up to it and suit her. A move suits her if the park has its equipment, and she has ticked either it or all its lead-ups. She's offered nothing only if no such move exists, however far back. How a tie is ordered is only tested.
 - **Changes.** Ticking, starring, choosing a park, linking and unlinking do what was asked, and change nothing else. So do adding, editing and removing a move or a park, and correcting or confirming a park's equipment. Each has a claim that says exactly when it's refused, so one that refused everything wouldn't pass. What the starter guide saves is only tested.
@@ -41,10 +41,10 @@ Ticks aren't encrypted, so whoever can read the server's disk can read them. Its
 - site/src/app.stet lists the screens. share/ has the lists of equipment and of families.
 - Most .tests files in src/ open the real page. For screenshots, `seasoned_member()` sets up a crew in `stet eval src/main.stet`.
 
-The page uses Stet's look, icons, avatars, tabs, menus, combobox, dialog, toasts, relative times and data table. It leaves out three parts that might have fitted:
+The page uses Stet's look, icons, avatars, tabs, menus, combobox, MultiSelect, dialog, toasts, relative times and data table. It leaves out three parts that might have fitted:
 - tree_view, since a move can have several lead-ups, which a tree can't show.
 - zoomable, since the map is full of boxes to tick, and stretches to fit a phone at a readable size.
-- MultiSelect, since each link is saved or refused by itself, and equipment is picked by its picture.
+- MultiSelect, anywhere but for a new move's lead-ups, since each later link is saved or refused by itself, and equipment is picked by its picture.
 
 ## Putting it online
 Stet's pages are experimental, and `stet doc KNOWN.pages` lists their known bugs.

@@ -21,7 +21,10 @@ export mutation add_move(
   details: MoveDetails,
   lead_ups: List<Text> = [],
 ) -> Text {
-  claim succeeds == (is_coach(user) and is_name_free(old db, details.name, none))
+  claim succeeds
+    == (is_coach(user)
+      and is_name_free(old db, details.name, none)
+      and every id in lead_ups { has_move(old db, id) })
   claim if succeeds {
     not has_move(old db, result)
       and changes_only_move(old db, db, result)
@@ -42,8 +45,19 @@ export mutation add_move(
   claim if succeeds and (old db).is_sound() { db.is_sound() }
 
   access.check_changes_guide(user)
+  if not lead_ups.all(easier => db.moves.has(easier)) {
+    fail calls.invalid(
+      "A lead-up is no longer in the guide. Take it off, or choose another.",
+      field: "lead_ups",
+    )
+  }
+
   id = tx.new_id()
-  db.moves.insert(id, Move { details: checked_details(db, id, details) })
+  db.moves.insert(id, Move {
+    details: checked_details(db, id, details),
+    lead_ups: Set.of(lead_ups).keys(),
+  })
+
   proof chains.new_move_is_sound((old db).moves.contents(), db.moves.contents(), id)
   id
 }

@@ -1,3 +1,4 @@
+import tasks
 import test_tabs { BrowserTab, css }
 import server/scenarios { TestClient, wait }
 import ./account { joined }
@@ -176,9 +177,51 @@ test "a new move is refused if a lead-up has gone, and its form keeps everything
     expect tab.value("Name") == "Flag walk" and tab.value("Goal for a tick") == "1 rep"
     expect not taras.send(Server.moves.list()).any(move => move.name == "Flag walk")
 
-    tab.click("Remove Human flag")
+    tab.click("Remove: Human flag")
     expect tab.is_visible(warning)
     tab.click("Add the move")
     expect tab.texts(css("h1")) == ["Flag walk"] and tab.count(css(".easier a")) == 0
+  })
+}
+
+test "a lead-up that's typed but not picked stops the form" with test_tabs {
+  play(() => {
+    coach = new_coach()
+    _ = new_move(coach, "Hang")
+    tab = filled_in(coach, "Pull-up", ["Hamg"])
+    tab.click("Add the move")
+    expect tab.is_visible("Pick that lead-up from the list, or clear it.")
+    expect coach.send(Server.moves.list()).size == 1
+
+    pick(tab, "Lead-ups", "Hang")
+    tab.click("Add the move")
+    expect tab.texts(css(".easier a")) == ["Hang"]
+  })
+}
+
+test "a lead-up that's given twice is linked once" {
+  play(() => {
+    coach = new_coach()
+    hang = new_move(coach, "Hang")
+    id = new_move(coach, "Pull-up", after: [hang, hang])
+    expect coach.send(Server.moves.one(id)).move.lead_ups == [hang]
+  })
+}
+
+test "if one coach adds a move just as another removes its lead-up, only one succeeds" {
+  play(() => {
+    (taras, iryna) = (new_coach(), new_coach("iryna"))
+    hang = new_move(taras, "Hang")
+    both = [
+      taras.new_call(Server.coaching.add_move(details_of("Pull-up"), lead_ups: [hang])),
+      iryna.new_call(Server.coaching.remove_move(hang, Seen.of(details_of("Hang")))),
+    ]
+
+    simulate(only: [], () => {
+      expect tasks.map_index(2, i => both[i].send().status()).sorted() == [200, 400]
+    })
+
+    levels = taras.send(Server.moves.list()).map(move => move.level)
+    expect levels == [1, 2] or levels.is_empty()
   })
 }

@@ -7,7 +7,6 @@ import ./park_upkeep
 import ./people { invited }
 import ./account { joined }
 import ./coaching
-import ./linking
 import ./training
 import ./moves
 
@@ -20,9 +19,7 @@ pub fn new_move(
   needs: [Equipment] = [],
   after: List<Text> = [],
 ) -> Text {
-  id = coach.send(Server.coaching.add_move(details_of(name, needs)))
-  for easier in after { coach.send(Server.linking.link(easier, id)) }
-  id
+  coach.send(Server.coaching.add_move(details_of(name, needs), lead_ups: after))
 }
 
 // Returns the park's id.

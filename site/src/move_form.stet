@@ -7,18 +7,21 @@ import ../../share/equipment { Equipment }
 import ../../share/family { Family }
 import ../../src/coaching
 import ../../src/guide { MoveDetails }
+import ../../src/moves
 import ./equipment_views { EquipmentTile }
 import ./layout { Field, Shell }
+import ./move_links { LeadUpsField }
 
 view NewMoveScreen() at "/moves/new" in Shell {
   live _allowed = await Server.coaching.check_may_add()
+  live guide = await Server.moves.list()
   var draft = Draft<MoveDetails>.blank().preset((edit new) => new.family.set(:pull))
 
   <title>"Add a move"</title>
   <main class="flow narrow">
     <hgroup>
       <h1>"Add a move"</h1>
-      <p>"Describe it here, and then link it to easier and harder moves."</p>
+      <p>"Describe it and choose its lead-ups. You can then link it to harder moves."</p>
     </hgroup>
     <form
       edits={edit @draft}
@@ -29,6 +32,7 @@ view NewMoveScreen() at "/moves/new" in Shell {
       }
     >
       <MoveFields move={edit @draft}/>
+      <LeadUpsField guide={@guide}/>
       <footer>
         <button type="button" on.click={router.push("/moves")}>"Cancel"</button>
         <button class="primary">"Add the move"</button>

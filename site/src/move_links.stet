@@ -2,7 +2,7 @@
 import icons { Icon }
 import text_search
 import unicode
-import widgets/combobox
+import widgets/combobox { Option }
 import widgets/dialog
 import ../../src/linking
 import ../../src/moves { MovePage }
@@ -87,6 +87,41 @@ view LinkPicker(page: MovePage, side: Side) {
   >
     view row(move) { {move.name} }
   </combobox.Combobox>
+}
+
+// The field `lead_ups` of a new move's form. A move that's removed from the guide stays chosen, so
+// that the new one isn't saved with fewer lead-ups than its coach meant.
+pub view LeadUpsField(guide: [ShownMove]) {
+  var chosen: List<Option> = []
+  var typed = ""
+  live options =
+    matching(guide, unicode.trim(@typed)).map(move => Option { value: move.id, label: move.name })
+
+  <fieldset name="lead_ups">
+    <legend>"The easier moves that lead up to it"</legend>
+    <combobox.MultiSelect
+      aria-label="Lead-ups"
+      name="lead_ups"
+      placeholder="Add a lead-up…"
+      no_options="No move matches that."
+      chosen={@chosen}
+      options={@options}
+      on.search={@typed = value}
+      on.change={@chosen = value}
+    >
+      view chip(easier) {
+        is_listed = guide.any(move => move.id == easier.value)
+        <span>{easier.label} if not is_listed { " (removed)" }</span>
+      }
+    </combobox.MultiSelect>
+    // Without this, Enter after a misspelled name would save the move without that lead-up.
+    if not @typed.is_blank() {
+      <input type="hidden" name="lead_ups" form-problem="Pick that lead-up from the list, or clear it."/>
+    }
+    if @chosen.is_empty() {
+      <p class="alert warning">"With no lead-ups, every beginner will be offered this move."</p>
+    }
+  </fieldset>
 }
 
 // Enter links the first of these, so a move whose whole name was typed comes before the rest.
