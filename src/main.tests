@@ -6,7 +6,10 @@ import ./crew { new_move, new_park, seasoned_member }
 import ./training
 
 // Starts the server and runs a scene.
-pub fn play(scene: fn()) {
+pub fn play(scene: fn()) { play_on([], scene) }
+
+// The same, on a disk that already has these files.
+pub fn play_on(files: [(Str, [u8])], scene: fn()) {
   settings: [Str] = [
     "ADMIN_EMAIL=admin@example.com",
     "ADMIN_PASSWORD=a-password",
@@ -15,7 +18,7 @@ pub fn play(scene: fn()) {
     "SITE_URL=https://app.example",
   ]
 
-  scenarios.run(main, settings: settings, scene)
+  scenarios.run(main, settings: settings, files: files, scene)
 }
 
 test "random presses on the main screens break nothing" with scenarios, test_tabs {
