@@ -1,9 +1,12 @@
 // Names that look the same count as the same, for parks and for moves.
 import calls { Edit }
+import random
+import unicode
 import server/scenarios
 import ./account { joined }
 import ./coaching
 import ./crew { new_coach, new_move, new_park }
+import ./guide { details_of }
 import ./main { play }
 import ./park { ParkDetails }
 import ./park_upkeep
@@ -40,5 +43,70 @@ test "another apostrophe, more space or an invisible character doesn't make a ne
 
     coach.send(Server.coaching.load_starter_guide())
     expect new_move(coach, "Dead  hang") fails e and e.message == move_is_taken
+  })
+}
+
+// No two of these count as the same, though some differ very little.
+const plain_names: List<Text> = [
+  "м'яч", "мяч", "м''яч", "м яч", "м' яч", "край ї", "краи ї", "край і", "крайї", "coc", "сос", "'",
+]
+
+const apostrophes = "'’‘ʼ`"
+const spaces = " \t\n\r\u{85}\u{a0}\u{2009}\u{2028}\u{202f}\u{2800}\u{3000}"
+
+const invisibles =
+  "\u{1}\u{7f}\u{ad}\u{34f}\u{200b}\u{200d}\u{200e}\u{202e}\u{2060}\u{3164}\u{fe0f}\u{feff}"
+
+fn drawn_from(choices: Str, count: Int, edit rng: random.Rng) -> Text {
+  all = choices.chars.list()
+  List.filled_by(count, _ => "{all[rng.below(all.size)]}").join("")
+}
+
+// One of the ways in which a keyboard or a paste might give this name.
+fn disguised(name: Str, edit rng: random.Rng) -> Text {
+  var typed = drawn_from(spaces + invisibles, rng.below(3), edit rng)
+  for character in unicode.nfd(name).chars {
+    typed.add(match character {
+      '\'' => drawn_from(apostrophes, 1, edit rng)
+      ' ' => drawn_from(spaces, 1, edit rng)
+        + drawn_from(spaces + invisibles, rng.below(3), edit rng)
+      else => "{if rng.below(2) == 0 { character } else { unicode.upper_char(character) }}"
+    })
+
+    typed.add(drawn_from(invisibles, rng.below(2), edit rng))
+  }
+
+  typed.add(drawn_from(spaces + invisibles, rng.below(3), edit rng))
+  if rng.below(2) == 0 { typed } else { unicode.nfc(typed) }
+}
+
+test "however it's typed, a name is free until it's given, and then taken" (seed: u32) {
+  set_time_limit(2m)
+  play(() => {
+    var rng = random.new(seed)
+    coach = new_coach()
+    (park, move) = (new_park(coach, "Other", []), new_move(coach, "Other"))
+    for name in plain_names + [""] {
+      if name != "" {
+        expect new_park(coach, disguised(name, edit rng), []) succeeds
+        expect new_move(coach, disguised(name, edit rng)) succeeds
+      }
+
+      twin = disguised(name, edit rng) + "\u{ad}"
+      (for_park, for_move) = if name == "" {
+        (is_blank, is_blank)
+      } else {
+        (park_is_taken, move_is_taken)
+      }
+
+      park_edit = Edit.of(park_named("Other"), park_named(twin))
+      move_edit = Edit.of(details_of("Other"), details_of(twin))
+      expect new_park(coach, twin, []) fails e and e.message == for_park
+      expect new_move(coach, twin) fails e and e.message == for_move
+      expect coach.send(Server.park_upkeep.edit_details(park, park_edit)) fails e
+        and e.message == for_park
+      expect coach.send(Server.coaching.edit_move(move, move_edit)) fails e
+        and e.message == for_move
+    }
   })
 }
