@@ -4,9 +4,8 @@
 1. **Should people's names be unique?** Anyone can join as "Head coach" or under another member's name, and a park's history then blames that name. Coaches could be shown the author's email address instead.
 2. **Should a coach be able to read all of a park's changes?** A member can push her own off the screen by confirming the list 12 times, and a park's old name and directions aren't kept.
 3. **Is 500 parks the right limit, and should each account have limits too?** One member can fill the list, which a coach then clears one park at a time. She can also correct a park without end, and each report stays in the server's memory until the park is removed.
-4. **Should names that look alike count as the same?** Лук'янівка and Лук’янівка can both be listed, and so can names that differ by a doubled space or an invisible character. A name can also be just an invisible one, such as a soft hyphen.
-5. **Should disabling a head coach withdraw her invitations?** They stay listed, with their roles, until someone withdraws them under People.
-6. **Are ticks to be hidden from whoever runs the server?** They're on its disk unencrypted, and its log shows who ticked something, and when.
+4. **Should disabling a head coach withdraw her invitations?** They stay listed, with their roles, until someone withdraws them under People.
+5. **Are ticks to be hidden from whoever runs the server?** They're on its disk unencrypted, and its log shows who ticked something, and when.
 
 ## Rules that always hold
 Who may do what:
@@ -27,7 +26,7 @@ The guide:
 
 4. Only coaches change moves, or the links between them.
 5. No move leads up to itself, however long the way round, and every lead-up is a move in the guide. So removing a move never unlocks a harder one.
-6. No two moves have the same name, and nor do two parks.
+6. No move or park is given a name that's blank, or that counts as the same as another move's or park's. Only a new or changed name is checked, so twins that are already saved stay, and work as any others do.
 
 Parks:
 
@@ -44,7 +43,8 @@ Names:
 - The form for a new move says that every beginner will be offered it, while no lead-up is chosen. If a chosen one is removed meanwhile, it's marked, and the move is refused until the coach takes it off. A lead-up that's typed but not picked stops the form too.
 - If easier moves tie for nearest, all are shown. One that she has ticked comes first, then the higher level, and then the order of names.
 - Parks are listed by name, and moves by level and then by name.
-- When a coach types a move's whole name to link it, that move is offered first, so Enter links it.
+- When a coach types a move's whole name to link it, or one that counts as the same, that move is offered first, so Enter links it.
+- A saved twin can't be renamed to another spelling of its name while the other is listed.
 - If no easier move will do, she's told so, and which parks have everything for the favorite.
 - A move's level is 1 if it has no lead-ups, and otherwise one above its highest lead-up.
 - A map draws each move below all that leads up to it, even by way of another family.

@@ -2,6 +2,8 @@
 
 A calisthenics crew's exercise guide. Coaches describe moves and link easier ones to harder ones, and members keep each park's list of equipment correct. A member ticks what she can do on a map of the moves, and chooses a park. She then sees what she's ready to try there, and the nearest easier move for any favorite that the park lacks the bars for. NOTES.md has the rules.
 
+Two names of parks or moves count as the same if they differ only in case, in which of ' ’ ‘ ʼ and \` they use, in the kind or length of a run of white space, or in invisible characters such as a soft hyphen. A name with nothing else in it is blank. Latin and Cyrillic letters stay different even where they look alike, so Оболонь can be listed a second time with a Latin O.
+
 The names of parks and moves go from a to z, and then by the Ukrainian alphabet, ignoring case. Other characters have a fixed order, but not an alphabetical one: they go by their Unicode numbers, and come before any Ukrainian letter. So é comes after z, ы before а, and "Park 10" before "Park 2", and a space or an apostrophe counts as a character.
 
 ## Starting it
@@ -25,10 +27,10 @@ The proofs stop at what the server's queries and mutations return and save. They
 - **Private ticks.** No mutation changes another member's ticks, favorites or choice of park. Exports can read those through just one function, which gives only the caller's own. The six queries and four mutations that call it give the same replies and refusals whatever anyone else has ticked, starred or chosen, and the compiler refuses any other caller until it's listed in src/main.stet. Nor may another file's exports call those queries, though a mutation that was added to src/today.stet or src/moves.stet could, and could then save its caller's ticks for others to read. None of this covers how long a reply takes.
 - **Coaches.** No mutation lets anyone below a coach change a move or a link, or remove a park. Who can make someone a coach is only tested.
 - **Parks.** Each change to a park adds one report, which names that change with its author's account and its time, and stays as it is until the park is removed. The name that's shown for an account is whatever its owner typed. No change adds a park once there are 500.
-- **Names.** Adding or renaming a move or a park is refused if another has a name that counts as the same. Two names share a sort key only if they count as the same. That the keys follow the alphabet, and that every list goes by them, is only tested.
+- **Names.** Adding or renaming a move or a park is refused if the name is blank, or another has one that counts as the same. An unchanged name is never refused. Which names are blank or count as the same is only tested. Two names share a sort key only if they count as the same. That the keys follow the alphabet, and that every list goes by them, is only tested.
 
 ## What's checked at run time
-On every change, without a proof, the store checks that no two moves or parks have the same name, and that only a coach sets someone else's name.
+On every change, without a proof, the store checks that no move or park is given a name that's taken, and that only a coach sets someone else's name.
 
 ## What's only tested
 That a reply reaches her screen, and everything that the page draws, including the map and the mark on her park. So are the parks that Today names for a move, which items it calls missing, a park's list of changes, a move's exact level, accounts, the wording of refusals, people acting at once, lost replies and crashes, and that ticks stay out of the server's log. One test compares whole plans with a plain model, and another does that for the running server through a long series of drawn calls. A third checks that outsiders get the same replies with a member's ticks and without them.

@@ -3,6 +3,7 @@ import calls { Edit, Seen }
 import unicode
 import server/backend { Tx, User }
 import ../share/equipment { Equipment }
+import ../share/same_name
 import ./access
 import ./chains { is_link }
 import ./facts { has_move, is_coach, suits }
@@ -143,22 +144,31 @@ export query details(user: User, db: State, id: Text) -> MoveDetails {
 // The form for a new move asks this first, so that a member isn't left to fill it in for nothing.
 export query check_may_add(user: User) { access.check_changes_guide(user) }
 
-// Returns what's to be saved for the move `id`, unless another move has that name.
+// Returns what's to be saved for the move `id`. Only a new or changed name is checked.
 fn checked_details(db: State, id: Str, typed: MoveDetails) -> MoveDetails {
   name = unicode.trim(typed.name)
-  if db.moves.find(it => it.name, unicode.name_key(name)) is some((other_id, _))
-      and other_id != id {
-    fail calls.invalid("The guide already has a move with that name.", field: "name")
+  if db.moves.get(id)?.details.name != name {
+    key = same_name.key(name)
+    if key.is_empty() {
+      fail calls.invalid("Enter a name of up to 60 characters.", field: "name")
+    }
+
+    if db.moves.all_with_key(it => it.name, key).keys().any(other_id => other_id != id) {
+      fail calls.invalid("The guide already has a move with that name.", field: "name")
+    }
   }
 
   MoveDetails { ..typed, name, needs: equipment.in_order(typed.needs) }
 }
 
-// No move has a name that counts as the same, unless it's the move `id`.
-spec fn is_name_free(db: State, name: Str, id: Text?) -> Bool {
-  every other_id: Text {
+// The move `id` has just this name already, or else it isn't blank and no other's counts as the
+// same.
+spec fn is_name_free(db: State, typed: Str, id: Text?) -> Bool {
+  name = unicode.trim(typed)
+  if id is some(own_id) and db.moves.row(own_id)?.details.name == name { return true }
+  not same_name.key(name).is_empty() and every other_id: Text {
     if db.moves.row(other_id) is some(other) and other_id != id {
-      unicode.name_key(other.details.name) != unicode.name_key(unicode.trim(name))
+      same_name.key(other.details.name) != same_name.key(name)
     }
   }
 }

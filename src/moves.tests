@@ -123,6 +123,16 @@ test "a whole name picks its own move, however it's typed and whatever else matc
   })
 }
 
+test "a whole name picks its move even with another apostrophe or more space" with test_tabs {
+  play(() => {
+    coach = new_coach()
+    _ = new_move(coach, "Кидок м'яча", after: [new_move(coach, "Легкий кидок  м’яча")])
+    tab = coach.open_tab("/moves/{new_move(coach, "Стрибок")}")
+    pick(tab, "Add an easier move", "Кидок  м’яча")
+    expect tab.texts(css(".easier a")) == ["Кидок м'яча"]
+  })
+}
+
 pub fn pick(tab: BrowserTab, field: Str, typed: Str) {
   tab.type(field, typed)
   tab.press("enter")

@@ -27,8 +27,8 @@ pub fn sort_key(name: Str) -> Text {
   key
 }
 
-// Two names share a key only if they count as the same, so no list has a tie to break in its own
-// way.
+// Two names share a key only if they differ in no more than case, outer spaces or how an accent was
+// typed. Not even saved twins are that alike, so no list has a tie to break in its own way.
 pub proof fn only_the_same_names_tie(a: Text, b: Text) {
   claim (sort_key(a) == sort_key(b)) == (unicode.name_key(a) == unicode.name_key(b))
 

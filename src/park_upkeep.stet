@@ -3,6 +3,7 @@ import calls { Edit, Seen }
 import unicode
 import server/backend { Tx, User }
 import ../share/equipment { Equipment, in_order }
+import ../share/same_name
 import ./access
 import ./facts { is_coach }
 import ./park { Park, ParkChange, ParkDetails, Report, max_parks }
@@ -133,22 +134,27 @@ fn record(edit db: State, edit tx: Tx, park_id: Str, change: ParkChange) {
   db.reports.insert((park_id, tx.new_id()), Report { author_id: tx.user_id, at: tx.now, change })
 }
 
-// Returns what's to be saved for the park `id`, unless another park has that name.
+// Returns what's to be saved for the park `id`. Only a new or changed name is checked.
 fn checked_details(db: State, id: Str, typed: ParkDetails) -> ParkDetails {
   name = unicode.trim(typed.name)
-  if db.parks.find(it => it.name, unicode.name_key(name)) is some((other_id, _))
-      and other_id != id {
-    fail calls.invalid("There's already a park with that name.", field: "name")
+  if db.parks.get(id)?.details.name != name {
+    key = same_name.key(name)
+    if key.is_empty() { fail calls.invalid("Enter a name of up to 60 characters.", field: "name") }
+    if db.parks.all_with_key(it => it.name, key).keys().any(other_id => other_id != id) {
+      fail calls.invalid("There's already a park with that name.", field: "name")
+    }
   }
 
   ParkDetails { ..typed, name }
 }
 
-// No park has a name that counts as the same, unless it's the park `id`.
-spec fn is_name_free(db: State, name: Str, id: Text?) -> Bool {
-  every other_id: Text {
+// The park `id` has just this name already, or else it isn't blank and no other's counts as the same.
+spec fn is_name_free(db: State, typed: Str, id: Text?) -> Bool {
+  name = unicode.trim(typed)
+  if id is some(own_id) and db.parks.row(own_id)?.details.name == name { return true }
+  not same_name.key(name).is_empty() and every other_id: Text {
     if db.parks.row(other_id) is some(other) and other_id != id {
-      unicode.name_key(other.details.name) != unicode.name_key(unicode.trim(name))
+      same_name.key(other.details.name) != same_name.key(name)
     }
   }
 }

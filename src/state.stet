@@ -2,12 +2,12 @@
 // synced to a log on disk before the reply is sent.
 part own_row
 
-import unicode
 import server/backend { User }
 import server/members
 import server/private_rows { Private }
 import server/saved_state
 import server/store
+import ../share/same_name
 import ./chains
 import ./guide { Guide, Move }
 import ./links
@@ -20,12 +20,11 @@ import ./roles { Role }
 pub type UserName = Text
   where not it.is_blank() and it.char_count() <= 100, "Enter a name of up to 100 characters."
 
+// Names aren't unique keys, since some twins were saved before they counted as the same.
 pub data MoveIndexes { name: store.Index<Text> }
 
 pub MoveIndexes is store.Indexes<Text, Move> {
-  fn add_keys(edit self, _id: Text, move: Move) {
-    @name.add_unique(unicode.name_key(move.details.name))
-  }
+  fn add_keys(edit self, _id: Text, move: Move) { @name.add(same_name.key(move.details.name)) }
 }
 
 pub data ParkIndexes {
@@ -35,7 +34,7 @@ pub data ParkIndexes {
 
 pub ParkIndexes is store.Indexes<Text, Park> {
   fn add_keys(edit self, _id: Text, saved: Park) {
-    @name.add_unique(unicode.name_key(saved.details.name))
+    @name.add(same_name.key(saved.details.name))
     @alphabetical.add(name_order.sort_key(saved.details.name))
   }
 }
@@ -115,6 +114,20 @@ pub State is saved_state.Stored {
     parks_fit = parks.size() <= max(max_parks, before.parks.size())
     kept_room = tx.keeps_rule("no park is added to a full list", parks_fit)
     proved require kept_room
+
+    no_twin_move = moves.all_new_values(
+      before.moves,
+      move => move.details.name,
+      name => { moves.count_by(it => it.name, same_name.key(name)) == 1 },
+    )
+
+    no_twin_park = parks.all_new_values(
+      before.parks,
+      saved => saved.details.name,
+      name => { parks.count_by(it => it.name, same_name.key(name)) == 1 },
+    )
+
+    tx.guard_rule("no move or park is given a name that's taken", no_twin_move and no_twin_park)
 
     is_reported = parks.all_changes(before.parks, (id, _, new_park) => {
       new_park is none or reports.count_under(id) > before.reports.count_under(id)

@@ -93,12 +93,19 @@ test "not even a head coach can add, change or remove someone else's ticks" {
 }
 
 test "the store itself refuses a second move or park whose name counts as the same" {
-  db = sample_state()
-  expect db.moves.has_conflict("other", move_named(" HANG"))
-  expect not db.moves.has_conflict("other", move_named("Dead hang"))
+  for (name, is_free) in [(" HANG", false), ("Ha\u{ad}ng", false), ("Dead hang", true)] {
+    for id in ["other", "row"] {
+      expect is_allowed("taras", :coach, db => db.moves.put(id, move_named(name))) == is_free
+    }
+  }
 
-  namesake = Park { ..obolon, details: park.ParkDetails { name: "obolon ", directions: "" } }
-  expect db.parks.has_conflict("other", namesake) and not db.parks.has_conflict("obolon", namesake)
+  details = park.ParkDetails { name: each("obolon ", "Obo\u{ad}lon"), directions: "" }
+  for (id, is_free) in [("other", false), ("obolon", true)] {
+    expect is_free == is_allowed("olha", :member, db => {
+      db.parks.put(id, Park { ..obolon, details })
+      db.reports.put((id, "2"), report_by("olha"))
+    })
+  }
 }
 
 test "no park is added to a full list, but one that's already too long doesn't stop other changes" {

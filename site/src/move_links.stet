@@ -4,6 +4,7 @@ import text_search
 import unicode
 import widgets/combobox { Option }
 import widgets/dialog
+import ../../share/same_name
 import ../../src/linking
 import ../../src/moves { MovePage }
 import ../../src/outlook { ShownMove }
@@ -66,7 +67,7 @@ view LinkPicker(page: MovePage, side: Side) {
   live taken = (page.easier + page.harder).map(move => move.id)
   live unlinked =
     (@all_moves else []).filter(move => move.id != page.move.id and not @taken.has(move.id))
-  live options = matching(@unlinked, unicode.trim(@typed))
+  live options = matching(@unlinked, @typed)
 
   action link(neighbor: ShownMove) {
     queue if running
@@ -95,7 +96,7 @@ pub view LeadUpsField(guide: [ShownMove]) {
   var chosen: List<Option> = []
   var typed = ""
   live options =
-    matching(guide, unicode.trim(@typed)).map(move => Option { value: move.id, label: move.name })
+    matching(guide, @typed).map(move => Option { value: move.id, label: move.name })
 
   <fieldset name="lead_ups">
     <legend>"The easier moves that lead up to it"</legend>
@@ -124,9 +125,11 @@ pub view LeadUpsField(guide: [ShownMove]) {
   </fieldset>
 }
 
-// Enter links the first of these, so a move whose whole name was typed comes before the rest.
+// Enter links the first of these, so a move whose whole name was typed comes before the rest. Of
+// two whose names count as the same, the one that's spelled as typed comes first.
 fn matching(all_moves: [ShownMove], typed: Str) -> List<ShownMove> {
+  (key, spelling) = (same_name.key(typed), unicode.name_key(typed))
   all_moves
-    .filter(move => text_search.contains(move.name, typed))
-    .sorted_by(move => unicode.name_key(move.name) != unicode.name_key(typed))
+    .filter(move => text_search.contains(same_name.key(move.name), key))
+    .sorted_by(move => (same_name.key(move.name) != key, unicode.name_key(move.name) != spelling))
 }
