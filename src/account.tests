@@ -8,16 +8,16 @@ import ./people { invited }
 
 // `Server.FILE.NAME(…)` makes the call that the page would. A client's `send` sends it and returns
 // the result, or fails as it would on the page. `post_call` returns the whole reply.
-pub fn joined(name: Str) -> TestClient {
+pub fn joined(name: Str, shown_as: Text? = none) -> TestClient {
   if not anyone_may_join { return invited(name).0 }
   since = checkpoint()
-  _ = post_join(name, none)
-  as_user(name).with_login(post_join(name, mailed_code(name, since)))
+  _ = post_join(name, none, shown_as: shown_as)
+  as_user(name).with_login(post_join(name, mailed_code(name, since), shown_as: shown_as))
 }
 
-fn post_join(name: Str, code: Text?) -> Reply {
-  anonymous()
-    .post_call(Server.account.join(name, "{name.lower_ascii()}@example.com", "a-password", code))
+fn post_join(name: Str, code: Text?, shown_as: Text? = none) -> Reply {
+  email = "{name.lower_ascii()}@example.com"
+  anonymous().post_call(Server.account.join(shown_as else name, email, "a-password", code))
 }
 
 // Returns the code in the newest mail to them, which starts with that or with a link that ends in
