@@ -4,6 +4,8 @@ import server/two_worlds
 import ./account { joined, signed_in }
 import ./crew { new_coach, new_move, new_park }
 import ./main { play }
+import ./park { ParkDetails }
+import ./park_upkeep
 import ./people { invited }
 import ./training
 import ./coaching
@@ -40,6 +42,24 @@ test "only coaches can tell what a member's email address is" with scenarios {
 
     // The test can't make up this call by itself.
     for other in [bo, anonymous()] { _ = other.post_call(Server.coaching.load_starter_guide()) }
+  })
+}
+
+test "only coaches can tell the email address of someone who changed a park" with scenarios {
+  set_time_limit(5m)
+  two_worlds.run(play, worlds => {
+    (admin, others) = (signed_in("admin"), [joined("bo"), anonymous()])
+    (ann, amy) = (joined("ann", shown_as: "Ann"), joined("amy", shown_as: "Ann"))
+    adding = Server.park_upkeep.add(ParkDetails { name: "Obolon", directions: "" }, [])
+    _ = worlds.secretly_either(
+      owner: admin,
+      outsiders: others,
+      () => ann.post_call(adding),
+      () => amy.post_call(adding),
+    )
+
+    // The test can't make up this call by itself.
+    for other in others { _ = other.post_call(Server.coaching.load_starter_guide()) }
   })
 }
 

@@ -1,18 +1,20 @@
 // Nobody can hide what she did to a park.
 import calls { Edit, Seen }
+import random
 import test_tabs { css }
 import server/scenarios { TestClient }
-import ../share/equipment { Equipment }
 import ./account { joined }
 import ./crew { new_coach, new_park }
 import ./main { play }
 import ./park { ParkDetails }
 import ./park_upkeep
+import ./parks
 
 with scenarios, test_tabs
 
 fn confirm(member: TestClient, id: Str) {
-  member.send(Server.park_upkeep.confirm(id, Seen.of(List<Equipment>())))
+  seen = Seen.of(member.send(Server.parks.one(id)).equipment)
+  member.send(Server.park_upkeep.confirm(id, seen))
 }
 
 test "a rename can't be buried, or blamed on the head coach" {
@@ -37,5 +39,57 @@ test "a rename can't be buried, or blamed on the head coach" {
 
     expect not tab.is_visible("Show older")
     expect tab.received_text().contains("olha@") == is_coach
+  })
+}
+
+// Makes a drawn change, and returns how the history should put it. `text` hasn't been used before.
+fn make_change(member: TestClient, id: Str, text: Str, edit rng: random.Rng) -> Text {
+  park = member.send(Server.parks.one(id))
+  (was, has_rope) = (park.details, park.equipment.has(:rope))
+  new_name = "the name from “{was.name}” to “{text}”"
+  new_directions = "the directions from “{was.directions}” to “{text}”"
+  (edited, wording) = match rng.below(5) {
+    0 => (ParkDetails { ..was, name: text }, new_name)
+    1 => (ParkDetails { ..was, directions: text }, new_directions)
+    2 => (ParkDetails { name: text, directions: text }, "{new_name}, and {new_directions}")
+    3 => {
+      member.send(Server.park_upkeep.set_equipment(id, :rope, not has_rope))
+      return if has_rope { "took off the rope" } else { "added the rope" }
+    }
+    else => {
+      confirm(member, id)
+      return "confirmed the list"
+    }
+  }
+
+  _ = member.send(Server.park_upkeep.edit_details(id, Edit.of(was, edited)))
+  "changed {wording}"
+}
+
+test "a coach can read every change to a park and who made it, however many there are" (seed: u32) {
+  set_time_limit(2m)
+  play(() => {
+    var rng = random.new(seed)
+    (coach, names) = (new_coach(), ["olha", "ivan"])
+    members = names.map(name => joined(name, shown_as: "Sasha"))
+    for total in [1, 12, 13, 24, 25 + rng.below(20)] {
+      details = ParkDetails { name: "Park {total}", directions: "By the lake" }
+      id = members[0].send(Server.park_upkeep.add(details, []))
+      var lines: List<Text> = ["Sasha added the park", "olha@example.com"]
+      for step in 1..total {
+        who = rng.below(2)
+        wording = make_change(members[who], id, "{total}.{step}", edit rng)
+        lines = ["Sasha {wording}", "{names[who]}@example.com"] + lines
+      }
+
+      tab = coach.open_tab("/parks/{id}")
+      for count in 12..total by 12 {
+        expect tab.count(css(".history li")) == count
+        tab.click("Show older")
+      }
+
+      expect tab.texts(css(".history :is(p, .email)")) == lines and not tab.is_visible("Show older")
+      tab.close()
+    }
   })
 }
