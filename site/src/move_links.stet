@@ -95,8 +95,7 @@ view LinkPicker(page: MovePage, side: Side) {
 pub view LeadUpsField(guide: [ShownMove]) {
   var chosen: List<Option> = []
   var typed = ""
-  live options =
-    matching(guide, @typed).map(move => Option { value: move.id, label: move.name })
+  live options = matching(guide, @typed).map(move => Option { value: move.id, label: move.name })
 
   <fieldset name="lead_ups">
     <legend>"The easier moves that lead up to it"</legend>
@@ -112,12 +111,18 @@ pub view LeadUpsField(guide: [ShownMove]) {
     >
       view chip(easier) {
         is_listed = guide.any(move => move.id == easier.value)
-        <span>{easier.label} if not is_listed { " (removed)" }</span>
+        <span>
+          {easier.label} if not is_listed { " (removed)" }
+        </span>
       }
     </combobox.MultiSelect>
     // Without this, Enter after a misspelled name would save the move without that lead-up.
     if not @typed.is_blank() {
-      <input type="hidden" name="lead_ups" form-problem="Pick that lead-up from the list, or clear it."/>
+      <input
+        type="hidden"
+        name="lead_ups"
+        form-problem="Pick that lead-up from the list, or clear it."
+      />
     }
     if @chosen.is_empty() {
       <p class="alert warning">"With no lead-ups, every beginner will be offered this move."</p>
