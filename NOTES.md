@@ -1,11 +1,9 @@
 # Notes
 
 ## Open questions
-1. **Should people's names be unique?** Anyone can join as "Head coach" or under another member's name, and a park's history then blames that name. Coaches could be shown the author's email address instead.
-2. **Should a coach be able to read all of a park's changes?** A member can push her own off the screen by confirming the list 12 times, and a park's old name and directions aren't kept.
-3. **Is 500 parks the right limit, and should each account have limits too?** One member can fill the list, which a coach then clears one park at a time. She can also correct a park without end, and each report stays in the server's memory until the park is removed.
-4. **Should disabling a head coach withdraw her invitations?** They stay listed, with their roles, until someone withdraws them under People.
-5. **Are ticks to be hidden from whoever runs the server?** They're on its disk unencrypted, and its log shows who ticked something, and when.
+1. **Is 500 parks the right limit, and should each account have limits too?** One member can fill the list, which a coach then clears one park at a time. She can also correct a park without end, and each report stays in the server's memory until the park is removed.
+2. **Should disabling a head coach withdraw her invitations?** They stay listed, with their roles, until someone withdraws them under People.
+3. **Are ticks to be hidden from whoever runs the server?** They're on its disk unencrypted, and its log shows who ticked something, and when.
 
 ## Rules that always hold
 Who may do what:
@@ -20,7 +18,7 @@ Suggestions:
 
 Privacy:
 
-3. Nobody else can see or change my ticks, my favorites or the park that I've chosen, not even a head coach.
+3. Nobody else can see or change my ticks, my favorites or the park that I've chosen, not even a head coach. Nobody below a coach is sent another person's email address.
 
 The guide:
 
@@ -30,7 +28,7 @@ The guide:
 
 Parks:
 
-7. Every change to a park is recorded with who made it and when, and nobody can rewrite that record while the park is listed.
+7. Every change to a park is recorded with who made it and when, and nobody can rewrite that record while the park is listed. Every member can read all of it.
 8. Only a coach removes a park, and nobody adds one once there are 500.
 
 Names:
@@ -52,7 +50,9 @@ Names:
 - Her park stays chosen, on all her devices, until she changes it or it's removed. With none, only moves that need no equipment are marked as ready.
 - Her park's card and its own screen say "Your park", to her alone, and have "Go to Today" in place of "Train here".
 - A move can't be removed while it's a lead-up for another. Once it's removed, it no longer shows in anyone's ticks or favorites. Editing a move keeps them.
-- A park counts as checked when someone adds it, corrects its equipment or confirms its list. Its screen shows the last 12 changes.
+- A park counts as checked when someone adds it, corrects its equipment or confirms its list.
+- A park's screen shows its last 12 changes, and "Show older" adds 12 at a time, back to the first. A change of name or directions shows the old and new text, unless it was recorded without them.
+- People's names needn't be unique. A coach sees each author's email address in a park's history.
 - The starter guide can only be loaded into an empty guide.
 - The kinds of equipment are a fixed list, which coaches can't add to.
 - The screens are in English. What people type can be in any language.

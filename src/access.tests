@@ -48,7 +48,7 @@ test "only coaches can tell what a member's email address is" with scenarios {
 test "only coaches can tell the email address of someone who changed a park" with scenarios {
   set_time_limit(5m)
   two_worlds.run(play, worlds => {
-    (admin, others) = (signed_in("admin"), [joined("bo"), anonymous()])
+    (admin, others) = (signed_in("admin"), [invited("bo").0, anonymous()])
     (ann, amy) = (joined("ann", shown_as: "Ann"), joined("amy", shown_as: "Ann"))
     adding = Server.park_upkeep.add(ParkDetails { name: "Obolon", directions: "" }, [])
     _ = worlds.secretly_either(
@@ -85,7 +85,7 @@ test "nobody else can tell what a member has ticked, starred or chosen" with sce
 // List what a lower role may use after `except`, so that a route that's added later is refused too.
 const only_for_head_coaches = """
   /_calls/people/* except /_calls/people/list /_calls/people/invite /_calls/people/withdraw
-  /_calls/people/set_disabled
+  /_calls/people/set_disabled /_calls/people/author_emails
   """
 
 // This is called for each of two users, on one server. If the test can't make an export work, it

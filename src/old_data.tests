@@ -79,3 +79,19 @@ test "moves that were saved with twin or blank names can still be edited and lin
       and e.message == "The guide already has a move with that name."
   })
 }
+
+test "an edit that was recorded without its text reads as it did, and isn't a check" {
+  play(() => {
+    olha = joined("olha")
+    id = olha.send(Server.parks.list())[1].id
+    tab = olha.open_tab("/parks/{id}/edit")
+    tab.type("How to find the bars", "")
+    tab.click("Save")
+    expect tab.texts(css(".history p")) == [
+      "olha changed the directions from “Біля озера” to nothing",
+      "Head coach changed the name or directions",
+      "Head coach added the park",
+    ]
+    expect olha.send(Server.parks.one(id)).last_check?.change is some(:added)
+  })
+}

@@ -12,7 +12,13 @@ pub type Directions = Text where it.char_count() <= 300, "Keep the directions to
 pub data ParkDetails { name: ParkName, directions: Directions }
 pub data Park { details: ParkDetails, equipment: List<Equipment> }
 
-pub type ParkChange = added | edited | found(Equipment) | lost(Equipment) | confirmed
+pub type ParkChange =
+  | added
+  | reworded(was: ParkDetails, now: ParkDetails)
+  | edited  // Older reports have this in place of `reworded`.
+  | found(Equipment)
+  | lost(Equipment)
+  | confirmed
 
 // Any member may change a park, so each change is kept with who made it.
 pub data Report { author_id: Text, at: Moment, change: ParkChange }

@@ -2,13 +2,14 @@
 import calls { Edit, Seen }
 import random
 import test_tabs { css }
-import server/scenarios { TestClient }
-import ./account { joined }
+import server/scenarios { TestClient, becomes_true }
+import ./account { joined, signed_in }
 import ./crew { new_coach, new_park }
 import ./main { play }
 import ./park { ParkDetails }
 import ./park_upkeep
 import ./parks
+import ./people { invited }
 
 with scenarios, test_tabs
 
@@ -39,6 +40,25 @@ test "a rename can't be buried, or blamed on the head coach" {
 
     expect not tab.is_visible("Show older")
     expect tab.received_text().contains("olha@") == is_coach
+  })
+}
+
+test "a coach's open history follows new changes, and loses its addresses if she's demoted" {
+  play(() => {
+    ((iryna, iryna_id), (olha, olha_id)) = (invited("iryna", :coach), invited("olha"))
+    id = new_park(olha, "Оболонь", [])
+    iryna.send(Server.people.set_disabled(olha_id, true))
+    tab = iryna.open_tab("/parks/{id}")
+    confirm(joined("ivan"), id)
+    expect becomes_true(
+      5s,
+      () => tab.texts(css(".email")) == ["ivan@example.com", "olha@example.com"],
+    )
+
+    signed_in("admin").send(Server.people.set_role(iryna_id, :member))
+    expect becomes_true(5s, () => tab.count(css(".email")) == 0)
+    expect tab.count(css(".history p")) == 2
+    expect iryna.send(Server.people.author_emails(id, 12)) fails e and e.kind is :forbidden
   })
 }
 

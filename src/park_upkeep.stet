@@ -58,7 +58,7 @@ export mutation edit_details(
       and if result == was.details {
         identical(db, old db)
       } else {
-        reports_only(old db, db, tx, id, :edited)
+        reports_only(old db, db, tx, id, :reworded(was.details, result))
       }
   }
 
@@ -66,7 +66,7 @@ export mutation edit_details(
   edited = checked_details(db, id, details.over(saved.details))
   if edited != saved.details {
     db.parks.put(id, Park { ..saved, details: edited })
-    record(edit db, edit tx, id, :edited)
+    record(edit db, edit tx, id, :reworded(saved.details, edited))
   }
 
   edited
@@ -139,7 +139,10 @@ fn checked_details(db: State, id: Str, typed: ParkDetails) -> ParkDetails {
   name = unicode.trim(typed.name)
   if db.parks.get(id)?.details.name != name {
     key = same_name.key(name)
-    if key.is_empty() { fail calls.invalid("Enter a name of up to 60 characters.", field: "name") }
+    if key.is_empty() {
+      fail calls.invalid("Enter a name of up to 60 characters.", field: "name")
+    }
+
     if db.parks.all_with_key(it => it.name, key).keys().any(other_id => other_id != id) {
       fail calls.invalid("There's already a park with that name.", field: "name")
     }
@@ -148,7 +151,8 @@ fn checked_details(db: State, id: Str, typed: ParkDetails) -> ParkDetails {
   ParkDetails { ..typed, name }
 }
 
-// The park `id` has just this name already, or else it isn't blank and no other's counts as the same.
+// The park `id` has just this name already, or else it isn't blank and no other's counts as the
+// same.
 spec fn is_name_free(db: State, typed: Str, id: Text?) -> Bool {
   name = unicode.trim(typed)
   if id is some(own_id) and db.parks.row(own_id)?.details.name == name { return true }

@@ -22,7 +22,7 @@ test "members who correct one park at the same time all have their say" {
     })
 
     expect members[0].send(Server.parks.one(id)).equipment == [:high_bar, :rings]
-    expect members[0].send(Server.parks.history(id)).size == 3
+    expect members[0].send(Server.parks.history(id)).reports.size == 3
   })
 }
 
@@ -53,7 +53,7 @@ test "a visitor can't add a park, and a member can't add one twice or remove one
     removing = Server.park_upkeep.remove(id, Seen.of(hydropark))
     expect olha.send(removing) fails e and e.message == "Only a coach can remove a park."
     new_coach().send(removing)
-    expect olha.send(Server.parks.history(id)).is_empty()
+    expect olha.send(Server.parks.history(id)).reports.is_empty()
     expect olha.send(Server.park_upkeep.set_equipment(id, :rope, true)) fails e
       and e.message == "That park is no longer listed."
   })
@@ -66,7 +66,7 @@ test "a park is added once, even if the server crashes or its disk fails" {
     _ = simulate(() => same_call.post_call(Server.park_upkeep.add(hydropark, [:rope])))
     id = same_call.send(Server.park_upkeep.add(hydropark, [:rope]))
     expect olha.send(Server.parks.list()).size == 1
-    expect olha.send(Server.parks.history(id)).size == 1
+    expect olha.send(Server.parks.history(id)).reports.size == 1
   })
 }
 

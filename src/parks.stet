@@ -1,6 +1,7 @@
 // The parks, as a member reads them.
 import server/backend { User }
 import ../share/equipment { Equipment }
+import ../share/history { history_step }
 import ./access
 import ./account
 import ./advice
@@ -20,7 +21,7 @@ pub data ShownPark {
 
 pub data ParkLink { key id: Text, name: Text }
 
-const history_size = 12
+pub data History { reports: List<ShownReport>, has_older: Bool }
 
 // They're in order of name.
 export query list(_user: User, db: State) -> List<ShownPark> {
@@ -31,10 +32,16 @@ export query one(_user: User, db: State, id: Text) -> ShownPark {
   shown_park(db, id, access.park(db, id))
 }
 
-// The latest changes, newest first.
-export query history(_user: User, db: State, id: Text) -> List<ShownReport> {
-  latest = db.reports.all().under(id).reversed().limit(history_size)
-  latest.map(row => shown_report(db, row.key().1, row.value()))
+// The latest `count` changes, newest first.
+export query history(_user: User, db: State, id: Text, count: Size = history_step) -> History {
+  History {
+    reports: latest_reports(db, id, count).map(((key, saved)) => shown_report(db, key.1, saved)),
+    has_older: db.reports.count_under(id) > count,
+  }
+}
+
+pub fn latest_reports(db: State, park_id: Str, count: Size) -> List<((Text, Text), Report)> {
+  db.reports.all().under(park_id).reversed().limit(count).to_list()
 }
 
 // These are just the listed parks that have all that the move needs.
@@ -69,7 +76,9 @@ pub fn shown_park(db: State, id: Str, saved: Park) -> ShownPark {
 
 fn last_check(db: State, park_id: Str) -> ShownReport? {
   for row in db.reports.all().under(park_id).reversed() {
-    if row.value().change is not :edited { return shown_report(db, row.key().1, row.value()) }
+    if row.value().change is :added | :found(_) | :lost(_) | :confirmed {
+      return shown_report(db, row.key().1, row.value())
+    }
   }
 
   none

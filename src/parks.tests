@@ -107,7 +107,7 @@ test "on any connection, only someone else's correction stops her from confirmin
       for label in presses[..count] { tab.click(label) }
       tab.click("This list is still right")
       wait(10s)
-      is_confirmed = olha.send(Server.parks.history(id))[0].change is :confirmed
+      is_confirmed = olha.send(Server.parks.history(id)).reports[0].change is :confirmed
       expect (count, is_confirmed) == (count, not has_ivan_corrected)
       tab.set_network(:ok)
       tab.close()

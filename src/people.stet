@@ -4,13 +4,14 @@
 //
 // Nothing here sets a password or an address, since whoever can do that can sign in as anyone, and
 // read what's private to them. People choose their own passwords, by a link that's mailed to them.
-import server/backend { After, Staff, Tx }
+import server/backend { After, Request, Staff, Tx }
 import server/members
 import server/password_reset
 import ./access
 import ./account
 import ./account { UserName }
 import ./account_mail
+import ./parks
 import ./roles
 import ./roles { Role }
 import ./state { database, State }
@@ -49,6 +50,22 @@ export query list(staff: Staff) -> List<Person> {
       or (member.role == staff.role
         and staff.role >= Role.head_coach.rank()
         and member.id != staff.id),
+  })
+}
+
+// The addresses of those who made a park's latest `count` changes, by the report's id. They're kept
+// out of `parks.history`, which any member may call.
+export query author_emails(
+  _: Staff,
+  request: Request,
+  park_id: Text,
+  count: Size,
+) -> Map<Text, Text> {
+  accounts = database.members()
+  database.read(request, db => {
+    Map.of(parks.latest_reports(db, park_id, count), ((key, report)) => {
+      (key.1, accounts.get(report.author_id)?.name else "")
+    })
   })
 }
 

@@ -3,17 +3,20 @@ import calls
 import icons { Icon }
 import widgets/toasts
 import ../../share/equipment { Equipment }
+import ../../share/history { history_step }
+import ../../src/account
 import ../../src/park_upkeep
 import ../../src/parks { ShownPark }
 import ../../src/today
 import ./equipment_views { EquipmentTile }
 import ./layout { Shell }
-import ./park_reports { History, LastCheck }
+import ./park_reports { CoachHistory, History, LastCheck }
 import ./parks_screen { GoToToday, TrainHere, YourPark }
 
-view ParkScreen(id: Text) at "/parks/{id}" in Shell {
+view ParkScreen(id: Text, edit changes: Size = history_step) at "/parks/{id}" in Shell {
   live park = await Server.parks.one(id)
-  live reports = await Server.parks.history(id)
+  live latest = await Server.parks.history(id, count: @changes)
+  live is_coach = await Server.account.is_coach()
   live chosen_id = await Server.today.chosen_park_id()
   live is_chosen = @chosen_id == id
 
@@ -38,7 +41,14 @@ view ParkScreen(id: Text) at "/parks/{id}" in Shell {
       <EquipmentList park={@park}/>
       <aside class="stack">
         <h2>"Latest changes"</h2>
-        <History reports={@reports}/>
+        if @is_coach {
+          <CoachHistory park_id={id} reports={@latest.reports}/>
+        } else {
+          <History reports={@latest.reports}/>
+        }
+        if @latest.has_older {
+          <div><button on.click={@changes += history_step}>"Show older"</button></div>
+        }
       </aside>
     </div>
   </main>
