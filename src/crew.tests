@@ -1,9 +1,11 @@
 // What the scenes share.
+import calls { Seen }
 import server/scenarios { TestClient }
 import ../share/equipment { Equipment }
 import ./guide { details_of }
 import ./park { ParkDetails }
 import ./park_upkeep
+import ./parks
 import ./people { invited }
 import ./account { joined }
 import ./coaching
@@ -22,9 +24,16 @@ pub fn new_move(
   coach.send(Server.coaching.add_move(details_of(name, needs), lead_ups: after))
 }
 
+pub fn park_named(name: Str) -> ParkDetails { ParkDetails { name, directions: "" } }
+
 // Returns the park's id.
 pub fn new_park(member: TestClient, name: Str, items: [Equipment]) -> Text {
-  member.send(Server.park_upkeep.add(ParkDetails { name, directions: "" }, items))
+  member.send(Server.park_upkeep.add(park_named(name), items))
+}
+
+pub fn confirm(member: TestClient, id: Str) {
+  seen = Seen.of(member.send(Server.parks.one(id)).equipment)
+  member.send(Server.park_upkeep.confirm(id, seen))
 }
 
 // Sets up a crew that has been training for a while, and returns one of its members.

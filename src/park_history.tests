@@ -4,7 +4,7 @@ import random
 import test_tabs { css }
 import server/scenarios { TestClient, becomes_true }
 import ./account { joined, signed_in }
-import ./crew { new_coach, new_park }
+import ./crew { confirm, new_coach, new_park }
 import ./main { play }
 import ./park { ParkDetails }
 import ./park_upkeep
@@ -12,11 +12,6 @@ import ./parks
 import ./people { invited }
 
 with scenarios, test_tabs
-
-fn confirm(member: TestClient, id: Str) {
-  seen = Seen.of(member.send(Server.parks.one(id)).equipment)
-  member.send(Server.park_upkeep.confirm(id, seen))
-}
 
 test "a rename can't be buried, or blamed on the head coach" {
   play(() => {

@@ -5,10 +5,9 @@ import unicode
 import server/scenarios
 import ./account { joined }
 import ./coaching
-import ./crew { new_coach, new_move, new_park }
+import ./crew { new_coach, new_move, new_park, park_named }
 import ./guide { details_of }
 import ./main { play }
-import ./park { ParkDetails }
 import ./park_upkeep
 
 with scenarios
@@ -16,8 +15,6 @@ with scenarios
 const park_is_taken = "There's already a park with that name."
 const move_is_taken = "The guide already has a move with that name."
 const is_blank = "Enter a name of up to 60 characters."
-
-fn park_named(name: Str) -> ParkDetails { ParkDetails { name, directions: "" } }
 
 test "another apostrophe, more space or an invisible character doesn't make a new name" {
   play(() => {
