@@ -4,6 +4,9 @@ import ../share/equipment { Equipment }
 // Anyone who joins may add parks, and every member's first screen loads them all.
 pub const max_parks = 500
 
+// How many changes to parks someone below a coach may make in a UTC day.
+pub const max_daily_changes = 100
+
 pub type ParkName = Text
   where not it.is_blank() and it.char_count() <= 60, "Enter a name of up to 60 characters."
 

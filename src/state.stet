@@ -2,6 +2,7 @@
 // synced to a log on disk before the reply is sent.
 part own_row
 
+import time
 import server/backend { User }
 import server/members
 import server/private_rows { Private }
@@ -12,7 +13,7 @@ import ./chains
 import ./guide { Guide, Move }
 import ./links
 import ./name_order
-import ./park { Park, Report, max_parks }
+import ./park { Park, Report, max_daily_changes, max_parks }
 import ./progress { Progress }
 import ./roles { Role }
 
@@ -48,6 +49,9 @@ pub type State {
   // By the park's id and then the report's, so each park's are together and in order.
   pub reports: store.Table<(Text, Text), Report> = store.Table(),
   progress: store.Table<Text, Private<Progress>> = store.Table(),  // by user id
+
+  // How many reports each user made on each UTC day. These stay when a park and its reports go.
+  pub report_counts: store.Table<(Text, time.Date), Size> = store.Table(),
 }
 
 pub State is store.Tables
@@ -56,6 +60,13 @@ pub fn State.guide(self) -> Guide {
   claim every id: Text { identical(result.get(id), @moves.row(id)) }
 
   @moves.all().to_map()
+}
+
+// The key in `report_counts` for this change's author and day.
+pub fn author_and_day(tx: saved_state.Tx) -> (Text, time.Date) { (tx.user_id, time.date(tx.now)) }
+
+pub fn State.reports_today(self, tx: saved_state.Tx) -> Size {
+  @report_counts.get(author_and_day(tx)) else 0
 }
 
 pub spec fn State.is_sound(self) -> Bool { chains.is_sound(@moves.contents()) }
@@ -90,7 +101,7 @@ pub State is saved_state.Stored {
   // This runs after every change, whichever mutation, job or sign-up made it. If a rule is broken,
   // nothing is saved. state.tests breaks each one on purpose.
   fn rules(before: State, after: State, edit tx: saved_state.Tx) {
-    State { names, moves, parks, reports, progress } = after
+    State { names, moves, parks, reports, progress, report_counts } = after
     is_coach = tx.role >= Role.coach.rank()
 
     only_own_name = names.all_changes(before.names, (member_id, _, _) => member_id == tx.user_id)
@@ -143,6 +154,18 @@ pub State is saved_state.Stored {
 
     kept_honest = tx.keeps_rule("a report says who and when, and lasts as its park does", is_honest)
     proved require kept_honest
+
+    counted = after.reports_today(tx) - before.reports_today(tx)
+    is_counted = counted == max(reports.size() - before.reports.size(), 0)
+      and report_counts.all_changes(before.report_counts, (key, _, _) => {
+        key == (tx.user_id, time.date(tx.now))
+      })
+
+    proved require if not tx.skips_proof { is_counted }
+
+    is_within_limit = counted == 0 or after.reports_today(tx) <= max_daily_changes
+    kept_limit = tx.keeps_rule("only a coach can pass the daily limit", is_within_limit or is_coach)
+    proved require kept_limit
 
     // No change makes a circle or loses a lead-up, even without the guard in `invariants`.
     if not tx.skips_proof {
