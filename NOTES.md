@@ -1,9 +1,8 @@
 # Notes
 
 ## Open questions
-1. **Is 500 parks the right limit, and should each account have limits too?** One member can fill the list, which a coach then clears one park at a time. She can also correct a park without end, and each report stays in the server's memory until the park is removed.
-2. **Should disabling a head coach withdraw her invitations?** They stay listed, with their roles, until someone withdraws them under People.
-3. **Are ticks to be hidden from whoever runs the server?** They're on its disk unencrypted, and its log shows who ticked something, and when.
+1. **Should disabling a head coach withdraw her invitations?** They stay listed, with their roles, until someone withdraws them under People.
+2. **Are ticks to be hidden from whoever runs the server?** They're on its disk unencrypted, and its log shows who ticked something, and when.
 
 ## Rules that always hold
 Who may do what:
@@ -30,10 +29,11 @@ Parks:
 
 7. Every change to a park is recorded with who made it and when, and nobody can rewrite that record while the park is listed. Every member can read all of it.
 8. Only a coach removes a park, and nobody adds one once there are 500.
+9. Nobody below a coach makes more than 100 recorded changes to parks in a UTC day, over all parks, even ones since removed.
 
 Names:
 
-9. Parks and moves that go by name are in the same order on every screen: a to z, and then the Ukrainian alphabet, ignoring case.
+10. Parks and moves that go by name are in the same order on every screen: a to z, and then the Ukrainian alphabet, ignoring case.
 
 ## Other rules that people will notice
 - A member may tick any move, even before its lead-ups. Ticking or unticking one never changes another, but a ticked move's screen offers to tick all that leads up to it.
@@ -52,6 +52,8 @@ Names:
 - A move can't be removed while it's a lead-up for another. Once it's removed, it no longer shows in anyone's ticks or favorites. Editing a move keeps them.
 - A park counts as checked when someone adds it, corrects its equipment or confirms its list.
 - A park's screen shows its last 12 changes, and "Show older" adds 12 at a time, back to the first. A change of name or directions shows the old and new text, unless it was recorded without them.
+- Adding, editing, correcting and confirming a park each count toward the day's 100. What's refused doesn't, and what records nothing is neither counted nor refused. Past the limit she's told to try tomorrow or ask a coach, and can still tick, star and choose a park.
+- A coach's changes are counted too, so one who is demoted has only what's left of that day's 100.
 - People's names needn't be unique. A coach sees each author's email address in a park's history.
 - The starter guide can only be loaded into an empty guide.
 - The kinds of equipment are a fixed list, which coaches can't add to.

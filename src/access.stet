@@ -1,8 +1,8 @@
 // Who may see and do what. Queries and mutations ask here, and don't test the user themselves.
 import calls
-import server/backend { User }
+import server/backend { Tx, User }
 import ./guide { Move }
-import ./park { Park }
+import ./park { Park, max_daily_changes }
 import ./roles { Role }
 import ./state { State }
 
@@ -44,6 +44,14 @@ pub fn move_to_change(db: State, user: User, id: Str) -> Move {
 
 pub fn park(db: State, id: Str) -> Park {
   db.parks.get(id) else fail calls.not_found("That park is no longer listed.")
+}
+
+pub fn check_daily_limit(db: State, tx: Tx) {
+  if tx.role < Role.coach.rank() and db.reports_today(tx) >= max_daily_changes {
+    fail calls.forbidden(
+      "You've made {max_daily_changes} changes to parks today. Try again tomorrow, or ask a coach."
+    )
+  }
 }
 
 pub fn park_to_remove(db: State, user: User, id: Str) -> Park {

@@ -1,5 +1,6 @@
 // Anyone below a coach may make 100 recorded changes to parks in a UTC day.
 import calls { Edit, Seen }
+import tasks
 import test_tabs
 import server/scenarios { TestClient, kill, move_clock, start, stored_rows }
 import ./account { joined }
@@ -56,5 +57,39 @@ test "after 100 changes, a member can't change a park until midnight UTC" with t
     expect_all_refused(olha, obolon)
     move_clock(1m)
     expect confirm(olha, obolon) succeeds
+  })
+}
+
+test "each kind of change counts, but not one that's refused or records nothing" {
+  set_time_limit(2m)
+  play(() => {
+    olha = joined("olha")
+    id = new_park(olha, "Park 0", [])
+    for round in 0..33 {
+      expect new_park(olha, "Park {round}", []) fails e and e.field == "name"
+      rename(olha, id, "Park {round}", "Park {round} ")
+      olha.send(Server.park_upkeep.set_equipment(id, :rope, false))
+
+      rename(olha, id, "Park {round}", if round < 32 { "Park {round + 1}" } else { "Obolon" })
+      olha.send(Server.park_upkeep.set_equipment(id, :rings, round % 2 == 0))
+      confirm(olha, id)
+    }
+
+    expect_all_refused(olha, id)
+    expect rename(olha, id, "Obolon", "Obolon") succeeds
+    expect olha.send(Server.park_upkeep.set_equipment(id, :rope, false)) succeeds
+  })
+}
+
+test "of several changes that she sends at once, only one can be her hundredth" {
+  set_time_limit(2m)
+  play(() => {
+    olha = joined("olha")
+    for number in 0..99 { _ = new_park(olha, "Park {number}", []) }
+    simulate(only: [], () => {
+      replies =
+        tasks.map_index(3, i => olha.post_call(Server.park_upkeep.add(park_named("Last {i}"), [])))
+      expect replies.map(reply => reply.status()).sorted() == [200, 403, 403]
+    })
   })
 }

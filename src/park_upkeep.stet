@@ -1,5 +1,6 @@
 // How members keep the parks correct.
 import calls { Edit, Seen }
+import time
 import unicode
 import server/backend { Tx, User }
 import ../share/equipment { Equipment, in_order }
@@ -7,7 +8,8 @@ import ../share/same_name
 import ./access
 import ./facts { is_coach }
 import ./park { Park, ParkChange, ParkDetails, Report, max_parks }
-import ./state { State, changes_only_park }
+import ./roles { Role }
+import ./state { State, author_and_day, changes_only_park }
 
 // Returns the new park's id.
 export mutation add(
@@ -16,7 +18,10 @@ export mutation add(
   details: ParkDetails,
   equipment: List<Equipment>,
 ) -> Text {
-  claim succeeds == ((old db).parks.size() < max_parks and is_name_free(old db, details.name, none))
+  claim succeeds
+    == ((old db).parks.size() < max_parks
+      and is_name_free(old db, details.name, none)
+      and may_report(old db, tx))
   claim if succeeds {
     (old db).parks.row(result) is none
       and db.parks.row(result) is some(added)
@@ -50,7 +55,8 @@ export mutation edit_details(
   claim succeeds
     == (found is some(was)
       and details.over(was.details) returns typed
-      and is_name_free(old db, typed.name, id))
+      and is_name_free(old db, typed.name, id)
+      and (is_as_typed(was.details, typed) or may_report(old db, tx)))
   claim if succeeds {
     found is some(was)
       and is_as_typed(result, details.over(was.details))
@@ -82,14 +88,15 @@ export mutation set_equipment(
 ) {
   spec found = (old db).parks.row(id)
   spec change = if is_there { ParkChange.found(item) } else { ParkChange.lost(item) }
-  claim succeeds == (found is not none)
-  claim if found is some(was) {
+  claim succeeds
+    == (found is some(was) and (was.equipment.has(item) == is_there or may_report(old db, tx)))
+  claim if succeeds and found is some(was) {
     db.parks.row(id) is some(now) and now.details == was.details and every other: Equipment {
       now.equipment.has(other) == if other == item { is_there } else { was.equipment.has(other) }
     }
   }
 
-  claim if found is some(was) {
+  claim if succeeds and found is some(was) {
     if was.equipment.has(item) == is_there {
       identical(db, old db)
     } else {
@@ -108,7 +115,7 @@ export mutation set_equipment(
 
 // A member vouches only for the list that she saw.
 export mutation confirm(edit db: State, edit tx: Tx, id: Text, seen: Seen<List<Equipment>>) {
-  claim succeeds == ((old db).parks.row(id)?.equipment == seen.value)
+  claim succeeds == ((old db).parks.row(id)?.equipment == seen.value and may_report(old db, tx))
   claim if succeeds {
     identical(db.parks, old db.parks) and reports_only(old db, db, tx, id, :confirmed)
   }
@@ -131,6 +138,8 @@ export mutation remove(user: User, edit db: State, id: Text, seen: Seen<ParkDeta
 }
 
 fn record(edit db: State, edit tx: Tx, park_id: Str, change: ParkChange) {
+  access.check_daily_limit(db, tx)
+  db.report_counts.put(author_and_day(tx), db.reports_today(tx) + 1)
   db.reports.insert((park_id, tx.new_id()), Report { author_id: tx.user_id, at: tx.now, change })
 }
 
@@ -165,6 +174,12 @@ spec fn is_name_free(db: State, typed: Str, id: Text?) -> Bool {
 
 spec fn is_as_typed(saved: ParkDetails, typed: ParkDetails) -> Bool {
   saved.name == unicode.trim(typed.name) and saved.directions == typed.directions
+}
+
+// The caller is a coach, or has made fewer than 100 reports on this day in UTC.
+spec fn may_report(db: State, tx: Tx) -> Bool {
+  made = db.report_counts.row((tx.user_id, time.date(tx.now))) else 0
+  tx.role >= Role.coach.rank() or made < 100
 }
 
 // Nothing has changed but that park, which has one more report. It names this change.

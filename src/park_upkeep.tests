@@ -73,14 +73,14 @@ test "a park is added once, even if the server crashes or its disk fails" {
 test "a crew can list 500 parks and no more, and a full list can still be kept correct" {
   set_time_limit(2m)
   play(() => {
-    olha = joined("olha")
+    (coach, olha) = (new_coach(), joined("olha"))
     id = new_park(olha, "Hydropark", [])
-    for number in 2..=500 { _ = new_park(olha, "Park {number}", []) }
+    for number in 2..=500 { _ = new_park(coach, "Park {number}", []) }
     expect new_park(olha, "Obolon", []) fails e
       and e.message == "There's only room for 500 parks. Ask a coach to remove one."
 
     olha.send(Server.park_upkeep.set_equipment(id, :rope, true))
-    new_coach().send(Server.park_upkeep.remove(id, Seen.of(hydropark)))
+    coach.send(Server.park_upkeep.remove(id, Seen.of(hydropark)))
     _ = new_park(olha, "Obolon", [])
     expect olha.send(Server.parks.list()).size == 500
   })

@@ -161,7 +161,8 @@ pub State is saved_state.Stored {
         key == (tx.user_id, time.date(tx.now))
       })
 
-    proved require if not tx.skips_proof { is_counted }
+    kept_counted = tx.keeps_rule("each report counts toward its author's day, for good", is_counted)
+    proved require kept_counted
 
     is_within_limit = counted == 0 or after.reports_today(tx) <= max_daily_changes
     kept_limit = tx.keeps_rule("only a coach can pass the daily limit", is_within_limit or is_coach)
@@ -201,8 +202,12 @@ pub spec fn changes_only_move(before: State, after: State, id: Text) -> Bool {
   }
 }
 
-// Nothing has changed but that park, and the reports.
+// Nothing has changed but that park, the reports and their counts, which `rules` ties to them.
 pub spec fn changes_only_park(before: State, after: State, id: Text) -> Bool {
-  after.parks.differs_only_at(before.parks, id)
-    and identical(after, State { ..before, parks: after.parks, reports: after.reports })
+  after.parks.differs_only_at(before.parks, id) and identical(after, State {
+    ..before,
+    parks: after.parks,
+    reports: after.reports,
+    report_counts: after.report_counts,
+  })
 }

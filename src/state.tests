@@ -8,6 +8,14 @@ fn report_by(author_id: Str, at: Moment = Moment.epoch()) -> Report {
   Report { author_id, at, change: :confirmed }
 }
 
+const today = time.date(Moment.epoch())
+
+// Saves a report as a change of Olha's would, whatever the report says.
+fn add_report(edit db: State, park_id: Str, report: Report) {
+  db.reports.insert((park_id, "2"), report)
+  db.report_counts.put(("olha", today), 1)
+}
+
 pub fn empty_state() -> State { State {} }
 
 fn sample_state() -> State {
@@ -17,6 +25,7 @@ fn sample_state() -> State {
   sample.moves.insert("pull-up", move_named("Pull-up", after: ["hang"]))
   sample.parks.insert("obolon", obolon)
   sample.reports.insert(("obolon", "1"), report_by("ivan"))
+  sample.report_counts.insert(("ivan", today), 99)
   sample.progress.insert("olha", Private("olha", Progress {}))
   sample
 }
@@ -65,7 +74,7 @@ test "a park changes only with a report that says truly who changed it, and when
 fn is_change_allowed(report: Report?) -> Bool {
   is_allowed("olha", :member, db => {
     db.parks.put("obolon", Park { ..obolon, equipment: [:rope] })
-    if report is some(added) { db.reports.put(("obolon", "2"), added) }
+    if report is some(added) { add_report(edit db, "obolon", added) }
   })
 }
 
@@ -103,7 +112,7 @@ test "the store itself refuses a second move or park whose name counts as the sa
   for (id, is_free) in [("other", false), ("obolon", true)] {
     expect is_free == is_allowed("olha", :member, db => {
       db.parks.put(id, Park { ..obolon, details })
-      db.reports.put((id, "2"), report_by("olha"))
+      add_report(edit db, id, report_by("olha"))
     })
   }
 }
@@ -120,9 +129,27 @@ test "no park is added to a full list, but one that's already too long doesn't s
   after.names.put("olha", "Olha")
   if adds_one {
     after.parks.insert("obolon", obolon)
-    after.reports.insert(("obolon", "1"), report_by("olha"))
+    add_report(edit after, "obolon", report_by("olha"))
   }
 
   saved_state.run_rules(before, after, edit tx)
   expect (tx.broken_rule is none) == (count < 500 or not adds_one)
+}
+
+fn may_ivan_report(role: Role, reports: Int, new_count: Size) -> Bool {
+  is_allowed("ivan", role, db => {
+    for number in 0..reports {
+      db.reports.insert(("obolon", "2{number}"), report_by("ivan"))
+    }
+
+    db.report_counts.put(("ivan", today), new_count)
+  })
+}
+
+test "every report is counted for good, and only a coach's count passes 100" {
+  expect may_ivan_report(:member, 1, 100) and not may_ivan_report(:member, 2, 101)
+  expect may_ivan_report(:coach, 2, 101)
+  expect not may_ivan_report(:member, 1, 99) and not may_ivan_report(:member, 2, 100)
+  expect not may_ivan_report(:member, 0, 0)
+  expect not is_allowed("taras", :coach, db => db.report_counts.remove(("ivan", today)))
 }
