@@ -1,9 +1,9 @@
-// A family's name has to be readable wherever the map shows it.
+// Names and pictures have to be whole wherever the map shows them.
 import test_tabs { BoundingBox, BrowserTab, css, open_blank_tab }
-import server/scenarios
+import server/scenarios { TestClient }
 import ../share/family { Family }
 import ./coaching
-import ./crew { new_coach }
+import ./crew { new_coach, new_move }
 import ./guide { details_of }
 import ./linking
 import ./main { play }
@@ -47,9 +47,7 @@ test "every family's name is whole on every map, from 360 pixels up" {
       for easier in lead_ups { coach.send(Server.linking.link(easier, harder)) }
     }
 
-    coach.open_tab("/", browser: "phone").close()  // This signs that browser in.
-    tab = open_blank_tab(browser: "phone")
-    if each(false, true) { tab.add_touch_screen() }
+    tab = phone_of(coach, each(false, true))
     for shown in Family.all {
       tab.visit("/moves?family={shown.name}")
       for width in [360, 390, 520, 768, 1280] {
@@ -63,6 +61,54 @@ test "every family's name is whole on every map, from 360 pixels up" {
       }
     }
   })
+}
+
+test "three Ukrainian names in a row are whole on a phone, and so are their pictures" {
+  set_time_limit(2m)
+  play(() => {
+    coach = new_coach()
+    _ = new_move(coach, "Австралійські підтягування")
+    _ = new_move(coach, "Підтягування вузьким хватом")
+    _ = new_move(coach, "Вихід силою", [:high_bar, :rings, :bench])
+    tab = phone_of(coach, each(false, true))
+    tab.visit("/moves")
+    for width in [360, 390] {
+      tab.resize(width, 800)
+      expect_whole(tab, "Австралійські підтягування", 0)
+      expect_whole(tab, "Підтягування вузьким хватом", 0)
+      expect_whole(tab, "Вихід силою", 3)
+      expect not tab.overflows_horizontally(css("html, .map-frame"))
+    }
+
+    tab.resize(1280, 800)
+    expect tab.count(css(".node .equipment-picture")) == 3
+  })
+}
+
+fn phone_of(member: TestClient, has_touch_screen: Bool) -> BrowserTab {
+  member.open_tab("/", browser: "phone").close()  // This signs that browser in.
+  tab = open_blank_tab(browser: "phone")
+  if has_touch_screen { tab.add_touch_screen() }
+  tab
+}
+
+// Each word is on one line, and nothing cuts off or covers a word, a picture or the count.
+fn expect_whole(tab: BrowserTab, name: Str, need_count: Int) {
+  node = ".node:has([aria-label='I can do {name}'])"
+  (box, link) = (tab.bounding_box(css(node)), tab.bounding_box(css("{node} a")))
+  expect tab.texts(css("{node} .word")).join(" ") == name
+  expect not tab.overflows_horizontally(css("{node} :is(a, .word, .pictures)"))
+  for word in tab.bounding_boxes(css("{node} .word")) {
+    expect word.height <= tallest_line and word.y + word.height <= link.y + link.height + 1.0
+  }
+
+  parts = tab.bounding_boxes(css("{node} :is(.word, .equipment-picture, .more, label, button)"))
+  for at, part in parts {
+    expect is_inside_border(part, box) and not parts[..at].any(other => other.overlaps(part))
+  }
+
+  left_out = tab.texts(css("{node} .more")).sum(count => count.to_int() else panic("not a count"))
+  expect tab.count(css("{node} .equipment-picture")) + left_out == need_count
 }
 
 fn long_name(of: Family) -> Text { "The {of.name} move whose name is too long for its box" }

@@ -1,4 +1,5 @@
 // One family's moves as a map, on which a member ticks and stars them.
+import unicode
 import ../../share/family { Family }
 import ../../src/advice { Standing }
 import ../../src/outlook { ShownMove }
@@ -47,7 +48,12 @@ view MapNode(node: Node, columns: F64, is_guest: Bool) {
     style.width="{92.0 / columns}%"
     style.height="{node_height}px"
   >
-    <a href="/moves/{@move.id}">{@move.name}</a>
+    <a href="/moves/{@move.id}">
+      for i, word in unicode.words(@move.name) key i {
+        if i > 0 { " " }
+        <span class="word">{word}</span>
+      }
+    </a>
     if is_guest { <small class="family muted">{@move.family.label}</small> }
     <span class="sr-only"><StandingBadge move={@move}/></span>
     <div class="controls">
