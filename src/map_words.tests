@@ -1,6 +1,9 @@
 // Names and pictures have to be whole wherever the map shows them.
+import random
 import test_tabs { BoundingBox, BrowserTab, css, open_blank_tab }
+import unicode
 import server/scenarios { TestClient }
+import ../share/equipment { Equipment }
 import ../share/family { Family }
 import ./coaching
 import ./crew { new_coach, new_move }
@@ -82,6 +85,45 @@ test "three Ukrainian names in a row are whole on a phone, and so are their pict
 
     tab.resize(1280, 800)
     expect tab.count(css(".node .equipment-picture")) == 3
+  })
+}
+
+// An ordinary name has up to 30 characters, in words of up to 14 letters.
+fn ordinary_name(edit rng: random.Rng) -> Text {
+  letters = "абвгґдеєжзиіїйклмнопрстуфхцчшщьюяmw".chars.list()
+  longest = 6 + rng.below(9)
+  var name = ""
+  while name.char_count() < 30 {
+    size = if rng.below(2) == 0 { longest } else { 1 + rng.below(longest) }
+    for _ in 0..size { name.push_char(letters[rng.below(letters.size)]) }
+    name.add(" ")
+  }
+
+  cut = unicode.first_graphemes(name, 30).trim()
+  if rng.below(4) == 0 { unicode.upper(cut) } else { cut }
+}
+
+test "any ordinary name and any equipment are whole on any map, from 360 pixels up" (seed: u32) {
+  set_time_limit(3m)
+  play(() => {
+    var rng = random.new(seed), drawn = List<(Text, Int)>(), ids = List<Text>()
+    coach = new_coach()
+    for _ in 0..6 {
+      (name, need_count) = (ordinary_name(edit rng), rng.below(Equipment.all.size + 1))
+      after = ids.filter(_ => rng.below(4) == 0)
+      ids.push(new_move(coach, name, Equipment.all[..need_count], after: after))
+      drawn.push((name, need_count))
+    }
+
+    tab = phone_of(coach, rng.below(2) == 0)
+    tab.visit("/moves")
+    for width in [360, 361 + rng.below(500), 1280] {
+      tab.resize(width, 800)
+      expect not tab.overflows_horizontally(css("html"))
+      for (name, need_count) in drawn { expect_whole(tab, name, need_count) }
+      boxes = tab.bounding_boxes(css(".node"))
+      for at, box in boxes { expect not boxes[..at].any(other => other.overlaps(box)) }
+    }
   })
 }
 
