@@ -47,6 +47,8 @@ Names:
 - A move's level is 1 if it has no lead-ups, and otherwise one above its highest lead-up.
 - A map draws each move below all that leads up to it, even by way of another family.
 - A family's map also shows its direct lead-ups from other families, each with its own family's name above it. That name is whole, on one line, and clear of the tick and the star, from 360 pixels up.
+- From 360 pixels up, a map shows each name of up to 30 characters, in words of up to 14 letters, whole and with no word split. Its boxes grow to fit their names, and a map that's then wider than the screen scrolls sideways.
+- A box shows only whole pictures of equipment, and a count such as "+2" for any that don't fit.
 - Her park stays chosen, on all her devices, until she changes it or it's removed. With none, only moves that need no equipment are marked as ready.
 - Her park's card and its own screen say "Your park", to her alone, and have "Go to Today" in place of "Train here".
 - A move can't be removed while it's a lead-up for another. Once it's removed, it no longer shows in anyone's ticks or favorites. Editing a move keeps them.

@@ -45,7 +45,7 @@ Ticks aren't encrypted, so whoever can read the server's disk can read them. Its
 
 The page uses Stet's look, icons, avatars, tabs, menus, combobox, MultiSelect, dialog, toasts, relative times and data table. It leaves out three parts that might have fitted:
 - tree_view, since a move can have several lead-ups, which a tree can't show.
-- zoomable, since the map is full of boxes to tick, and stretches to fit a phone at a readable size.
+- zoomable, since the map is full of boxes to tick, and keeps a readable size on a phone, where a wide one scrolls sideways.
 - MultiSelect, anywhere but for a new move's lead-ups, since each later link is saved or refused by itself, and equipment is picked by its picture.
 
 ## Putting it online

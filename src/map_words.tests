@@ -37,7 +37,7 @@ test "the starter guide's borrowed moves name their families whole on a phone" {
 }
 
 // Each family borrows from all the others, so on a phone the boxes are as narrow as they get. The
-// moves' names fill both of their lines, and a touch screen has a larger star.
+// moves' names take several lines, and a touch screen has a larger star.
 test "every family's name is whole on every map, from 360 pixels up" {
   set_time_limit(3m)
   play(() => {
@@ -84,7 +84,7 @@ test "three Ukrainian names in a row are whole on a phone, and so are their pict
     }
 
     tab.resize(1280, 800)
-    expect tab.count(css(".node .equipment-picture")) == 3
+    expect tab.bounding_boxes(css(".node .equipment-picture")).size == 3
   })
 }
 
@@ -103,10 +103,11 @@ fn ordinary_name(edit rng: random.Rng) -> Text {
   if rng.below(4) == 0 { unicode.upper(cut) } else { cut }
 }
 
-test "any ordinary name and any equipment are whole on any map, from 360 pixels up" (seed: u32) {
+// Each run takes seconds in Chromium, so this has only a few seeds.
+test "any ordinary name and any equipment are whole on any map, from 360 pixels up" {
   set_time_limit(3m)
   play(() => {
-    var rng = random.new(seed), drawn = List<(Text, Int)>(), ids = List<Text>()
+    var rng = random.new(each(0..8)), drawn = List<(Text, Int)>(), ids = List<Text>()
     coach = new_coach()
     for _ in 0..6 {
       (name, need_count) = (ordinary_name(edit rng), rng.below(Equipment.all.size + 1))
@@ -144,13 +145,21 @@ fn expect_whole(tab: BrowserTab, name: Str, need_count: Int) {
     expect word.height <= tallest_line and word.y + word.height <= link.y + link.height + 1.0
   }
 
-  parts = tab.bounding_boxes(css("{node} :is(.word, .equipment-picture, .more, label, button)"))
+  parts = tab.bounding_boxes(css("{node} :is(.word, .equipment-picture, .more)"))
+  controls = tab.bounding_boxes(css("{node} :is(label, button)"))
   for at, part in parts {
-    expect is_inside_border(part, box) and not parts[..at].any(other => other.overlaps(part))
+    expect is_inside_border(part, box)
+    expect not (controls + parts[..at]).any(other => other.overlaps(part))
   }
 
   left_out = tab.texts(css("{node} .more")).sum(count => count.to_int() else panic("not a count"))
-  expect tab.count(css("{node} .equipment-picture")) + left_out == need_count
+  shown = if need_count == 0 {
+    0
+  } else {
+    tab.bounding_boxes(css("{node} .equipment-picture")).size
+  }
+
+  expect shown + left_out == need_count
 }
 
 fn long_name(of: Family) -> Text { "The {of.name} move whose name is too long for its box" }

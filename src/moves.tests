@@ -171,7 +171,8 @@ test "a tick on the map lights up what comes next, and counts toward its family"
 test "a line runs from a lead-up down to its move, on a phone too" with test_tabs {
   play(() => {
     coach = new_coach()
-    _ = new_move(coach, "Pull-up", after: [new_move(coach, "Hang"), new_move(coach, "Row")])
+    name = each("Pull-up", "A PULL-UP WITH A NAME SO LONG THAT EVERY BOX HAS TO GROW")
+    _ = new_move(coach, name, after: [new_move(coach, "Hang"), new_move(coach, "Row")])
     tab = coach.open_tab("/moves")
     tab.resize(360, 800)
     [hang, _, pull_up] = tab.bounding_boxes(css(".node")) else panic("there are three moves")

@@ -1,5 +1,6 @@
 // One family's moves as a map, on which a member ticks and stars them.
 import unicode
+import ../../share/equipment { Equipment }
 import ../../share/family { Family }
 import ../../src/advice { Standing }
 import ../../src/outlook { ShownMove }
@@ -8,11 +9,11 @@ import ./equipment_views { EquipmentPicture }
 import ./map_layout { Node, Spot }
 import ./move_views { StandingBadge, Star, TickBox }
 
-// These are in pixels. The columns stretch to fit the screen, between their two limits.
+// These are in pixels. If a name needs more room, every box and gap grows in proportion, so the
+// lines still meet the boxes.
 const node_height = 92
 const row_gap = 36
 const row_height = node_height + row_gap
-const min_column_width = 108.0
 const max_column_width = 210.0
 
 pub view MoveMap(guide: [ShownMove], family: Family) {
@@ -22,8 +23,8 @@ pub view MoveMap(guide: [ShownMove], family: Family) {
   <div class="map-frame">
     <div
       class="map"
-      style.height="{@height}px"
-      style.min-width="{@layout.columns * min_column_width}px"
+      style.grid-template-columns="1fr {@layout.columns - 1.0}fr"
+      style.grid-auto-rows="{node_height}fr {row_gap}fr"
       style.max-width="{@layout.columns * max_column_width}px"
     >
       <svg class="lines" viewBox="0 0 100 {@height}" preserveAspectRatio="none" aria-hidden="true">
@@ -43,10 +44,9 @@ view MapNode(node: Node, columns: F64, is_guest: Bool) {
 
   <div
     class="node {@move.standing.name}"
-    style.top="{node.spot.row * row_height}px"
-    style.left="{percent_across(node.spot, columns)}%"
-    style.width="{92.0 / columns}%"
-    style.height="{node_height}px"
+    style.grid-row="{2 * node.spot.row + 1}"
+    style.left="{percent_across(node.spot, columns) * columns - 50.0}%"
+    style.min-height="{node_height}px"
   >
     <a href="/moves/{@move.id}">
       for i, word in unicode.words(@move.name) key i {
@@ -58,14 +58,22 @@ view MapNode(node: Node, columns: F64, is_guest: Bool) {
     <span class="sr-only"><StandingBadge move={@move}/></span>
     <div class="controls">
       <label><TickBox move={@move}/></label>
-      <span class="pictures">
-        if not is_guest {
-          for item in @move.needs key item { <EquipmentPicture item={item}/> }
-        }
-      </span>
+      if not is_guest { <Pictures needs={@move.needs}/> }
       <Star move={@move}/>
     </div>
   </div>
+}
+
+// The style sheet shows as many places as fit. If that isn't all, the last one shows its count.
+view Pictures(needs: [Equipment]) {
+  <span class="pictures" style.--places="{min(needs.size, 2)}">
+    for i, item in needs key item {
+      <span class="place">
+        <EquipmentPicture item={item}/>
+        <span class="more" aria-hidden="true">"+{needs.size - i}"</span>
+      </span>
+    }
+  </span>
 }
 
 fn percent_across(spot: Spot, columns: F64) -> F64 { 50.0 + 100.0 * spot.x / columns }
