@@ -24,7 +24,7 @@ The proofs stop at what the server's queries and mutations return and save. They
 - **Favorites.** The plan lists just the moves that she has starred and that are still in the guide. If her park lacks something for one, she's offered all the nearest moves that lead up to it and suit her. A move suits her if the park has its equipment, and she has ticked either it or all its lead-ups. She's offered nothing only if no such move exists, however far back. How a tie is ordered is only tested.
 - **Changes.** Ticking, starring, choosing a park, linking and unlinking do what was asked, and change nothing else. So do adding, editing and removing a move or a park, and correcting or confirming a park's equipment. Each has a claim that says exactly when it's refused, so one that refused everything wouldn't pass. What the starter guide saves is only tested.
 - **Links.** No change makes a circle, or leaves a lead-up that isn't in the guide. The server also checks this at each change, and on the rows that a new release starts with. That check is proved to accept exactly the guides that have neither fault.
-- **Private ticks.** No mutation changes another member's ticks, favorites or choice of park. Exports can read those through just one function, which gives only the caller's own. The six queries and four mutations that call it give the same replies and refusals whatever anyone else has ticked, starred or chosen, and the compiler refuses any other caller until it's listed in src/main.stet. Nor may another file's exports call those queries, though a mutation that was added to src/today.stet or src/moves.stet could, and could then save its caller's ticks for others to read. None of this covers how long a reply takes.
+- **Private ticks.** No mutation changes another member's ticks, favorites or choice of park. Exports can read those through just one function, which gives only the caller's own. The six queries and four mutations that call it give the same replies and refusals whatever anyone else has ticked, starred or chosen, and the compiler refuses any other caller until it's listed in src/main.stet. Only the exports in src/today.stet and src/moves.stet may call those queries, and the compiler refuses any there that saves something, or uses the network or a file. An edit to the lists in src/main.stet, or to the claims in src/routes.stet, needs a reader. None of this covers how long a reply takes.
 - **Coaches.** No mutation lets anyone below a coach change a move or a link, or remove a park. Who can make someone a coach is only tested.
 - **Parks.** Each change to a park adds one report, which names that change with its author's account and its time, and stays as it is until the park is removed. For a change of name or directions, it has the old and new text. The name that's shown for an account is whatever its owner typed. No change adds a park once there are 500. Each report that's added counts toward its author's UTC day, no count ever goes down, and nobody below a coach takes hers past 100.
 - **Names.** Adding or renaming a move or a park is refused if the name is blank, or another has one that counts as the same. An unchanged name is never refused. Which names are blank or count as the same is only tested. Two names share a sort key only if they count as the same. That the keys follow the alphabet, and that every list goes by them, is only tested.

@@ -29,14 +29,14 @@ claim never uses state.State.own_progress except [
   training.set_ticked, training.tick_all, training.set_favorite, training.choose_park,
 ]
 
-// No other file's exports may call those queries, or one could save her ticks where the crew can
-// read them.
-claim never uses today.plan except [today.add_routes]
-claim never uses today.ready_counts except [today.add_routes]
-claim never uses today.chosen_park_id except [today.add_routes]
-claim never uses today.park_name except [today.add_routes]
-claim never uses moves.list except [moves.add_routes]
-claim never uses moves.one except [moves.add_routes]
+// Only exports that can't save anything may call those queries, or one could put her ticks where
+// the crew can read them.
+claim never uses today.plan except [routes.add_tick_readers]
+claim never uses today.ready_counts except [routes.add_tick_readers]
+claim never uses today.chosen_park_id except [routes.add_tick_readers]
+claim never uses today.park_name except [routes.add_tick_readers]
+claim never uses moves.list except [routes.add_tick_readers]
+claim never uses moves.one except [routes.add_tick_readers]
 
 fn main() {
   system.private_file_modes()  // so that this machine's other users can't read what it saves

@@ -1,6 +1,7 @@
 // The server's routes.
 import server/backend
 import server/http
+import server/saved_state
 import ./account
 import ./account_mail
 import ./coaching
@@ -26,16 +27,25 @@ pub fn add(edit router: backend.Router) {
   account.add_routes(edit router)
   coaching.add_routes(edit router)
   linking.add_routes(edit router)
-  moves.add_routes(edit router)
   park_upkeep.add_routes(edit router)
   parks.add_routes(edit router)
   people.add_routes(edit router)
   reset.add_routes(edit router)
-  today.add_routes(edit router)
   training.add_routes(edit router)
+  add_tick_readers(edit router)
   backend.add_sign_out(edit router, database)
   router.background(() => account_mail.send_codes(database))
   router.background(() => account_mail.send_links(database))
+}
+
+// Any export in these files can get its caller's ticks, so none may do more than read and reply.
+pub fn add_tick_readers(edit router: backend.Router) {
+  claim never uses saved_state.Store except [saved_state.Store.state, saved_state.Store.number]
+  claim never uses network
+  claim never uses files
+
+  moves.add_routes(edit router)
+  today.add_routes(edit router)
 }
 
 // Says who sent each request.
