@@ -1,8 +1,7 @@
 # Notes
 
 ## Open questions
-1. **Should disabling a head coach withdraw her invitations?** They stay listed, with their roles, until someone withdraws them under People.
-2. **Are ticks to be hidden from whoever runs the server?** They're on its disk unencrypted, and its log shows who ticked something, and when.
+1. **Should the order of names ignore invisible characters and the kind of apostrophe too?** It goes by the characters as typed, so a name with a soft hyphen in it can be listed out of place.
 
 ## Rules that always hold
 Who may do what:
@@ -17,7 +16,7 @@ Suggestions:
 
 Privacy:
 
-3. Nobody else can see or change my ticks, my favorites or the park that I've chosen, not even a head coach. Nobody below a coach is sent another person's email address.
+3. Nobody else can see or change my ticks, my favorites or the park that I've chosen, not even a head coach. They needn't be hidden from whoever runs the server. Nobody below a coach is sent another person's email address.
 
 The guide:
 
