@@ -153,12 +153,22 @@ fn checked_details(db: State, id: Str, typed: MoveDetails) -> MoveDetails {
       fail calls.invalid("Enter a name of up to 60 characters.", field: "name")
     }
 
-    if db.moves.all_with_key(it => it.name, key).keys().any(other_id => other_id != id) {
+    if is_taken(db, id, key) {
       fail calls.invalid("The guide already has a move with that name.", field: "name")
     }
   }
 
   MoveDetails { ..typed, name, needs: equipment.in_order(typed.needs) }
+}
+
+fn is_taken(db: State, id: Str, name_key: Text) -> Bool {
+  claim result == any other_id: Text {
+    db.moves.row(other_id) is some(other)
+      and other_id != id
+      and same_name.key(other.details.name) == name_key
+  }
+
+  db.moves.all_with_key(it => it.name, name_key).keys().any(other_id => other_id != id)
 }
 
 // The move `id` has just this name already, or else it isn't blank and no other's counts as the

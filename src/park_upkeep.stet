@@ -152,12 +152,22 @@ fn checked_details(db: State, id: Str, typed: ParkDetails) -> ParkDetails {
       fail calls.invalid("Enter a name of up to 60 characters.", field: "name")
     }
 
-    if db.parks.all_with_key(it => it.name, key).keys().any(other_id => other_id != id) {
+    if is_taken(db, id, key) {
       fail calls.invalid("There's already a park with that name.", field: "name")
     }
   }
 
   ParkDetails { ..typed, name }
+}
+
+fn is_taken(db: State, id: Str, name_key: Text) -> Bool {
+  claim result == any other_id: Text {
+    db.parks.row(other_id) is some(other)
+      and other_id != id
+      and same_name.key(other.details.name) == name_key
+  }
+
+  db.parks.all_with_key(it => it.name, name_key).keys().any(other_id => other_id != id)
 }
 
 // The park `id` has just this name already, or else it isn't blank and no other's counts as the
