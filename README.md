@@ -26,14 +26,14 @@ The proofs stop at what the server's queries and mutations return and save. They
 - **Links.** No change makes a circle, or leaves a lead-up that isn't in the guide. The server also checks this at each change, and on the rows that a new release starts with. That check is proved to accept exactly the guides that have neither fault.
 - **Private ticks.** No mutation changes another member's ticks, favorites or choice of park. Exports can read those through just one function, which gives only the caller's own. The six queries and four mutations that call it give the same replies and refusals whatever anyone else has ticked, starred or chosen, and the compiler refuses any other caller until it's listed in src/main.stet. Only the exports in src/today.stet and src/moves.stet may call those queries, and the compiler refuses any there that saves something, or uses the network or a file. An edit to the lists in src/main.stet, or to the claims in src/routes.stet, needs a reader. None of this covers how long a reply takes.
 - **Coaches.** No mutation lets anyone below a coach change a move or a link, or remove a park. Who can make someone a coach is only tested.
-- **Parks.** Each change to a park adds one report, which names that change with its author's account and its time, and stays as it is until the park is removed. For a change of name or directions, it has the old and new text. The name that's shown for an account is whatever its owner typed. No change adds a park once there are 500. Each report that's added counts toward its author's UTC day, no count ever goes down, and nobody below a coach takes hers past 100.
+- **Parks.** Each change to a park adds one report, which names that change with its author's account and its time, and stays as it is until the park is removed. For a change of name or directions, it has the old and new text. A history says truly whether there are older changes, and leaves out none once there aren't. The name that's shown for an account is whatever its owner typed. No change adds a park once there are 500. Each report that's added counts toward its author's UTC day, no count ever goes down, and nobody below a coach takes hers past 100.
 - **Names.** Adding or renaming a move or a park is refused if the name is blank, or another has one that counts as the same. An unchanged name is never refused. Which names are blank or count as the same is only tested. Two names share a sort key only if they count as the same. That the keys follow the alphabet, and that every list goes by them, is only tested.
 
 ## What's checked at run time
 On every change, without a proof, the store checks that no move or park is given a name that's taken, and that only a coach sets someone else's name.
 
 ## What's only tested
-That a reply reaches her screen, and everything that the page draws, including the map and the mark on her park. So are the parks that Today names for a move, which items it calls missing, a park's list of changes, that only coaches are sent email addresses, a move's exact level, accounts, the wording of refusals, people acting at once, lost replies and crashes, and that ticks stay out of the server's log. One test compares whole plans with a plain model, and another does that for the running server through a long series of drawn calls. A third checks that outsiders get the same replies with a member's ticks and without them.
+That a reply reaches her screen, and everything that the page draws, including the map and the mark on her park. So are the parks that Today names for a move, which items it calls missing, the order, length and authors of a park's list of changes, that only coaches are sent email addresses, a move's exact level, accounts, the wording of refusals, people acting at once, lost replies and crashes, and that ticks stay out of the server's log. One test compares whole plans with a plain model, and another does that for the running server through a long series of drawn calls. A third checks that outsiders get the same replies with a member's ticks and without them. src/old_data.tests opens data that an earlier release saved, and test/boast.sh checks that the compiler refuses exports that would publish her ticks.
 
 Ticks aren't encrypted, so whoever can read the server's disk can read them. Its log says when each account ticked, starred or chose something, but not what.
 

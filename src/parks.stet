@@ -34,6 +34,19 @@ export query one(_user: User, db: State, id: Text) -> ShownPark {
 
 // The latest `count` changes, newest first.
 export query history(_user: User, db: State, id: Text, count: Size = history_step) -> History {
+  claim succeeds and result.has_older == (count < db.reports.count_in(:under(id)))
+
+  // Once it says that there's nothing older, it has left out no change.
+  claim if succeeds and not result.has_older {
+    every report_id: Text {
+      if db.reports.row((id, report_id)) is some(saved) {
+        any shown in result.reports {
+          shown.id == report_id and shown.at == saved.at and shown.change == saved.change
+        }
+      }
+    }
+  }
+
   History {
     reports: latest_reports(db, id, count).map(((key, saved)) => shown_report(db, key.1, saved)),
     has_older: db.reports.count_under(id) > count,
