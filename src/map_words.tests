@@ -107,7 +107,9 @@ fn ordinary_name(edit rng: random.Rng) -> Text {
 test "any ordinary name and any equipment are whole on any map, from 360 pixels up" {
   set_time_limit(3m)
   play(() => {
-    var rng = random.new(each(0..8)), drawn = List<(Text, Int)>(), ids = List<Text>()
+    var rng = random.new(each(0, 1, 2, 3, 4, 5, 6, 7, 256))
+    var drawn = List<(Text, Int)>()
+    var ids = List<Text>()
     coach = new_coach()
     for _ in 0..6 {
       (name, need_count) = (ordinary_name(edit rng), rng.below(Equipment.all.size + 1))

@@ -81,10 +81,10 @@ fn make_change(member: TestClient, id: Str, text: Str, edit rng: random.Rng) -> 
   "changed {wording}"
 }
 
-test "a coach can read every change to a park and who made it, however many there are" (seed: u32) {
+test "a coach can read every change to a park and who made it, however many there are" {
   set_time_limit(2m)
   play(() => {
-    var rng = random.new(seed)
+    var rng = random.new(each(0..8))
     (coach, names) = (new_coach(), ["olha", "ivan"])
     members = names.map(name => joined(name, shown_as: "Sasha"))
     for total in [1, 12, 13, 24, 25 + rng.below(20)] {
