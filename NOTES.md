@@ -1,7 +1,7 @@
 # Notes
 
 ## Open questions
-1. **Should the order of names ignore invisible characters and the kind of apostrophe too?** It goes by the characters as typed, so a name with a soft hyphen in it can be listed out of place.
+None.
 
 ## Rules that always hold
 Who may do what:
@@ -10,33 +10,42 @@ Who may do what:
 - **A coach** is a member who also writes, links and removes moves, removes parks, and invites and disables members.
 - **A head coach** is a coach who also gives out roles.
 
-Suggestions:
-1. A move is suggested to me as new only when I've ticked all its direct lead-ups, and the park has everything that it needs. Every such move that I haven't ticked is suggested. A new move is saved together with its lead-ups, so this holds from its first moment.
+Suggestions. A move has a main setup and up to three others, in order, each with its own equipment. A park has everything for a move when it has all of any one setup, and parts of different setups never add up:
+1. A move is suggested to me as new only when I've ticked all its direct lead-ups, and the park has everything for it. Every such move that I haven't ticked is suggested. A new move is saved together with its lead-ups, so this holds from its first moment.
 2. If the park lacks something for a favorite of mine, I'm offered the nearest easier move: the one that's fewest links back, out of those that the park has everything for. A move is offered only if I've ticked it or all its direct lead-ups, and otherwise the app looks further back.
+3. A setup that I'm told to use is always whole at my park.
 
 Privacy:
 
-3. Nobody else can see or change my ticks, my favorites or the park that I've chosen, not even a head coach. They needn't be hidden from whoever runs the server. Nobody below a coach is sent another person's email address.
+4. Nobody else can see or change my ticks, my favorites or the park that I've chosen, not even a head coach. They needn't be hidden from whoever runs the server. Nobody below a coach is sent another person's email address.
 
 The guide:
 
-4. Only coaches change moves, or the links between them.
-5. No move leads up to itself, however long the way round, and every lead-up is a move in the guide. So removing a move never unlocks a harder one.
-6. No move or park is given a name that's blank, or that counts as the same as another move's or park's. Only a new or changed name is checked, so twins that are already saved stay, and work as any others do.
+5. Only coaches change moves, their setups, or the links between them.
+6. No move leads up to itself, however long the way round, and every lead-up is a move in the guide. So removing a move never unlocks a harder one.
+7. No move or park is given a name that's blank, or that counts as the same as another move's or park's. Only a new or changed name is checked, so twins that are already saved stay, and work as any others do.
+8. No saved setup needs everything that an earlier one needs, the main one included. A move is saved with all its setups, or not at all.
 
 Parks:
 
-7. Every change to a park is recorded with who made it and when, and nobody can rewrite that record while the park is listed. Every member can read all of it.
-8. Only a coach removes a park, and nobody adds one once there are 500.
-9. Nobody below a coach makes more than 100 recorded changes to parks in a UTC day, over all parks, even ones since removed.
+9. Every change to a park is recorded with who made it and when, and nobody can rewrite that record while the park is listed. Every member can read all of it.
+10. Only a coach removes a park, and nobody adds one once there are 500.
+11. Nobody below a coach makes more than 100 recorded changes to parks in a UTC day, over all parks, even ones since removed.
 
 Names:
 
-10. Parks and moves that go by name are in the same order on every screen: a to z, and then the Ukrainian alphabet, ignoring case.
+12. Parks and moves that go by name are in the same order on every screen: a to z, and then the Ukrainian alphabet, ignoring case. They're sorted as they were typed, with any invisible characters.
 
 ## Other rules that people will notice
 - A member may tick any move, even before its lead-ups. Ticking or unticking one never changes another, but a ticked move's screen offers to tick all that leads up to it.
-- A move with no lead-ups is ready for anyone, and one that needs no equipment suits every park. One kind of equipment never stands in for another.
+- A move with no lead-ups is ready for anyone, and one with a setup of no equipment suits every park, so its screen lists no parks. One kind of equipment stands in for another only by a setup.
+- A move has one tick, one star and the same lead-ups, whatever the setup.
+- Each setup but the main one has a note of up to 200 characters. A note is blank, and refused, if a name like it would be. A refusal names the first setup that's wrong, as in "Other setup 2", and the form keeps what was typed.
+- If two coaches edit a move's setups at once, the later form takes in the earlier save, and what it would then save is checked as a whole.
+- Her setup is the first that fits her park. If none fits, it's the one that lacks the fewest items, the earliest in a tie, and only its missing items are named. Today's cards and the map's boxes show its equipment.
+- If her setup fits and isn't the main one, Today gives its equipment and its whole note: on a ready move, on a favorite, even one whose lead-ups come first, and on the easier move that's offered first.
+- A move's screen lists every setup with its note, and marks hers if it fits.
+- A search finds a move by any one setup's equipment, and its results name each setup's.
 - The form for a new move says that every beginner will be offered it, while no lead-up is chosen. If a chosen one is removed meanwhile, it's marked, and the move is refused until the coach takes it off. A lead-up that's typed but not picked stops the form too.
 - If easier moves tie for nearest, all are shown. One that she has ticked comes first, then the higher level, and then the order of names.
 - Parks are listed by name, and moves by level and then by name.
@@ -48,7 +57,7 @@ Names:
 - A family's map also shows its direct lead-ups from other families, each with its own family's name above it. That name is whole, on one line, and clear of the tick and the star, from 360 pixels up.
 - From 360 pixels up, a map shows each name of up to 30 characters, in words of up to 14 letters, whole and with no word split. Its boxes grow to fit their names, and a map that's then wider than the screen scrolls sideways.
 - A box shows only whole pictures of equipment, and a count such as "+2" for any that don't fit.
-- Her park stays chosen, on all her devices, until she changes it or it's removed. With none, only moves that need no equipment are marked as ready.
+- Her park stays chosen, on all her devices, until she changes it or it's removed. Having none is like a park with nothing.
 - Her park's card and its own screen say "Your park", to her alone, and have "Go to Today" in place of "Train here".
 - A move can't be removed while it's a lead-up for another. Once it's removed, it no longer shows in anyone's ticks or favorites. Editing a move keeps them.
 - A park counts as checked when someone adds it, corrects its equipment or confirms its list.
@@ -57,5 +66,6 @@ Names:
 - A coach's changes are counted too, so one who is demoted has only what's left of that day's 100.
 - People's names needn't be unique. A coach sees each author's email address in a park's history.
 - The starter guide can only be loaded into an empty guide.
+- Coaches get "Add the starter setups" while any move would gain from it. It gives them to each move whose name counts as the same as a starter move's that has some, whose main setup is still the starter's, and which has no others. So the button comes back if a coach removes all of such a move's other setups. It says how many moves it changed, even if that's none.
 - The kinds of equipment are a fixed list, which coaches can't add to.
 - The screens are in English. What people type can be in any language.
