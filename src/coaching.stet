@@ -4,13 +4,15 @@ import unicode
 import server/backend { Tx, User }
 import ../share/equipment { Equipment }
 import ../share/same_name
+import ../share/setup_limits { max_note_length, max_other_setups }
 import ./access
 import ./chains { is_link }
-import ./facts { has_move, is_coach, suits }
-import ./guide { Move, MoveDetails }
+import ./facts { has_move, has_usable_setups, is_coach, suits }
+import ./guide { Move, MoveDetails, OtherSetup }
 import ./links
 import ./outlook { Outlook }
 import ./progress { Progress }
+import ./setups
 import ./starter_guide { StarterMove, starter_moves }
 import ./state { State, changes_only_move }
 
@@ -25,6 +27,7 @@ export mutation add_move(
   claim succeeds
     == (is_coach(user)
       and is_name_free(old db, details.name, none)
+      and has_fair_setups(details)
       and every id in lead_ups { has_move(old db, id) })
   claim if succeeds {
     not has_move(old db, result)
@@ -74,7 +77,8 @@ export mutation edit_move(
     == (is_coach(user)
       and found is some(was)
       and details.over(was.details) returns typed
-      and is_name_free(old db, typed.name, id))
+      and is_name_free(old db, typed.name, id)
+      and has_fair_setups(typed))
   claim if succeeds {
     found is some(was)
       and is_as_typed(result, details.over(was.details))
@@ -158,7 +162,49 @@ fn checked_details(db: State, id: Str, typed: MoveDetails) -> MoveDetails {
     }
   }
 
-  MoveDetails { ..typed, name, needs: equipment.in_order(typed.needs) }
+  check_setups(typed)
+  MoveDetails {
+    ..typed,
+    name,
+    needs: equipment.in_order(typed.needs),
+    other_setups: typed.other_setups.map(
+      setup => OtherSetup { ..setup, needs: equipment.in_order(setup.needs) }
+    ),
+  }
+}
+
+fn check_setups(typed: MoveDetails) {
+  claim succeeds == has_fair_setups(typed)
+
+  for row, setup in typed.other_setups {
+    (title, field) = ("Other setup {row + 1}", "other_setups[{row}]")
+    if row >= max_other_setups {
+      fail calls.invalid(
+        "{title} is one too many. A move can have up to {max_other_setups}.",
+        field: "{field}.needs",
+      )
+    }
+
+    if setups.hidden_by(typed, row + 1) is some(at) {
+      earlier: Text = if at == 0 { "the main setup" } else { "other setup {at}" }
+      fail calls.invalid(
+        "{title} needs everything that {earlier} needs, so it would never be used.",
+        field: "{field}.needs",
+      )
+    }
+
+    if setup.note.char_count() > max_note_length or same_name.key(setup.note).is_empty() {
+      fail calls.invalid(
+        "{title} needs a note of up to {max_note_length} characters.",
+        field: "{field}.note",
+      )
+    }
+
+    // No form sends this, and none could edit the move afterward.
+    if typed.other_setups[..row].any(earlier => earlier.id == setup.id) {
+      fail calls.invalid("{title} has the id of an earlier one.")
+    }
+  }
 }
 
 fn is_taken(db: State, id: Str, name_key: Text) -> Bool {
@@ -183,8 +229,27 @@ spec fn is_name_free(db: State, typed: Str, id: Text?) -> Bool {
   }
 }
 
+spec fn has_fair_setups(typed: MoveDetails) -> Bool {
+  others = typed.other_setups
+  others.size <= 3 and has_usable_setups(typed) and every row in 0..others.size {
+    not same_name.key(others[row].note).is_empty()
+      and others[row].note.char_count() <= 200
+      and every earlier in 0..row { others[earlier].id != others[row].id }
+  }
+}
+
 spec fn is_as_typed(saved: MoveDetails, typed: MoveDetails) -> Bool {
-  saved == MoveDetails { ..typed, name: saved.name, needs: saved.needs }
+  others = saved.other_setups
+  saved == MoveDetails { ..typed, name: saved.name, needs: saved.needs, other_setups: others }
     and saved.name == unicode.trim(typed.name)
-    and every item: Equipment { saved.needs.has(item) == typed.needs.has(item) }
+    and has_same_items(saved.needs, typed.needs)
+    and others.size == typed.other_setups.size
+    and every row in 0..others.size {
+      others[row] == OtherSetup { ..typed.other_setups[row], needs: others[row].needs }
+        and has_same_items(others[row].needs, typed.other_setups[row].needs)
+    }
+}
+
+spec fn has_same_items(saved: [Equipment], typed: [Equipment]) -> Bool {
+  every item: Equipment { saved.has(item) == typed.has(item) }
 }

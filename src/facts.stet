@@ -1,6 +1,8 @@
 // What the saved rows say, in the words that claims use. None of this runs, and it calls none of
 // the exports' helpers, so a slip in one of those can't change what a claim means.
 import server/backend { User }
+import ../share/equipment { Equipment }
+import ./guide { MoveDetails }
 import ./park { Park }
 import ./progress { Progress }
 import ./roles { Role }
@@ -27,6 +29,29 @@ pub spec fn is_ready(db: State, own: Progress, place: Park?, id: Text) -> Bool {
 // Her park has all that the move needs, and she has ticked either it or all of its direct lead-ups.
 pub spec fn suits(db: State, own: Progress, id: Text) -> Bool {
   is_equipped(db, her_park(db, own), id) and (own.ticks.has(id) or has_lead_ups(db, own, id))
+}
+
+// ## Setups
+// Position 0 is a move's main setup, and its others follow from 1.
+
+pub spec fn needs_at(details: MoveDetails, at: Int) -> List<Equipment> {
+  details.other_setups.get(at - 1)?.needs else details.needs
+}
+
+pub spec fn are_setups_of(listed: [List<Equipment>], details: MoveDetails) -> Bool {
+  listed.size == details.other_setups.size + 1
+    and every at in 0..listed.size { listed[at] == needs_at(details, at) }
+}
+
+// Each earlier setup needs something that this one doesn't.
+pub spec fn is_usable(details: MoveDetails, at: Int) -> Bool {
+  every earlier in 0..at {
+    any item in needs_at(details, earlier) { not needs_at(details, at).has(item) }
+  }
+}
+
+pub spec fn has_usable_setups(details: MoveDetails) -> Bool {
+  every at in 1..=details.other_setups.size { is_usable(details, at) }
 }
 
 // ## Changes

@@ -12,13 +12,18 @@ pub type Goal = Text
 pub type Instructions = Text
   where it.char_count() <= 2_000, "Keep the instructions to 2,000 characters."
 
+// Other equipment that a move can be done on. `note` says what to do differently. When two coaches
+// edit a move at once, their forms match its setups by `id`.
+pub data OtherSetup { key id: Int, needs: List<Equipment>, note: Text }
+
 // What a coach writes about a move. `goal` says when it's fair to tick it.
 pub data MoveDetails {
   name: MoveName,
   family: Family,
   goal: Goal,
   instructions: Instructions,
-  needs: List<Equipment>,
+  needs: List<Equipment>,  // This is its main setup.
+  other_setups: List<OtherSetup> = [],
 }
 
 // `lead_ups` has the ids of the moves that lead directly up to this one.

@@ -16,6 +16,7 @@ import ./name_order
 import ./park { Park, Report, max_daily_changes, max_parks }
 import ./progress { Progress }
 import ./roles { Role }
+import ./setups
 
 // A form shows the message that follows each `where`.
 pub type UserName = Text
@@ -182,7 +183,16 @@ pub State is saved_state.Stored {
       is_guide_unchanged or after.has_sound_guide(),
     )
 
-    // The guard is strict enough, so the proof in `rules` always has a sound guide to start from.
+    are_usable = after.moves.all_new_values(
+      before.moves,
+      move => move.details,
+      details => setups.are_all_usable(details),
+    )
+
+    checks.guard_rule("no setup needs everything that an earlier one needs", are_usable)
+
+    // The first guard is strict enough, so the proof in `rules` always has a sound guide to start
+    // from.
     prove if before.is_sound()
         and (every id: Text { before.moves.row(id) == after.moves.row(id) }) {
       after.is_sound()

@@ -1,6 +1,7 @@
 // These tests break each rule in `State.rules` on purpose. The mutations never do, so nothing else
 // would notice if a rule were weakened or removed.
-import ./guide { move_named }
+import ../share/equipment { Equipment }
+import ./guide { details_with, move_named }
 
 const obolon = Park { details: park.ParkDetails { name: "Obolon", directions: "" }, equipment: [] }
 
@@ -56,6 +57,16 @@ test "only a coach can add, edit or remove a move" {
 test "only a coach can add or remove a link" {
   expect takes_a_coach(db => db.moves.put("pull-up", move_named("Pull-up", after: ["hang", "row"])))
   expect takes_a_coach(db => db.moves.put("pull-up", move_named("Pull-up")))
+}
+
+fn hang_with(others: List<List<Equipment>>) -> Move {
+  Move { details: details_with("Hang", [:high_bar], others) }
+}
+
+test "only a coach can give a move a setup, and not even she one that would never be used" {
+  expect takes_a_coach(db => db.moves.put("hang", hang_with([[:rings]])))
+  expect not is_allowed("taras", :coach, db => db.moves.put("hang", hang_with([[:high_bar]])))
+  expect not is_allowed("taras", :coach, db => db.moves.put("hang", hang_with([[], [:rope]])))
 }
 
 test "not even a coach can make a circle, or remove a lead-up" {

@@ -1,0 +1,37 @@
+// The sets of equipment that a move can be done on. Position 0 is its main setup, and its others
+// follow from 1.
+import ../share/equipment { Equipment }
+import ./facts
+import ./guide { MoveDetails }
+
+// Each setup's equipment, by position.
+pub fn all(details: MoveDetails) -> List<List<Equipment>> {
+  claim facts.are_setups_of(result, details)
+
+  List.filled_by(details.other_setups.size + 1, at => {
+    if at == 0 { details.needs } else { details.other_setups[at - 1].needs }
+  })
+}
+
+fn has_all(equipment: [Equipment], needs: [Equipment]) -> Bool {
+  needs.all(item => equipment.has(item))
+}
+
+// An earlier setup that fits wherever the one at `later` does, so that this would never be used.
+pub fn hidden_by(details: MoveDetails, later: Size) -> Size? {
+  require later <= details.other_setups.size
+  claim (result is none) == facts.is_usable(details, later)
+
+  listed = all(details)
+  listed[..later].find_where(earlier => has_all(listed[later], earlier))
+}
+
+pub fn are_all_usable(details: MoveDetails) -> Bool {
+  claim result == facts.has_usable_setups(details)
+
+  for at in 1..=details.other_setups.size {
+    if hidden_by(details, at) is not none { return false }
+  }
+
+  true
+}
