@@ -1,8 +1,10 @@
 // What to suggest to a member at a park. These are the app's main rules, as plain functions.
 import ../share/equipment { Equipment }
 import ./chains { leads_up_in }
+import ./facts { has_a_setup }
 import ./guide { Guide }
 import ./links
+import ./setups
 
 // All that advice depends on. `equipment` is what the park has.
 pub data Visit { guide: Guide, ticks: Set<Text>, equipment: List<Equipment> }
@@ -14,14 +16,8 @@ pub type Standing =
   | lacks_equipment  // She has ticked its lead-ups, but can't try it here.
   | lacks_lead_ups
 
-pub fn missing(needs: [Equipment], equipment: [Equipment]) -> List<Equipment> {
-  claim result.is_empty() == (every item in needs { equipment.has(item) })
-
-  needs.filter(item => not equipment.has(item))
-}
-
 fn Visit.has_equipment_for(self, id: Str) -> Bool {
-  @guide.get(id) is some(move) and move.details.needs.all(item => @equipment.has(item))
+  @guide.get(id) is some(move) and setups.any_fits(move.details, @equipment)
 }
 
 pub fn Visit.standing(self, id: Str) -> Standing {
@@ -34,7 +30,7 @@ pub spec fn Visit.is_ready_for(self, id: Text) -> Bool {
   @guide.get(id) is some(move)
     and not @ticks.has(id)
     and (every easier in move.lead_ups { @ticks.has(easier) })
-    and (every item in move.details.needs { @equipment.has(item) })
+    and has_a_setup(@equipment, move.details)
 }
 
 pub spec fn Visit.ready_count(self) -> Int {
@@ -54,7 +50,7 @@ pub fn Visit.ready_to_try(self) -> List<Text> {
 pub spec fn Visit.suits(self, id: Text) -> Bool {
   @guide.get(id) is some(move)
     and (@ticks.has(id) or (every easier in move.lead_ups { @ticks.has(easier) }))
-    and (every item in move.details.needs { @equipment.has(item) })
+    and has_a_setup(@equipment, move.details)
 }
 
 // Whether a move may take a favorite's place.

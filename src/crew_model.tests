@@ -1,13 +1,13 @@
 // A coach and a member make drawn calls to the real server, and to a plain model of the rules. The
 // proofs are only about calls that return, so this is what would notice a fair one that panics.
-import calls { Seen }
+import calls { Edit, Seen }
 import random
 import server/scenarios { TestClient, kill, start }
 import ../share/equipment { Equipment }
 import ./account { joined }
 import ./coaching
-import ./crew { new_coach, new_move, new_park }
-import ./guide { details_of }
+import ./crew { new_coach, new_park }
+import ./guide { MoveDetails, details_with }
 import ./linking
 import ./main { play }
 import ./moves
@@ -19,6 +19,7 @@ import ./training
 
 // The model knows moves, parks and people by their positions. The first person is the coach.
 const needs: List<List<Equipment>> = [[], [], [:rings], [:rope], [:rings, :rope]]
+const other_needs: List<List<Equipment>> = [[], [:rings], [:rope], [:rings, :rope]]
 const all_moves: List<Int> = [0, 1, 2, 3, 4]
 
 data Person { ticks: Set<Int> = Set(), stars: Set<Int> = Set(), park: Int? = none }
@@ -27,14 +28,22 @@ data Model {
   links: Set<(Int, Int)> = Set(),  // The easier move comes first.
   parks: List<Set<Equipment>> = [Set(), Set()],
   people: List<Person> = [Person {}, Person {}],
+  // These are each move's other setups.
+  others: List<List<List<Equipment>>> = [[], [], [], [], []],
 }
+
+fn Model.details(self, move: Int) -> MoveDetails {
+  details_with("{move}", needs[move], @others[move])
+}
+
+fn Model.setups(self, move: Int) -> List<List<Equipment>> { [needs[move]] + @others[move] }
 
 fn Model.leads_to(self, easier: Int, harder: Int) -> Bool {
   easier == harder or @links.any(link => link.0 == easier and @leads_to(link.1, harder))
 }
 
 fn Model.is_equipped(self, park: Int?, move: Int) -> Bool {
-  needs[move].all(item => park is some(at) and @parks[at].has(item))
+  @setups(move).any(setup => setup.all(item => park is some(at) and @parks[at].has(item)))
 }
 
 fn Model.ready(self, person: Person, park: Int?) -> List<Int> {
@@ -55,6 +64,7 @@ type Action =
   | link
   | unlink
   | correct
+  | add_setup
   | replace_move
   | replace_park
 
@@ -96,14 +106,23 @@ fn take_step(edit crew: Crew, edit model: Model, edit rng: random.Rng) {
       client.send(Server.park_upkeep.set_equipment(park_id, item, is_on))
       set_to(edit model.parks[park], item, is_on)
     }
+    :add_setup => {
+      (seen, setup) = (model.details(move), other_needs[rng.below(4)])
+      wanted = details_with("{move}", needs[move], model.others[move] + [setup])
+      is_useless = model.setups(move).any(earlier => earlier.all(item => setup.has(item)))
+      status = client.post_call(Server.coaching.edit_move(move_id, Edit.of(seen, wanted))).status()
+      expect status == if not is_coach { 403 } else if is_useless { 400 } else { 200 }
+      if status == 200 { model.others[move].push(setup) }
+    }
     :replace_move => {
-      removal = Server.coaching.remove_move(move_id, Seen.of(details_of("{move}", needs[move])))
+      removal = Server.coaching.remove_move(move_id, Seen.of(model.details(move)))
       (status, is_lead_up) =
         (client.post_call(removal).status(), model.links.any(link => link.0 == move))
       expect status == if not is_coach { 403 } else if is_lead_up { 400 } else { 200 }
       if status != 200 { return }
 
-      crew.move_ids[move] = new_move(client, "{move}", needs[move])
+      model.others[move].clear()
+      crew.move_ids[move] = client.send(Server.coaching.add_move(model.details(move)))
       model.links.retain(link => link.1 != move)
       for edit person in model.people {
         person.ticks.swap_remove(move)
@@ -167,7 +186,7 @@ test "the server agrees with a plain model after each call, and after a crash" (
     coach = new_coach()
     var rng = random.new(seed), model = Model {}
     var crew = Crew {
-      move_ids: all_moves.map(move => new_move(coach, "{move}", needs[move])),
+      move_ids: all_moves.map(move => coach.send(Server.coaching.add_move(model.details(move)))),
       park_ids: ["0", "1"].map(name => new_park(coach, name, [])),
       clients: [coach, joined("olha")],
     }

@@ -11,10 +11,12 @@ import ./state { State }
 // It's none if she hasn't chosen a park, or if hers has been removed.
 pub spec fn her_park(db: State, own: Progress) -> Park? { db.parks.row(try own.park_id) }
 
-// The move is in the guide, and the park has all that it needs. With no park, it needs nothing.
+// Having no park is like a park with nothing.
+pub spec fn equipment_at(place: Park?) -> List<Equipment> { place?.equipment else [] }
+
+// The move is in the guide, and the park has all of one of its setups.
 pub spec fn is_equipped(db: State, place: Park?, id: Text) -> Bool {
-  db.moves.row(id) is some(move)
-    and every item in move.details.needs { place is some(saved) and saved.equipment.has(item) }
+  db.moves.row(id) is some(move) and has_a_setup(equipment_at(place), move.details)
 }
 
 pub spec fn has_lead_ups(db: State, own: Progress, id: Text) -> Bool {
@@ -41,6 +43,28 @@ pub spec fn needs_at(details: MoveDetails, at: Int) -> List<Equipment> {
 pub spec fn are_setups_of(listed: [List<Equipment>], details: MoveDetails) -> Bool {
   listed.size == details.other_setups.size + 1
     and every at in 0..listed.size { listed[at] == needs_at(details, at) }
+}
+
+pub spec fn is_whole(equipment: [Equipment], needs: [Equipment]) -> Bool {
+  every item in needs { equipment.has(item) }
+}
+
+pub spec fn has_a_setup(equipment: [Equipment], details: MoveDetails) -> Bool {
+  is_whole(equipment, details.needs)
+    or any other in details.other_setups { is_whole(equipment, other.needs) }
+}
+
+pub spec fn lacking(equipment: [Equipment], needs: [Equipment]) -> List<Equipment> {
+  needs.filter(item => not equipment.has(item))
+}
+
+// Each earlier setup lacks more items than this one, and no later one lacks fewer.
+pub spec fn is_her_setup(equipment: [Equipment], details: MoveDetails, at: Int) -> Bool {
+  hers = lacking(equipment, needs_at(details, at)).size
+  0 <= at <= details.other_setups.size and every other in 0..=details.other_setups.size {
+    theirs = lacking(equipment, needs_at(details, other)).size
+    if other < at { theirs > hers } else { theirs >= hers }
+  }
 }
 
 // Each earlier setup needs something that this one doesn't.

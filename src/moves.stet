@@ -22,7 +22,7 @@ pub data MovePage {
   easier: List<ShownMove>,
   harder: List<ShownMove>,
   unticked_before: List<ShownMove>,  // These lead up to it, directly or through others.
-  parks: List<ParkLink>,             // These have everything that it needs.
+  parks: List<ParkLink>,             // These have all of one of its setups.
 }
 
 export query one(user: User, db: State, id: Text) -> MovePage {
@@ -69,6 +69,6 @@ export query one(user: User, db: State, id: Text) -> MovePage {
     harder: mine.show_all(links.next_after(mine.visit.guide, id)),
     unticked_before: mine.show_guide()
       .filter(move => before.has(move.id) and move.standing is not :ticked),
-    parks: parks.with_everything(db, saved.details.needs),
+    parks: parks.with_everything(db, saved.details),
   }
 }

@@ -2,9 +2,11 @@
 import ../share/equipment { Equipment }
 import ../share/family { Family }
 import ./advice { Standing, Visit }
-import ./facts { has_lead_ups, her_park, is_equipped, is_ready }
+import ./facts { equipment_at, has_lead_ups, her_park, is_equipped, is_ready }
+import ./guide { MoveDetails }
 import ./links
 import ./name_order
+import ./setups
 import ./state { State }
 import ./progress { Progress }
 
@@ -13,8 +15,11 @@ pub data ShownMove {
   name: Text,
   family: Family,
   goal: Text,
-  needs: List<Equipment>,
-  missing: List<Equipment>,  // This is what it needs and her park lacks.
+  setups: List<List<Equipment>>,  // Each one's equipment, with the main one first.
+  her_setup: Size,  // This is a position in `setups`.
+  needs: List<Equipment>,  // This is her setup's equipment.
+  missing: List<Equipment>,  // This is what her setup needs and her park lacks.
+  note: Text?,  // It's there if her setup fits, and isn't the main one.
   lead_ups: List<Text>,
   level: Int,
   standing: Standing,
@@ -28,13 +33,25 @@ pub spec fn ShownMove.is_true_for(self, db: State, own: Progress) -> Bool {
     and @name == saved.details.name
     and @family == saved.details.family
     and @goal == saved.details.goal
-    and @needs == saved.details.needs
+    and @shows_her_setup(saved.details, equipment_at(place))
     and @lead_ups == saved.lead_ups
     and @is_favorite == own.favorites.has(@id)
     and @missing.is_empty() == is_equipped(db, place, @id)
     and (@standing is :ticked) == own.ticks.has(@id)
     and (@standing is :ready) == is_ready(db, own, place, @id)
     and (@standing is :lacks_lead_ups) != (own.ticks.has(@id) or has_lead_ups(db, own, @id))
+}
+
+spec fn ShownMove.shows_her_setup(self, details: MoveDetails, equipment: [Equipment]) -> Bool {
+  facts.are_setups_of(@setups, details)
+    and facts.is_her_setup(equipment, details, @her_setup)
+    and @needs == facts.needs_at(details, @her_setup)
+    and @missing == facts.lacking(equipment, @needs)
+    and if @her_setup > 0 and @missing.is_empty() {
+      @note == details.other_setups[@her_setup - 1].note
+    } else {
+      @note is none
+    }
 }
 
 pub spec fn are_true_for(shown: [ShownMove], db: State, own: Progress) -> Bool {
@@ -73,13 +90,25 @@ pub fn Outlook.show(self, id: Str) -> ShownMove {
   }
 
   move = @visit.guide[id]
+  (listed, her_setup) = (setups.all(move.details), setups.best(move.details, @visit.equipment))
+  needs = copy listed[her_setup]
+  missing = setups.missing(needs, @visit.equipment)
+  note: Text? = if her_setup > 0 and missing.is_empty() {
+    move.details.other_setups[her_setup - 1].note
+  } else {
+    none
+  }
+
   ShownMove {
     id,
     name: move.details.name,
     family: move.details.family,
     goal: move.details.goal,
-    needs: move.details.needs,
-    missing: advice.missing(move.details.needs, @visit.equipment),
+    setups: listed,
+    her_setup,
+    needs,
+    missing,
+    note,
     lead_ups: move.lead_ups,
     level: @levels[id],
     standing: @visit.standing(id),

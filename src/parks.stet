@@ -4,9 +4,10 @@ import ../share/equipment { Equipment }
 import ../share/history { history_step }
 import ./access
 import ./account
-import ./advice
 import ./facts { is_equipped }
+import ./guide { MoveDetails }
 import ./park { Park, ParkChange, ParkDetails, Report }
+import ./setups
 import ./state { State }
 
 pub data ShownReport { key id: Text, author: Text, at: Moment, change: ParkChange }
@@ -57,7 +58,7 @@ pub fn latest_reports(db: State, park_id: Str, count: Size) -> List<((Text, Text
   db.reports.all().under(park_id).reversed().limit(count).to_list()
 }
 
-// These are just the listed parks that have all that the move needs.
+// These are just the listed parks that have all of one of the move's setups.
 pub spec fn are_all_equipped_for(found: [ParkLink], db: State, move_id: Text) -> Bool {
   every id: Text {
     (any link in found { link.id == id })
@@ -65,16 +66,16 @@ pub spec fn are_all_equipped_for(found: [ParkLink], db: State, move_id: Text) ->
   }
 }
 
-pub fn with_everything(db: State, needs: [Equipment]) -> List<ParkLink> {
+pub fn with_everything(db: State, details: MoveDetails) -> List<ParkLink> {
   claim every move_id: Text {
-    if db.moves.row(move_id) is some(move) and move.details.needs == needs {
+    if db.moves.row(move_id) is some(move) and identical(move.details, details) {
       are_all_equipped_for(result, db, move_id)
     }
   }
 
   by_name = db.parks.all_by(it => it.alphabetical).to_list()
   by_name
-    .filter(((_, saved)) => advice.missing(needs, saved.equipment).is_empty())
+    .filter(((_, saved)) => setups.any_fits(details, saved.equipment))
     .map(((id, saved)) => ParkLink { id, name: saved.details.name })
 }
 

@@ -1,7 +1,8 @@
 // This makes a plan from a generated State, and compares it with a plain model that works
 // on positions, and shares no code with it.
 import ../share/equipment { Equipment }
-import ./guide { Move, details_of }
+import ./guide { Move, details_with }
+import ./outlook { ShownMove }
 import ./park { Park, ParkDetails }
 import ./progress { Progress }
 import ./state { empty_state }
@@ -9,15 +10,30 @@ import ./today { Plan, Swap, plan_for }
 
 // A move's lead-ups are given by how far back in the list they are, so there are no circles.
 type Distance = Int where 1 <= it <= 3
-data DrawnMove { back: List<Distance>, needs_bar: Bool, needs_rope: Bool, is_ticked: Bool }
-data DrawnCrew { moves: List<DrawnMove>, has_bar: Bool, has_rope: Bool }
+type Kit = [Bool; 3]  // Whether there's a high bar, rings and a rope.
+type OtherKits = List<Kit> where it.size <= 3
+data DrawnMove { back: List<Distance>, main: Kit, others: OtherKits, is_ticked: Bool }
+data DrawnCrew { moves: List<DrawnMove>, park: Kit }
+
+fn DrawnCrew.kits(self, at: Int) -> List<Kit> { [@moves[at].main] + @moves[at].others }
+
+fn DrawnCrew.lacks(self, kit: Kit) -> List<Equipment> {
+  items([kit[0] and not @park[0], kit[1] and not @park[1], kit[2] and not @park[2]])
+}
 
 fn DrawnCrew.lead_ups(self, at: Int) -> List<Int> {
   [1, 2, 3].filter(back => back <= at and @moves[at].back.has(back)).map(back => at - back)
 }
 
-fn DrawnCrew.suits(self, at: Int) -> Bool {
-  (@has_bar or not @moves[at].needs_bar) and (@has_rope or not @moves[at].needs_rope)
+fn DrawnCrew.suits(self, at: Int) -> Bool { @kits(at).any(kit => @lacks(kit).is_empty()) }
+
+// It's the first that fits, or else the first that lacks one item, and so on.
+fn DrawnCrew.her_setup(self, at: Int) -> Int {
+  for count in 0..=3 {
+    if @kits(at).find_where(kit => @lacks(kit).size == count) is some(found) { return found }
+  }
+
+  panic("no kit has more than three items")
 }
 
 fn DrawnCrew.is_prepared(self, at: Int) -> Bool {
@@ -41,22 +57,23 @@ fn DrawnCrew.stand_ins(self, favorite: Int) -> Map<Int, Int> {
   steps
 }
 
-fn items(has_bar: Bool, has_rope: Bool) -> List<Equipment> {
-  Equipment.all.filter(item => (item is :high_bar and has_bar) or (item is :rope and has_rope))
+fn items(kit: Kit) -> List<Equipment> {
+  kinds: [Equipment] = [:high_bar, :rings, :rope]
+  [0, 1, 2].filter(at => kit[at]).map(at => kinds[at])
 }
 
 // Every move is one of her favorites.
 fn DrawnCrew.plan(self) -> Plan {
   var db = empty_state(), own = Progress { park_id: "park" }
   for at, move in @moves {
-    details = details_of("{at}", items(move.needs_bar, move.needs_rope))
+    details = details_with("{at}", items(move.main), move.others.map(kit => items(kit)))
     db.moves.insert("{at}", Move { details, lead_ups: @lead_ups(at).map(easier => "{easier}") })
     _ = own.favorites.add("{at}")
     if move.is_ticked { _ = own.ticks.add("{at}") }
   }
 
   obolon = ParkDetails { name: "Obolon", directions: "" }
-  db.parks.insert("park", Park { details: obolon, equipment: items(@has_bar, @has_rope) })
+  db.parks.insert("park", Park { details: obolon, equipment: items(@park) })
   plan_for(db, own) else panic("she has a park")
 }
 
@@ -71,7 +88,17 @@ test "a plan agrees with the model" (crew: DrawnCrew) {
     favorite = found.favorites.first_where(it => it.move.id == "{at}") else panic("not listed")
     expect (favorite.advice is :equipment_missing(_)) == not crew.suits(at)
     if favorite.advice is :equipment_missing(swap) { expect_nearest(swap, crew.stand_ins(at)) }
+    expect favorite.parks.size == if crew.suits(at) { 1 } else { 0 }
+    expect_her_setup(favorite.move, crew, at)
   }
+}
+
+fn expect_her_setup(shown: ShownMove, crew: DrawnCrew, at: Int) {
+  hers = crew.her_setup(at)
+  kit = crew.kits(at)[hers]
+  expect shown.her_setup == hers and shown.needs == items(kit) and shown.missing == crew.lacks(kit)
+  expect (shown.note else "none")
+    == if hers > 0 and crew.suits(at) { "Note {hers}" } else { "none" }
 }
 
 fn expect_nearest(swap: Swap?, stand_ins: Map<Int, Int>) {
@@ -82,9 +109,10 @@ fn expect_nearest(swap: Swap?, stand_ins: Map<Int, Int>) {
 }
 
 test "a plan for a guide of 500 moves, all of them favorites, is still right" {
-  first = DrawnMove { back: [], needs_bar: false, needs_rope: false, is_ticked: true }
-  later = DrawnMove { back: [1, 2], needs_bar: true, needs_rope: false, is_ticked: false }
+  (nothing, bar, rope) = ([false; 3], [true, false, false], [false, false, true])
+  first = DrawnMove { back: [], main: nothing, others: [], is_ticked: true }
+  later = DrawnMove { back: [1, 2], main: bar, others: [rope], is_ticked: false }
   moves = List.filled_by(500, at => if at == 0 { first } else { later })
-  found = DrawnCrew { moves, has_bar: false, has_rope: false }.plan()
+  found = DrawnCrew { moves, park: nothing }.plan()
   expect found.favorites[499].advice is :equipment_missing(some(swap)) and swap.steps == 250
 }

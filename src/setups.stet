@@ -17,6 +17,33 @@ fn has_all(equipment: [Equipment], needs: [Equipment]) -> Bool {
   needs.all(item => equipment.has(item))
 }
 
+// Whether this equipment has all of any one setup. Parts of different setups never add up.
+pub fn any_fits(details: MoveDetails, equipment: [Equipment]) -> Bool {
+  claim result == facts.has_a_setup(equipment, details)
+
+  has_all(equipment, details.needs)
+    or details.other_setups.any(other => has_all(equipment, other.needs))
+}
+
+pub fn missing(needs: [Equipment], equipment: [Equipment]) -> List<Equipment> {
+  claim result == facts.lacking(equipment, needs)
+
+  needs.filter(item => not equipment.has(item))
+}
+
+// The position of the first setup that fits, or else of the first that lacks the fewest items.
+pub fn best(details: MoveDetails, equipment: [Equipment]) -> Size {
+  claim facts.is_her_setup(equipment, details, result)
+
+  var found: Size = 0, fewest = missing(details.needs, equipment).size
+  for row, other in details.other_setups {
+    count = missing(other.needs, equipment).size
+    if count < fewest { (found, fewest) = (row + 1, count) }
+  }
+
+  found
+}
+
 // An earlier setup that fits wherever the one at `later` does, so that this would never be used.
 pub fn hidden_by(details: MoveDetails, later: Size) -> Size? {
   require later <= details.other_setups.size

@@ -17,7 +17,7 @@ pub data Swap { moves: List<ShownMove>, steps: Int }
 
 pub type FavoriteAdvice = go_ahead | lead_ups_first(List<ShownMove>) | equipment_missing(Swap?)
 
-// `parks` are those that have everything that the move needs.
+// `parks` are those that have all of one of the move's setups.
 pub data Favorite { move: ShownMove, advice: FavoriteAdvice, parks: List<ParkLink> }
 pub data Elsewhere { move: ShownMove, parks: List<ParkLink> }
 
@@ -142,11 +142,12 @@ pub fn plan_for(db: State, own: Progress) -> Plan? {
     favorites: all_moves.filter(move => move.is_favorite).map(move => Favorite {
       move,
       advice: advice_for(mine, move),
-      parks: parks.with_everything(db, move.needs),
+      parks: parks.with_everything(db, mine.visit.guide[move.id].details),
     }),
-    elsewhere: all_moves
-      .filter(move => move.standing is :lacks_equipment)
-      .map(move => Elsewhere { move, parks: parks.with_everything(db, move.needs) }),
+    elsewhere: all_moves.filter(move => move.standing is :lacks_equipment).map(move => Elsewhere {
+      move,
+      parks: parks.with_everything(db, mine.visit.guide[move.id].details),
+    }),
     ticked_count: all_moves.count(move => move.standing is :ticked),
     move_count: all_moves.size,
   }

@@ -4,8 +4,11 @@ fn shown(id: Str, after: List<Text> = [], family: Family = :pull) -> ShownMove {
     name: id,
     family,
     goal: "",
+    setups: [[]],
+    her_setup: 0,
     needs: [],
     missing: [],
+    note: none,
     lead_ups: after,
     level: 1,
     standing: :lacks_lead_ups,
