@@ -77,6 +77,7 @@ main :is(h1, h2, h3, p, a, small) { overflow-wrap: anywhere }
 .goal-card { display: grid; gap: 0.9rem; padding: 1.25rem; border-radius: var(--radius); background: var(--tint) }
 .goal-card .goal { font-size: 1.5rem; font-weight: 700 }
 .instructions { max-width: 60ch; font-size: 1.05rem; line-height: 1.6; white-space: pre-line }
+.setup-note { max-width: 60ch; font-size: 0.9rem; white-space: pre-line }
 .park-links { font-size: 0.9rem }
 .list > li > input { align-self: center; margin-block: 0 }
 .roomy { gap: 2rem }

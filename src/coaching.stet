@@ -130,8 +130,8 @@ export mutation load_starter_guide(user: User, edit db: State, edit tx: Tx) {
     invariant every _, saved_id in ids_by_name { db.moves.row(saved_id) is not none }
     invariant if (old db).is_sound() { db.is_sound() }  // It's sound after each move.
 
-    StarterMove { name, family, needs, after, goal, instructions } = starter
-    details = MoveDetails { name, family, goal, instructions, needs }
+    StarterMove { name, family, needs, after, goal, instructions, other_setups } = starter
+    details = MoveDetails { name, family, goal, instructions, needs, other_setups }
     lead_ups = after.map(easier => ids_by_name[easier])
     id = tx.new_id()
     spec before = db.moves.contents()
@@ -167,9 +167,10 @@ fn checked_details(db: State, id: Str, typed: MoveDetails) -> MoveDetails {
     ..typed,
     name,
     needs: equipment.in_order(typed.needs),
-    other_setups: typed.other_setups.map(
-      setup => OtherSetup { ..setup, needs: equipment.in_order(setup.needs) }
-    ),
+    other_setups: typed.other_setups.map(setup => OtherSetup {
+      ..setup,
+      needs: equipment.in_order(setup.needs),
+    }),
   }
 }
 

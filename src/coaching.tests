@@ -2,7 +2,7 @@ import tasks
 import test_tabs { BrowserTab, css }
 import server/scenarios { TestClient, wait }
 import ./account { joined }
-import ./crew { new_coach, new_move, new_park }
+import ./crew { load_starter_moves, new_coach, new_move, new_park }
 import ./guide { details_of }
 import ./main { play }
 import ./moves { pick }
@@ -109,25 +109,25 @@ test "a coach can load the starter guide, but only into an empty one" with test_
   })
 }
 
-test "the starter guide is saved with each move's own lead-ups and equipment" {
+test "the starter guide is saved with each move's own lead-ups and setups" {
   play(() => {
     coach = new_coach()
     coach.send(Server.coaching.load_starter_guide())
     saved = Map.of(coach.send(Server.moves.list()), move => (move.name, move))
     for starter in starter_moves {
       expect saved[starter.name].lead_ups == starter.after.map(easier => saved[easier].id)
-      expect saved[starter.name].needs == starter.needs
+      expect saved[starter.name].setups[0] == starter.needs
+
+      // Each passes the checks that a coach's own would, so she can edit it.
+      id = saved[starter.name].id
+      details = coach.send(Server.coaching.details(id))
+      expect details.other_setups == starter.other_setups
+      expect coach.send(Server.coaching.edit_move(id, Edit.of(details, details))) == details
     }
   })
 }
 
 const warning = "With no lead-ups, every beginner will be offered this move."
-
-// Returns the moves' ids, by name.
-fn load_starter_moves(coach: TestClient) -> Map<Text, Text> {
-  coach.send(Server.coaching.load_starter_guide())
-  Map.of(coach.send(Server.moves.list()), move => (move.name, move.id))
-}
 
 fn filled_in(coach: TestClient, name: Str, lead_ups: List<Text>) -> BrowserTab {
   tab = coach.open_tab("/moves/new")

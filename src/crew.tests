@@ -24,6 +24,12 @@ pub fn new_move(
   coach.send(Server.coaching.add_move(details_of(name, needs), lead_ups: after))
 }
 
+// Returns the moves' ids, by name.
+pub fn load_starter_moves(coach: TestClient) -> Map<Text, Text> {
+  coach.send(Server.coaching.load_starter_guide())
+  Map.of(coach.send(Server.moves.list()), move => (move.name, move.id))
+}
+
 pub fn park_named(name: Str) -> ParkDetails { ParkDetails { name, directions: "" } }
 
 // Returns the park's id.

@@ -1,7 +1,7 @@
 // A guide that a new crew can begin with, and then make their own.
 import ../share/equipment { Equipment }
 import ../share/family { Family }
-import ./guide { Goal, Instructions, MoveName }
+import ./guide { Goal, Instructions, MoveName, OtherSetup }
 
 // `after` has the names of its lead-ups, which have to come earlier in the list.
 pub data StarterMove {
@@ -11,6 +11,7 @@ pub data StarterMove {
   after: List<Text> = [],
   goal: Goal,
   instructions: Instructions,
+  other_setups: List<OtherSetup> = [],
 }
 
 pub const starter_moves: List<StarterMove> = [
@@ -20,6 +21,18 @@ pub const starter_moves: List<StarterMove> = [
     needs: [:high_bar],
     goal: "Hold for 30 seconds",
     instructions: "Grip the bar a little wider than your shoulders, thumbs wrapped around it. Hang with straight arms and breathe slowly.",
+    other_setups: [
+      OtherSetup {
+        id: 1,
+        needs: [:monkey_bars],
+        note: "Hang from one rung near the middle, clear of the steps. Bend your knees if your feet reach the ground.",
+      },
+      OtherSetup {
+        id: 2,
+        needs: [:rings],
+        note: "Hold a ring in each hand with your palms facing each other, and let them settle before you start counting.",
+      },
+    ],
   },
   StarterMove {
     name: "Incline row",
@@ -27,6 +40,18 @@ pub const starter_moves: List<StarterMove> = [
     needs: [:wall_bars],
     goal: "3 sets of 12",
     instructions: "Hold a rung at chest height and lean back with a straight body. Pull your chest to the rung, and lower slowly.",
+    other_setups: [
+      OtherSetup {
+        id: 1,
+        needs: [:low_bar],
+        note: "Hold the bar and lean back only a little, with your feet under it. Pull your chest to the bar.",
+      },
+      OtherSetup {
+        id: 2,
+        needs: [:parallel_bars],
+        note: "Stand at one end and hold a bar in each hand. Lean back a little, and pull your chest toward your hands.",
+      },
+    ],
   },
   StarterMove {
     name: "Scapular pull",
@@ -35,6 +60,18 @@ pub const starter_moves: List<StarterMove> = [
     after: ["Dead hang"],
     goal: "3 sets of 8",
     instructions: "From a hang, draw your shoulder blades down without bending your arms. Pause at the top.",
+    other_setups: [
+      OtherSetup {
+        id: 1,
+        needs: [:monkey_bars],
+        note: "Hold one rung with both hands, and check that your head is clear of the next one.",
+      },
+      OtherSetup {
+        id: 2,
+        needs: [:rings],
+        note: "Let the rings turn as they like, and move slowly so that they don't swing.",
+      },
+    ],
   },
   StarterMove {
     name: "Australian row",
@@ -43,6 +80,13 @@ pub const starter_moves: List<StarterMove> = [
     after: ["Incline row"],
     goal: "3 sets of 10",
     instructions: "Hang under the bar with your heels on the ground. Keep your hips up as you pull your chest to the bar.",
+    other_setups: [
+      OtherSetup {
+        id: 1,
+        needs: [:parallel_bars],
+        note: "Hang between the bars with one in each hand and your heels on the ground. Pull your chest up between them.",
+      },
+    ],
   },
   StarterMove {
     name: "Negative pull-up",
@@ -51,6 +95,18 @@ pub const starter_moves: List<StarterMove> = [
     after: ["Scapular pull", "Australian row"],
     goal: "5 reps of 5 seconds each",
     instructions: "Jump until your chin is over the bar. Lower yourself at an even pace, all the way to straight arms.",
+    other_setups: [
+      OtherSetup {
+        id: 1,
+        needs: [:monkey_bars],
+        note: "Start from the step at one end, with your head between two rungs. Don't jump up under a rung.",
+      },
+      OtherSetup {
+        id: 2,
+        needs: [:rings],
+        note: "Jump until the rings are at your shoulders, and keep them close to you as you lower.",
+      },
+    ],
   },
   StarterMove {
     name: "Ring row",
@@ -67,6 +123,18 @@ pub const starter_moves: List<StarterMove> = [
     after: ["Negative pull-up"],
     goal: "3 sets of 5",
     instructions: "Start from a still hang. Drive your elbows down until your chin clears the bar, without kicking.",
+    other_setups: [
+      OtherSetup {
+        id: 1,
+        needs: [:monkey_bars],
+        note: "Use an end rung and face outward, so that your head doesn't meet the next rung at the top.",
+      },
+      OtherSetup {
+        id: 2,
+        needs: [:rings],
+        note: "Pull until the rings reach your shoulders, letting your palms turn toward you. Stop any swing between reps.",
+      },
+    ],
   },
   StarterMove {
     name: "Chest-to-bar",
@@ -90,6 +158,18 @@ pub const starter_moves: List<StarterMove> = [
     needs: [:bench],
     goal: "3 sets of 12",
     instructions: "Put your hands on the bench and step back into a straight line. Lower your chest to its edge.",
+    other_setups: [
+      OtherSetup {
+        id: 1,
+        needs: [:low_bar],
+        note: "Grip the bar a little wider than your shoulders, step back, and lower your chest to it.",
+      },
+      OtherSetup {
+        id: 2,
+        needs: [:parallel_bars],
+        note: "Stand outside the bars and put both hands on the nearer one. Step back, and lower your chest to it.",
+      },
+    ],
   },
   StarterMove {
     name: "Knee push-up",
@@ -148,6 +228,13 @@ pub const starter_moves: List<StarterMove> = [
     after: ["Dip"],
     goal: "3 sets of 6",
     instructions: "Hold yourself above one bar. Lean over it as you lower, with your legs reaching forward.",
+    other_setups: [
+      OtherSetup {
+        id: 1,
+        needs: [:parallel_bars],
+        note: "Use just one of the bars, facing outward, so that your legs have room to reach forward.",
+      },
+    ],
   },
   StarterMove {
     name: "Muscle-up",
@@ -201,6 +288,18 @@ pub const starter_moves: List<StarterMove> = [
     after: ["Hollow hold", "Dead hang"],
     goal: "3 sets of 10",
     instructions: "Bring your knees to your chest, and lower them without swinging.",
+    other_setups: [
+      OtherSetup {
+        id: 1,
+        needs: [:monkey_bars],
+        note: "Hang from a rung near the middle, so that your knees are clear of the posts and steps.",
+      },
+      OtherSetup {
+        id: 2,
+        needs: [:rings],
+        note: "The rings swing more than a bar does, so lift slowly and pause at the bottom of each rep.",
+      },
+    ],
   },
   StarterMove {
     name: "Tuck sit",
@@ -209,6 +308,13 @@ pub const starter_moves: List<StarterMove> = [
     after: ["Hollow hold"],
     goal: "Hold for 20 seconds",
     instructions: "Press down with straight arms, and lift both knees toward your chest.",
+    other_setups: [
+      OtherSetup {
+        id: 1,
+        needs: [:parallel_bars],
+        note: "Start from a support hold between the bars, and keep your shoulders down as you lift your knees.",
+      },
+    ],
   },
   StarterMove {
     name: "Wall bar leg raise",
@@ -225,6 +331,13 @@ pub const starter_moves: List<StarterMove> = [
     after: ["Tuck sit"],
     goal: "Hold for 15 seconds",
     instructions: "From a tuck sit, straighten your legs until they're level, and point your toes.",
+    other_setups: [
+      OtherSetup {
+        id: 1,
+        needs: [:parallel_bars],
+        note: "Start from a support hold, and lift your straight legs until they're level with the bars.",
+      },
+    ],
   },
   StarterMove {
     name: "Toes-to-bar",
@@ -283,6 +396,13 @@ pub const starter_moves: List<StarterMove> = [
     after: ["Lunge", "Glute bridge"],
     goal: "10 on each leg",
     instructions: "Rest your back foot on the bench. Lower until your front thigh is level.",
+    other_setups: [
+      OtherSetup {
+        id: 1,
+        needs: [:wall_bars],
+        note: "Face away from the bars, and rest your back foot on a rung at about knee height.",
+      },
+    ],
   },
   StarterMove {
     name: "Bench jump",
@@ -328,6 +448,13 @@ pub const starter_moves: List<StarterMove> = [
     after: ["Pike push-up"],
     goal: "Hold for 45 seconds",
     instructions: "Walk your feet up the wall until your chest is near it. Push tall through your shoulders.",
+    other_setups: [
+      OtherSetup {
+        id: 1,
+        needs: [:wall_bars],
+        note: "Walk your feet up the rungs and rest your toes against one. Don't hook them in, so that you can always come down.",
+      },
+    ],
   },
   StarterMove {
     name: "Elbow lever",

@@ -9,3 +9,4 @@
 .swap > div { display: grid; gap: 0.15rem }
 .swap :global(.badge.primary) { background: var(--background) }
 .swap-name { font-size: 1.1rem; font-weight: 700 }
+.swap :global(.needs) { margin-block: 0.25rem 0.1rem }

@@ -2,7 +2,7 @@
 import icons { Icon }
 import ../../src/today { Favorite, Swap }
 import ./equipment_views { Missing }
-import ./move_views { MoveLinks, ParkLinks, StandingBadge, Star }
+import ./move_views { MoveLinks, OtherSetupAdvice, ParkLinks, StandingBadge, Star }
 
 pub view Favorites(favorites: [Favorite]) {
   <div class="stack" id="favorites">
@@ -42,6 +42,7 @@ view FavoriteCard(favorite: Favorite) {
         <ParkLinks parks={favorite.parks}/>
       }
     }
+    <OtherSetupAdvice move={@move}/>
   </li>
 }
 
@@ -59,6 +60,7 @@ view EasierMove(swap: Swap) {
         <StandingBadge move={best}/>
       </div>
       <small>{best.goal}</small>
+      <OtherSetupAdvice move={best}/>
       if swap.moves.size > 1 {
         <small>"Just as near: " <MoveLinks moves={swap.moves[1..]}/></small>
       }

@@ -4,6 +4,7 @@ import icons { Icon }
 import ../../src/outlook { ShownMove }
 import ../../src/parks { ParkLink }
 import ../../src/training
+import ./equipment_views { Needs }
 import ./wording
 
 pub view TickBox(move: ShownMove) {
@@ -39,6 +40,14 @@ pub view StandingBadge(move: ShownMove) {
     </span>
     :lacks_lead_ups => <span class="badge">"Lead-ups first"</span>
   }
+}
+
+// Draws nothing unless her setup fits, and isn't the main one.
+pub view OtherSetupAdvice(move: ShownMove) {
+  note = move.note else return
+
+  <Needs needs={move.needs}/>
+  <p class="setup-note">{note}</p>
 }
 
 pub view MoveLinks(moves: [ShownMove]) {

@@ -103,6 +103,7 @@ view ReadyCard(move: ShownMove) {
       <Star move={move}/>
     </div>
     <p class="muted">"{move.family.label} · {move.goal}"</p>
+    if move.note is some(note) { <p class="setup-note">{note}</p> }
     <footer class="row">
       <Needs needs={move.needs}/>
       <button
