@@ -3,6 +3,7 @@ import server/backend { User }
 import ./access
 import ./chains { is_link, leads_up }
 import ./facts { has_move }
+import ./guide { OtherSetup }
 import ./links
 import ./outlook { Outlook, ShownMove, are_true_for, lists }
 import ./parks { ParkLink }
@@ -19,6 +20,7 @@ export query list(user: User, db: State) -> List<ShownMove> {
 pub data MovePage {
   move: ShownMove,
   instructions: Text,
+  other_setups: List<OtherSetup>,
   easier: List<ShownMove>,
   harder: List<ShownMove>,
   unticked_before: List<ShownMove>,  // These lead up to it, directly or through others.
@@ -53,6 +55,10 @@ export query one(user: User, db: State, id: Text) -> MovePage {
     }
   }
 
+  claim if succeeds {
+    result.other_setups == db.moves.row(id)?.details.other_setups
+  }
+
   claim if succeeds { parks.are_all_equipped_for(result.parks, db, id) }
 
   saved = access.move(db, id)
@@ -65,6 +71,7 @@ export query one(user: User, db: State, id: Text) -> MovePage {
   MovePage {
     move: mine.show(id),
     instructions: saved.details.instructions,
+    other_setups: saved.details.other_setups,
     easier: mine.show_all(saved.lead_ups),
     harder: mine.show_all(links.next_after(mine.visit.guide, id)),
     unticked_before: mine.show_guide()

@@ -1,9 +1,13 @@
 import test_tabs { BrowserTab, css, open_tab }
 import unicode
 import server/scenarios { anonymous }
+import ../share/equipment { Equipment }
 import ./account { join_by_form, joined }
-import ./crew { new_coach, new_move, new_park }
+import ./crew { load_starter_moves, new_coach, new_move, new_park }
+import ./guide { details_with }
 import ./main { play }
+import ./setups_today { train_at }
+import ./starter_guide { starter_note }
 import ./training
 import ./coaching
 
@@ -197,5 +201,69 @@ test "a search finds moves of every family, by name or by equipment" with test_t
     expect tab.texts(css(".results h3")) == ["Elbow lever", "Tuck sit", "L-sit"]
     tab.type("Search", "backflip")
     expect tab.is_visible("No move matches that.")
+  })
+}
+
+test "a search finds a move by any one setup's equipment, and names each setup's" with test_tabs {
+  play(() => {
+    tab = starter_map()
+    tab.type("Search", "monkey")
+    expect tab.texts(css(".results h3"))
+      == ["Dead hang", "Scapular pull", "Hanging knee raise", "Negative pull-up", "Pull-up"]
+    expect tab.texts(css(".results small"))[4] == "Pull · High bar; or Monkey bars; or Rings"
+    tab.type("Search", "or monkey")
+    expect tab.is_visible("No move matches that.")
+  })
+}
+
+test "a move's screen lists every setup with its note, and marks hers if it fits" with test_tabs {
+  play(() => {
+    (ids, olha) = (load_starter_moves(new_coach()), joined("olha"))
+    (monkey_note, rings_note) =
+      (starter_note("Pull-up", :monkey_bars), starter_note("Pull-up", :rings))
+    cases: List<(List<Equipment>, List<Text>)> = [
+      ([:rings], ["Rings", "Your setup"]),
+      ([:rings, :high_bar], ["High bar", "Your setup"]),
+      ([:bench], []),
+    ]
+
+    for (items, marked) in cases {
+      _ = train_at(olha, items)
+      tab = olha.open_tab("/moves/{ids["Pull-up"]}")
+      expect tab.texts(css(".setups :is(.needs li, .setup-note)"))
+        == ["High bar", "Monkey bars", monkey_note, "Rings", rings_note]
+      expect tab.texts(css(".hers .needs li, .setups .badge")) == marked
+      tab.close()
+    }
+  })
+}
+
+// The path that draws the one picture in a move's box.
+fn picture_on_map(tab: BrowserTab, name: Str) -> Text? {
+  tab.attribute(css(".node:has([aria-label='I can do {name}']) .grip"), "d")
+}
+
+test "a box on the map shows her setup's equipment" with test_tabs {
+  play(() => {
+    (_, olha) = (load_starter_moves(new_coach()), joined("olha"))
+    tab = olha.open_tab("/moves")
+    expect picture_on_map(tab, "Pull-up") == picture_on_map(tab, "Chest-to-bar")
+
+    _ = train_at(olha, [:rings])
+    tab.reload()
+    expect picture_on_map(tab, "Pull-up") == picture_on_map(tab, "Ring row")
+    expect picture_on_map(tab, "Pull-up") != picture_on_map(tab, "Chest-to-bar")
+  })
+}
+
+test "with no park, a move is ready if any of its setups needs nothing" with test_tabs {
+  play(() => {
+    details = details_with("Hang", [:high_bar], [[:rings, :bench], [:rings], []])
+    _ = new_coach().send(Server.coaching.add_move(details))
+    tab = joined("olha").open_tab("/moves")
+    expect tab.texts(css(".node.ready a")) == ["Hang"] and tab.count(css(".node .place")) == 0
+    tab.click(css(".node a"))
+    expect tab.texts(css(".hers :is(.needs li, .setup-note)")) == ["No equipment", "Note 3"]
+    expect tab.count(css(".park-links")) == 0
   })
 }

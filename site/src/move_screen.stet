@@ -43,8 +43,8 @@ view MoveScreen(id: Text) at "/moves/{id}" in Shell {
         }
         <div class="stack">
           <h2>"What it needs"</h2>
-          <Needs needs={@move.needs}/>
-          if not @move.needs.is_empty() { <ParkLinks parks={@page.parks}/> }
+          <Setups page={@page}/>
+          if not @move.setups.any(needs => needs.is_empty()) { <ParkLinks parks={@page.parks}/> }
         </div>
       </div>
       <aside class="stack roomy">
@@ -53,6 +53,22 @@ view MoveScreen(id: Text) at "/moves/{id}" in Shell {
       </aside>
     </div>
   </main>
+}
+
+view Setups(page: MovePage) {
+  <ol class="setups" aria-label="Setups">
+    for at, needs in page.move.setups key at {
+      is_hers = at == page.move.her_setup and page.move.missing.is_empty()
+      <li class="setup" class.hers={is_hers}>
+        <div class="row">
+          if at > 0 { <span class="muted">"or"</span> }
+          <Needs needs={needs}/>
+          if is_hers { <span class="badge primary end">"Your setup"</span> }
+        </div>
+        if at > 0 { <p class="setup-note">{page.other_setups[at - 1].note}</p> }
+      </li>
+    }
+  </ol>
 }
 
 view GoalCard(page: MovePage) {

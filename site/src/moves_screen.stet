@@ -78,7 +78,7 @@ view FamilyTabs(guide: [ShownMove], edit chosen: Family) {
 view SearchResults(guide: [ShownMove], search: Str) {
   live found = guide.filter(move => {
     text_search.contains(move.name, search)
-      or text_search.contains(wording.equipment_list(move.needs), search)
+      or move.setups.any(needs => text_search.contains(wording.equipment_list(needs), search))
   })
 
   if @found.is_empty() { <p class="empty">"No move matches that."</p> }
@@ -88,7 +88,7 @@ view SearchResults(guide: [ShownMove], search: Str) {
         <TickBox move={move}/>
         <div>
           <h3><a href="/moves/{move.id}">{move.name}</a></h3>
-          <small>"{move.family.label} · {wording.equipment_list(move.needs)}"</small>
+          <small>"{move.family.label} · {wording.setup_list(move.setups)}"</small>
         </div>
         <StandingBadge move={move}/>
         <Star move={move}/>
