@@ -16,10 +16,10 @@ pub data ShownMove {
   family: Family,
   goal: Text,
   setups: List<List<Equipment>>,  // Each one's equipment, with the main one first.
-  her_setup: Size,  // This is a position in `setups`.
-  needs: List<Equipment>,  // This is her setup's equipment.
-  missing: List<Equipment>,  // This is what her setup needs and her park lacks.
-  note: Text?,  // It's there if her setup fits, and isn't the main one.
+  her_setup: Size,                // This is a position in `setups`.
+  needs: List<Equipment>,         // This is her setup's equipment.
+  missing: List<Equipment>,       // This is what her setup needs and her park lacks.
+  note: Text?,                    // It's there if her setup fits, and isn't the main one.
   lead_ups: List<Text>,
   level: Int,
   standing: Standing,

@@ -11,6 +11,7 @@ import ../../src/moves
 import ./equipment_views { EquipmentTile }
 import ./layout { Field, Shell }
 import ./move_links { LeadUpsField }
+import ./setup_fields { OtherSetupsField }
 
 view NewMoveScreen() at "/moves/new" in Shell {
   live _allowed = await Server.coaching.check_may_add()
@@ -100,7 +101,7 @@ view MoveFields(edit move: Draft<MoveDetails>) {
     <label>"How to do it" <textarea rows="4" value={edit @move.instructions}></textarea></label>
   </div>
   <fieldset>
-    <legend>"Everything that it needs"</legend>
+    <legend>"Main setup: everything that it needs"</legend>
     <div class="tiles">
       for item in Equipment.all {
         <EquipmentTile item={item}>
@@ -114,4 +115,5 @@ view MoveFields(edit move: Draft<MoveDetails>) {
       }
     </div>
   </fieldset>
+  <OtherSetupsField move={edit @move}/>
 }
