@@ -3,6 +3,7 @@ import server/scenarios { anonymous }
 import server/two_worlds
 import ./account { joined, signed_in }
 import ./crew { new_coach, new_move, new_park }
+import ./guide { details_with }
 import ./main { play }
 import ./park { ParkDetails }
 import ./park_upkeep
@@ -95,13 +96,15 @@ fn set_up_users(name: Str) -> Customer {
   expect signed_out.post("/_calls/sign_out", "").status() == 204
   ((clerk, _), (leaver, leaver_id)) =
     (invited("clerk-{name}", :coach), invited("left-{name}", :coach))
-  user.send(Server.training.tick_all([new_move(admin, "Move for {name}")]))
+  details = details_with("Move for {name}", [:rope, :pole], [[:rings, :bench], [:wall]])
+  user.send(Server.training.tick_all([admin.send(Server.coaching.add_move(details))]))
   user.send(Server.training.choose_park(new_park(user, "Park for {name}", [])))
   Customer {
     people: [user],
     staff: [copy admin, copy clerk],
     staff_only: [
       "/_calls/people/*", "/_calls/coaching/*", "/_calls/linking/*", "/_calls/park_upkeep/remove",
+      "/_calls/starter_setups/add",
     ],
     refused: [(signed_out, "/_calls/account/my_name"), (clerk, only_for_head_coaches)],
     leavers: [(leaver, admin.new_call(Server.people.set_disabled(leaver_id, true)))],

@@ -18,11 +18,14 @@ const first_file: [u8] = embed "old_data/state.0"
 const second_file: [u8] = embed "old_data/state.1"
 const end_file: [u8] = embed "old_data/state.end"
 
-fn play(scene: fn()) {
+fn play(scene: fn()) { play_on_saved(first_file, second_file, end_file, scene) }
+
+// Runs a scene on a data folder that has these three files.
+pub fn play_on_saved(first: [u8], second: [u8], end: [u8], scene: fn()) {
   files: [(Str, [u8])] = [
-    ("data/state.0", first_file),
-    ("data/state.1", second_file),
-    ("data/state.end", end_file),
+    ("data/state.0", first),
+    ("data/state.1", second),
+    ("data/state.end", end),
   ]
   play_on(files, () => {
     // Every scene sends the same idempotency keys, so let the saved ones expire.

@@ -11,6 +11,7 @@ import ./park_upkeep
 import ./parks
 import ./people
 import ./reset
+import ./starter_setups
 import ./state { database }
 import ./today
 import ./training
@@ -31,6 +32,7 @@ pub fn add(edit router: backend.Router) {
   parks.add_routes(edit router)
   people.add_routes(edit router)
   reset.add_routes(edit router)
+  starter_setups.add_routes(edit router)
   training.add_routes(edit router)
   add_tick_readers(edit router)
   backend.add_sign_out(edit router, database)

@@ -206,8 +206,12 @@ pub State is saved_state.Stored {
 
 // ## For claims
 
+pub spec fn changes_only_guide(before: State, after: State) -> Bool {
+  identical(after, State { ..before, moves: after.moves })
+}
+
 pub spec fn changes_only_move(before: State, after: State, id: Text) -> Bool {
-  identical(after, State { ..before, moves: after.moves }) and every other: Text {
+  changes_only_guide(before, after) and every other: Text {
     other == id or identical(after.moves.row(other), before.moves.row(other))
   }
 }

@@ -3,11 +3,13 @@ import icons { Icon }
 import text_search
 import unicode
 import widgets/tabs
+import widgets/toasts
 import ../../share/family { Family }
 import ../../src/account
 import ../../src/coaching
 import ../../src/moves
 import ../../src/outlook { ShownMove }
+import ../../src/starter_setups
 import ./layout { Shell }
 import ./move_map { Legend, MoveMap }
 import ./move_views { StandingBadge, Star, TickBox }
@@ -16,6 +18,7 @@ import ./wording
 view MovesScreen(edit family: Family = :pull, edit search: Text = "") at "/moves" in Shell {
   live guide = await Server.moves.list()
   live is_coach = await Server.account.is_coach()
+  live offers_setups = await Server.starter_setups.is_offered()
 
   <title>"Moves"</title>
   <main class="flow">
@@ -38,6 +41,7 @@ view MovesScreen(edit family: Family = :pull, edit search: Text = "") at "/moves
         }
       </div>
     </header>
+    if @offers_setups { <StarterSetups/> }
     if @guide.is_empty() {
       <EmptyGuide is_coach={@is_coach}/>
     } else if @search.is_blank() {
@@ -95,6 +99,20 @@ view SearchResults(guide: [ShownMove], search: Str) {
       </li>
     }
   </ul>
+}
+
+view StarterSetups() {
+  <div class="row">
+    <button
+      on.click={
+        count = await Server.starter_setups.add()
+        toasts.show("Added the starter setups to {count.with_noun("move", "moves")}.")
+      }
+    >
+      "Add the starter setups"
+    </button>
+    <small class="muted">"They let some of the starter guide's moves be done on other bars."</small>
+  </div>
 }
 
 view EmptyGuide(is_coach: Bool) {

@@ -1,0 +1,72 @@
+// Gives the starter guide's other setups to the moves of a saved guide that lack them.
+import server/backend { User }
+import ../share/same_name
+import ./access
+import ./chains
+import ./facts { is_coach }
+import ./guide { Move, MoveDetails, OtherSetup }
+import ./starter_guide { StarterMove, starter_moves }
+import ./state { State, changes_only_guide }
+
+export query is_offered(user: User, db: State) -> Bool {
+  claim succeeds and result == (is_coach(user) and any id: Text { would_gain(db, id) })
+
+  access.is_coach(user) and not gaining(db).is_empty()
+}
+
+// Returns how many moves it changed.
+export mutation add(user: User, edit db: State) -> Int {
+  claim succeeds == is_coach(user)
+  claim if succeeds {
+    changes_only_guide(old db, db) and every id: Text {
+      identical(db.moves.row(id), with_gain((old db).moves.row(id)))
+    }
+  }
+
+  claim if succeeds {
+    result == (old db).guide().keys().count(id => would_gain(old db, id))
+  }
+
+  claim if succeeds and (old db).is_sound() { db.is_sound() }
+
+  access.check_changes_guide(user)
+  ids = gaining(db)
+  for id in ids {
+    var move = access.move(db, id)
+    move.details.other_setups = gain_for(move.details) else continue
+    db.moves.put(id, move)
+  }
+
+  ids.size
+}
+
+fn gaining(db: State) -> List<Text> {
+  guide = db.guide()
+  guide.keys().filter(id => gain_for(guide[id].details) is not none)
+}
+
+// The starter moves that have other setups, by the keys of their names.
+const by_name: Map<Text, StarterMove> = Map.of(
+  starter_moves.filter(starter => not starter.other_setups.is_empty()),
+  starter => (same_name.key(starter.name), starter),
+)
+
+// It's none if the move is to be left alone.
+fn gain_for(details: MoveDetails) -> List<OtherSetup>? {
+  // What a coach has made of a move's setups is never replaced.
+  claim if result is not none { details.other_setups.is_empty() }
+
+  if not details.other_setups.is_empty() { return none }
+  starter = try by_name.get(same_name.key(details.name))
+  if details.needs == starter.needs { starter.other_setups } else { none }
+}
+
+spec fn would_gain(db: State, id: Text) -> Bool {
+  db.moves.row(id) is some(move) and gain_for(move.details) is not none
+}
+
+spec fn with_gain(saved: Move?) -> Move? {
+  move = try saved
+  other_setups = gain_for(move.details) else return move
+  Move { ..move, details: MoveDetails { ..move.details, other_setups } }
+}
