@@ -46,6 +46,10 @@ export mutation add_move(
     }
   }
 
+  claim if succeeds {
+    db.moves.row(result) is some(added) and has_usable_setups(added.details)
+  }
+
   claim if succeeds and (old db).is_sound() { db.is_sound() }
 
   access.check_changes_guide(user)
@@ -86,6 +90,7 @@ export mutation edit_move(
       and changes_only_move(old db, db, id)
   }
 
+  claim if succeeds { has_usable_setups(result) }
   claim if succeeds and (old db).is_sound() { db.is_sound() }
 
   var move = access.move_to_change(db, user, id)
@@ -150,6 +155,9 @@ export query check_may_add(user: User) { access.check_changes_guide(user) }
 
 // Returns what's to be saved for the move `id`. Only a new or changed name is checked.
 fn checked_details(db: State, id: Str, typed: MoveDetails) -> MoveDetails {
+  claim succeeds == (is_name_free(db, typed.name, Text(id)) and has_fair_setups(typed))
+  claim if succeeds { is_as_typed(result, typed) and has_usable_setups(result) }
+
   name = unicode.trim(typed.name)
   if db.moves.get(id)?.details.name != name {
     key = same_name.key(name)
@@ -163,7 +171,7 @@ fn checked_details(db: State, id: Str, typed: MoveDetails) -> MoveDetails {
   }
 
   check_setups(typed)
-  MoveDetails {
+  saved = MoveDetails {
     ..typed,
     name,
     needs: equipment.in_order(typed.needs),
@@ -172,6 +180,9 @@ fn checked_details(db: State, id: Str, typed: MoveDetails) -> MoveDetails {
       needs: equipment.in_order(setup.needs),
     }),
   }
+
+  proof stays_usable(saved, typed)
+  saved
 }
 
 fn check_setups(typed: MoveDetails) {
@@ -253,4 +264,13 @@ spec fn is_as_typed(saved: MoveDetails, typed: MoveDetails) -> Bool {
 
 spec fn has_same_items(saved: [Equipment], typed: [Equipment]) -> Bool {
   every item: Equipment { saved.has(item) == typed.has(item) }
+}
+
+proof fn stays_usable(saved: MoveDetails, typed: MoveDetails) {
+  require is_as_typed(saved, typed), has_usable_setups(typed)
+  claim has_usable_setups(saved)
+
+  prove every at in 0..=saved.other_setups.size {
+    has_same_items(facts.needs_at(saved, at), facts.needs_at(typed, at))
+  }
 }

@@ -50,6 +50,7 @@ pub spec fn is_whole(equipment: [Equipment], needs: [Equipment]) -> Bool {
 }
 
 pub spec fn has_a_setup(equipment: [Equipment], details: MoveDetails) -> Bool {
+  opaque
   is_whole(equipment, details.needs)
     or any other in details.other_setups { is_whole(equipment, other.needs) }
 }
@@ -75,6 +76,7 @@ pub spec fn is_usable(details: MoveDetails, at: Int) -> Bool {
 }
 
 pub spec fn has_usable_setups(details: MoveDetails) -> Bool {
+  opaque
   every at in 1..=details.other_setups.size { is_usable(details, at) }
 }
 

@@ -37,12 +37,15 @@ pub spec fn ShownMove.is_true_for(self, db: State, own: Progress) -> Bool {
     and @lead_ups == saved.lead_ups
     and @is_favorite == own.favorites.has(@id)
     and @missing.is_empty() == is_equipped(db, place, @id)
+    and @missing.is_empty() == facts.is_whole(equipment_at(place), @needs)
+    and (@missing.is_empty() or @note is none)
     and (@standing is :ticked) == own.ticks.has(@id)
     and (@standing is :ready) == is_ready(db, own, place, @id)
     and (@standing is :lacks_lead_ups) != (own.ticks.has(@id) or has_lead_ups(db, own, @id))
 }
 
 spec fn ShownMove.shows_her_setup(self, details: MoveDetails, equipment: [Equipment]) -> Bool {
+  opaque
   facts.are_setups_of(@setups, details)
     and facts.is_her_setup(equipment, details, @her_setup)
     and @needs == facts.needs_at(details, @her_setup)

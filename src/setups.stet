@@ -34,9 +34,18 @@ pub fn missing(needs: [Equipment], equipment: [Equipment]) -> List<Equipment> {
 // The position of the first setup that fits, or else of the first that lacks the fewest items.
 pub fn best(details: MoveDetails, equipment: [Equipment]) -> Size {
   claim facts.is_her_setup(equipment, details, result)
+  claim facts.is_whole(equipment, facts.needs_at(details, result))
+    == facts.has_a_setup(equipment, details)
 
   var found: Size = 0, fewest = missing(details.needs, equipment).size
   for row, other in details.other_setups {
+    invariant found <= row
+      and fewest == facts.lacking(equipment, facts.needs_at(details, found)).size
+    invariant every at in 0..=row {
+      theirs = facts.lacking(equipment, facts.needs_at(details, at)).size
+      if at < found { theirs > fewest } else { theirs >= fewest }
+    }
+
     count = missing(other.needs, equipment).size
     if count < fewest { (found, fewest) = (row + 1, count) }
   }

@@ -31,16 +31,26 @@ export mutation add(user: User, edit db: State) -> Int {
 
   access.check_changes_guide(user)
   ids = gaining(db)
-  for id in ids {
+  for done, id in ids {
+    invariant changes_only_guide(old db, db) and if (old db).is_sound() { db.is_sound() }
+    invariant every other: Text {
+      was = (old db).moves.row(other)
+      identical(db.moves.row(other), if ids[..done].has(other) { with_gain(was) } else { was })
+    }
+
+    spec before = db.moves.contents()
     var move = access.move(db, id)
-    move.details.other_setups = gain_for(move.details) else continue
+    move.details.other_setups = gain_for(move.details) else panic("it was found to gain")
     db.moves.put(id, move)
+    proof chains.safe_edit_is_sound(before, db.moves.contents(), id)
   }
 
   ids.size
 }
 
 fn gaining(db: State) -> List<Text> {
+  claim result == db.guide().keys().filter(id => would_gain(db, id))
+
   guide = db.guide()
   guide.keys().filter(id => gain_for(guide[id].details) is not none)
 }

@@ -4,7 +4,7 @@ part proofs/today
 import server/backend { User }
 import ./advice { Visit }
 import ./chains { is_link, leads_up, leads_up_in }
-import ./facts { has_lead_ups, has_move, her_park, is_equipped, is_ready, suits }
+import ./facts { has_lead_ups, has_move, her_park, is_equipped, is_ready, is_whole, suits }
 import ./guide { Guide }
 import ./outlook { Outlook, ShownMove, are_true_for, lists }
 import ./park { Park }
@@ -132,6 +132,21 @@ pub fn plan_for(db: State, own: Progress) -> Plan? {
     }
   }
 
+  // Whatever she's told to do here, the park has all the equipment that's shown with it.
+  claim if result is some(made) {
+    (every move in made.ready { is_whole(made.park.equipment, move.needs) })
+      and every favorite in made.favorites {
+        if favorite.advice is :equipment_missing(swap) {
+          favorite.move.note is none
+            and if swap is some(offered) {
+              every move in offered.moves { is_whole(made.park.equipment, move.needs) }
+            }
+        } else {
+          is_whole(made.park.equipment, favorite.move.needs)
+        }
+      }
+  }
+
   park_id = try own.park_id
   chosen = try db.parks.get(park_id)
   mine = Outlook(db, own)
@@ -142,15 +157,22 @@ pub fn plan_for(db: State, own: Progress) -> Plan? {
     favorites: all_moves.filter(move => move.is_favorite).map(move => Favorite {
       move,
       advice: advice_for(mine, move),
-      parks: parks.with_everything(db, mine.visit.guide[move.id].details),
+      parks: parks_for(db, mine, move.id),
     }),
-    elsewhere: all_moves.filter(move => move.standing is :lacks_equipment).map(move => Elsewhere {
-      move,
-      parks: parks.with_everything(db, mine.visit.guide[move.id].details),
-    }),
+    elsewhere: all_moves
+      .filter(move => move.standing is :lacks_equipment)
+      .map(move => Elsewhere { move, parks: parks_for(db, mine, move.id) }),
     ticked_count: all_moves.count(move => move.standing is :ticked),
     move_count: all_moves.size,
   }
+}
+
+fn parks_for(db: State, mine: Outlook, id: Text) -> List<ParkLink> {
+  claim every own: Progress {
+    if mine.is_made_from(db, own) { parks.are_all_equipped_for(result, db, id) }
+  }
+
+  parks.with_everything(db, mine.visit.guide[id].details)
 }
 
 spec fn is_right_advice(db: State, own: Progress, favorite: Text, advice: FavoriteAdvice) -> Bool {
