@@ -41,6 +41,7 @@ Names:
 - A move with no lead-ups is ready for anyone, and one with a setup of no equipment suits every park, so its screen lists no parks. One kind of equipment stands in for another only by a setup.
 - A move has one tick, one star and the same lead-ups, whatever the setup.
 - Each setup but the main one has a note of up to 200 characters. A note is blank, and refused, if a name like it would be. A refusal names the first setup that's wrong, as in "Other setup 2", and the form keeps what was typed.
+- A new setup goes last. Equipment that's typed for it but not picked stops the form.
 - If two coaches edit a move's setups at once, the later form takes in the earlier save, and what it would then save is checked as a whole.
 - Her setup is the first that fits her park. If none fits, it's the one that lacks the fewest items, the earliest in a tie, and only its missing items are named. Today's cards and the map's boxes show its equipment.
 - If her setup fits and isn't the main one, Today gives its equipment and its whole note: on a ready move, on a favorite, even one whose lead-ups come first, and on the easier move that's offered first.
