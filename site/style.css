@@ -82,6 +82,7 @@ main :is(h1, h2, h3, p, a, small) { overflow-wrap: anywhere }
 .setup.hers { border-color: var(--primary); box-shadow: 0 0 0 1px var(--primary) }
 .setup-note { max-width: 60ch; font-size: 0.9rem; white-space: pre-line }
 .park-links { font-size: 0.9rem }
+.results small { white-space: normal }
 .list > li > input { align-self: center; margin-block: 0 }
 .roomy { gap: 2rem }
 

@@ -211,6 +211,8 @@ test "a search finds a move by any one setup's equipment, and names each setup's
     expect tab.texts(css(".results h3"))
       == ["Dead hang", "Scapular pull", "Hanging knee raise", "Negative pull-up", "Pull-up"]
     expect tab.texts(css(".results small"))[4] == "Pull · High bar; or Monkey bars; or Rings"
+    tab.resize(360, 800)
+    expect not tab.overflows_horizontally(css("html, .results small"))
     tab.type("Search", "or monkey")
     expect tab.is_visible("No move matches that.")
   })
