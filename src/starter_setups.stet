@@ -55,20 +55,18 @@ fn gaining(db: State) -> List<Text> {
   guide.keys().filter(id => gain_for(guide[id].details) is not none)
 }
 
-// The starter moves that have other setups, by the keys of their names.
-const by_name: Map<Text, StarterMove> = Map.of(
-  starter_moves.filter(starter => not starter.other_setups.is_empty()),
-  starter => (same_name.key(starter.name), starter),
-)
+const starters_by_name: Map<Text, StarterMove> =
+  Map.of(starter_moves, starter => (same_name.key(starter.name), starter))
 
 // It's none if the move is to be left alone.
 fn gain_for(details: MoveDetails) -> List<OtherSetup>? {
-  // What a coach has made of a move's setups is never replaced.
-  claim if result is not none { details.other_setups.is_empty() }
+  // A coach's own setups are never replaced, and a move that's counted does change.
+  claim if result is some(gained) { details.other_setups.is_empty() and not gained.is_empty() }
 
   if not details.other_setups.is_empty() { return none }
-  starter = try by_name.get(same_name.key(details.name))
-  if details.needs == starter.needs { starter.other_setups } else { none }
+  starter = try starters_by_name.get(same_name.key(details.name))
+  if details.needs != starter.needs or starter.other_setups.is_empty() { return none }
+  starter.other_setups
 }
 
 spec fn would_gain(db: State, id: Text) -> Bool {
