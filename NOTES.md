@@ -1,7 +1,7 @@
 # Notes
 
 ## Open questions
-None.
+- **Should "Start with" ever name a move that her park has no setup for?** The ticket picks it by ticks, level and name, and asks for one on every card that says "Tick first". But SPEC.md and rule 1 let a new move be suggested only if the park has everything for it, so that rule wins. With only a high bar and Dead hang ticked, Pull-up starts with Scapular pull, and not Incline row. Once she has ticked that too, the card has no "Start with", and Incline row is under "Not at this park".
 
 ## Rules that always hold
 Who may do what:
@@ -14,27 +14,28 @@ Suggestions. A move has a main setup and up to three others, in order, each with
 1. A move is suggested to me as new only when I've ticked all its direct lead-ups, and the park has everything for it. Every such move that I haven't ticked is suggested. A new move is saved together with its lead-ups, so this holds from its first moment.
 2. If the park lacks something for a favorite of mine, I'm offered the nearest easier move: the one that's fewest links back, out of those that the park has everything for. A move is offered only if I've ticked it or all its direct lead-ups, and otherwise the app looks further back.
 3. A setup that I'm told to use is always whole at my park.
+4. "Start with" only ever names a move that leads up to that favorite, and that I haven't ticked. It suggests a new move, so rule 1 holds for it too.
 
 Privacy:
 
-4. Nobody else can see or change my ticks, my favorites or the park that I've chosen, not even a head coach. They needn't be hidden from whoever runs the server. Nobody below a coach is sent another person's email address.
+5. Nobody else can see or change my ticks, my favorites or the park that I've chosen, not even a head coach. They needn't be hidden from whoever runs the server. Nobody below a coach is sent another person's email address.
 
 The guide:
 
-5. Only coaches change moves, their setups, or the links between them.
-6. No move leads up to itself, however long the way round, and every lead-up is a move in the guide. So removing a move never unlocks a harder one.
-7. No move or park is given a name that's blank, or that counts as the same as another move's or park's. Only a new or changed name is checked, so twins that are already saved stay, and work as any others do.
-8. No saved setup needs everything that an earlier one needs, the main one included. A move is saved with all its setups, or not at all.
+6. Only coaches change moves, their setups, or the links between them.
+7. No move leads up to itself, however long the way round, and every lead-up is a move in the guide. So removing a move never unlocks a harder one.
+8. No move or park is given a name that's blank, or that counts as the same as another move's or park's. Only a new or changed name is checked, so twins that are already saved stay, and work as any others do.
+9. No saved setup needs everything that an earlier one needs, the main one included. A move is saved with all its setups, or not at all.
 
 Parks:
 
-9. Every change to a park is recorded with who made it and when, and nobody can rewrite that record while the park is listed. Every member can read all of it.
-10. Only a coach removes a park, and nobody adds one once there are 500.
-11. Nobody below a coach makes more than 100 recorded changes to parks in a UTC day, over all parks, even ones since removed.
+10. Every change to a park is recorded with who made it and when, and nobody can rewrite that record while the park is listed. Every member can read all of it.
+11. Only a coach removes a park, and nobody adds one once there are 500.
+12. Nobody below a coach makes more than 100 recorded changes to parks in a UTC day, over all parks, even ones since removed.
 
 Names:
 
-12. Parks and moves that go by name are in the same order on every screen: a to z, and then the Ukrainian alphabet, ignoring case. They're sorted as they were typed, with any invisible characters.
+13. Parks and moves that go by name are in the same order on every screen: a to z, and then the Ukrainian alphabet, ignoring case. They're sorted as they were typed, with any invisible characters.
 
 ## Other rules that people will notice
 - A member may tick any move, even before its lead-ups. Ticking or unticking one never changes another, but a ticked move's screen offers to tick all that leads up to it.
@@ -44,7 +45,9 @@ Names:
 - A new setup goes last. Equipment that's typed for it but not picked stops the form.
 - If two coaches edit a move's setups at once, the later form takes in the earlier save, and what it would then save is checked as a whole.
 - Her setup is the first that fits her park. If none fits, it's the one that lacks the fewest items, the earliest in a tie, and only its missing items are named. Today's cards and the map's boxes show its equipment.
-- If her setup fits and isn't the main one, Today gives its equipment and its whole note: on a ready move, on a favorite, even one whose lead-ups come first, and on the easier move that's offered first.
+- If her setup fits and isn't the main one, Today gives its equipment and its whole note: on a ready move, on a move to start with, on the easier move that's offered first, and on a favorite unless its card says "Tick first".
+- A favorite's card that says "Tick first" also names one move to "Start with". It's found by looking back along the lead-ups through unticked moves only, whether or not the park suits those on the way. Of the moves there that she's ready to try at her park, it's the one with the lowest level, and then the first by name. If there's none, the card has no "Start with", and no other kind of card has one.
+- A move to start with has its link, its goal and "I can do it", with Undo. "Tick first", "Ready to try here" and other favorites may name it too.
 - A move's screen lists every setup with its note, and marks hers if it fits.
 - A search finds a move by any one setup's equipment, and its results name each setup's.
 - The form for a new move says that every beginner will be offered it, while no lead-up is chosen. If a chosen one is removed meanwhile, it's marked, and the move is refused until the coach takes it off. A lead-up that's typed but not picked stops the form too.
