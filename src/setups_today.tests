@@ -127,9 +127,12 @@ test "another setup doesn't get her past a move's lead-ups" {
     olha.send(Server.training.set_favorite(ids["Pull-up"], true))
     _ = train_at(olha, [:rings])
     tab = olha.open_tab("/")
-    expect favorite_card(tab, "Pull-up")
-      == ["Tick first: Negative pull-up", "Rings", starter_note("Pull-up", :rings)]
+    expect favorite_card(tab, "Pull-up") == ["Tick first: Negative pull-up"]
     expect not tab.texts(css(".ready-card h3")).has("Pull-up")
+
+    tab.click("Pull-up")
+    expect tab.texts(css(".hers :is(.needs li, .setup-note)"))
+      == ["Rings", starter_note("Pull-up", :rings)]
   })
 }
 

@@ -28,7 +28,10 @@ view FavoriteCard(favorite: Favorite) {
       <Star move={@move}/>
     </div>
     match favorite.advice {
-      :go_ahead => <p class="advice status success">"This park has all that it needs."</p>
+      :go_ahead => {
+        <p class="advice status success">"This park has all that it needs."</p>
+        <OtherSetupAdvice move={@move}/>
+      }
       :lead_ups_first(lead_ups) => <p class="advice">
         "Tick first: " <MoveLinks moves={lead_ups}/>
       </p>
@@ -42,7 +45,6 @@ view FavoriteCard(favorite: Favorite) {
         <ParkLinks parks={favorite.parks}/>
       }
     }
-    <OtherSetupAdvice move={@move}/>
   </li>
 }
 
