@@ -154,8 +154,15 @@ fn expect_listed(names: [Text], in_order: List<Text>) {
   with_rings = plan_of(coach)
   expect with_rings.elsewhere.map(entry => entry.move.name) == in_order
   expect with_rings.elsewhere[0].parks.map(park => park.name) == in_order
-  expect with_rings.favorites[0].advice is :lead_ups_first(lead_ups)
+  expect with_rings.favorites[0].advice is :lead_ups_first(lead_ups, _)
     and names_of(lead_ups) == in_order
+
+  coach.send(Server.park_upkeep.set_equipment(her_park, :rope, true))
+  for name in in_order {
+    :lead_ups_first(_, some(start)) = plan_of(coach).favorites[0].advice else panic("no start")
+    expect start.name == name
+    coach.send(Server.training.set_ticked(start.id, true))
+  }
 }
 
 fn names_of(shown: [ShownMove]) -> List<Text> { shown.map(move => move.name) }

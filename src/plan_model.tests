@@ -57,6 +57,28 @@ fn DrawnCrew.stand_ins(self, favorite: Int) -> Map<Int, Int> {
   steps
 }
 
+fn DrawnCrew.levels(self) -> List<Int> {
+  var levels = List<Int>()
+  for at in 0..@moves.size {
+    levels.push(1 + (@lead_ups(at).map(easier => levels[easier]).max() else 0))
+  }
+
+  levels
+}
+
+// It looks back through unticked moves only, for one that she's prepared for and can do here.
+fn DrawnCrew.start(self, favorite: Int) -> Int? {
+  var reached = Set.of(@lead_ups(favorite)), choices = List<Int>()
+  for at in reverse 0..favorite {
+    if not reached.has(at) or @moves[at].is_ticked { continue }
+    reached.extend(@lead_ups(at))
+    if @is_prepared(at) and @suits(at) { choices.push(at) }
+  }
+
+  levels = @levels()
+  choices.min_by(at => (levels[at], "{at}"))
+}
+
 fn items(kit: Kit) -> List<Equipment> {
   kinds: [Equipment] = [:high_bar, :rings, :rope]
   [0, 1, 2].filter(at => kit[at]).map(at => kinds[at])
@@ -77,7 +99,34 @@ fn DrawnCrew.plan(self) -> Plan {
   plan_for(db, own) else panic("she has a park")
 }
 
-test "a plan agrees with the model" (crew: DrawnCrew) {
+test "a plan agrees with the model" (crew: DrawnCrew) { expect_agreement(crew) }
+
+// Generated guides seldom have long ways back, so this tries every way to tick one that has them.
+test "where she starts agrees with the model, whatever she has ticked and the park has" {
+  (nothing, bar, rope) = ([false; 3], [true, false, false], [false, false, true])
+  shape: List<(List<Distance>, Kit)> = [
+    ([], bar),
+    ([1], rope),
+    ([], rope),
+    ([1], nothing),
+    ([1, 3], bar),
+    ([2], nothing),
+    ([1, 2], nothing),
+  ]
+
+  for park in [nothing, bar, rope, [true; 3]] {
+    for ticks in 0..128 {
+      moves = List.filled_by(shape.size, at => {
+        (back, main) = shape[at]
+        DrawnMove { back, main, others: [], is_ticked: (ticks >> at) % 2 == 1 }
+      })
+
+      expect_agreement(DrawnCrew { moves, park })
+    }
+  }
+}
+
+fn expect_agreement(crew: DrawnCrew) {
   found = crew.plan()
   expect found.favorites.size == crew.moves.size
   for at, drawn in crew.moves {
@@ -88,6 +137,15 @@ test "a plan agrees with the model" (crew: DrawnCrew) {
     favorite = found.favorites.first_where(it => it.move.id == "{at}") else panic("not listed")
     expect (favorite.advice is :equipment_missing(_)) == not crew.suits(at)
     if favorite.advice is :equipment_missing(swap) { expect_nearest(swap, crew.stand_ins(at)) }
+    expect (favorite.advice is :lead_ups_first(_, _))
+      == (crew.suits(at) and not drawn.is_ticked and not crew.is_prepared(at))
+    if favorite.advice is :lead_ups_first(_, start) {
+      expect start?.id == crew.start(at).map(easier => "{easier}")
+      if crew.start(at) is some(easier) and start is some(shown) {
+        expect_her_setup(shown, crew, easier)
+      }
+    }
+
     expect favorite.parks.size == if crew.suits(at) { 1 } else { 0 }
     expect_her_setup(favorite.move, crew, at)
   }
@@ -115,4 +173,7 @@ test "a plan for a guide of 500 moves, all of them favorites, is still right" {
   moves = List.filled_by(500, at => if at == 0 { first } else { later })
   found = DrawnCrew { moves, park: nothing }.plan()
   expect found.favorites[499].advice is :equipment_missing(some(swap)) and swap.steps == 250
+
+  with_bar = DrawnCrew { moves, park: bar }.plan()
+  expect with_bar.favorites[499].advice is :lead_ups_first(_, some(start)) and start.id == "1"
 }

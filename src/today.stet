@@ -6,6 +6,7 @@ import ./advice { Visit }
 import ./chains { is_link, leads_up, leads_up_in }
 import ./facts { has_lead_ups, has_move, her_park, is_equipped, is_ready, is_whole, suits }
 import ./guide { Guide }
+import ./links
 import ./outlook { Outlook, ShownMove, are_true_for, lists }
 import ./park { Park }
 import ./parks { ParkLink, ShownPark }
@@ -15,7 +16,11 @@ import ./state { State, saved_progress }
 // `moves` tie for nearest, at `steps` links back, and the best of them comes first.
 pub data Swap { moves: List<ShownMove>, steps: Int }
 
-pub type FavoriteAdvice = go_ahead | lead_ups_first(List<ShownMove>) | equipment_missing(Swap?)
+// There's no `start` if her park suits none of the moves that she could start with.
+pub type FavoriteAdvice =
+  | go_ahead
+  | lead_ups_first(lead_ups: List<ShownMove>, start: ShownMove?)
+  | equipment_missing(Swap?)
 
 // `parks` are those that have all of one of the move's setups.
 pub data Favorite { move: ShownMove, advice: FavoriteAdvice, parks: List<ParkLink> }
@@ -151,12 +156,14 @@ pub fn plan_for(db: State, own: Progress) -> Plan? {
   chosen = try db.parks.get(park_id)
   mine = Outlook(db, own)
   all_moves = mine.show_guide()
+  ready = mine.show_all(mine.visit.ready_to_try())
+  unticked = mine.visit.guide.filter((id, _) => not own.ticks.has(id))
   Plan {
     park: parks.shown_park(db, park_id, chosen),
-    ready: mine.show_all(mine.visit.ready_to_try()),
+    ready,
     favorites: all_moves.filter(move => move.is_favorite).map(move => Favorite {
       move,
-      advice: advice_for(mine, move),
+      advice: advice_for(mine, move, ready, unticked),
       parks: parks_for(db, mine, move.id),
     }),
     elsewhere: all_moves
@@ -179,7 +186,7 @@ spec fn is_right_advice(db: State, own: Progress, favorite: Text, advice: Favori
   has_equipment = is_equipped(db, her_park(db, own), favorite)
   match advice {
     :go_ahead => suits(db, own, favorite)
-    :lead_ups_first(lead_ups) => has_equipment and not suits(db, own, favorite) and every id: Text {
+    :lead_ups_first(lead_ups, _) => has_equipment and not suits(db, own, favorite) and every id: Text {
       lists(lead_ups, id) == (is_link(db.moves.contents(), id, favorite) and not own.ticks.has(id))
     }
     :equipment_missing(swap) => not has_equipment and is_nearest(db, own, favorite, swap)
@@ -208,7 +215,7 @@ spec fn is_nearest(db: State, own: Progress, favorite: Text, swap: Swap?) -> Boo
   }
 }
 
-fn advice_for(mine: Outlook, favorite: ShownMove) -> FavoriteAdvice {
+fn advice_for(mine: Outlook, favorite: ShownMove, ready: [ShownMove], unticked: Guide) -> FavoriteAdvice {
   claim every db: State {
     every own: Progress {
       if mine.is_made_from(db, own) and favorite.is_true_for(db, own) {
@@ -219,7 +226,15 @@ fn advice_for(mine: Outlook, favorite: ShownMove) -> FavoriteAdvice {
 
   if not favorite.missing.is_empty() { return :equipment_missing(swap_for(mine, favorite.id)) }
   if favorite.standing is not :lacks_lead_ups { return :go_ahead }
-  :lead_ups_first(mine.show_all(favorite.lead_ups).filter(move => move.standing is not :ticked))
+  lead_ups = mine.show_all(favorite.lead_ups).filter(move => move.standing is not :ticked)
+  :lead_ups_first(lead_ups, start_for(favorite.id, ready, unticked))
+}
+
+// It's a new move, so it's one of those that she's ready to try here, which are in order of level
+// and name. `unticked` is the guide without her ticked moves, so looking back stops at a tick.
+fn start_for(favorite: Text, ready: [ShownMove], unticked: Guide) -> ShownMove? {
+  in_her_way = links.all_easier_than(unticked, favorite)
+  ready.first_where(move => in_her_way.has(move.id))
 }
 
 // In a tie, a move that she can already do comes before a new one, and a harder before an easier.

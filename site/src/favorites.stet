@@ -32,7 +32,7 @@ view FavoriteCard(favorite: Favorite) {
         <p class="advice status success">"This park has all that it needs."</p>
         <OtherSetupAdvice move={@move}/>
       }
-      :lead_ups_first(lead_ups) => <p class="advice">
+      :lead_ups_first(lead_ups, _) => <p class="advice">
         "Tick first: " <MoveLinks moves={lead_ups}/>
       </p>
       :equipment_missing(swap) => {
