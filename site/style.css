@@ -53,6 +53,7 @@ main :is(h1, h2, h3, p, a, small) { overflow-wrap: anywhere }
 
 .star { background: none; color: var(--muted-foreground) }
 .star[aria-pressed=true] svg { color: light-dark(#b57f00, var(--yellow)); fill: var(--yellow) }
+.tick-button { border: 1px solid var(--ready-edge); background: var(--background) }
 .badge.ready { background: var(--yellow); color: #2b2200 }
 .badge.your-park { background: var(--blue); color: white }
 

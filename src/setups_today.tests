@@ -30,7 +30,7 @@ fn ready_card(tab: BrowserTab, name: Str) -> List<Text> {
 
 fn favorite_card(tab: BrowserTab, name: Str) -> List<Text> {
   card = ".favorite:has([aria-label='Favorite {name}'])"
-  tab.texts(css("{card} :is(.needs li, .advice, .swap a, .setup-note)"))
+  tab.texts(css("{card} :is(.needs li, .advice, .swap a, .start a, .setup-note)"))
 }
 
 test "a beginner with a high bar and parallel bars reaches 28 moves" {
@@ -127,7 +127,8 @@ test "another setup doesn't get her past a move's lead-ups" {
     olha.send(Server.training.set_favorite(ids["Pull-up"], true))
     _ = train_at(olha, [:rings])
     tab = olha.open_tab("/")
-    expect favorite_card(tab, "Pull-up") == ["Tick first: Negative pull-up"]
+    expect favorite_card(tab, "Pull-up")
+      == ["Tick first: Negative pull-up", "Dead hang", "Rings", starter_note("Dead hang", :rings)]
     expect not tab.texts(css(".ready-card h3")).has("Pull-up")
 
     tab.click("Pull-up")

@@ -186,9 +186,12 @@ spec fn is_right_advice(db: State, own: Progress, favorite: Text, advice: Favori
   has_equipment = is_equipped(db, her_park(db, own), favorite)
   match advice {
     :go_ahead => suits(db, own, favorite)
-    :lead_ups_first(lead_ups, _) => has_equipment and not suits(db, own, favorite) and every id: Text {
-      lists(lead_ups, id) == (is_link(db.moves.contents(), id, favorite) and not own.ticks.has(id))
-    }
+    :lead_ups_first(lead_ups, _) => has_equipment
+      and not suits(db, own, favorite)
+      and every id: Text {
+        lists(lead_ups, id)
+          == (is_link(db.moves.contents(), id, favorite) and not own.ticks.has(id))
+      }
     :equipment_missing(swap) => not has_equipment and is_nearest(db, own, favorite, swap)
   }
 }
@@ -215,7 +218,12 @@ spec fn is_nearest(db: State, own: Progress, favorite: Text, swap: Swap?) -> Boo
   }
 }
 
-fn advice_for(mine: Outlook, favorite: ShownMove, ready: [ShownMove], unticked: Guide) -> FavoriteAdvice {
+fn advice_for(
+  mine: Outlook,
+  favorite: ShownMove,
+  ready: [ShownMove],
+  unticked: Guide,
+) -> FavoriteAdvice {
   claim every db: State {
     every own: Progress {
       if mine.is_made_from(db, own) and favorite.is_true_for(db, own) {

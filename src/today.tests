@@ -177,7 +177,7 @@ test "a favorite gives way to the nearest easier move that she can do at each pa
 
     change_park(tab, "Hydropark")
     expect favorite_advice(tab) == ["Tick first: Pull-up"]
-    tab.click("I can do Pull-up")
+    tab.click(css(".ready-card [aria-label='I can do Pull-up']"))
     expect favorite_advice(tab) == ["This park has all that it needs."]
   })
 }

@@ -1,8 +1,9 @@
 // What a member can do about each of her favorites at today's park.
 import icons { Icon }
+import ../../src/outlook { ShownMove }
 import ../../src/today { Favorite, Swap }
 import ./equipment_views { Missing }
-import ./move_views { MoveLinks, OtherSetupAdvice, ParkLinks, StandingBadge, Star }
+import ./move_views { MoveLinks, OtherSetupAdvice, ParkLinks, StandingBadge, Star, TickButton }
 
 pub view Favorites(favorites: [Favorite]) {
   <div class="stack" id="favorites">
@@ -32,9 +33,10 @@ view FavoriteCard(favorite: Favorite) {
         <p class="advice status success">"This park has all that it needs."</p>
         <OtherSetupAdvice move={@move}/>
       }
-      :lead_ups_first(lead_ups, _) => <p class="advice">
-        "Tick first: " <MoveLinks moves={lead_ups}/>
-      </p>
+      :lead_ups_first(lead_ups, start) => {
+        <p class="advice">"Tick first: " <MoveLinks moves={lead_ups}/></p>
+        if start is some(first) { <StartWith move={first}/> }
+      }
       :equipment_missing(swap) => {
         <Missing items={@move.missing}/>
         if swap is some(offered) {
@@ -46,6 +48,16 @@ view FavoriteCard(favorite: Favorite) {
       }
     }
   </li>
+}
+
+view StartWith(move: ShownMove) {
+  <div class="start">
+    <small>"Start with"</small>
+    <a class="start-name" href="/moves/{move.id}">{move.name}</a>
+    <small class="start-goal">{move.goal}</small>
+    <OtherSetupAdvice move={move}/>
+    <footer class="row"><TickButton move={move}/></footer>
+  </div>
 }
 
 view EasierMove(swap: Swap) {

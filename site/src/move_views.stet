@@ -5,6 +5,7 @@ import ../../src/outlook { ShownMove }
 import ../../src/parks { ParkLink }
 import ../../src/training
 import ./equipment_views { Needs }
+import ./undo_tick
 import ./wording
 
 pub view TickBox(move: ShownMove) {
@@ -16,6 +17,19 @@ pub view TickBox(move: ShownMove) {
     checked={@saving?.is_ticked else (move.standing is :ticked)}
     on.change={Server.training.set_ticked(move.id, checked)}
   />
+}
+
+pub view TickButton(move: ShownMove) {
+  <button
+    class="tick-button end"
+    aria-label="I can do {move.name}"
+    on.click={
+      await Server.training.set_ticked(move.id, true)
+      undo_tick.offer(move)
+    }
+  >
+    <Icon name={icons.check}/>"I can do it"
+  </button>
 }
 
 pub view Star(move: ShownMove) {

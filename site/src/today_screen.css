@@ -23,5 +23,4 @@
 
 .plan { padding-top: 0.75rem }
 .ready-card { border-color: var(--ready-edge); background: var(--ready-tint) }
-.ready-card footer button { border: 1px solid var(--ready-edge); background: var(--background) }
 .tally a { white-space: nowrap }

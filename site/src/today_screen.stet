@@ -8,10 +8,9 @@ import ../../src/training
 import ./equipment_views { Missing, Needs, ParkScene }
 import ./favorites { Favorites }
 import ./layout { Shell }
-import ./move_views { ParkLinks, Star }
+import ./move_views { ParkLinks, Star, TickButton }
 import ./park_reports { LastCheck }
 import ./parks_screen { ParkCards }
-import ./undo_tick
 import ./wording
 
 view TodayScreen() at "/" in Shell {
@@ -106,16 +105,7 @@ view ReadyCard(move: ShownMove) {
     if move.note is some(note) { <p class="setup-note">{note}</p> }
     <footer class="row">
       <Needs needs={move.needs}/>
-      <button
-        class="end"
-        aria-label="I can do {move.name}"
-        on.click={
-          await Server.training.set_ticked(move.id, true)
-          undo_tick.offer(move)
-        }
-      >
-        <Icon name={icons.check}/>"I can do it"
-      </button>
+      <TickButton move={move}/>
     </footer>
   </li>
 }
