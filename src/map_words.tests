@@ -182,7 +182,7 @@ fn expect_readable(tab: BrowserTab, move_name: Str, family_name: Str) {
   }
 }
 
-fn is_inside_border(inner: BoundingBox, outer: BoundingBox) -> Bool {
+pub fn is_inside_border(inner: BoundingBox, outer: BoundingBox) -> Bool {
   right = outer.x + outer.width - inner.x - inner.width
   bottom = outer.y + outer.height - inner.y - inner.height
   [inner.x - outer.x, inner.y - outer.y, right, bottom].all(margin => margin >= 2.0)

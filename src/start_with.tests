@@ -1,12 +1,16 @@
 // Where Today tells her to start on a favorite whose lead-ups come first.
 import test_tabs { BrowserTab, css }
-import server/scenarios { TestClient, becomes_true }
+import server/scenarios { TestClient, becomes_true, wait }
 import ../share/equipment { Equipment }
 import ./account { joined }
+import ./coaching
 import ./crew { load_starter_moves, new_coach, new_move, new_park }
+import ./guide { MoveDetails, OtherSetup, details_of }
 import ./linking
 import ./main { play }
+import ./map_words { is_inside_border }
 import ./moves
+import ./park_upkeep
 import ./starter_guide { starter_note }
 import ./training
 
@@ -158,5 +162,71 @@ test "her open card follows a coach's links" {
     expect becomes_true(15s, () => starts(tab) == ["Active shrug"])
     coach.send(Server.linking.unlink(shrug, ids["Scapular pull"]))
     expect becomes_true(15s, () => starts(tab) == ["Dead hang"])
+  })
+}
+
+test "she's never told to start with a move that her park has no setup for" {
+  play(() => {
+    Crew { coach, olha, park_id, .. } = Crew(["Pull-up"], ticked: ["Dead hang"], park: [:high_bar])
+    tab = olha.open_tab("/")
+    expect starts(tab) == ["Scapular pull"]  // Incline row is lower, but can't be done here.
+    press(tab, "Pull-up")
+    expect card(tab, "Pull-up") == ["Tick first: Negative pull-up"]
+    expect tab.texts(css(".elsewhere h3")).has("Incline row")
+
+    // Australian row still can't be done here, and she looks back through it.
+    coach.send(Server.park_upkeep.set_equipment(park_id, :wall_bars, true))
+    expect becomes_true(15s, () => starts(tab) == ["Incline row"])
+  })
+}
+
+test "Undo is for the move that she pressed, though the card moved on before the reply came" {
+  play(() => {
+    crew = Crew(["Pull-up"])
+    tab = crew.olha.open_tab("/")
+    tab.set_network(each(:lost_reply(1), :late_request(5s)))
+    press(tab, "Pull-up")
+    crew.olha.send(Server.training.set_ticked(crew.ids["Incline row"], true))
+    expect becomes_true(45s, () => tab.is_visible("Dead hang is ticked."))
+    tab.set_network(:ok)
+    expect becomes_true(8s, () => starts(tab) == ["Australian row"])
+    tab.click("Undo")
+    wait(10s)  // By now a late copy of her tick has arrived too.
+    expect starts(tab) == ["Dead hang"] and crew.ticked() == ["Incline row"]
+  })
+}
+
+test "a double click ticks one move, and the keyboard stays on the card's button" {
+  play(() => {
+    crew = Crew(["Pull-up"])
+    tab = crew.olha.open_tab("/")
+    tab.double_click(on_card("Pull-up", ".tick-button"))
+    expect crew.ticked() == ["Dead hang"]
+    tab.press("enter")
+    expect crew.ticked() == ["Dead hang", "Incline row"]
+  })
+}
+
+test "the longest name, goal and note are whole at 360 pixels" {
+  set_time_limit(2m)
+  play(() => {
+    (coach, word) = (new_coach(), each("WWWWWWWWWW", "Щоденно, й"))
+    (name, goal, note) = (word.repeat(6), word.repeat(10), word.repeat(20))
+    other_setups: List<OtherSetup> = [OtherSetup { id: 1, needs: Equipment.all[1..], note }]
+    details = MoveDetails { ..details_of(name, [:high_bar]), goal, other_setups }
+    favorite = new_move(coach, "Favorite", after: [coach.send(Server.coaching.add_move(details))])
+    coach.send(Server.training.set_favorite(favorite, true))
+    coach.send(Server.training.choose_park(new_park(coach, "Obolon", Equipment.all[1..])))
+
+    tab = coach.open_tab("/")
+    tab.resize(360, 800)
+    expect tab.texts(css(".start :is(a, .start-goal, .setup-note)")) == [name, goal, note]
+    expect not tab.overflows_horizontally(css("html, .favorite, .start, .start > *"))
+    (outer, box) = (tab.bounding_box(css(".favorite")), tab.bounding_box(css(".start")))
+    expect outer.x + outer.width <= 360.0 and is_inside_border(box, outer)
+    parts = tab.bounding_boxes(css(".start :is(small, a, li, p, button)"))
+    for at, part in parts {
+      expect is_inside_border(part, box) and not parts[..at].any(other => other.overlaps(part))
+    }
   })
 }
