@@ -2,6 +2,7 @@
 // the exports' helpers, so a slip in one of those can't change what a claim means.
 import server/backend { User }
 import ../share/equipment { Equipment }
+import ./chains { Moves, leads_up }
 import ./guide { MoveDetails }
 import ./park { Park }
 import ./progress { Progress }
@@ -31,6 +32,15 @@ pub spec fn is_ready(db: State, own: Progress, place: Park?, id: Text) -> Bool {
 // Her park has all that the move needs, and she has ticked either it or all of its direct lead-ups.
 pub spec fn suits(db: State, own: Progress, id: Text) -> Bool {
   is_equipped(db, her_park(db, own), id) and (own.ticks.has(id) or has_lead_ups(db, own, id))
+}
+
+pub spec fn unticked_moves(db: State, own: Progress) -> Moves {
+  db.moves.contents().filter((id, _) => not own.ticks.has(id))
+}
+
+// It leads up to the favorite, and she has ticked neither it nor any move on the way.
+pub spec fn is_in_her_way(db: State, own: Progress, id: Text, favorite: Text) -> Bool {
+  not own.ticks.has(id) and leads_up(unticked_moves(db, own), id, favorite)
 }
 
 // ## Setups

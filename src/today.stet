@@ -137,6 +137,30 @@ pub fn plan_for(db: State, own: Progress) -> Plan? {
     }
   }
 
+  // She starts with the first of the moves that she's ready to try that's in the favorite's way.
+  claim if result is some(made) {
+    every favorite in made.favorites {
+      if favorite.advice is :lead_ups_first(_, start) {
+        is_right_start(db, own, favorite.move.id, made.ready, start)
+      }
+    }
+  }
+
+  // She's never started on a move that she has ticked, that won't help, or that she can't try here.
+  claim if result is some(made) {
+    every favorite in made.favorites {
+      if favorite.advice is :lead_ups_first(_, some(start)) {
+        not own.ticks.has(start.id)
+          and leads_up(db.moves.contents(), start.id, favorite.move.id)
+          and has_lead_ups(db, own, start.id)
+          and start.is_true_for(db, own)
+          and is_whole(made.park.equipment, start.needs)
+      }
+    }
+  } by {
+    way_leads_up(db, own, favorite.move.id)
+  }
+
   // Whatever she's told to do here, the park has all the equipment that's shown with it.
   claim if result is some(made) {
     (every move in made.ready { is_whole(made.park.equipment, move.needs) })
@@ -158,6 +182,7 @@ pub fn plan_for(db: State, own: Progress) -> Plan? {
   all_moves = mine.show_guide()
   ready = mine.show_all(mine.visit.ready_to_try())
   unticked = mine.visit.guide.filter((id, _) => not own.ticks.has(id))
+  prove is_unticked_part(unticked, db, own) and has_no_tick(ready, own)
   Plan {
     park: parks.shown_park(db, park_id, chosen),
     ready,
@@ -196,6 +221,18 @@ spec fn is_right_advice(db: State, own: Progress, favorite: Text, advice: Favori
   }
 }
 
+// There's none only if no move that she's ready to try is in her way.
+spec fn is_right_start(
+  db: State,
+  own: Progress,
+  favorite: Text,
+  ready: [ShownMove],
+  start: ShownMove?,
+) -> Bool {
+  opaque
+  identical(start, ready.first_where(move => facts.is_in_her_way(db, own, move.id, favorite)))
+}
+
 // A swap has all the moves that suit her at that many links back, and no nearer one suits her.
 // There's no swap only if nothing that leads up to the favorite suits her, however far back.
 spec fn is_nearest(db: State, own: Progress, favorite: Text, swap: Swap?) -> Bool {
@@ -232,6 +269,16 @@ fn advice_for(
     }
   }
 
+  claim every db: State {
+    every own: Progress {
+      if is_unticked_part(unticked, db, own)
+          and has_no_tick(ready, own)
+          and result is :lead_ups_first(_, start) {
+        is_right_start(db, own, favorite.id, ready, start)
+      }
+    }
+  }
+
   if not favorite.missing.is_empty() { return :equipment_missing(swap_for(mine, favorite.id)) }
   if favorite.standing is not :lacks_lead_ups { return :go_ahead }
   lead_ups = mine.show_all(favorite.lead_ups).filter(move => move.standing is not :ticked)
@@ -241,6 +288,16 @@ fn advice_for(
 // It's a new move, so it's one of those that she's ready to try here, which are in order of level
 // and name. `unticked` is the guide without her ticked moves, so looking back stops at a tick.
 fn start_for(favorite: Text, ready: [ShownMove], unticked: Guide) -> ShownMove? {
+  claim every db: State {
+    every own: Progress {
+      if is_unticked_part(unticked, db, own) and has_no_tick(ready, own) {
+        is_right_start(db, own, favorite, ready, result)
+      }
+    }
+  } by {
+    looks_back_in_the_rows(db, own, unticked, favorite)
+  }
+
   in_her_way = links.all_easier_than(unticked, favorite)
   ready.first_where(move => in_her_way.has(move.id))
 }

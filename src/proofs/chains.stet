@@ -107,3 +107,31 @@ pub proof fn copy_leads_up_alike(moves: Moves, copied: Moves, easier: Text, hard
     copy_has_same_chains(moves, copied, harder, length.steps)
   }
 }
+
+pub spec fn is_part_of(some_moves: Moves, moves: Moves) -> Bool {
+  every id: Text {
+    not some_moves.has(id) or some_moves.get(id) == moves.get(id)
+  }
+}
+
+pub proof fn part_has_fewer_chains(moves: Moves, some_moves: Moves, easier: Text, harder: Text) {
+  require is_part_of(some_moves, moves)
+  claim if leads_up(some_moves, easier, harder) { leads_up(moves, easier, harder) }
+
+  prove every length: Length {
+    if leads_up_in(some_moves, easier, harder, length.steps) {
+      leads_up_in(moves, easier, harder, length.steps)
+    }
+  } by {
+    chain_is_in_whole(moves, some_moves, harder, length.steps)
+  }
+}
+
+proof fn chain_is_in_whole(moves: Moves, some_moves: Moves, harder: Text, steps: Int) {
+  require is_part_of(some_moves, moves)
+  claim every easier: Text {
+    if leads_up_in(some_moves, easier, harder, steps) { leads_up_in(moves, easier, harder, steps) }
+  }
+
+  if steps >= 1 { chain_is_in_whole(moves, some_moves, harder, steps - 1) }
+}

@@ -35,3 +35,30 @@ proof fn searches_the_rows(db: State, own: Progress, mine: Outlook, favorite: Te
     chains.chain_is_short(copied, id, favorite)
   }
 }
+
+spec fn is_unticked_part(copied: Guide, db: State, own: Progress) -> Bool {
+  opaque
+  chains.are_alike(facts.unticked_moves(db, own), SpecMap.of(copied))
+}
+
+spec fn has_no_tick(shown: [ShownMove], own: Progress) -> Bool {
+  every move in shown { not own.ticks.has(move.id) }
+}
+
+proof fn looks_back_in_the_rows(db: State, own: Progress, unticked: Guide, favorite: Text) {
+  require is_unticked_part(unticked, db, own)
+  claim every id: Text {
+    leads_up(facts.unticked_moves(db, own), id, favorite)
+      == leads_up(SpecMap.of(unticked), id, favorite)
+  } by {
+    chains.copy_leads_up_alike(facts.unticked_moves(db, own), SpecMap.of(unticked), id, favorite)
+  }
+}
+
+proof fn way_leads_up(db: State, own: Progress, favorite: Text) {
+  claim every id: Text {
+    if facts.is_in_her_way(db, own, id, favorite) { leads_up(db.moves.contents(), id, favorite) }
+  } by {
+    chains.part_has_fewer_chains(db.moves.contents(), facts.unticked_moves(db, own), id, favorite)
+  }
+}
