@@ -41,6 +41,8 @@ pub fn best(details: MoveDetails, equipment: [Equipment]) -> Size {
   for row, other in details.other_setups {
     invariant found <= row
       and fewest == facts.lacking(equipment, facts.needs_at(details, found)).size
+
+    // Of the setups so far, `found` is the first that lacks the fewest items.
     invariant every at in 0..=row {
       theirs = facts.lacking(equipment, facts.needs_at(details, at)).size
       if at < found { theirs > fewest } else { theirs >= fewest }
