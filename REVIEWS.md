@@ -29,3 +29,39 @@ These were seen too, and aren't counted as bugs.
 - **Failures:** a killed server, lost and late replies, going offline, Undo after a restart, and removing a move while its tick is on the way.
 - **Odd input:** emoji, control and invisible characters, markup, names of 60 characters, and bad values in an address.
 - **Size:** with 500 parks and 346 moves, all starred, Today's plan took up to 1 second, and was 24 MB before compression.
+
+## 2027-01-08, of 495150a
+This review looked where the one above didn't. It found two small bugs, and two more places with the bug above, which is still open.
+
+### Bug: on a phone, the ticket's first case takes a tick back at the fourth press
+- **Input.** Load the starter guide. As a member with no ticks, at a park with all the equipment, star Pull-up and open Today at 360 by 740 pixels. Scroll to the end, and tap the middle of the "I can do it" on Pull-up's card. Do that five times, two seconds apart.
+- **Right answer.** As in case 1 of TICKET.md, each press ticks the move that's named, and after the fifth the card says that the park has all that it needs.
+- **What it did.** The Undo messages piled up, and the third covered the button, with its Undo in the button's place. The page couldn't be scrolled any further. The fourth tap unticked Australian row, and after the fifth she had three ticks.
+
+It's the same at 390 by 844, and with 1.5 or 2.5 seconds between taps, but not with 4. She can see the messages, and can close them or wait. Item 2 above is about the same messages.
+
+### Bug: a search for a move's name, as it's shown, can find nothing
+- **Input.** As a coach, add a move called `Side  plank`, with two spaces by mistake. It's shown as "Side plank". As a member, search Moves for `Side plank`.
+- **Right answer.** The move is found, since that's the name that she sees, and README.md says that the two count as the same.
+- **What it did.** It said "No move matches that." Yet `side` finds it, "Add a harder move" offers it for `Side plank`, and adding `Side plank` is refused as taken.
+
+### The bug above is in a move's form too
+In both places the wrong choice shows as a chip before the form is saved.
+- **A new move's lead-ups.** `Squat` and Enter, twice, chooses Squat and then Jump squat.
+- **Another setup's equipment.** `wall` and Enter, twice, chooses Wall and then Wall bars.
+
+### For the owner to decide
+1. **Enter in an empty link field saves a link.** On Lunge, click "Add an easier move" and press Enter, or type a letter, delete it and press Enter. Dead hang, which is highlighted as the first in the list, becomes a lead-up with no question.
+2. **On a phone, a favorite's card can jump away as she presses it.** In the first bug's setting, ticking Dead hang lengthens "Ready to try here" above the card. That pushes the next move to start with, and its button, off the screen.
+3. **Inviting someone again can lower her role.** A head coach invites Ann as a coach, and later sends a new link, leaving "Their role" at Member. Ann is then invited as a member, and only her row in the table shows it.
+4. **A search needs the hyphen.** `pull up` and `pullup` both get "No move matches that."
+
+### What else was tried, and held
+- **The map,** in Chromium, for 12 random guides of up to 50 moves, at 360 and 1,200 pixels. Each link had its line, no line passed behind a box, no boxes overlapped, and each move was below its lead-ups. A family of 300 moves opened, and took a tick, in under a second each.
+- **Pressing twice:** double clicks and taps up to 0.4 seconds apart, and a held Enter, on "I can do it" and on a star. Also Back during "Unlink" or "Remove", and leaving a screen while its links are still being saved.
+- **Forms:** two coaches changing the same text or equipment, or one removing the setup or move that the other is editing. Also reload, Back and Cancel in a move's edit form, and coming back to a new park's.
+- **Accounts:** joining with an invited address or an expired code, a disabled invitation's link, a reset for a look-alike address, Back after signing out, a call from another site, and a coach's queries sent along with a member's save.
+- **Running it:** ADMIN_EMAIL set to a member's, a demoted or a disabled address, two servers on one folder, and a linked folder. With a data file halved, emptied, damaged or missing, the server refused to start.
+- **Search:** each kind of apostrophe, Ukrainian capitals, a soft hyphen, a no-break space, and `% + # &` through a reload.
+
+Backups weren't tried, since `stet deploy docker` needs a tool that wasn't installed.
