@@ -1,7 +1,7 @@
 # Notes
 
 ## Open questions
-- **Should "Start with" ever name a move that her park has no setup for?** The ticket picks it by ticks, level and name, and asks for one on every card that says "Tick first". But SPEC.md and rule 1 let a new move be suggested only if the park has everything for it, so that rule wins. With only a high bar and Dead hang ticked, Pull-up starts with Scapular pull, and not Incline row. Once she has ticked that too, the card has no "Start with", and Incline row is under "Not at this park".
+There are none.
 
 ## Rules that always hold
 Who may do what:
@@ -14,7 +14,7 @@ Suggestions. A move has a main setup and up to three others, in order, each with
 1. A move is suggested to me as new only when I've ticked all its direct lead-ups, and the park has everything for it. Every such move that I haven't ticked is suggested. A new move is saved together with its lead-ups, so this holds from its first moment.
 2. If the park lacks something for a favorite of mine, I'm offered the nearest easier move: the one that's fewest links back, out of those that the park has everything for. A move is offered only if I've ticked it or all its direct lead-ups, and otherwise the app looks further back.
 3. A setup that I'm told to use is always whole at my park.
-4. "Start with" only ever names a move that leads up to that favorite, and that I haven't ticked. It suggests a new move, so rule 1 holds for it too.
+4. "Start with" only ever names a move that leads up to that favorite, and that I haven't ticked. It suggests a new move, so rule 1 holds for it too: it never names a move that my park has no whole setup for.
 
 Privacy:
 
