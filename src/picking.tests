@@ -1,0 +1,111 @@
+// What Enter does in the fields where a coach picks a move or equipment by its name.
+import test_tabs { BrowserTab, css }
+import server/scenarios { TestClient, wait }
+import ./crew { load_starter_moves, new_coach }
+import ./linking
+import ./main { play }
+import ./moves { pick }
+
+with scenarios, test_tabs
+
+const easier_field = "Add an easier move"
+const harder_field = "Add a harder move"
+const lead_ups_field = "Lead-ups"
+const equipment_field = "Equipment for other setup 1"
+
+fn lead_ups(tab: BrowserTab) -> List<Text> { tab.texts(css(".easier a")) }
+
+fn chips(tab: BrowserTab) -> List<Text> {
+  tab.texts(css(".chip")).map(chip => chip.replace("×", "").trim())
+}
+
+// Every saved link, as the ids of its easier and its harder move.
+fn saved_links(coach: TestClient) -> List<(Text, Text)> {
+  coach.send(Server.moves.list())
+    .flat_map(move => move.lead_ups.map(easier => (easier, move.id)))
+    .sorted()
+}
+
+// A new move's form that would be saved if it were sent. It has one other setup.
+fn ready_form(coach: TestClient) -> BrowserTab {
+  tab = coach.open_tab("/moves/new")
+  tab.type("Name", "Wall sit")
+  tab.type("Goal for a tick", "A minute")
+  tab.click("Rope")
+  tab.click("Add another setup")
+  tab.type("What to do differently in other setup 1", "Lean back.")
+  tab
+}
+
+test "a linked move's whole name links nothing more, and a click still picks a longer name" {
+  play(() => {
+    coach = new_coach()
+    tab = coach.open_tab("/moves/{load_starter_moves(coach)["Lunge"]}")
+    for typed in ["Squat", " SQUAT "] {
+      pick(tab, easier_field, typed)
+      expect lead_ups(tab) == ["Squat"] and tab.value(easier_field) == ""
+      expect tab.is_visible("Squat is already linked to Lunge.")
+      tab.click("Dismiss")
+    }
+
+    tab.type(easier_field, "Squat")
+    tab.click(css("[role=option]", text: "Jump squat"))
+    expect lead_ups(tab) == ["Squat", "Jump squat"] and not tab.is_visible("Dismiss")
+  })
+}
+
+test "the whole name of the move itself, or of one that would make a circle, is refused" {
+  play(() => {
+    coach = new_coach()
+    ids = load_starter_moves(coach)
+    before = saved_links(coach)
+    circle = "so that would make a circle."
+    cases: List<(Text, Text, Text, Text)> = [
+      (
+        "Knee push-up",
+        easier_field,
+        "Push-up",
+        "Knee push-up already leads up to Push-up, {circle}",
+      ),
+      ("Lunge", harder_field, "Squat", "Squat already leads up to Lunge, {circle}"),
+      ("Push-up", harder_field, "Push-up", "A move can't lead up to itself."),
+    ]
+
+    for (move, field, typed, refusal) in cases {
+      tab = coach.open_tab("/moves/{ids[move]}")
+      pick(tab, field, typed)
+      expect saved_links(coach) == before and tab.has_text(css("body"), refusal)
+      tab.close()
+    }
+  })
+}
+
+test "a coach is told if another has just saved the link that she typed" {
+  play(() => {
+    (taras, iryna) = (new_coach(), new_coach("iryna"))
+    ids = load_starter_moves(taras)
+    tab = taras.open_tab("/moves/{ids["Tuck sit"]}")
+    tab.type(easier_field, "Push-up")
+    _ = iryna.send(Server.linking.link(ids["Push-up"], ids["Tuck sit"]))
+    wait(each(5s, 0s))  // Her page may not have heard of it yet.
+    tab.press("enter")
+    expect lead_ups(tab) == ["Hollow hold", "Push-up"]
+    expect tab.is_visible("Push-up is already linked to Tuck sit.")
+  })
+}
+
+test "a name that's entered twice in a move's form is chosen once, and the form isn't sent" {
+  play(() => {
+    coach = new_coach()
+    _ = load_starter_moves(coach)
+    tab = ready_form(coach)
+    for (field, typed) in [(lead_ups_field, "Squat"), (equipment_field, "wall")] {
+      for _ in 0..2 { pick(tab, field, typed) }
+      expect tab.value(field) == ""
+    }
+
+    expect chips(tab) == ["Wall", "Squat"] and coach.send(Server.moves.list()).size == 46
+    tab.click("Add the move")
+    expect lead_ups(tab) == ["Squat"] and tab.texts(css(".setups .needs li")) == ["Rope", "Wall"]
+  })
+}
