@@ -1,10 +1,13 @@
 // What Enter does in the fields where a coach picks a move or equipment by its name.
+import random
 import test_tabs { BrowserTab, css }
 import server/scenarios { TestClient, wait }
-import ./crew { load_starter_moves, new_coach }
+import ../share/equipment { Equipment }
+import ./crew { load_starter_moves, new_coach, new_move }
 import ./linking
 import ./main { play }
 import ./moves { pick }
+import ./twin_names { disguised }
 
 with scenarios, test_tabs
 
@@ -107,5 +110,92 @@ test "a name that's entered twice in a move's form is chosen once, and the form 
     expect chips(tab) == ["Wall", "Squat"] and coach.send(Server.moves.list()).size == 46
     tab.click("Add the move")
     expect lead_ups(tab) == ["Squat"] and tab.texts(css(".setups .needs li")) == ["Rope", "Wall"]
+  })
+}
+
+// Most of these are a part of another, so a search for one offers several.
+const nested_names: List<Text> = ["м'яч", "кидок м'яча", "м'яч вис", "вис", "бічний вис", "високий"]
+
+// Returns the ids of the moves with those names. Their order and their links are drawn.
+fn drawn_guide(coach: TestClient, edit rng: random.Rng) -> Map<Text, Text> {
+  var names = copy nested_names, ids = Map<Text, Text>()
+  rng.shuffle(edit names)
+  for name in names {
+    ids[name] = new_move(coach, name, after: ids.values().filter(_ => rng.below(3) == 0))
+  }
+
+  ids
+}
+
+// Gives a name in one of its spellings, and presses Enter. The list may have been closed by then.
+fn enter_somehow(tab: BrowserTab, field: Str, name: Str, edit rng: random.Rng) {
+  tab.type(field, "")
+  tab.paste(field, disguised(name, edit rng).replace("\n", " ").replace("\r", " "))
+  if rng.below(4) == 0 { tab.press("escape") }
+  tab.press(if rng.below(6) == 0 { "shift+enter" } else { "enter" })
+}
+
+fn reaches(links: [(Text, Text)], from: Str, to: Str) -> Bool {
+  from == to or links.any(link => link.0 == from and reaches(links, link.1, to))
+}
+
+test "in any guide, a whole name and Enter saves that link or says why not, and saves no other" {
+  set_time_limit(2m)
+  play(() => {
+    var rng = random.new(each(0..8))
+    coach = new_coach()
+    ids = drawn_guide(coach, edit rng)
+    var expected = saved_links(coach)
+    for _ in 0..12 {
+      (shown, typed) = (nested_names[rng.below(ids.size)], nested_names[rng.below(ids.size)])
+      field = if rng.below(2) == 0 { easier_field } else { harder_field }
+      (easier, harder) = if field == easier_field { (typed, shown) } else { (shown, typed) }
+      link = (ids[easier], ids[harder])
+      var told: Text? = none
+      if expected.has(link) {
+        told = "{typed} is already linked to {shown}."
+      } else if typed == shown {
+        told = "A move can't lead up to itself."
+      } else if reaches(expected, link.1, link.0) {
+        told = "{harder} already leads up to {easier}, so that would make a circle."
+      } else {
+        expected.push(link)
+      }
+
+      tab = coach.open_tab("/moves/{ids[shown]}")
+      enter_somehow(tab, field, typed, edit rng)
+      expect saved_links(coach) == expected.sorted()
+      expect match told {
+        some(message) => tab.has_text(css("body"), message)
+        none => not tab.is_visible("Dismiss")
+      }
+
+      tab.close()
+    }
+  })
+}
+
+test "whatever a form has chosen, a whole name and Enter leaves that one chosen, and no other" {
+  set_time_limit(2m)
+  play(() => {
+    var rng = random.new(each(0..8))
+    coach = new_coach()
+    _ = drawn_guide(coach, edit rng)
+    tab = ready_form(coach)
+    var expected = Set<Text>()
+    for _ in 0..24 {
+      (field, name) = if rng.below(2) == 0 {
+        (lead_ups_field, nested_names[rng.below(nested_names.size)])
+      } else {
+        (equipment_field, Text(Equipment.all[rng.below(Equipment.all.size)].label))
+      }
+
+      enter_somehow(tab, field, name, edit rng)
+      expected.add(name)
+      expect chips(tab).sorted() == expected.keys().sorted()
+      expect tab.value(field) == "" and tab.is_focused(field)
+    }
+
+    expect tab.address() == "/moves/new" and tab.count(css(".field-error, .form-error")) == 0
   })
 }

@@ -60,7 +60,7 @@ fn drawn_from(choices: Str, count: Int, edit rng: random.Rng) -> Text {
 }
 
 // One of the ways in which a keyboard or a paste might give this name.
-fn disguised(name: Str, edit rng: random.Rng) -> Text {
+pub fn disguised(name: Str, edit rng: random.Rng) -> Text {
   var typed = drawn_from(spaces + invisibles, rng.below(3), edit rng)
   for character in unicode.nfd(name).chars {
     typed.add(match character {
