@@ -36,6 +36,7 @@ Parks:
 Names:
 
 13. Parks and moves that go by name are in the same order on every screen: a to z, and then the Ukrainian alphabet, ignoring case. They're sorted as they were typed, with any invisible characters.
+14. In both link fields, a new move's lead-ups and a setup's equipment, Enter after a whole name never links or chooses anything but that one, unless the coach has moved to another. Any spelling that counts as the same will do, and of saved twins it's the one that's spelled as typed.
 
 ## Other rules that people will notice
 - A member may tick any move, even before its lead-ups. Ticking or unticking one never changes another, but a ticked move's screen offers to tick all that leads up to it.
@@ -53,7 +54,8 @@ Names:
 - The form for a new move says that every beginner will be offered it, while no lead-up is chosen. If a chosen one is removed meanwhile, it's marked, and the move is refused until the coach takes it off. A lead-up that's typed but not picked stops the form too.
 - If easier moves tie for nearest, all are shown. One that she has ticked comes first, then the higher level, and then the order of names.
 - Parks are listed by name, and moves by level and then by name.
-- When a coach types a move's whole name to link it, or one that counts as the same, that move is offered first, so Enter links it.
+- A whole name that a coach types is offered first, even if it can't be added, and a click or the arrows can still pick a longer one. Part of a name and Enter picks the first that's offered.
+- If she picks a move that's already linked that way, nothing changes and she's told so. The move itself, or one that would make a circle, is refused. What's already chosen in a form stays chosen, the typed text is cleared, and the form isn't sent.
 - A saved twin can't be renamed to another spelling of its name while the other is listed.
 - If no easier move will do, she's told so, and which parks have everything for the favorite.
 - A move's level is 1 if it has no lead-ups, and otherwise one above its highest lead-up.

@@ -8,7 +8,8 @@ import ./facts { has_move, is_coach }
 import ./links
 import ./state { State, changes_only_move }
 
-export mutation link(user: User, edit db: State, easier_id: Text, harder_id: Text) {
+// Returns false if the link was there already.
+export mutation link(user: User, edit db: State, easier_id: Text, harder_id: Text) -> Bool {
   spec was = (old db).moves.contents()
   spec makes_circle = easier_id == harder_id or leads_up(was, harder_id, easier_id)
 
@@ -19,11 +20,12 @@ export mutation link(user: User, edit db: State, easier_id: Text, harder_id: Tex
       and has_move(old db, harder_id)
       and (is_link(was, easier_id, harder_id) or not makes_circle))
   claim if succeeds { sets_link(old db, db, easier_id, harder_id, true) }
+  claim if succeeds { result == not is_link(was, easier_id, harder_id) }
   claim if succeeds and (old db).is_sound() { db.is_sound() }
 
   var harder = access.move_to_change(db, user, harder_id)
   easier = access.move(db, easier_id)
-  if harder.lead_ups.has(easier_id) { return }
+  if harder.lead_ups.has(easier_id) { return false }
   if easier_id == harder_id { fail calls.invalid("A move can't lead up to itself.") }
 
   guide = db.guide()
@@ -37,6 +39,7 @@ export mutation link(user: User, edit db: State, easier_id: Text, harder_id: Tex
   harder.lead_ups.push(easier_id)
   db.moves.put(harder_id, harder)
   proof chains.safe_edit_is_sound((old db).moves.contents(), db.moves.contents(), harder_id)
+  true
 }
 
 export mutation unlink(user: User, edit db: State, easier_id: Text, harder_id: Text) {

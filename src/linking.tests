@@ -22,7 +22,7 @@ test "only a coach can add or remove a link" {
     expect olha.send(Server.linking.link(row, pull_up)) fails e and e.kind is :forbidden
     expect olha.send(Server.linking.unlink(hang, pull_up)) fails e and e.kind is :forbidden
 
-    coach.send(Server.linking.link(hang, pull_up))
+    expect not coach.send(Server.linking.link(hang, pull_up))
     expect link_count(olha) == 1
     coach.send(Server.linking.unlink(hang, pull_up))
     expect link_count(olha) == 0

@@ -20,7 +20,7 @@ test "the starter guide's borrowed moves name their families whole on a phone" {
     coach = new_coach()
     coach.send(Server.coaching.load_starter_guide())
     ids = Map.of(coach.send(Server.moves.list()), move => (move.name, move.id))
-    coach.send(Server.linking.link(ids["Crow stand"], ids["Dip"]))
+    expect coach.send(Server.linking.link(ids["Crow stand"], ids["Dip"]))
 
     tab = coach.open_tab("/moves")
     for width in [360, 390] {
@@ -47,7 +47,7 @@ test "every family's name is whole on every map, from 360 pixels up" {
     )
     for it in Family.all {
       harder = coach.send(Server.coaching.add_move(details_of("Hard {it.name}", family: it)))
-      for easier in lead_ups { coach.send(Server.linking.link(easier, harder)) }
+      for easier in lead_ups { expect coach.send(Server.linking.link(easier, harder)) }
     }
 
     tab = phone_of(coach, each(false, true))

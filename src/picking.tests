@@ -89,7 +89,7 @@ test "a coach is told if another has just saved the link that she typed" {
     ids = load_starter_moves(taras)
     tab = taras.open_tab("/moves/{ids["Tuck sit"]}")
     tab.type(easier_field, "Push-up")
-    _ = iryna.send(Server.linking.link(ids["Push-up"], ids["Tuck sit"]))
+    expect iryna.send(Server.linking.link(ids["Push-up"], ids["Tuck sit"]))
     wait(each(5s, 0s))  // Her page may not have heard of it yet.
     tab.press("enter")
     expect lead_ups(tab) == ["Hollow hold", "Push-up"]

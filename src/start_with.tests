@@ -158,7 +158,7 @@ test "her open card follows a coach's links" {
     shrug = new_move(coach, "Active shrug")
     expect becomes_true(15s, () => tab.is_visible(css(".ready-card h3", text: "Active shrug")))
     expect starts(tab) == ["Dead hang"]
-    coach.send(Server.linking.link(shrug, ids["Scapular pull"]))
+    expect coach.send(Server.linking.link(shrug, ids["Scapular pull"]))
     expect becomes_true(15s, () => starts(tab) == ["Active shrug"])
     coach.send(Server.linking.unlink(shrug, ids["Scapular pull"]))
     expect becomes_true(15s, () => starts(tab) == ["Dead hang"])

@@ -131,7 +131,7 @@ test "her open screen follows a new link, a corrected list and a removed park" {
     Crew { coach, olha, ids } = Crew()
     tab = olha.open_tab("/")
     tab.click("Train at Obolon")
-    coach.send(Server.linking.link(ids["Squat"], ids["Row"]))
+    expect coach.send(Server.linking.link(ids["Squat"], ids["Row"]))
     expect becomes_true(15s, () => ready(tab) == ["Hang", "Squat"])
     coach.send(Server.park_upkeep.set_equipment(ids["Obolon"], :high_bar, false))
     expect becomes_true(15s, () => ready(tab) == ["Squat"])
@@ -200,7 +200,7 @@ test "of two easier moves that are just as near, the one that she can do comes f
 test "of two that she can do, the harder comes first" {
   play(() => {
     Crew { coach, olha, ids } = Crew()
-    coach.send(Server.linking.link(ids["Hang"], ids["Muscle-up"]))
+    expect coach.send(Server.linking.link(ids["Hang"], ids["Muscle-up"]))
     olha.send(Server.training.set_favorite(ids["Muscle-up"], true))
     olha.send(Server.training.tick_all([ids["Hang"], ids["Pull-up"]]))
     tab = olha.open_tab("/")

@@ -1,14 +1,14 @@
 // The moves that are linked to one, and a coach's tools for changing those links.
 import icons { Icon }
-import text_search
-import unicode
 import widgets/combobox { Option }
 import widgets/dialog
-import ../../share/same_name
+import widgets/toasts
 import ../../src/linking
 import ../../src/moves { MovePage }
 import ../../src/outlook { ShownMove }
 import ./move_views { StandingBadge, TickBox }
+import ./pick_several { PickSeveral }
+import ./typed_name
 
 pub table Side | heading: Str             | if_empty: Str                     | add_label: Str {
   easier       | "Easier: its lead-ups"   | "None, so anyone can start here." | "Add an easier move"
@@ -16,7 +16,7 @@ pub table Side | heading: Str             | if_empty: Str                     | 
 }
 
 // The easier and the harder end of the link between a move and a neighbor on this side.
-fn Side.ends(self, move: ShownMove, neighbor: ShownMove) -> (ShownMove, ShownMove) {
+fn Side.ends<T: Copy>(self, move: T, neighbor: T) -> (T, T) {
   if self is :easier { (neighbor, move) } else { (move, neighbor) }
 }
 
@@ -64,30 +64,37 @@ view UnlinkButton(easier: ShownMove, harder: ShownMove, ...button) {
 view LinkPicker(page: MovePage, side: Side) {
   var typed = ""
   live all_moves = Server.moves.list()
-  live taken = (page.easier + page.harder).map(move => move.id)
-  live unlinked =
-    (@all_moves else []).filter(move => move.id != page.move.id and not @taken.has(move.id))
-  live options = matching(@unlinked, @typed)
+  live entries = options_for(@all_moves else [])
+  live taken = ([page.move] + page.easier + page.harder).map(move => move.id)
 
-  action link(neighbor: ShownMove) {
+  // The server says whether the link is there already, since this screen may be behind.
+  action link(neighbor: Option) {
     queue if running
 
     @typed = ""
-    (easier, harder) = side.ends(page.move, neighbor)
-    await Server.linking.link(easier.id, harder.id)
+    (easier, harder) = side.ends(page.move.id, neighbor.value)
+    is_new = await Server.linking.link(easier, harder)
+    if not is_new { toasts.show("{neighbor.label} is already linked to {page.move.name}.") }
   }
 
-  <combobox.Combobox
-    aria-label={side.add_label}
-    placeholder="{side.add_label}…"
-    mode={:auto_highlight}
-    text={@typed}
-    options={@options}
-    on.input={@typed = value}
-    on.pick={link(value)}
+  // This hears only the keys that the list doesn't use, such as Enter while it's closed.
+  <div
+    on.keydown={
+      if event.key == "Enter" and typed_name.whole(@entries, @typed) is some(named) { link(named) }
+    }
   >
-    view row(move) { {move.name} }
-  </combobox.Combobox>
+    <combobox.Combobox
+      aria-label={side.add_label}
+      placeholder="{side.add_label}…"
+      mode={:auto_highlight}
+      text={@typed}
+      options={typed_name.offered(@entries, @taken, @typed)}
+      on.input={@typed = value}
+      on.pick={link(value)}
+    >
+      view row(move) { {move.label} }
+    </combobox.Combobox>
+  </div>
 }
 
 // The field `lead_ups` of a new move's form. A move that's removed from the guide stays chosen, so
@@ -95,27 +102,26 @@ view LinkPicker(page: MovePage, side: Side) {
 pub view LeadUpsField(guide: [ShownMove]) {
   var chosen: List<Option> = []
   var typed = ""
-  live options = matching(guide, @typed).map(move => Option { value: move.id, label: move.name })
 
   <fieldset name="lead_ups">
     <legend>"The easier moves that lead up to it"</legend>
-    <combobox.MultiSelect
+    <PickSeveral
       aria-label="Lead-ups"
       name="lead_ups"
       placeholder="Add a lead-up…"
       no_options="No move matches that."
+      entries={options_for(guide)}
       chosen={@chosen}
-      options={@options}
-      on.search={@typed = value}
+      typed={edit @typed}
       on.change={@chosen = value}
     >
-      view chip(easier) {
+      view label(easier) {
         is_listed = guide.any(move => move.id == easier.value)
         <span>
           {easier.label} if not is_listed { " (removed)" }
         </span>
       }
-    </combobox.MultiSelect>
+    </PickSeveral>
     // Without this, Enter after a misspelled name would save the move without that lead-up.
     if not @typed.is_blank() {
       <input
@@ -130,11 +136,6 @@ pub view LeadUpsField(guide: [ShownMove]) {
   </fieldset>
 }
 
-// Enter links the first of these, so a move whose whole name was typed comes before the rest. Of
-// two whose names count as the same, the one that's spelled as typed comes first.
-fn matching(all_moves: [ShownMove], typed: Str) -> List<ShownMove> {
-  (key, spelling) = (same_name.key(typed), unicode.name_key(typed))
-  all_moves
-    .filter(move => text_search.contains(same_name.key(move.name), key))
-    .sorted_by(move => (same_name.key(move.name) != key, unicode.name_key(move.name) != spelling))
+fn options_for(listed: [ShownMove]) -> List<Option> {
+  listed.map(move => Option { value: move.id, label: move.name })
 }

@@ -1,13 +1,12 @@
 // The part of a move's form that has its other setups. The server says if one is wrong.
 import editing { Draft }
 import icons { Icon }
-import text_search
-import unicode
 import widgets/combobox { Option }
 import ../../share/equipment { Equipment }
 import ../../share/setup_limits { max_note_length, max_other_setups }
 import ../../src/guide { MoveDetails }
 import ./equipment_views { EquipmentPicture }
+import ./pick_several { PickSeveral }
 
 pub view OtherSetupsField(edit move: Draft<MoveDetails>) {
   <fieldset>
@@ -61,31 +60,23 @@ view EquipmentField(edit needs: Draft<List<Equipment>>, label: Str) {
   live chosen = @needs.value() else []
 
   <div>
-    <combobox.MultiSelect
+    <PickSeveral
       aria-label={label}
       placeholder={if @chosen.is_empty() { "Add equipment…" } else { "Add…" }}
       no_options="No equipment matches that."
       form-part={edit @needs}
+      entries={Equipment.all.map(item => option_for(item))}
       chosen={@chosen.map(item => option_for(item))}
-      options={matching(unicode.trim(@typed)).map(item => option_for(item))}
-      on.search={@typed = value}
+      typed={edit @typed}
       on.change={@needs.set(value.filter_map(option => Equipment.from_name(option.value)))}
       // Without this, a misspelled item would be left out, and the move suggested where it's
       // missing.
       form-problem={if not @typed.is_blank() { "Pick that equipment from the list, or clear it." }}
     >
-      view row(option) { <ItemLabel option={option}/> }
-      view chip(option) { <ItemLabel option={option}/> }
-    </combobox.MultiSelect>
+      view label(option) { <ItemLabel option={option}/> }
+    </PickSeveral>
     if @chosen.is_empty() { <small>"With no equipment, it suits every park."</small> }
   </div>
-}
-
-// Enter picks the first of these, so "wall" has to bring the wall before the wall bars.
-fn matching(typed: Str) -> List<Equipment> {
-  Equipment.all
-    .filter(item => text_search.contains(item.label, typed))
-    .sorted_by(item => not text_search.equals_no_case(item.label, typed))
 }
 
 fn option_for(item: Equipment) -> Option { Option { value: item.name, label: item.label } }

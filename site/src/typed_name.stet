@@ -1,0 +1,36 @@
+// Which moves or equipment a field offers for what a coach has typed in it.
+import text_search
+import unicode
+import widgets/combobox { Option }
+import ../../share/same_name
+
+// The entry whose whole name was typed. Of twins, it's the one that's spelled as typed.
+pub fn whole(entries: [Option], typed: Str) -> Option? {
+  claim (result is none)
+    == (unicode.trim(typed).is_empty() or not entries.any(entry => is_called(entry, typed)))
+  claim if result is some(named) { entries.has(named) and is_called(named, typed) }
+
+  if unicode.trim(typed).is_empty() { return none }
+
+  // The order of the entries breaks no tie, since a new link can change it.
+  entries
+    .filter(entry => is_called(entry, typed))
+    .min_by(entry => (unicode.name_key(entry.label) != unicode.name_key(typed), entry.label[..]))
+}
+
+// Enter picks the first of these. `taken` has the values of the entries that aren't on offer. One
+// whose whole name was typed still comes first, or Enter would pick a longer name in its place.
+pub fn offered(entries: [Option], taken: [Text], typed: Str) -> List<Option> {
+  claim if whole(entries, typed) is some(named) { result.first() == named }
+
+  (named, key) = (whole(entries, typed), same_name.key(typed))
+  others = entries
+    .filter(entry => entry != named and not taken.has(entry.value))
+    .filter(entry => text_search.contains(same_name.key(entry.label), key))
+    .sorted_by(entry => not is_called(entry, typed))
+  if named is some(first) { [first] + others } else { others }
+}
+
+fn is_called(entry: Option, typed: Str) -> Bool {
+  same_name.key(entry.label) == same_name.key(typed)
+}
