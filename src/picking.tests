@@ -113,6 +113,40 @@ test "a name that's entered twice in a move's form is chosen once, and the form 
   })
 }
 
+test "Enter in a link field with nothing typed links nothing" {
+  play(() => {
+    coach = new_coach()
+    tab = coach.open_tab("/moves/{load_starter_moves(coach)["Lunge"]}")
+    tab.click(easier_field)
+    tab.press("enter")
+    tab.type(easier_field, "g")
+    tab.press("backspace")
+    tab.press("enter")
+    pick(tab, easier_field, " ")
+    expect lead_ups(tab) == ["Squat"]
+
+    pick(tab, easier_field, "glute")
+    expect lead_ups(tab) == ["Glute bridge", "Squat"]
+  })
+}
+
+test "Enter in a form's emptied fields chooses nothing more, and doesn't send the form" {
+  play(() => {
+    coach = new_coach()
+    _ = load_starter_moves(coach)
+    tab = ready_form(coach)
+    for (field, typed) in [(lead_ups_field, "Squat"), (equipment_field, "wall")] {
+      for _ in 0..2 { pick(tab, field, typed) }
+      tab.press("enter")
+      expect coach.send(Server.moves.list()).size == 46
+      tab.click(field)
+      tab.press("enter")
+    }
+
+    expect chips(tab) == ["Wall", "Squat"] and coach.send(Server.moves.list()).size == 46
+  })
+}
+
 // Most of these are a part of another, so a search for one offers several.
 const nested_names: List<Text> = ["м'яч", "кидок м'яча", "м'яч вис", "вис", "бічний вис", "високий"]
 
