@@ -233,3 +233,58 @@ test "whatever a form has chosen, a whole name and Enter leaves that one chosen,
     expect tab.address() == "/moves/new" and tab.count(css(".field-error, .form-error")) == 0
   })
 }
+
+// Each of these leaves nothing but white space in the field, and no entry that she has moved to.
+fn fiddle(tab: BrowserTab, field: Str, edit rng: random.Rng) {
+  tab.focus(field)
+  if rng.below(2) == 0 {
+    tab.press(if rng.below(2) == 0 { "down" } else { "up" })
+  }
+
+  match rng.below(4) {
+    0 => tab.press("escape")
+    1 => tab.focus(css(".brand"))
+    2 => {
+      tab.type(field, "в")
+      tab.press("backspace")
+    }
+    else => tab.type(field, [" ", "   ", "\u{a0}", "\u{3000} ", "\u{ad}"][rng.below(5)])
+  }
+
+  if rng.below(2) == 0 { tab.click(field) } else { tab.focus(field) }
+}
+
+test "with nothing typed, Enter picks only an entry that she has moved to, and sends no form" {
+  set_time_limit(2m)
+  play(() => {
+    var rng = random.new(each(0..3))
+    coach = new_coach()
+    for name in nested_names { _ = new_move(coach, name) }
+    field = each(easier_field, harder_field, lead_ups_field, equipment_field)
+    is_link = field == easier_field or field == harder_field
+    tab = if is_link {
+      coach.open_tab("/moves/{new_move(coach, "Squat")}")
+    } else {
+      ready_form(coach)
+    }
+
+    address = tab.address()
+    var expected = List<Text>()
+    for _ in 0..4 {
+      for _ in 0..4 {
+        fiddle(tab, field, edit rng)
+        tab.press(if rng.below(6) == 0 { "shift+enter" } else { "enter" })
+        expect tab.address() == address and tab.count(css(".field-error, .form-error")) == 0
+        expect (tab.texts(css(".neighbors a")) + chips(tab)).sorted() == expected.sorted()
+      }
+
+      fiddle(tab, field, edit rng)
+      tab.press(if rng.below(2) == 0 { "down" } else { "up" })
+      expected.append(tab.texts(css("[role=option][aria-selected=true]")))
+      tab.press("enter")
+    }
+
+    expect expected.size == 4
+    expect (tab.texts(css(".neighbors a")) + chips(tab)).sorted() == expected.sorted()
+  })
+}
