@@ -147,6 +147,23 @@ test "Enter in a form's emptied fields chooses nothing more, and doesn't send th
   })
 }
 
+test "in a form, Down moves to the first entry, and removing a chip moves to none" {
+  play(() => {
+    tab = ready_form(new_coach())
+    tab.focus(equipment_field)
+    for key in ["down", "enter", "down", "enter"] { tab.press(key) }
+    pick(tab, equipment_field, "wall")
+    for key in ["down", "enter"] { tab.press(key) }
+    expect chips(tab) == ["High bar", "Low bar", "Wall", "Parallel bars"]
+
+    tab.click(equipment_field)
+    for key in ["backspace", "enter"] { tab.press(key) }
+    tab.click("Remove: Wall")
+    tab.press("enter")
+    expect chips(tab) == ["High bar", "Low bar"] and tab.address() == "/moves/new"
+  })
+}
+
 // Most of these are a part of another, so a search for one offers several.
 const nested_names: List<Text> = ["м'яч", "кидок м'яча", "м'яч вис", "вис", "бічний вис", "високий"]
 

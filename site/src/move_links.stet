@@ -74,7 +74,9 @@ view LinkPicker(page: MovePage, side: Side) {
     @typed = ""
     (easier, harder) = side.ends(page.move.id, neighbor.value)
     is_new = await Server.linking.link(easier, harder)
-    if not is_new { toasts.show("{neighbor.label} is already linked to {page.move.name}.") }
+    if not is_new {
+      toasts.show("{neighbor.label} is already linked to {page.move.name}.")
+    }
   }
 
   // This hears only the keys that the list doesn't use, such as Enter while it's closed.
@@ -86,7 +88,7 @@ view LinkPicker(page: MovePage, side: Side) {
     <combobox.Combobox
       aria-label={side.add_label}
       placeholder="{side.add_label}…"
-      mode={:auto_highlight}
+      mode={if typed_name.is_nothing(@entries, @typed) { :suggest } else { :auto_highlight }}
       text={@typed}
       options={typed_name.offered(@entries, @taken, @typed)}
       on.input={@typed = value}

@@ -18,6 +18,12 @@ pub fn whole(entries: [Option], typed: Str) -> Option? {
     .min_by(entry => (unicode.name_key(entry.label) != unicode.name_key(typed), entry.label[..]))
 }
 
+// Whether nothing has been typed that Enter could go by.
+pub fn is_nothing(entries: [Option], typed: Str) -> Bool {
+  // An old guide may have a move whose name is one invisible character.
+  same_name.key(typed).is_empty() and whole(entries, typed) is none
+}
+
 // Enter picks the first of these. `taken` has the values of the entries that aren't on offer. One
 // whose whole name was typed still comes first, or Enter would pick a longer name in its place.
 pub fn offered(entries: [Option], taken: [Text], typed: Str) -> List<Option> {
