@@ -130,7 +130,7 @@ test "any ordinary name and any equipment are whole on any map, from 360 pixels 
   })
 }
 
-fn phone_of(member: TestClient, has_touch_screen: Bool) -> BrowserTab {
+pub fn phone_of(member: TestClient, has_touch_screen: Bool) -> BrowserTab {
   member.open_tab("/", browser: "phone").close()  // This signs that browser in.
   tab = open_blank_tab(browser: "phone")
   if has_touch_screen { tab.add_touch_screen() }

@@ -17,9 +17,9 @@ import ./training
 with scenarios, test_tabs
 
 // The starter guide has just been loaded, and `ids` has its moves' ids, by name.
-data Crew { coach: TestClient, olha: TestClient, ids: Map<Text, Text>, park_id: Text }
+pub data Crew { coach: TestClient, olha: TestClient, ids: Map<Text, Text>, park_id: Text }
 
-fn Crew.new(
+pub fn Crew.new(
   starred: List<Text>,
   ticked: List<Text> = [],
   park: List<Equipment> = Equipment.all,
@@ -33,7 +33,7 @@ fn Crew.new(
   Crew { coach, olha, ids, park_id }
 }
 
-fn Crew.ticked(self) -> List<Text> {
+pub fn Crew.ticked(self) -> List<Text> {
   @olha.send(Server.moves.list()).filter(move => move.standing is :ticked).map(move => move.name)
 }
 
