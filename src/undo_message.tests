@@ -1,9 +1,12 @@
 // The message that offers to undo a tick, which must never be where she taps next.
+import random
 import test_tabs { BrowserTab, css }
 import server/scenarios { wait }
+import ./crew { new_coach, new_move, new_park }
 import ./main { play }
 import ./map_words { phone_of }
 import ./start_with { Crew }
+import ./training
 
 with scenarios, test_tabs
 
@@ -40,5 +43,70 @@ test "on a phone she presses her way up to Pull-up, and Undo takes back only the
     expect tab.address() == "/parks"
     tab.tap("Undo")
     expect crew.ticked() == way and not tab.is_visible("Undo")
+  })
+}
+
+test "however she ticks, only the newest tick has a message, for 10 seconds, and Undo is for it" {
+  set_time_limit(2m)
+  play(() => {
+    var rng = random.new(each(0..4))
+    crew = Crew([])
+    tab = crew.olha.open_tab("/")
+    var ticked = Set<Text>(), newest = "", time_left = 0s
+    for _ in 0..20 {
+      // She has few moves to choose from, so one is often ticked again while its message is up.
+      name = ["Dead hang", "Plank", "Squat"][rng.below(3)]
+      if time_left > 0s and rng.below(4) == 0 {
+        tab.press_in("Undo", "enter")
+        _ = ticked.swap_remove(newest)
+        time_left = 0s
+      } else if ticked.has(name) {
+        crew.olha.send(Server.training.set_ticked(crew.ids[name], false))
+        _ = ticked.swap_remove(name)
+      } else {
+        tab.press_in("I can do {name}", "enter")
+        ticked.add(name)
+        (newest, time_left) = (name, 10s)
+      }
+
+      pause = [2_200ms, 3_100ms, 9_300ms][rng.below(3)]  // No few of these add up to just 10s.
+      wait(pause)
+      time_left = time_left - pause
+      expect crew.ticked().sorted() == ticked.keys().sorted()
+      expect tab.count(css(".toast")) == if time_left > 0s { 1 } else { 0 }
+      expect time_left <= 0s or tab.is_visible("{newest} is ticked.")
+    }
+  })
+}
+
+test "on every screen from 360 pixels up, the bar is clear of it, and all else scrolls clear" {
+  set_time_limit(3m)
+  play(() => {
+    coach = new_coach()
+    name = each("Plank", "Щ".repeat(60))
+    _ = new_move(coach, "Lunge", [:rope], after: [new_move(coach, "Squat")])
+    _ = new_move(coach, name)
+    coach.send(Server.training.choose_park(new_park(coach, "Obolon", [])))
+    tab = phone_of(coach, each(false, true))
+    tab.visit("/")
+    tab.click("I can do {name}")
+    links: List<Text> = [
+      "Today", "Squat", "Edit", "Moves", "Add a move", "Parks", "Obolon", "Edit", "People",
+      "Your account",
+    ]
+
+    for link in links {
+      tab.press_in(link, "enter")
+      for (width, height) in [(360, 740), (740, 360), (768, 500), (769, 500), (1280, 500)] {
+        tab.resize(width, height)
+        scroll_to_end(tab)
+        message = tab.bounding_box(css(".toast"))
+        expect message.x >= 0.0 and message.x + message.width <= F64(width)
+        expect not message.overlaps(tab.bounding_box(css(bar)))
+        for control in tab.bounding_boxes(css("main :is(a, button, input, select, textarea)")) {
+          expect control.y + control.height <= message.y
+        }
+      }
+    }
   })
 }
