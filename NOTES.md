@@ -49,6 +49,8 @@ Names:
 - If her setup fits and isn't the main one, Today gives its equipment and its whole note: on a ready move, on a move to start with, on the easier move that's offered first, and on a favorite unless its card says "Tick first".
 - A favorite's card that says "Tick first" also names one move to "Start with". It's found by looking back along the lead-ups through unticked moves only, whether or not the park suits those on the way. Of the moves there that she's ready to try at her park, it's the one with the lowest level, and then the first by name. If there's none, the card has no "Start with", and no other kind of card has one.
 - A move to start with has its link, its goal and "I can do it", with Undo. "Tick first", "Ready to try here" and other favorites may name it too.
+- Only the newest "I can do it" has a message. It stays for 10 seconds, or while the pointer is on it, and its Undo takes back that tick alone.
+- From 360 pixels up, that message never covers the bottom bar, and each screen ends with room to scroll every button and link clear of it. A message of over four lines scrolls.
 - A move's screen lists every setup with its note, and marks hers if it fits.
 - A search finds a move by any one setup's equipment, and its results name each setup's.
 - The form for a new move says that every beginner will be offered it, while no lead-up is chosen. If a chosen one is removed meanwhile, it's marked, and the move is refused until the coach takes it off. A lead-up that's typed but not picked stops the form too.

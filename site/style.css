@@ -25,6 +25,22 @@ main :is(h1, h2, h3, p, a, small) { overflow-wrap: anywhere }
 .brand img { width: 1.9rem; height: 1.9rem }
 .account-link { color: inherit; text-decoration: none }
 
+/* Each screen ends with room for the tallest toast, so all of it scrolls clear of Undo. The room is
+   always there, or the page would jump under her finger as a toast went. */
+:root { --tallest-toast: 7.5rem }
+.toast { max-height: var(--tallest-toast); align-items: safe center; overflow-y: auto; overflow-wrap: anywhere }
+.shell > main { padding-bottom: calc(var(--tallest-toast) + 1.5rem) }
+
+/* A question can't be scrolled, so on a phone that's held sideways it goes above the toast. */
+@media (max-height: 36rem) {
+  dialog.confirm { margin-top: 0.25rem }
+}
+
+/* At these widths the look puts the bar at the bottom, where it's 3.5rem high. */
+@media (max-width: 48rem) {
+  .toasts { --toasts-inset: auto 1rem calc(4.5rem + env(safe-area-inset-bottom)) auto }
+}
+
 .with-aside { display: grid; grid-template-columns: minmax(0, 1fr); gap: 2rem 3rem; align-items: start }
 @media (min-width: 56rem) {
   .with-aside { grid-template-columns: minmax(0, 1fr) 21rem }

@@ -86,7 +86,7 @@ test "she can reload or sign out straight after a tick" {
   })
 }
 
-test "each tick has its own Undo, which still works on another screen, and comes again" {
+test "the newest tick has the only Undo, which still works on another screen, and comes again" {
   play(() => {
     tab = Crew().olha.open_tab("/")
     tab.click("Train at Obolon")
@@ -94,7 +94,7 @@ test "each tick has its own Undo, which still works on another screen, and comes
     wait(6s)
     tab.click("I can do Row")
     tab.click("Parks")
-    expect tab.count("Undo") == 2
+    expect tab.count("Undo") == 1 and tab.is_visible("Row is ticked.")
     wait(6s)
     tab.set_network(each(:ok, :lost_request(1)))
     tab.click("Undo")

@@ -4,13 +4,13 @@ import test_tabs { BrowserTab, css }
 import server/scenarios { wait }
 import ./crew { new_coach, new_move, new_park }
 import ./main { play }
-import ./map_words { phone_of }
+import ./map_words { is_inside_border, phone_of }
 import ./start_with { Crew }
 import ./training
 
 with scenarios, test_tabs
 
-const bar = ".shell nav"
+const bar = ".shell > header nav"
 
 fn scroll_to_end(tab: BrowserTab) { tab.scroll_by(css(".brand"), 0.0, 100_000.0) }
 
@@ -102,10 +102,28 @@ test "on every screen from 360 pixels up, the bar is clear of it, and all else s
         scroll_to_end(tab)
         message = tab.bounding_box(css(".toast"))
         expect message.x >= 0.0 and message.x + message.width <= F64(width)
+        expect is_inside_border(tab.bounding_box("Undo"), message)
         expect not message.overlaps(tab.bounding_box(css(bar)))
         for control in tab.bounding_boxes(css("main :is(a, button, input, select, textarea)")) {
           expect control.y + control.height <= message.y
         }
+      }
+    }
+  })
+}
+
+test "a question's buttons are clear of it, on a phone that's held either way" {
+  set_time_limit(2m)
+  play(() => {
+    crew = Crew([])
+    crew.coach.send(Server.training.choose_park(crew.park_id))
+    tab = phone_of(crew.coach, true)
+    tab.visit("/")
+    for label in ["I can do Squat", "Lunge", "Unlink Squat"] { tab.click(label) }
+    for (width, height) in [(360, 740), (360, 580), (640, 360), (740, 320)] {
+      tab.resize(width, height)
+      for button in tab.bounding_boxes(css(".confirm-buttons button")) {
+        expect not button.overlaps(tab.bounding_box(css(".toast")))
       }
     }
   })

@@ -6,7 +6,7 @@ import widgets/dialog
 import widgets/toasts
 import ../../src/account
 import ./sign_in { SignInAgain }
-import ./undo_tick { UndoOffers }
+import ./undo_tick { NewestUndoOffer }
 
 // Goes around every screen.
 pub view Layout(children: view()) {
@@ -53,7 +53,7 @@ pub view Shell(children: view()) in Layout {
   </div>
   <dialog.ConfirmDialog/>
   <toasts.ToastList/>
-  <UndoOffers/>
+  <NewestUndoOffer/>
 }
 
 view NavLink(to: Href, icon: icons.Drawing, label: Str) {
