@@ -1,7 +1,5 @@
 // The whole guide, as a map of each family or as the results of a search.
 import icons { Icon }
-import text_search
-import unicode
 import widgets/tabs
 import widgets/toasts
 import ../../share/family { Family }
@@ -13,6 +11,7 @@ import ../../src/starter_setups
 import ./layout { Shell }
 import ./move_map { Legend, MoveMap }
 import ./move_views { StandingBadge, Star, TickBox }
+import ./search
 import ./wording
 
 view MovesScreen(edit family: Family = :pull, edit search: Text = "") at "/moves" in Shell {
@@ -47,7 +46,7 @@ view MovesScreen(edit family: Family = :pull, edit search: Text = "") at "/moves
     } else if @search.is_blank() {
       <FamilyTabs guide={@guide} chosen={edit @family}/>
     } else {
-      <SearchResults guide={@guide} search={unicode.trim(@search)}/>
+      <SearchResults guide={@guide} typed={@search}/>
     }
   </main>
 }
@@ -79,11 +78,8 @@ view FamilyTabs(guide: [ShownMove], edit chosen: Family) {
   </tabs.Panel>
 }
 
-view SearchResults(guide: [ShownMove], search: Str) {
-  live found = guide.filter(move => {
-    text_search.contains(move.name, search)
-      or move.setups.any(needs => text_search.contains(wording.equipment_list(needs), search))
-  })
+view SearchResults(guide: [ShownMove], typed: Str) {
+  live found = search.results(guide, typed)
 
   if @found.is_empty() { <p class="empty">"No move matches that."</p> }
   <ul class="list results">
