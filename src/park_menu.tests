@@ -1,6 +1,7 @@
 // "Change park" has to show each name whole, since two may differ only at the end.
+import random
 import test_tabs { BrowserTab, css }
-import server/scenarios { TestClient }
+import server/scenarios
 import ./account { joined }
 import ./crew { new_park }
 import ./main { play }
@@ -47,5 +48,29 @@ test "parks whose long names differ only at the end can be told apart on a phone
       "Щ".repeat(60),
     ]
     expect_whole_names(today_with(names, true), names, 360)
+  })
+}
+
+test "any park's name is whole in the menu, wherever its button is, from 360 pixels up" {
+  set_time_limit(3m)
+  play(() => {
+    var rng = random.new(each(0..4))
+    letters = "щжюWmoі".chars.list()
+    var names = List<Text>()
+    for at in 0..5 {
+      // The first is her park, whose length decides where the button goes.
+      size = if at == 0 { 1 + rng.below(30) } else { 60 - rng.below(3) * 15 }
+      word_size = 3 + rng.below(60)
+      var name = "{at}"
+      for place in 1..size {
+        is_gap = place % word_size == 0 and place < size - 1
+        name.push_char(if is_gap { ' ' } else { letters[rng.below(letters.size)] })
+      }
+
+      names.push(name)
+    }
+
+    tab = today_with(names, rng.below(2) == 0)
+    for width in [360, 361 + rng.below(500), 1280] { expect_whole_names(tab, names, width) }
   })
 }
