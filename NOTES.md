@@ -68,6 +68,7 @@ Names:
 - From 360 pixels up, a map shows each name of up to 30 characters, in words of up to 14 letters, whole and with no word split. Its boxes grow to fit their names, and a map that's then wider than the screen scrolls sideways.
 - A box shows only whole pictures of equipment, and a count such as "+2" for any that don't fit.
 - Her park stays chosen, on all her devices, until she changes it or it's removed. Having none is like a park with nothing.
+- From 360 pixels up, "Change park" and the lists that a coach picks moves from show each name whole, with no sideways scrolling.
 - Her park's card and its own screen say "Your park", to her alone, and have "Go to Today" in place of "Train here".
 - A move can't be removed while it's a lead-up for another. Once it's removed, it no longer shows in anyone's ticks or favorites. Editing a move keeps them.
 - A park counts as checked when someone adds it, corrects its equipment or confirms its list.

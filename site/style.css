@@ -63,6 +63,9 @@ main :is(h1, h2, h3, p, a, small) { overflow-wrap: anywhere }
 .covers-card::after { content: ""; position: absolute; inset: 0 }
 .card:has(.covers-card:hover) { border-color: var(--primary) }
 
+/* Two names in a list to pick from may differ only at their ends. */
+[role=menuitemradio], [role=option] { padding-block: 0.3rem; line-height: 1.25; white-space: normal; overflow-wrap: anywhere }
+
 .park-card { overflow: hidden }
 .park-card.chosen { border-color: var(--primary); box-shadow: 0 0 0 1px var(--primary) }
 .park-card .park-scene { margin: -1rem -1rem 0.4rem }
