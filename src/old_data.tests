@@ -74,8 +74,11 @@ test "moves that were saved with twin or blank names can still be edited and lin
 
     for at, twin in listed[..2] {
       id = new_move(coach, "Harder {at}")
-      pick(coach.open_tab("/moves/{id}"), "Add an easier move", twin.name)
-      expect coach.send(Server.moves.one(id)).move.lead_ups == [twin.id]
+      tab = coach.open_tab("/moves/{id}")
+      for _ in 0..2 {  // The second time, the other twin is the only one that's left to link.
+        pick(tab, "Add an easier move", twin.name)
+        expect coach.send(Server.moves.one(id)).move.lead_ups == [twin.id]
+      }
     }
 
     expect new_move(coach, "Dead   hang") fails e

@@ -9,13 +9,16 @@ pub fn whole(entries: [Option], typed: Str) -> Option? {
   claim (result is none)
     == (unicode.trim(typed).is_empty() or not entries.any(entry => is_called(entry, typed)))
   claim if result is some(named) { entries.has(named) and is_called(named, typed) }
+  claim if result is some(named) and not is_spelled_as(named, typed) {
+    not entries.any(entry => is_called(entry, typed) and is_spelled_as(entry, typed))
+  }
 
   if unicode.trim(typed).is_empty() { return none }
 
   // The order of the entries breaks no tie, since a new link can change it.
   entries
     .filter(entry => is_called(entry, typed))
-    .min_by(entry => (unicode.name_key(entry.label) != unicode.name_key(typed), entry.label[..]))
+    .min_by(entry => (not is_spelled_as(entry, typed), entry.label[..]))
 }
 
 // Whether nothing has been typed that Enter could go by.
@@ -39,4 +42,8 @@ pub fn offered(entries: [Option], taken: [Text], typed: Str) -> List<Option> {
 
 fn is_called(entry: Option, typed: Str) -> Bool {
   same_name.key(entry.label) == same_name.key(typed)
+}
+
+fn is_spelled_as(entry: Option, typed: Str) -> Bool {
+  unicode.name_key(entry.label) == unicode.name_key(typed)
 }

@@ -14,7 +14,9 @@ pub fn offer(move: ShownMove) {
 
 // This goes in the layout, so that an offer outlasts the card and the screen that made it.
 pub view NewestUndoOffer() {
-  if @just_ticked is some(move) { <UndoOffer key={@tick_count} move={move} number={@tick_count}/> }
+  if @just_ticked is some(move) {
+    <UndoOffer key={@tick_count} move={move} number={@tick_count}/>
+  }
 }
 
 view UndoOffer(move: ShownMove, number: Int) {
