@@ -1,4 +1,5 @@
 # Reviews
+All three bugs below have since been fixed. Of the points for the owner, the first review's 1 is settled as it stands, and its 2 and 5 and the second review's 1 and 4 are fixed. The others stay as they are.
 
 ## 2027-01-08, of 327b82a
 One bug was found.
