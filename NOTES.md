@@ -58,7 +58,7 @@ Names:
 - If easier moves tie for nearest, all are shown. One that she has ticked comes first, then the higher level, and then the order of names.
 - Parks are listed by name, and moves by level and then by name.
 - A whole name that a coach types is offered first, even if it can't be added, and a click or the arrows can still pick a longer one. Part of a name and Enter picks the first that's offered.
-- In those fields, Enter with only white space or invisible characters typed picks nothing and sends no form, unless she has moved to an entry. In a form, the list then begins with "Type a name, or pick one".
+- In the fields of rule 14, Enter with only white space or invisible characters typed picks nothing and sends no form, unless she has moved to an entry. In a form, the list then begins with "Type a name, or pick one".
 - If she picks a move that's already linked that way, nothing changes and she's told so. The move itself, or one that would make a circle, is refused. What's already chosen in a form stays chosen, the typed text is cleared, and the form isn't sent.
 - A saved twin can't be renamed to another spelling of its name while the other is listed.
 - If no easier move will do, she's told so, and which parks have everything for the favorite.

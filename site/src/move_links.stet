@@ -117,7 +117,8 @@ pub view LeadUpsField(guide: [ShownMove]) {
       typed={edit @typed}
       on.change={@chosen = value}
     >
-      view label(easier) {
+      view row(move) { {move.label} }
+      view chip(easier) {
         is_listed = guide.any(move => move.id == easier.value)
         <span>
           {easier.label} if not is_listed { " (removed)" }

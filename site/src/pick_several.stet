@@ -6,7 +6,7 @@ import ./typed_name
 // mustn't add anything, this goes first, drawn as a remark. A screen reader says "Added: nothing".
 const nothing = Option { value: "", label: "nothing" }
 
-// `typed` follows the field's text. `label` draws an entry, in the list and on its chip.
+// `typed` follows the field's text. `row` draws an entry in the list, and `chip` one that's chosen.
 pub view PickSeveral(
   entries: [Option],
   chosen: [Option],
@@ -14,7 +14,8 @@ pub view PickSeveral(
   name: HtmlName? = none,
   no_options: Str,
   on.change: List<Option>,
-  label: view(Option),
+  row: view(Option),
+  chip: view(Option),
   ...combobox.MultiSelect,
 ) {
   // A MultiSelect keeps its own text, so that's cleared by drawing a new one.
@@ -69,9 +70,9 @@ pub view PickSeveral(
       ...
     >
       view row(entry) {
-        if entry == nothing { <span class="muted">{@remark else ""}</span> } else { label(entry) }
+        if entry == nothing { <span class="muted">{@remark else ""}</span> } else { row(entry) }
       }
-      view chip(entry) { label(entry) }
+      view chip(entry) { chip(entry) }
     </combobox.MultiSelect>
   </div>
 }

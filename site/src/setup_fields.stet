@@ -73,7 +73,8 @@ view EquipmentField(edit needs: Draft<List<Equipment>>, label: Str) {
       // missing.
       form-problem={if not @typed.is_blank() { "Pick that equipment from the list, or clear it." }}
     >
-      view label(option) { <ItemLabel option={option}/> }
+      view row(option) { <ItemLabel option={option}/> }
+      view chip(option) { <ItemLabel option={option}/> }
     </PickSeveral>
     if @chosen.is_empty() { <small>"With no equipment, it suits every park."</small> }
   </div>
