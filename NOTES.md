@@ -53,7 +53,7 @@ Names:
 - Only the newest "I can do it" has a message. It stays for 10 seconds, or while the pointer is on it, and its Undo takes back that tick alone.
 - From 360 pixels up, that message never covers the bottom bar, and each screen ends with room to scroll every button and link clear of it. A message of over four lines scrolls.
 - A move's screen lists every setup with its note, and marks hers if it fits.
-- A search finds a move by any one setup's equipment, and its results name each setup's. It ignores spaces, hyphens, accents and every difference that lets two names count as the same, so a hyphen alone finds every move. A longer dash isn't a hyphen. The fields that pick a move or equipment don't ignore spaces or hyphens.
+- A search finds a move by any one setup's equipment, and its results name each setup's. It ignores spaces, hyphens, accents and every difference that lets two names count as the same, so a hyphen alone finds every move. A longer dash matches a hyphen, but isn't ignored as one is, so "pull–up" finds Pull-up and "dead–hang" finds nothing. The fields that pick a move or equipment don't ignore spaces or hyphens.
 - The form for a new move says that every beginner will be offered it, while no lead-up is chosen. If a chosen one is removed meanwhile, it's marked, and the move is refused until the coach takes it off. A lead-up that's typed but not picked stops the form too.
 - If easier moves tie for nearest, all are shown. One that she has ticked comes first, then the higher level, and then the order of names.
 - Parks are listed by name, and moves by level and then by name.
