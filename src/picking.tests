@@ -113,6 +113,36 @@ test "a name that's entered twice in a move's form is chosen once, and the form 
   })
 }
 
+test "part of a name and Enter links the first that's offered, and a space isn't a hyphen there" {
+  play(() => {
+    coach = new_coach()
+    tab = coach.open_tab("/moves/{load_starter_moves(coach)["Lunge"]}")
+    before = saved_links(coach)
+    pick(tab, easier_field, "pull up")
+    expect saved_links(coach) == before and tab.value(easier_field) == "pull up"
+    pick(tab, easier_field, "pull-u")
+    expect lead_ups(tab) == ["Squat", "Negative pull-up"]
+  })
+}
+
+test "a form's list begins with a remark where Enter would add nothing, and Down gets past it" {
+  play(() => {
+    coach = new_coach()
+    _ = load_starter_moves(coach)
+    tab = ready_form(coach)
+    tab.click(lead_ups_field)
+    expect tab.texts(css("[role=option]"))[0] == "Type a name, or pick one"
+    pick(tab, lead_ups_field, "Squat")
+    tab.type(lead_ups_field, "Squat")
+    expect tab.texts(css("[role=option]"))
+      == ["Squat is already chosen", "Jump squat", "Bulgarian split squat", "Pistol squat"]
+    for key in ["down", "enter"] { tab.press(key) }
+    expect chips(tab) == ["Squat", "Jump squat"]
+    expect tab.address() == "/moves/new" and tab.count(css(".field-error, .form-error")) == 0
+    expect coach.send(Server.moves.list()).size == 46
+  })
+}
+
 test "Enter in a link field with nothing typed links nothing" {
   play(() => {
     coach = new_coach()

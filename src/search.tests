@@ -106,3 +106,16 @@ test "any piece of a saved name, as it was typed, finds that move" {
     }
   })
 }
+
+test "a hyphen alone finds every move, an accent is ignored, and an en dash matches only a hyphen" {
+  play(() => {
+    coach = new_coach()
+    _ = load_starter_moves(coach)
+    _ = new_move(coach, "Café squat")
+    tab = coach.open_tab("/moves")
+    expect found(tab, "-").size == 47
+    expect found(tab, "cafe") == ["Café squat"]
+    expect found(tab, "pull–up") == ["Negative pull-up", "Pull-up"]
+    expect found(tab, "dead–hang").is_empty() and tab.is_visible("No move matches that.")
+  })
+}

@@ -87,6 +87,31 @@ test "a wrong setup is refused in its own box, and the form keeps what was typed
   })
 }
 
+test "a form with several faults is told of the name, then of the equipment, then of the note" {
+  play(() => {
+    coach = new_coach()
+    _ = load_starter_moves(coach)
+    tab = coach.open_tab("/moves/new")
+    tab.type("Name", "SQUAT")
+    tab.type("Goal for a tick", "1 rep")
+    tab.click("Rope")
+    add_setup(tab, 1, ["Rope"], "")
+    refusals = css(".field-error, .form-error")
+    tab.click("Add the move")
+    expect tab.texts(refusals) == ["The guide already has a move with that name."]
+
+    tab.type("Name", "Rope squat")
+    tab.click("Add the move")
+    expect tab.texts(refusals)
+      == ["Other setup 1 needs everything that the main setup needs, so it would never be used."]
+
+    tab.click("Remove: Rope")
+    tab.click("Add the move")
+    expect tab.texts(refusals) == ["Other setup 1 needs a note of up to 200 characters."]
+    expect coach.send(Server.moves.list()).size == 46
+  })
+}
+
 test "equipment that's typed but not picked stops the form" {
   play(() => {
     coach = new_coach()

@@ -3,7 +3,7 @@ import test_tabs { BrowserTab, css }
 import server/scenarios { TestClient, becomes_true, wait }
 import ./account { joined }
 import ./coaching
-import ./crew { new_coach, new_move, new_park }
+import ./crew { load_starter_moves, new_coach, new_move, new_park }
 import ./guide { details_of }
 import ./linking
 import ./main { play }
@@ -151,6 +151,34 @@ test "an empty guide and a finished one are each explained" {
     expect coach.open_tab("/").is_visible("The coaches haven't added any moves yet.")
     coach.send(Server.training.set_ticked(new_move(coach, "Squat"), true))
     expect coach.open_tab("/").is_visible("You can do it all! Ask a coach for more.")
+  })
+}
+
+test "missing equipment is named in the usual order, on Today and on the move's screen" {
+  play(() => {
+    _ = new_move(new_coach(), "Sled pull", [:rope, :pole])
+    olha = joined("olha")
+    olha.send(Server.training.choose_park(new_park(olha, "Lawn", [])))
+    tab = olha.open_tab("/")
+    expect tab.texts(css(".elsewhere :is(h3, .park-links, .missing)"))
+      == ["Sled pull", "No listed park has everything for it.", "No pole here", "No rope here"]
+    tab.click("Sled pull")
+    expect tab.texts(css("hgroup .badge")) == ["Needs pole, rope"]
+  })
+}
+
+test "a link skips to her favorites once she has one, but only on a narrow screen" {
+  set_time_limit(2m)
+  play(() => {
+    (_, olha) = (load_starter_moves(new_coach()), joined("olha"))
+    olha.send(Server.training.choose_park(new_park(olha, "Obolon", [:high_bar])))
+    tab = olha.open_tab("/")
+    tab.resize(360, 800)
+    expect not tab.is_visible("Skip to your favorites")
+    tab.click("Favorite Dead hang")
+    expect tab.is_visible("Skip to your favorites")
+    tab.resize(1280, 800)
+    expect not tab.is_visible("Skip to your favorites")
   })
 }
 

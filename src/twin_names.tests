@@ -1,11 +1,12 @@
 // Names that look the same count as the same, for parks and for moves.
 import calls { Edit }
 import random
+import test_tabs { css }
 import unicode
 import server/scenarios
 import ./account { joined }
 import ./coaching
-import ./crew { new_coach, new_move, new_park, park_named }
+import ./crew { load_starter_moves, new_coach, new_move, new_park, park_named }
 import ./guide { details_of }
 import ./main { play }
 import ./park_upkeep
@@ -40,6 +41,23 @@ test "another apostrophe, more space or an invisible character doesn't make a ne
 
     coach.send(Server.coaching.load_starter_guide())
     expect new_move(coach, "Dead  hang") fails e and e.message == move_is_taken
+  })
+}
+
+test "a park may have a move's name, and a new spelling of its own is recorded" with test_tabs {
+  play(() => {
+    _ = load_starter_moves(new_coach())
+    tab = joined("olha").open_tab("/parks/new")
+    tab.type("Name", "Squat")
+    tab.click("Add the park")
+    tab.click("Edit")
+    tab.type("Name", "SQUAT")
+    tab.type("How to find the bars", "By the lake")
+    tab.click("Save")
+    expect tab.texts(css(".history p")) == [
+      "olha changed the name from “Squat” to “SQUAT”, and the directions from nothing to “By the lake”",
+      "olha added the park",
+    ]
   })
 }
 
