@@ -2,10 +2,10 @@ import tasks
 import test_tabs { BrowserTab, css }
 import server/scenarios { TestClient, wait }
 import ./account { joined }
-import ./crew { load_starter_moves, new_coach, new_move, new_park }
+import ./crew { load_starter_moves, new_coach, new_move, new_park, pick }
 import ./guide { details_of }
 import ./main { play }
-import ./moves { pick }
+import ./moves
 import ./starter_guide { starter_moves }
 import ./training
 

@@ -9,7 +9,7 @@ import ./training
 pub fn play(scene: fn()) { play_on([], scene) }
 
 // The same, on a disk that already has these files.
-pub fn play_on(files: [(Str, [u8])], scene: fn()) {
+fn play_on(files: [(Str, [u8])], scene: fn()) {
   settings: [Str] = [
     "ADMIN_EMAIL=admin@example.com",
     "ADMIN_PASSWORD=a-password",
@@ -19,6 +19,21 @@ pub fn play_on(files: [(Str, [u8])], scene: fn()) {
   ]
 
   scenarios.run(main, settings: settings, files: files, scene)
+}
+
+// Runs a scene on a data folder that has these three files.
+pub fn play_on_saved(first: [u8], second: [u8], end: [u8], scene: fn()) {
+  files: [(Str, [u8])] = [
+    ("data/state.0", first),
+    ("data/state.1", second),
+    ("data/state.end", end),
+  ]
+  play_on(files, () => {
+    // Every scene sends the same idempotency keys, so let the saved ones expire.
+    scenarios.move_clock(48h)
+    scenarios.wait(2m)
+    scene()
+  })
 }
 
 test "random presses on the main screens break nothing" with scenarios, test_tabs {

@@ -6,7 +6,7 @@ import server/scenarios { TestClient }
 import ../share/equipment { Equipment }
 import ../share/family { Family }
 import ./coaching
-import ./crew { new_coach, new_move }
+import ./crew { is_inside_border, new_coach, new_move, phone_of }
 import ./guide { details_of }
 import ./linking
 import ./main { play }
@@ -130,13 +130,6 @@ test "any ordinary name and any equipment are whole on any map, from 360 pixels 
   })
 }
 
-pub fn phone_of(member: TestClient, has_touch_screen: Bool) -> BrowserTab {
-  member.open_tab("/", browser: "phone").close()  // This signs that browser in.
-  tab = open_blank_tab(browser: "phone")
-  if has_touch_screen { tab.add_touch_screen() }
-  tab
-}
-
 // Each word is on one line, and nothing cuts off or covers a word, a picture or the count.
 fn expect_whole(tab: BrowserTab, name: Str, need_count: Int) {
   node = ".node:has([aria-label='I can do {name}'])"
@@ -180,10 +173,4 @@ fn expect_readable(tab: BrowserTab, move_name: Str, family_name: Str) {
   for other in tab.bounding_boxes(css("{node} :is(a, label, button)")) {
     expect not word.overlaps(other)
   }
-}
-
-pub fn is_inside_border(inner: BoundingBox, outer: BoundingBox) -> Bool {
-  right = outer.x + outer.width - inner.x - inner.width
-  bottom = outer.y + outer.height - inner.y - inner.height
-  [inner.x - outer.x, inner.y - outer.y, right, bottom].all(margin => margin >= 2.0)
 }

@@ -3,10 +3,9 @@ import unicode
 import server/scenarios { anonymous }
 import ../share/equipment { Equipment }
 import ./account { join_by_form, joined }
-import ./crew { load_starter_moves, new_coach, new_move, new_park }
+import ./crew { load_starter_moves, new_coach, new_move, new_park, pick, train_at }
 import ./guide { details_with }
 import ./main { play }
-import ./setups_today { train_at }
 import ./starter_guide { starter_note }
 import ./training
 import ./coaching
@@ -135,11 +134,6 @@ test "a whole name picks its move even with another apostrophe or more space" wi
     pick(tab, "Add an easier move", "Кидок  м’яча")
     expect tab.texts(css(".easier a")) == ["Кидок м'яча"]
   })
-}
-
-pub fn pick(tab: BrowserTab, field: Str, typed: Str) {
-  tab.type(field, typed)
-  tab.press("enter")
 }
 
 // Olha's map of the starter guide, at a park that has only a high bar.

@@ -6,9 +6,9 @@
 import test_tabs { css }
 import server/scenarios
 import ./account { joined, signed_in }
-import ./crew { new_move, new_park }
-import ./main { play_on }
-import ./moves { pick }
+import ./crew { new_move, new_park, pick }
+import ./main { play_on_saved }
+import ./moves
 import ./parks
 import ./today
 
@@ -19,21 +19,6 @@ const second_file: [u8] = embed "old_data/state.1"
 const end_file: [u8] = embed "old_data/state.end"
 
 fn play(scene: fn()) { play_on_saved(first_file, second_file, end_file, scene) }
-
-// Runs a scene on a data folder that has these three files.
-pub fn play_on_saved(first: [u8], second: [u8], end: [u8], scene: fn()) {
-  files: [(Str, [u8])] = [
-    ("data/state.0", first),
-    ("data/state.1", second),
-    ("data/state.end", end),
-  ]
-  play_on(files, () => {
-    // Every scene sends the same idempotency keys, so let the saved ones expire.
-    scenarios.move_clock(48h)
-    scenarios.wait(2m)
-    scene()
-  })
-}
 
 test "parks that were saved with twin or blank names can still be chosen and corrected" {
   play(() => {

@@ -3,9 +3,8 @@ import random
 import test_tabs { BrowserTab, css }
 import server/scenarios
 import ./account { joined }
-import ./crew { new_coach, new_move, new_park }
+import ./crew { is_inside_border, new_coach, new_move, new_park, phone_of }
 import ./main { play }
-import ./map_words { is_inside_border, phone_of }
 import ./training
 
 with scenarios, test_tabs

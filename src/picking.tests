@@ -3,11 +3,10 @@ import random
 import test_tabs { BrowserTab, css }
 import server/scenarios { TestClient, wait }
 import ../share/equipment { Equipment }
-import ./crew { load_starter_moves, new_coach, new_move }
+import ./crew { disguised, load_starter_moves, new_coach, new_move, pick }
 import ./linking
 import ./main { play }
-import ./moves { pick }
-import ./twin_names { disguised }
+import ./moves
 
 with scenarios, test_tabs
 

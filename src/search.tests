@@ -5,10 +5,9 @@ import text_search
 import unicode
 import server/scenarios
 import ../share/equipment { Equipment }
-import ./crew { load_starter_moves, new_coach, new_move }
+import ./crew { disguised, load_starter_moves, new_coach, new_move }
 import ./main { play }
 import ./moves
-import ./twin_names { disguised }
 
 with scenarios, test_tabs
 

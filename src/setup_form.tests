@@ -3,11 +3,10 @@ import test_tabs { BrowserTab, css }
 import server/scenarios { wait }
 import ./account { joined }
 import ./coaching
-import ./crew { load_starter_moves, new_coach, new_move }
+import ./crew { load_starter_moves, new_coach, new_move, pick, train_at }
 import ./guide { details_with }
 import ./main { play }
-import ./moves { pick }
-import ./setups_today { train_at }
+import ./moves
 import ./training
 
 with scenarios, test_tabs

@@ -4,7 +4,7 @@ import server/scenarios { TestClient, becomes_true }
 import ../share/equipment { Equipment }
 import ./account { joined }
 import ./coaching
-import ./crew { load_starter_moves, new_coach, new_park }
+import ./crew { load_starter_moves, new_coach, new_park, train_at }
 import ./guide { details_with }
 import ./main { play }
 import ./moves
@@ -14,13 +14,6 @@ import ./today
 import ./training
 
 with scenarios, test_tabs
-
-// She goes to a new park with just these items. Returns its id.
-pub fn train_at(member: TestClient, items: [Equipment]) -> Text {
-  id = new_park(member, items.map(item => item.label).join(" and "), items)
-  member.send(Server.training.choose_park(id))
-  id
-}
 
 // The equipment and the note on a ready move's card.
 fn ready_card(tab: BrowserTab, name: Str) -> List<Text> {

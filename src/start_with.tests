@@ -4,11 +4,10 @@ import server/scenarios { TestClient, becomes_true, wait }
 import ../share/equipment { Equipment }
 import ./account { joined }
 import ./coaching
-import ./crew { load_starter_moves, new_coach, new_move, new_park }
+import ./crew { is_inside_border, load_starter_moves, new_coach, new_move, new_park }
 import ./guide { MoveDetails, OtherSetup, details_of }
 import ./linking
 import ./main { play }
-import ./map_words { is_inside_border }
 import ./moves
 import ./park_upkeep
 import ./starter_guide { starter_note }

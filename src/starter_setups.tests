@@ -9,9 +9,8 @@ import ./account { signed_in }
 import ./coaching
 import ./crew { new_coach, new_move }
 import ./guide { details_with }
-import ./main { play }
+import ./main { play, play_on_saved }
 import ./moves
-import ./old_data { play_on_saved }
 
 with scenarios
 

@@ -2,11 +2,10 @@
 import calls { Edit }
 import random
 import test_tabs { css }
-import unicode
 import server/scenarios
 import ./account { joined }
 import ./coaching
-import ./crew { load_starter_moves, new_coach, new_move, new_park, park_named }
+import ./crew { disguised, load_starter_moves, new_coach, new_move, new_park, park_named }
 import ./guide { details_of }
 import ./main { play }
 import ./park_upkeep
@@ -65,35 +64,6 @@ test "a park may have a move's name, and a new spelling of its own is recorded" 
 const plain_names: List<Text> = [
   "м'яч", "мяч", "м''яч", "м яч", "м' яч", "край ї", "краи ї", "край і", "крайї", "coc", "сос", "'",
 ]
-
-const apostrophes = "'’‘ʼ`"
-const spaces = " \t\n\r\u{85}\u{a0}\u{2009}\u{2028}\u{202f}\u{2800}\u{3000}"
-
-const invisibles =
-  "\u{1}\u{7f}\u{ad}\u{34f}\u{200b}\u{200d}\u{200e}\u{202e}\u{2060}\u{3164}\u{fe0f}\u{feff}"
-
-fn drawn_from(choices: Str, count: Int, edit rng: random.Rng) -> Text {
-  all = choices.chars.list()
-  List.filled_by(count, _ => "{all[rng.below(all.size)]}").join("")
-}
-
-// One of the ways in which a keyboard or a paste might give this name.
-pub fn disguised(name: Str, edit rng: random.Rng) -> Text {
-  var typed = drawn_from(spaces + invisibles, rng.below(3), edit rng)
-  for character in unicode.nfd(name).chars {
-    typed.add(match character {
-      '\'' => drawn_from(apostrophes, 1, edit rng)
-      ' ' => drawn_from(spaces, 1, edit rng)
-        + drawn_from(spaces + invisibles, rng.below(3), edit rng)
-      else => "{if rng.below(2) == 0 { character } else { unicode.upper_char(character) }}"
-    })
-
-    typed.add(drawn_from(invisibles, rng.below(2), edit rng))
-  }
-
-  typed.add(drawn_from(spaces + invisibles, rng.below(3), edit rng))
-  if rng.below(2) == 0 { typed } else { unicode.nfc(typed) }
-}
 
 test "however it's typed, a name is free until it's given, and then taken" (seed: u32) {
   set_time_limit(2m)
