@@ -2,7 +2,9 @@ import tasks
 import test_tabs { BrowserTab, css }
 import server/scenarios { TestClient, wait }
 import ./account { joined }
-import ./crew { load_starter_moves, new_coach, new_move, new_park, pick }
+import ./crew {
+  load_starter_moves, new_coach, new_move, new_move_form, new_park, pick, ready_names,
+}
 import ./guide { details_of }
 import ./main { play }
 import ./moves
@@ -41,9 +43,7 @@ test "a name that's taken or blank is refused, in any alphabet" with test_tabs {
   play(() => {
     coach = new_coach()
     _ = new_move(coach, "Вихід силою")
-    tab = coach.open_tab("/moves/new")
-    tab.type("Name", "ВИХІД СИЛОЮ ")
-    tab.type("Goal for a tick", "1 rep")
+    tab = new_move_form(coach, "ВИХІД СИЛОЮ ")
     tab.click("Add the move")
     expect tab.is_visible("The guide already has a move with that name.")
     expect tab.value("Goal for a tick") == "1 rep"
@@ -88,9 +88,7 @@ test "a coach whose screen is behind can't overwrite or remove another's edit" {
 test "a move is added once, even if the reply is lost" with test_tabs {
   play(() => {
     coach = new_coach()
-    tab = coach.open_tab("/moves/new")
-    tab.type("Name", "Squat")
-    tab.type("Goal for a tick", "20 reps")
+    tab = new_move_form(coach, "Squat")
     tab.set_network(:lost_reply(1))
     tab.click("Add the move")
     wait(45s)
@@ -129,14 +127,6 @@ test "the starter guide is saved with each move's own lead-ups and setups" {
 
 const warning = "With no lead-ups, every beginner will be offered this move."
 
-fn filled_in(coach: TestClient, name: Str, lead_ups: List<Text>) -> BrowserTab {
-  tab = coach.open_tab("/moves/new")
-  tab.type("Name", name)
-  tab.type("Goal for a tick", "1 rep")
-  for easier in lead_ups { pick(tab, "Lead-ups", easier) }
-  tab
-}
-
 test "a new move is suggested only once she has ticked the lead-ups from its form" with test_tabs {
   play(() => {
     (coach, olha) = (new_coach(), joined("olha"))
@@ -144,20 +134,19 @@ test "a new move is suggested only once she has ticked the lead-ups from its for
     olha.send(Server.training.choose_park(new_park(olha, "Obolon", [:high_bar])))
     today = olha.open_tab("/")
 
-    tab = filled_in(coach, "One-arm pull-up", ["Pull-up", "Chest-to-bar"])
+    tab = new_move_form(coach, "One-arm pull-up", ["Pull-up", "Chest-to-bar"])
     expect not tab.is_visible(warning)
     tab.click("High bar")
     tab.click("Add the move")
     expect tab.texts(css(".easier a")) == ["Pull-up", "Chest-to-bar"]
     wait(5s)
     expect today.has_text(css(".tally"), "0 of 47 moves")
-    expect today.texts(css(".ready-card h3"))
-      == ["Dead hang", "Glute bridge", "Knee push-up", "Plank", "Squat"]
+    expect ready_names(today) == ["Dead hang", "Glute bridge", "Knee push-up", "Plank", "Squat"]
 
     for (easier, is_suggested) in [("Pull-up", false), ("Chest-to-bar", true)] {
       olha.send(Server.training.set_ticked(ids[easier], true))
       wait(5s)
-      expect today.texts(css(".ready-card h3")).has("One-arm pull-up") == is_suggested
+      expect ready_names(today).has("One-arm pull-up") == is_suggested
     }
   })
 }
@@ -166,7 +155,7 @@ test "a new move is refused if a lead-up has gone, and its form keeps everything
   play(() => {
     (taras, iryna) = (new_coach(), new_coach("iryna"))
     flag = load_starter_moves(taras)["Human flag"]
-    tab = filled_in(iryna, "Flag walk", ["Human flag"])
+    tab = new_move_form(iryna, "Flag walk", ["Human flag"])
     seen = Seen.of(taras.send(Server.coaching.details(flag)))
     taras.send(Server.coaching.remove_move(flag, seen))
     wait(5s)
@@ -188,7 +177,7 @@ test "a lead-up that's typed but not picked stops the form" with test_tabs {
   play(() => {
     coach = new_coach()
     _ = new_move(coach, "Hang")
-    tab = filled_in(coach, "Pull-up", ["Hamg"])
+    tab = new_move_form(coach, "Pull-up", ["Hamg"])
     tab.click("Add the move")
     expect tab.is_visible("Pick that lead-up from the list, or clear it.")
     expect coach.send(Server.moves.list()).size == 1

@@ -3,7 +3,7 @@
 // - guide.tests makes a move's details, and starter_guide.tests finds a starter move's note.
 import calls { Seen }
 import random
-import test_tabs { BoundingBox, BrowserTab, open_blank_tab }
+import test_tabs { BoundingBox, BrowserTab, css, open_blank_tab }
 import unicode
 import server/scenarios { TestClient }
 import ../share/equipment { Equipment }
@@ -51,12 +51,52 @@ pub fn train_at(member: TestClient, items: [Equipment]) -> Text {
   id
 }
 
+pub fn ticked_by(member: TestClient) -> List<Text> {
+  member.send(Server.moves.list()).filter(move => move.standing is :ticked).map(move => move.name)
+}
+
 pub fn confirm(member: TestClient, id: Str) {
   seen = Seen.of(member.send(Server.parks.one(id)).equipment)
   member.send(Server.park_upkeep.confirm(id, seen))
 }
 
 // ## Whole crews
+
+// There are five moves and four parks, and Olha has chosen none. `ids` has them all, by name.
+pub data SmallCrew { coach: TestClient, olha: TestClient, ids: Map<Text, Text> }
+
+pub fn SmallCrew.new() -> SmallCrew {
+  coach = new_coach()
+  var ids = Map<Text, Text>()
+  ids["Squat"] = new_move(coach, "Squat")
+  ids["Hang"] = new_move(coach, "Hang", [:high_bar])
+  ids["Row"] = new_move(coach, "Row", [:low_bar])
+  ids["Pull-up"] = new_move(coach, "Pull-up", [:high_bar], after: [ids["Hang"], ids["Row"]])
+  ids["Muscle-up"] = new_move(coach, "Muscle-up", [:high_bar, :rings], after: [ids["Pull-up"]])
+  ids["Hydropark"] = new_park(coach, "Hydropark", [:high_bar, :low_bar, :rings])
+  ids["Obolon"] = new_park(coach, "Obolon", [:high_bar, :low_bar])
+  ids["Podil"] = new_park(coach, "Podil", [:low_bar])
+  ids["Lawn"] = new_park(coach, "Lawn", [])
+  SmallCrew { coach, olha: joined("olha"), ids }
+}
+
+// The starter guide has just been loaded, and Olha trains at its only park. `ids` has the moves'
+// ids, by name.
+pub data StarterCrew { coach: TestClient, olha: TestClient, ids: Map<Text, Text>, park_id: Text }
+
+pub fn StarterCrew.new(
+  starred: List<Text>,
+  ticked: List<Text> = [],
+  park: List<Equipment> = Equipment.all,
+) -> StarterCrew {
+  (coach, olha) = (new_coach(), joined("olha"))
+  ids = load_starter_moves(coach)
+  for name in starred { olha.send(Server.training.set_favorite(ids[name], true)) }
+  olha.send(Server.training.tick_all(ticked.map(name => ids[name])))
+  park_id = new_park(olha, "Obolon", park)
+  olha.send(Server.training.choose_park(park_id))
+  StarterCrew { coach, olha, ids, park_id }
+}
 
 // Sets up a crew that has been training for a while, and returns one of its members.
 pub fn seasoned_member() -> TestClient {
@@ -81,6 +121,36 @@ pub fn seasoned_member() -> TestClient {
 pub fn pick(tab: BrowserTab, field: Str, typed: Str) {
   tab.type(field, typed)
   tab.press("enter")
+}
+
+// A new move's form that would be saved if it were sent.
+pub fn new_move_form(coach: TestClient, name: Str, lead_ups: List<Text> = []) -> BrowserTab {
+  tab = coach.open_tab("/moves/new")
+  tab.type("Name", name)
+  tab.type("Goal for a tick", "1 rep")
+  for easier in lead_ups { pick(tab, "Lead-ups", easier) }
+  tab
+}
+
+pub fn equipment_field(number: Int) -> Text { "Equipment for other setup {number}" }
+pub fn note_field(number: Int) -> Text { "What to do differently in other setup {number}" }
+
+pub fn add_setup(tab: BrowserTab, number: Int, items: List<Text>, note: Str) {
+  tab.click("Add another setup")
+  tab.type(note_field(number), note)
+  for item in items { pick(tab, equipment_field(number), item) }
+}
+
+pub fn ready_names(tab: BrowserTab) -> List<Text> { tab.texts(css(".ready-card h3")) }
+
+pub fn on_favorite_card(favorite: Str, part: Str) -> Text {
+  css(".favorite:has([aria-label='Favorite {favorite}']) {part}")
+}
+
+// All that the card says below its title, apart from the parks that it names.
+pub fn favorite_card(tab: BrowserTab, favorite: Str) -> List<Text> {
+  parts = ".advice, small, .start a, .swap a, .badge, .needs li, .setup-note, .tick-button"
+  tab.texts(on_favorite_card(favorite, ":is({parts})"))
 }
 
 pub fn phone_of(member: TestClient, has_touch_screen: Bool) -> BrowserTab {

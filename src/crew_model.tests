@@ -54,7 +54,8 @@ fn Model.ready(self, person: Person, park: Int?) -> List<Int> {
   })
 }
 
-data Crew { clients: List<TestClient>, move_ids: List<Text>, park_ids: List<Text> }
+// What stands for each of the model's positions on the real server.
+data Real { clients: List<TestClient>, move_ids: List<Text>, park_ids: List<Text> }
 
 type Action =
   | tick
@@ -69,10 +70,10 @@ type Action =
   | replace_park
 
 // A move or a park that's removed is added again under its old name, and must then start afresh.
-fn take_step(edit crew: Crew, edit model: Model, edit rng: random.Rng) {
+fn take_step(edit real: Real, edit model: Model, edit rng: random.Rng) {
   (who, park, move, other) = (rng.below(2), rng.below(2), rng.below(5), rng.below(5))
-  (client, is_coach, is_on) = (crew.clients[who], who == 0, rng.below(3) > 0)
-  (park_id, move_id, other_id) = (crew.park_ids[park], crew.move_ids[move], crew.move_ids[other])
+  (client, is_coach, is_on) = (real.clients[who], who == 0, rng.below(3) > 0)
+  (park_id, move_id, other_id) = (real.park_ids[park], real.move_ids[move], real.move_ids[other])
   match Action.all[rng.below(Action.all.size)] {
     :tick => {
       client.send(Server.training.set_ticked(move_id, is_on))
@@ -122,7 +123,7 @@ fn take_step(edit crew: Crew, edit model: Model, edit rng: random.Rng) {
       if status != 200 { return }
 
       model.others[move].clear()
-      crew.move_ids[move] = client.send(Server.coaching.add_move(model.details(move)))
+      real.move_ids[move] = client.send(Server.coaching.add_move(model.details(move)))
       model.links.retain(link => link.1 != move)
       for edit person in model.people {
         person.ticks.swap_remove(move)
@@ -135,7 +136,7 @@ fn take_step(edit crew: Crew, edit model: Model, edit rng: random.Rng) {
       expect status == if is_coach { 200 } else { 403 }
       if not is_coach { return }
 
-      crew.park_ids[park] = new_park(client, "{park}", [])
+      real.park_ids[park] = new_park(client, "{park}", [])
       model.parks[park].clear()
       for edit person in model.people {
         if person.park == park { person.park = none }
@@ -154,8 +155,8 @@ fn positions(shown: [ShownMove]) -> List<Int> {
   shown.filter_map(move => move.name.to_int()).sorted()
 }
 
-fn expect_agreement(crew: Crew, model: Model, who: Int) {
-  (client, person) = (crew.clients[who], model.people[who])
+fn expect_agreement(real: Real, model: Model, who: Int) {
+  (client, person) = (real.clients[who], model.people[who])
   shown = client.send(Server.moves.list())
   expect positions(shown) == all_moves
   expect positions(shown.filter(move => move.standing is :ticked)) == person.ticks.keys().sorted()
@@ -164,10 +165,10 @@ fn expect_agreement(crew: Crew, model: Model, who: Int) {
   expect shown.sum(move => move.lead_ups.size) == model.links.size
 
   counts = client.send(Server.today.ready_counts())
-  for park, id in crew.park_ids { expect counts.get(id) == model.ready(person, park).size }
+  for park, id in real.park_ids { expect counts.get(id) == model.ready(person, park).size }
 
   found = client.send(Server.today.plan())
-  expect found?.park.id == person.park.map(park => crew.park_ids[park])
+  expect found?.park.id == person.park.map(park => real.park_ids[park])
   plan = found else return
   expect positions(plan.ready) == model.ready(person, person.park)
   expect positions(plan.favorites.map(favorite => favorite.move)) == person.stars.keys().sorted()
@@ -185,20 +186,20 @@ test "the server agrees with a plain model after each call, and after a crash" (
   play(() => {
     coach = new_coach()
     var rng = random.new(seed), model = Model {}
-    var crew = Crew {
+    var real = Real {
       move_ids: all_moves.map(move => coach.send(Server.coaching.add_move(model.details(move)))),
       park_ids: ["0", "1"].map(name => new_park(coach, name, [])),
       clients: [coach, joined("olha")],
     }
 
     for step in 0..120 {
-      take_step(edit crew, edit model, edit rng)
+      take_step(edit real, edit model, edit rng)
       if step == 80 {
         kill()
         start([])
       }
 
-      for who in 0..2 { expect_agreement(crew, model, who) }
+      for who in 0..2 { expect_agreement(real, model, who) }
     }
   })
 }

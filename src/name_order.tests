@@ -6,7 +6,7 @@ import unicode
 import server/scenarios { TestClient }
 import ./account { joined }
 import ./coaching
-import ./crew { new_coach, new_move, new_park }
+import ./crew { new_coach, new_move, new_park, ready_names }
 import ./guide { details_of }
 import ./main { play }
 import ./moves
@@ -61,7 +61,7 @@ test "moves that tie go by the alphabet, unless she has ticked one" with scenari
     (leg_raise, plank) = (new_move(coach, "Підйом ніг"), new_move(coach, "Планка"))
     olha.send(Server.training.choose_park(new_park(olha, "Газон", [])))
     tab = olha.open_tab("/")
-    expect tab.texts(css(".ready-card h3")) == ["Підйом ніг", "Планка", "Присідання"]
+    expect ready_names(tab) == ["Підйом ніг", "Планка", "Присідання"]
 
     l_sit = new_move(coach, "Кут", [:parallel_bars], after: [leg_raise, plank])
     tab.visit("/moves/{l_sit}")

@@ -3,7 +3,7 @@ import random
 import test_tabs { BrowserTab, css }
 import server/scenarios { TestClient, wait }
 import ../share/equipment { Equipment }
-import ./crew { disguised, load_starter_moves, new_coach, new_move, pick }
+import ./crew { add_setup, disguised, load_starter_moves, new_coach, new_move, new_move_form, pick }
 import ./linking
 import ./main { play }
 import ./moves
@@ -13,7 +13,7 @@ with scenarios, test_tabs
 const easier_field = "Add an easier move"
 const harder_field = "Add a harder move"
 const lead_ups_field = "Lead-ups"
-const equipment_field = "Equipment for other setup 1"
+const setup_field = "Equipment for other setup 1"
 
 fn lead_ups(tab: BrowserTab) -> List<Text> { tab.texts(css(".easier a")) }
 
@@ -28,14 +28,11 @@ fn saved_links(coach: TestClient) -> List<(Text, Text)> {
     .sorted()
 }
 
-// A new move's form that would be saved if it were sent. It has one other setup.
-fn ready_form(coach: TestClient) -> BrowserTab {
-  tab = coach.open_tab("/moves/new")
-  tab.type("Name", "Wall sit")
-  tab.type("Goal for a tick", "A minute")
+// It has both of the fields that a form picks in, and would be saved if it were sent.
+fn form_with_setup(coach: TestClient) -> BrowserTab {
+  tab = new_move_form(coach, "Wall sit")
   tab.click("Rope")
-  tab.click("Add another setup")
-  tab.type("What to do differently in other setup 1", "Lean back.")
+  add_setup(tab, 1, [], "Lean back.")
   tab
 }
 
@@ -100,8 +97,8 @@ test "a name that's entered twice in a move's form is chosen once, and the form 
   play(() => {
     coach = new_coach()
     _ = load_starter_moves(coach)
-    tab = ready_form(coach)
-    for (field, typed) in [(lead_ups_field, "Squat"), (equipment_field, "wall")] {
+    tab = form_with_setup(coach)
+    for (field, typed) in [(lead_ups_field, "Squat"), (setup_field, "wall")] {
       for _ in 0..2 { pick(tab, field, typed) }
       expect tab.value(field) == ""
     }
@@ -128,7 +125,7 @@ test "a form's list begins with a remark where Enter would add nothing, and Down
   play(() => {
     coach = new_coach()
     _ = load_starter_moves(coach)
-    tab = ready_form(coach)
+    tab = form_with_setup(coach)
     tab.click(lead_ups_field)
     expect tab.texts(css("[role=option]"))[0] == "Type a name, or pick one"
     pick(tab, lead_ups_field, "Squat")
@@ -163,8 +160,8 @@ test "Enter in a form's emptied fields chooses nothing more, and doesn't send th
   play(() => {
     coach = new_coach()
     _ = load_starter_moves(coach)
-    tab = ready_form(coach)
-    for (field, typed) in [(lead_ups_field, "Squat"), (equipment_field, "wall")] {
+    tab = form_with_setup(coach)
+    for (field, typed) in [(lead_ups_field, "Squat"), (setup_field, "wall")] {
       for _ in 0..2 { pick(tab, field, typed) }
       tab.press("enter")
       expect coach.send(Server.moves.list()).size == 46
@@ -178,14 +175,14 @@ test "Enter in a form's emptied fields chooses nothing more, and doesn't send th
 
 test "in a form, Down moves to the first entry, and removing a chip moves to none" {
   play(() => {
-    tab = ready_form(new_coach())
-    tab.focus(equipment_field)
+    tab = form_with_setup(new_coach())
+    tab.focus(setup_field)
     for key in ["down", "enter", "down", "enter"] { tab.press(key) }
-    pick(tab, equipment_field, "wall")
+    pick(tab, setup_field, "wall")
     for key in ["down", "enter"] { tab.press(key) }
     expect chips(tab) == ["High bar", "Low bar", "Wall", "Parallel bars"]
 
-    tab.click(equipment_field)
+    tab.click(setup_field)
     for key in ["backspace", "enter"] { tab.press(key) }
     tab.click("Remove: Wall")
     tab.press("enter")
@@ -261,13 +258,13 @@ test "whatever a form has chosen, a whole name and Enter leaves that one chosen,
     var rng = random.new(each(0..8))
     coach = new_coach()
     _ = drawn_guide(coach, edit rng)
-    tab = ready_form(coach)
+    tab = form_with_setup(coach)
     var expected = Set<Text>()
     for _ in 0..24 {
       (field, name) = if rng.below(2) == 0 {
         (lead_ups_field, nested_names[rng.below(nested_names.size)])
       } else {
-        (equipment_field, Text(Equipment.all[rng.below(Equipment.all.size)].label))
+        (setup_field, Text(Equipment.all[rng.below(Equipment.all.size)].label))
       }
 
       enter_somehow(tab, field, name, edit rng)
@@ -306,12 +303,12 @@ test "with nothing typed, Enter picks only an entry that she has moved to, and s
     var rng = random.new(each(0..3))
     coach = new_coach()
     for name in nested_names { _ = new_move(coach, name) }
-    field = each(easier_field, harder_field, lead_ups_field, equipment_field)
+    field = each(easier_field, harder_field, lead_ups_field, setup_field)
     is_link = field == easier_field or field == harder_field
     tab = if is_link {
       coach.open_tab("/moves/{new_move(coach, "Squat")}")
     } else {
-      ready_form(coach)
+      form_with_setup(coach)
     }
 
     address = tab.address()

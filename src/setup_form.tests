@@ -3,22 +3,16 @@ import test_tabs { BrowserTab, css }
 import server/scenarios { wait }
 import ./account { joined }
 import ./coaching
-import ./crew { load_starter_moves, new_coach, new_move, pick, train_at }
+import ./crew {
+  add_setup, equipment_field, load_starter_moves, new_coach, new_move, new_move_form, note_field,
+  pick, train_at,
+}
 import ./guide { details_with }
 import ./main { play }
 import ./moves
 import ./training
 
 with scenarios, test_tabs
-
-fn equipment_field(number: Int) -> Text { "Equipment for other setup {number}" }
-fn note_field(number: Int) -> Text { "What to do differently in other setup {number}" }
-
-fn add_setup(tab: BrowserTab, number: Int, items: List<Text>, note: Str) {
-  tab.click("Add another setup")
-  tab.type(note_field(number), note)
-  for item in items { pick(tab, equipment_field(number), item) }
-}
 
 fn listed_setups(tab: BrowserTab) -> List<Text> {
   tab.texts(css(".setups :is(.needs li, .setup-note)"))
@@ -30,9 +24,7 @@ fn refusal_at(tab: BrowserTab, number: Int) -> List<Text> {
 
 test "a coach adds a move with three other setups, and then changes one and removes one" {
   play(() => {
-    tab = new_coach().open_tab("/moves/new")
-    tab.type("Name", "Hang")
-    tab.type("Goal for a tick", "30 seconds")
+    tab = new_move_form(new_coach(), "Hang")
     tab.click("High bar")
     add_setup(tab, 1, ["Bench", "Rings"], "Feet up.")
     add_setup(tab, 2, ["Rings"], "Feet down.")
@@ -60,9 +52,7 @@ test "a coach adds a move with three other setups, and then changes one and remo
 test "a wrong setup is refused in its own box, and the form keeps what was typed" {
   play(() => {
     coach = new_coach()
-    tab = coach.open_tab("/moves/new")
-    tab.type("Name", "Hang")
-    tab.type("Goal for a tick", "30 seconds")
+    tab = new_move_form(coach, "Hang")
     add_setup(tab, 1, ["Rings"], "Feet down.")
     add_setup(tab, 2, ["Rope"], "Hold tight.")
     tab.click("Add the move")
@@ -90,9 +80,7 @@ test "a form with several faults is told of the name, then of the equipment, the
   play(() => {
     coach = new_coach()
     _ = load_starter_moves(coach)
-    tab = coach.open_tab("/moves/new")
-    tab.type("Name", "SQUAT")
-    tab.type("Goal for a tick", "1 rep")
+    tab = new_move_form(coach, "SQUAT")
     tab.click("Rope")
     add_setup(tab, 1, ["Rope"], "")
     refusals = css(".field-error, .form-error")

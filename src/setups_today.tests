@@ -4,7 +4,7 @@ import server/scenarios { TestClient, becomes_true }
 import ../share/equipment { Equipment }
 import ./account { joined }
 import ./coaching
-import ./crew { load_starter_moves, new_coach, new_park, train_at }
+import ./crew { favorite_card, load_starter_moves, new_coach, new_park, ready_names, train_at }
 import ./guide { details_with }
 import ./main { play }
 import ./moves
@@ -21,17 +21,12 @@ fn ready_card(tab: BrowserTab, name: Str) -> List<Text> {
   tab.texts(css("{card} .needs li")) + tab.texts(css("{card} .setup-note"))
 }
 
-fn favorite_card(tab: BrowserTab, name: Str) -> List<Text> {
-  card = ".favorite:has([aria-label='Favorite {name}'])"
-  tab.texts(css("{card} :is(.needs li, .advice, .swap a, .start a, .setup-note)"))
-}
-
 test "a beginner with a high bar and parallel bars reaches 28 moves" {
   play(() => {
     (_, olha) = (load_starter_moves(new_coach()), joined("olha"))
     yard = train_at(olha, [:high_bar, :parallel_bars])
     tab = olha.open_tab("/")
-    expect tab.texts(css(".ready-card h3")) == [
+    expect ready_names(tab) == [
       "Dead hang", "Glute bridge", "Incline push-up", "Incline row", "Knee push-up", "Plank",
       "Squat", "Support hold",
     ]
@@ -67,8 +62,15 @@ fn expect_pull_up_on(tab: BrowserTab, item: Equipment) {
   note = starter_note("Pull-up", item)
   expect ready_card(tab, "Pull-up") == [item.label, note]
   expect favorite_card(tab, "Pull-up") == ["This park has all that it needs.", item.label, note]
-  expect favorite_card(tab, "Chest-to-bar")
-    == ["No high bar here", "Do this instead, 1 step easier", "Pull-up", item.label, note]
+  expect favorite_card(tab, "Chest-to-bar") == [
+    "No high bar here",
+    "Do this instead, 1 step easier",
+    "Pull-up",
+    "Ready to try",
+    "3 sets of 5",
+    item.label,
+    note,
+  ]
 }
 
 test "a favorite that fits by another setup isn't swapped, and has one tick at every park" {
@@ -106,6 +108,8 @@ test "a favorite with no setup here lacks one thing, and gives way to a move on 
       "No high bar here",
       "Do this instead, 2 steps easier",
       "Australian row",
+      "Can do",
+      "3 sets of 10",
       "Parallel bars",
       starter_note("Australian row", :parallel_bars),
     ]
@@ -120,9 +124,16 @@ test "another setup doesn't get her past a move's lead-ups" {
     olha.send(Server.training.set_favorite(ids["Pull-up"], true))
     _ = train_at(olha, [:rings])
     tab = olha.open_tab("/")
-    expect favorite_card(tab, "Pull-up")
-      == ["Tick first: Negative pull-up", "Dead hang", "Rings", starter_note("Dead hang", :rings)]
-    expect not tab.texts(css(".ready-card h3")).has("Pull-up")
+    expect favorite_card(tab, "Pull-up") == [
+      "Tick first: Negative pull-up",
+      "Start with",
+      "Dead hang",
+      "Hold for 30 seconds",
+      "Rings",
+      starter_note("Dead hang", :rings),
+      "I can do it",
+    ]
+    expect not ready_names(tab).has("Pull-up")
 
     tab.click("Pull-up")
     expect tab.texts(css(".hers :is(.needs li, .setup-note)"))

@@ -2,60 +2,30 @@
 import test_tabs { BrowserTab, css }
 import server/scenarios { TestClient, becomes_true, wait }
 import ../share/equipment { Equipment }
-import ./account { joined }
 import ./coaching
-import ./crew { is_inside_border, load_starter_moves, new_coach, new_move, new_park }
+import ./crew {
+  StarterCrew, favorite_card, is_inside_border, load_starter_moves, new_coach, new_move, new_park,
+  on_favorite_card, ticked_by,
+}
 import ./guide { MoveDetails, OtherSetup, details_of }
 import ./linking
 import ./main { play }
-import ./moves
 import ./park_upkeep
 import ./starter_guide { starter_note }
 import ./training
 
 with scenarios, test_tabs
 
-// The starter guide has just been loaded, and `ids` has its moves' ids, by name.
-pub data Crew { coach: TestClient, olha: TestClient, ids: Map<Text, Text>, park_id: Text }
-
-pub fn Crew.new(
-  starred: List<Text>,
-  ticked: List<Text> = [],
-  park: List<Equipment> = Equipment.all,
-) -> Crew {
-  (coach, olha) = (new_coach(), joined("olha"))
-  ids = load_starter_moves(coach)
-  for name in starred { olha.send(Server.training.set_favorite(ids[name], true)) }
-  olha.send(Server.training.tick_all(ticked.map(name => ids[name])))
-  park_id = new_park(olha, "Obolon", park)
-  olha.send(Server.training.choose_park(park_id))
-  Crew { coach, olha, ids, park_id }
-}
-
-pub fn Crew.ticked(self) -> List<Text> {
-  @olha.send(Server.moves.list()).filter(move => move.standing is :ticked).map(move => move.name)
-}
-
-fn on_card(favorite: Str, part: Str) -> Text {
-  css(".favorite:has([aria-label='Favorite {favorite}']) {part}")
-}
-
-// All that the card says below its title.
-fn card(tab: BrowserTab, favorite: Str) -> List<Text> {
-  parts = ".advice, small, .start a, .swap a, .needs li, .setup-note, .tick-button"
-  tab.texts(on_card(favorite, ":is({parts})"))
-}
-
 // These are in the order of the cards.
 fn starts(tab: BrowserTab) -> List<Text> { tab.texts(css(".start a")) }
 
-fn press(tab: BrowserTab, favorite: Str) { tab.click(on_card(favorite, ".tick-button")) }
+fn press(tab: BrowserTab, favorite: Str) { tab.click(on_favorite_card(favorite, ".tick-button")) }
 
 test "a beginner presses her way from Dead hang up to Pull-up" {
   play(() => {
-    crew = Crew(["Pull-up"])
+    crew = StarterCrew(["Pull-up"])
     tab = crew.olha.open_tab("/")
-    expect card(tab, "Pull-up") == [
+    expect favorite_card(tab, "Pull-up") == [
       "Tick first: Negative pull-up",
       "Start with",
       "Dead hang",
@@ -73,14 +43,14 @@ test "a beginner presses her way from Dead hang up to Pull-up" {
       expect tab.is_visible("{name} is ticked.")
     }
 
-    expect card(tab, "Pull-up") == ["This park has all that it needs."]
-    expect crew.ticked() == way
+    expect favorite_card(tab, "Pull-up") == ["This park has all that it needs."]
+    expect ticked_by(crew.olha) == way
   })
 }
 
 test "what lies behind a tick doesn't hold her up, until she unticks that on another device" {
   play(() => {
-    Crew { olha, .. } = Crew(["Pull-up"], ticked: ["Dead hang", "Australian row"])
+    StarterCrew { olha, .. } = StarterCrew(["Pull-up"], ticked: ["Dead hang", "Australian row"])
     tab = olha.open_tab("/")
     expect starts(tab) == ["Scapular pull"]
     olha.open_tab("/moves?family=pull", browser: "phone").click("I can do Australian row")
@@ -90,9 +60,9 @@ test "what lies behind a tick doesn't hold her up, until she unticks that on ano
 
 test "the card gives the setup of the move to start with, and the favorite's only once she's ready" {
   play(() => {
-    Crew { olha, ids, .. } = Crew(["Pull-up"], park: [:rings, :parallel_bars])
+    StarterCrew { olha, ids, .. } = StarterCrew(["Pull-up"], park: [:rings, :parallel_bars])
     tab = olha.open_tab("/")
-    expect card(tab, "Pull-up") == [
+    expect favorite_card(tab, "Pull-up") == [
       "Tick first: Negative pull-up", "Start with", "Dead hang", "Hold for 30 seconds", "Rings",
       starter_note("Dead hang", :rings), "I can do it",
     ]
@@ -101,7 +71,7 @@ test "the card gives the setup of the move to start with, and the favorite's onl
     expect tab.is_visible(starter_note("Pull-up", :rings))
     tab.back()
     press(tab, "Pull-up")
-    expect card(tab, "Pull-up") == [
+    expect favorite_card(tab, "Pull-up") == [
       "Tick first: Negative pull-up",
       "Start with",
       "Incline row",
@@ -113,14 +83,14 @@ test "the card gives the setup of the move to start with, and the favorite's onl
 
     olha.send(Server.training.set_ticked(ids["Negative pull-up"], true))
     expect becomes_true(15s, () => starts(tab).is_empty())
-    expect card(tab, "Pull-up")
+    expect favorite_card(tab, "Pull-up")
       == ["This park has all that it needs.", "Rings", starter_note("Pull-up", :rings)]
   })
 }
 
 test "two favorites can start with the same move, and Undo puts both back" {
   play(() => {
-    crew = Crew(["Dip", "Archer push-up"])
+    crew = StarterCrew(["Dip", "Archer push-up"])
     tab = crew.olha.open_tab("/")
     expect starts(tab) == ["Incline push-up", "Incline push-up"]
     expect tab.count(css(".ready-card h3", text: "Incline push-up")) == 1
@@ -128,21 +98,23 @@ test "two favorites can start with the same move, and Undo puts both back" {
     press(tab, "Dip")
     expect starts(tab) == ["Knee push-up", "Knee push-up"]
     tab.click("Undo")
-    expect starts(tab) == ["Incline push-up", "Incline push-up"] and crew.ticked().is_empty()
+    expect starts(tab) == ["Incline push-up", "Incline push-up"] and ticked_by(crew.olha).is_empty()
   })
 }
 
 test "a favorite that's ticked, ready or swapped has no move to start with" {
   play(() => {
-    crew =
-      Crew(["Pull-up", "Plank", "Muscle-up"], ticked: ["Pull-up"], park: [:rings, :parallel_bars])
+    crew = StarterCrew(["Pull-up", "Plank", "Muscle-up"], ticked: ["Pull-up"], park: [
+      :rings, :parallel_bars,
+    ])
     (tab, note) = (crew.olha.open_tab("/"), starter_note("Pull-up", :rings))
-    expect card(tab, "Pull-up") == ["This park has all that it needs.", "Rings", note]
-    expect card(tab, "Plank") == ["This park has all that it needs."]
-    expect card(tab, "Muscle-up") == [
+    expect favorite_card(tab, "Pull-up") == ["This park has all that it needs.", "Rings", note]
+    expect favorite_card(tab, "Plank") == ["This park has all that it needs."]
+    expect favorite_card(tab, "Muscle-up") == [
       "No high bar here",
       "Do this instead, 2 steps easier",
       "Pull-up",
+      "Can do",
       "3 sets of 5",
       "Rings",
       note,
@@ -152,7 +124,7 @@ test "a favorite that's ticked, ready or swapped has no move to start with" {
 
 test "her open card follows a coach's links" {
   play(() => {
-    Crew { coach, olha, ids, .. } = Crew(["Pull-up"])
+    StarterCrew { coach, olha, ids, .. } = StarterCrew(["Pull-up"])
     tab = olha.open_tab("/")
     shrug = new_move(coach, "Active shrug")
     expect becomes_true(15s, () => tab.is_visible(css(".ready-card h3", text: "Active shrug")))
@@ -166,11 +138,12 @@ test "her open card follows a coach's links" {
 
 test "she's never told to start with a move that her park has no setup for" {
   play(() => {
-    Crew { coach, olha, park_id, .. } = Crew(["Pull-up"], ticked: ["Dead hang"], park: [:high_bar])
+    StarterCrew { coach, olha, park_id, .. } =
+      StarterCrew(["Pull-up"], ticked: ["Dead hang"], park: [:high_bar])
     tab = olha.open_tab("/")
     expect starts(tab) == ["Scapular pull"]  // Incline row is lower, but can't be done here.
     press(tab, "Pull-up")
-    expect card(tab, "Pull-up") == ["Tick first: Negative pull-up"]
+    expect favorite_card(tab, "Pull-up") == ["Tick first: Negative pull-up"]
     expect tab.texts(css(".elsewhere h3")).has("Incline row")
 
     // Australian row still can't be done here, and she looks back through it.
@@ -181,7 +154,7 @@ test "she's never told to start with a move that her park has no setup for" {
 
 test "Undo is for the move that she pressed, though the card moved on before the reply came" {
   play(() => {
-    crew = Crew(["Pull-up"])
+    crew = StarterCrew(["Pull-up"])
     tab = crew.olha.open_tab("/")
     tab.set_network(each(:lost_reply(1), :late_request(5s)))
     press(tab, "Pull-up")
@@ -191,18 +164,18 @@ test "Undo is for the move that she pressed, though the card moved on before the
     expect becomes_true(8s, () => starts(tab) == ["Australian row"])
     tab.click("Undo")
     wait(10s)  // By now a late copy of her tick has arrived too.
-    expect starts(tab) == ["Dead hang"] and crew.ticked() == ["Incline row"]
+    expect starts(tab) == ["Dead hang"] and ticked_by(crew.olha) == ["Incline row"]
   })
 }
 
 test "a double click ticks one move, and the keyboard stays on the card's button" {
   play(() => {
-    crew = Crew(["Pull-up"])
+    crew = StarterCrew(["Pull-up"])
     tab = crew.olha.open_tab("/")
-    tab.double_click(on_card("Pull-up", ".tick-button"))
-    expect crew.ticked() == ["Dead hang"]
+    tab.double_click(on_favorite_card("Pull-up", ".tick-button"))
+    expect ticked_by(crew.olha) == ["Dead hang"]
     tab.press("enter")
-    expect crew.ticked() == ["Dead hang", "Incline row"]
+    expect ticked_by(crew.olha) == ["Dead hang", "Incline row"]
   })
 }
 

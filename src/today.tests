@@ -3,7 +3,9 @@ import test_tabs { BrowserTab, css }
 import server/scenarios { TestClient, becomes_true, wait }
 import ./account { joined }
 import ./coaching
-import ./crew { load_starter_moves, new_coach, new_move, new_park }
+import ./crew {
+  SmallCrew, favorite_card, load_starter_moves, new_coach, new_move, new_park, ready_names,
+}
 import ./guide { details_of }
 import ./linking
 import ./main { play }
@@ -13,26 +15,6 @@ import ./training
 
 with scenarios, test_tabs
 
-// `ids` has those of the moves and the parks, by name.
-data Crew { coach: TestClient, olha: TestClient, ids: Map<Text, Text> }
-
-fn Crew.new() -> Crew {
-  coach = new_coach()
-  var ids = Map<Text, Text>()
-  ids["Squat"] = new_move(coach, "Squat")
-  ids["Hang"] = new_move(coach, "Hang", [:high_bar])
-  ids["Row"] = new_move(coach, "Row", [:low_bar])
-  ids["Pull-up"] = new_move(coach, "Pull-up", [:high_bar], after: [ids["Hang"], ids["Row"]])
-  ids["Muscle-up"] = new_move(coach, "Muscle-up", [:high_bar, :rings], after: [ids["Pull-up"]])
-  ids["Hydropark"] = new_park(coach, "Hydropark", [:high_bar, :low_bar, :rings])
-  ids["Obolon"] = new_park(coach, "Obolon", [:high_bar, :low_bar])
-  ids["Podil"] = new_park(coach, "Podil", [:low_bar])
-  ids["Lawn"] = new_park(coach, "Lawn", [])
-  Crew { coach, olha: joined("olha"), ids }
-}
-
-fn ready(tab: BrowserTab) -> List<Text> { tab.texts(css(".ready-card h3")) }
-
 fn change_park(tab: BrowserTab, name: Str) {
   tab.click("Change park")
   tab.click(css("[role=menuitemradio]", text: name))
@@ -40,18 +22,18 @@ fn change_park(tab: BrowserTab, name: Str) {
 
 test "a move is suggested once all its lead-ups are ticked, and only where it can be done" {
   play(() => {
-    tab = Crew().olha.open_tab("/")
+    tab = SmallCrew().olha.open_tab("/")
     tab.click("Train at Obolon")
-    expect ready(tab) == ["Hang", "Row", "Squat"]
+    expect ready_names(tab) == ["Hang", "Row", "Squat"]
     expect tab.texts(css(".banner :is(h1, p)")) == ["Obolon", "High bar, Low bar"]
     tab.click("I can do Hang")
-    expect ready(tab) == ["Row", "Squat"]
+    expect ready_names(tab) == ["Row", "Squat"]
     tab.click("I can do Row")
-    expect ready(tab) == ["Squat", "Pull-up"]
+    expect ready_names(tab) == ["Squat", "Pull-up"]
     expect tab.texts(css(".tally")) == ["You've ticked 2 of 5 moves. Tick what you can do"]
 
     change_park(tab, "Podil")
-    expect ready(tab) == ["Squat"]
+    expect ready_names(tab) == ["Squat"]
     expect tab.texts(css(".elsewhere :is(h3, .park-links, .missing)"))
       == ["Pull-up", "Possible at Hydropark, Obolon", "No high bar here"]
   })
@@ -59,20 +41,20 @@ test "a move is suggested once all its lead-ups are ticked, and only where it ca
 
 test "a tick is saved though its reply is lost, and can be undone" {
   play(() => {
-    tab = Crew().olha.open_tab("/")
+    tab = SmallCrew().olha.open_tab("/")
     tab.click("Train at Lawn")
     tab.set_network(:lost_reply(1))
     tab.click("I can do Squat")
     expect becomes_true(45s, () => tab.is_visible("Undo"))
     expect tab.is_visible("All your next moves need something that this park doesn't have.")
     tab.click("Undo")
-    expect ready(tab) == ["Squat"]
+    expect ready_names(tab) == ["Squat"]
   })
 }
 
 test "she can reload or sign out straight after a tick" {
   play(() => {
-    tab = Crew().olha.open_tab("/")
+    tab = SmallCrew().olha.open_tab("/")
     tab.click("Train at Obolon")
     tab.click("I can do Hang")
     tab.reload()
@@ -88,7 +70,7 @@ test "she can reload or sign out straight after a tick" {
 
 test "the newest tick has the only Undo, which still works on another screen, and comes again" {
   play(() => {
-    tab = Crew().olha.open_tab("/")
+    tab = SmallCrew().olha.open_tab("/")
     tab.click("Train at Obolon")
     tab.click("I can do Hang")
     wait(6s)
@@ -100,7 +82,7 @@ test "the newest tick has the only Undo, which still works on another screen, an
     tab.click("Undo")
     wait(20s)
     tab.click("Today")
-    expect ready(tab) == ["Row", "Squat"]
+    expect ready_names(tab) == ["Row", "Squat"]
     tab.click("I can do Row")
     expect tab.is_visible("Row is ticked.")
   })
@@ -108,7 +90,7 @@ test "the newest tick has the only Undo, which still works on another screen, an
 
 test "an Undo that can't be saved says so, and an old offer doesn't come back" {
   play(() => {
-    Crew { coach, olha, ids } = Crew()
+    SmallCrew { coach, olha, ids } = SmallCrew()
     tab = olha.open_tab("/")
     tab.click("Train at Obolon")
     tab.click("I can do Hang")
@@ -128,13 +110,13 @@ test "an Undo that can't be saved says so, and an old offer doesn't come back" {
 
 test "her open screen follows a new link, a corrected list and a removed park" {
   play(() => {
-    Crew { coach, olha, ids } = Crew()
+    SmallCrew { coach, olha, ids } = SmallCrew()
     tab = olha.open_tab("/")
     tab.click("Train at Obolon")
     expect coach.send(Server.linking.link(ids["Squat"], ids["Row"]))
-    expect becomes_true(15s, () => ready(tab) == ["Hang", "Squat"])
+    expect becomes_true(15s, () => ready_names(tab) == ["Hang", "Squat"])
     coach.send(Server.park_upkeep.set_equipment(ids["Obolon"], :high_bar, false))
-    expect becomes_true(15s, () => ready(tab) == ["Squat"])
+    expect becomes_true(15s, () => ready_names(tab) == ["Squat"])
 
     obolon = ParkDetails { name: "Obolon", directions: "" }
     coach.send(Server.park_upkeep.remove(ids["Obolon"], Seen.of(obolon)))
@@ -182,37 +164,40 @@ test "a link skips to her favorites once she has one, but only on a narrow scree
   })
 }
 
-fn favorite_advice(tab: BrowserTab) -> List<Text> {
-  tab.texts(css(".favorite :is(.missing, .advice, .swap a, .badge)"))
-}
-
 test "a favorite gives way to the nearest easier move that she can do at each park" {
   play(() => {
-    Crew { olha, ids, .. } = Crew()
+    SmallCrew { olha, ids, .. } = SmallCrew()
     olha.send(Server.training.set_favorite(ids["Muscle-up"], true))
     olha.send(Server.training.tick_all([ids["Hang"], ids["Row"]]))
     tab = olha.open_tab("/")
     tab.click("Train at Obolon")
-    expect favorite_advice(tab)
-      == ["No rings here", "Do this instead, 1 step easier", "Pull-up", "Ready to try"]
+    expect favorite_card(tab, "Muscle-up")
+      == ["No rings here", "Do this instead, 1 step easier", "Pull-up", "Ready to try", "5 reps"]
     expect tab.texts(css(".favorite .park-links")) == ["Possible at Hydropark"]
 
     change_park(tab, "Podil")
-    expect favorite_advice(tab)
-      == ["No high bar here", "No rings here", "Do this instead, 2 steps easier", "Row", "Can do"]
+    expect favorite_card(tab, "Muscle-up") == [
+      "No high bar here",
+      "No rings here",
+      "Do this instead, 2 steps easier",
+      "Row",
+      "Can do",
+      "5 reps",
+    ]
     change_park(tab, "Lawn")
-    expect favorite_advice(tab).last() == "No easier move suits both you and this park."
+    expect favorite_card(tab, "Muscle-up").last() == "No easier move suits both you and this park."
 
     change_park(tab, "Hydropark")
-    expect favorite_advice(tab) == ["Tick first: Pull-up"]
+    expect favorite_card(tab, "Muscle-up")
+      == ["Tick first: Pull-up", "Start with", "Pull-up", "5 reps", "I can do it"]
     tab.click(css(".ready-card [aria-label='I can do Pull-up']"))
-    expect favorite_advice(tab) == ["This park has all that it needs."]
+    expect favorite_card(tab, "Muscle-up") == ["This park has all that it needs."]
   })
 }
 
 test "of two easier moves that are just as near, the one that she can do comes first" {
   play(() => {
-    Crew { olha, ids, .. } = Crew()
+    SmallCrew { olha, ids, .. } = SmallCrew()
     olha.send(Server.training.set_favorite(ids["Muscle-up"], true))
     olha.send(Server.training.set_favorite(ids["Pull-up"], true))
     olha.send(Server.training.set_ticked(ids["Row"], true))
@@ -227,7 +212,7 @@ test "of two easier moves that are just as near, the one that she can do comes f
 
 test "of two that she can do, the harder comes first" {
   play(() => {
-    Crew { coach, olha, ids } = Crew()
+    SmallCrew { coach, olha, ids } = SmallCrew()
     expect coach.send(Server.linking.link(ids["Hang"], ids["Muscle-up"]))
     olha.send(Server.training.set_favorite(ids["Muscle-up"], true))
     olha.send(Server.training.tick_all([ids["Hang"], ids["Pull-up"]]))
@@ -239,7 +224,7 @@ test "of two that she can do, the harder comes first" {
 
 test "each park says how many new moves it has for her" {
   play(() => {
-    Crew { olha, ids, .. } = Crew()
+    SmallCrew { olha, ids, .. } = SmallCrew()
     olha.send(Server.training.tick_all([ids["Squat"], ids["Pull-up"]]))
     expect olha.open_tab(each("/", "/parks")).texts(css(".park-card :is(h2, .badge)")) == [
       "Hydropark", "3 new moves for you", "Lawn", "0 new moves for you",
@@ -250,7 +235,7 @@ test "each park says how many new moves it has for her" {
 
 test "a removed move leaves her count and her favorites" {
   play(() => {
-    Crew { coach, olha, ids } = Crew()
+    SmallCrew { coach, olha, ids } = SmallCrew()
     olha.send(Server.training.tick_all([ids["Squat"], ids["Hang"]]))
     olha.send(Server.training.set_favorite(ids["Squat"], true))
     coach.send(Server.coaching.remove_move(ids["Squat"], Seen.of(details_of("Squat"))))

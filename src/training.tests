@@ -3,17 +3,12 @@ import tasks
 import server/scenarios { TestClient, checkpoint, kill, start }
 import ./account { joined }
 import ./coaching
-import ./crew { new_coach, new_move, new_park }
+import ./crew { new_coach, new_move, new_park, ticked_by }
 import ./guide { details_of }
 import ./main { play }
-import ./moves
 import ./today
 
 with scenarios
-
-fn ticked_by(member: TestClient) -> List<Text> {
-  member.send(Server.moves.list()).filter(move => move.standing is :ticked).map(move => move.name)
-}
 
 test "each member has her own ticks, which last through a crash" {
   play(() => {

@@ -2,9 +2,8 @@
 import random
 import test_tabs { BrowserTab, css }
 import server/scenarios { wait }
-import ./crew { is_inside_border, new_coach, new_move, new_park, phone_of }
+import ./crew { StarterCrew, is_inside_border, new_coach, new_move, new_park, phone_of, ticked_by }
 import ./main { play }
-import ./start_with { Crew }
 import ./training
 
 with scenarios, test_tabs
@@ -16,7 +15,7 @@ fn scroll_to_end(tab: BrowserTab) { tab.scroll_by(css(".brand"), 0.0, 100_000.0)
 test "on a phone she presses her way up to Pull-up, and Undo takes back only the last tick" {
   set_time_limit(2m)
   play(() => {
-    crew = Crew(["Pull-up"])
+    crew = StarterCrew(["Pull-up"])
     (width, height) = each((360, 740), (390, 844))
     tab = phone_of(crew.olha, true)
     tab.resize(width, height)
@@ -35,13 +34,13 @@ test "on a phone she presses her way up to Pull-up, and Undo takes back only the
     }
 
     way: List<Text> = ["Dead hang", "Incline row", "Australian row", "Scapular pull"]
-    expect crew.ticked() == way + ["Negative pull-up"]
+    expect ticked_by(crew.olha) == way + ["Negative pull-up"]
     wait(8s)
     expect not tab.bounding_box(css(".toast")).overlaps(tab.bounding_box(css(bar)))
     tab.tap("Parks")
     expect tab.address() == "/parks"
     tab.tap("Undo")
-    expect crew.ticked() == way and not tab.is_visible("Undo")
+    expect ticked_by(crew.olha) == way and not tab.is_visible("Undo")
   })
 }
 
@@ -49,7 +48,7 @@ test "however she ticks, only the newest tick has a message, for 10 seconds, and
   set_time_limit(2m)
   play(() => {
     var rng = random.new(each(0..4))
-    crew = Crew([])
+    crew = StarterCrew([])
     tab = crew.olha.open_tab("/")
     var ticked = Set<Text>(), newest = "", time_left = 0s
     for _ in 0..20 {
@@ -71,7 +70,7 @@ test "however she ticks, only the newest tick has a message, for 10 seconds, and
       pause = [2_200ms, 3_100ms, 9_300ms][rng.below(3)]  // No few of these add up to just 10s.
       wait(pause)
       time_left = time_left - pause
-      expect crew.ticked().sorted() == ticked.keys().sorted()
+      expect ticked_by(crew.olha).sorted() == ticked.keys().sorted()
       expect tab.count(css(".toast")) == if time_left > 0s { 1 } else { 0 }
       expect time_left <= 0s or tab.is_visible("{newest} is ticked.")
     }
@@ -114,7 +113,7 @@ test "on every screen from 360 pixels up, the bar is clear of it, and all else s
 test "a question's buttons are clear of it, on a phone that's held either way" {
   set_time_limit(2m)
   play(() => {
-    crew = Crew([])
+    crew = StarterCrew([])
     crew.coach.send(Server.training.choose_park(crew.park_id))
     tab = phone_of(crew.coach, true)
     tab.visit("/")
