@@ -85,7 +85,7 @@ pub fn SmallCrew.new() -> SmallCrew {
 pub data StarterCrew { coach: TestClient, olha: TestClient, ids: Map<Text, Text>, park_id: Text }
 
 pub fn StarterCrew.new(
-  starred: List<Text>,
+  starred: List<Text> = [],
   ticked: List<Text> = [],
   park: List<Equipment> = Equipment.all,
 ) -> StarterCrew {

@@ -1,9 +1,10 @@
 import calls { Edit, Seen }
 import tasks
+import test_tabs { css }
 import server/scenarios { TestClient }
 import ./account { joined }
 import ./coaching
-import ./crew { new_coach, new_move }
+import ./crew { new_coach, new_move, pick }
 import ./guide { details_of }
 import ./main { play }
 import ./moves
@@ -12,6 +13,32 @@ with scenarios
 
 fn link_count(member: TestClient) -> Int {
   member.send(Server.moves.list()).sum(move => move.lead_ups.size)
+}
+
+test "a coach links a move both ways, is told of a circle, and unlinks it" with test_tabs {
+  play(() => {
+    coach = new_coach()
+    _ = new_move(coach, "Negative", after: [new_move(coach, "Hang")])
+    _ = new_move(coach, "Muscle-up")
+    tab = coach.open_tab("/moves/{new_move(coach, "Pull-up")}")
+    pick(tab, "Add an easier move", "neg")
+    pick(tab, "Add a harder move", "mus")
+    expect tab.texts(css(".easier a")) == ["Negative"]
+      and tab.texts(css(".harder a")) == ["Muscle-up"]
+
+    pick(tab, "Add a harder move", "hang")
+    expect tab.has_text(
+      css("body"),
+      "Hang already leads up to Pull-up, so that would make a circle.",
+    )
+
+    for name in ["Negative", "Muscle-up"] {
+      tab.click("Unlink {name}")
+      tab.click("Unlink")
+    }
+
+    expect tab.count(css(".easier a, .harder a")) == 0
+  })
 }
 
 test "only a coach can add or remove a link" {

@@ -1,9 +1,9 @@
-// "Change park" and the lists of moves show each name whole, since two may differ only at the end.
+// "Change park" shows each name whole, since two may differ only at the end.
 import random
 import test_tabs { BrowserTab, css }
 import server/scenarios
 import ./account { joined }
-import ./crew { is_inside_border, new_coach, new_move, new_park, phone_of }
+import ./crew { is_inside_border, new_park, phone_of }
 import ./main { play }
 import ./training
 
@@ -71,22 +71,5 @@ test "any park's name is whole in the menu, wherever its button is, from 360 pix
 
     tab = today_with(names, rng.below(2) == 0)
     for width in [360, 361 + rng.below(500), 1280] { expect_whole_names(tab, names, width) }
-  })
-}
-
-test "a long move's name is whole too, in the lists that a coach picks from" {
-  set_time_limit(2m)
-  play(() => {
-    coach = new_coach()
-    for name in ["Щоденно, й".repeat(6), "Щ".repeat(60)] { _ = new_move(coach, name) }
-    tab = coach.open_tab("/moves/{new_move(coach, "Squat")}")
-    tab.resize(360, 740)
-    for field in ["Add an easier move", "Lead-ups"] {
-      if field == "Lead-ups" { tab.visit("/moves/new") }
-      tab.type(field, "щ")
-      expect tab.count(css("[role=option]")) == 2
-      expect not tab.overflows_horizontally(css("html, [role=listbox], [role=listbox] *"))
-      tab.type(field, "")
-    }
   })
 }

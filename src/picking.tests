@@ -1,12 +1,14 @@
-// What Enter does in the fields where a coach picks a move or equipment by its name.
+// The fields where a coach picks a move or equipment by its name, and what Enter does in them.
 import random
 import test_tabs { BrowserTab, css }
+import unicode
 import server/scenarios { TestClient, wait }
 import ../share/equipment { Equipment }
 import ./crew { add_setup, disguised, load_starter_moves, new_coach, new_move, new_move_form, pick }
 import ./linking
 import ./main { play }
 import ./moves
+import ./coaching
 
 with scenarios, test_tabs
 
@@ -34,6 +36,50 @@ fn form_with_setup(coach: TestClient) -> BrowserTab {
   tab.click("Rope")
   add_setup(tab, 1, [], "Lean back.")
   tab
+}
+
+test "typing Pull-up and pressing Enter links Pull-up, and not Negative pull-up" {
+  play(() => {
+    coach = new_coach()
+    coach.send(Server.coaching.load_starter_guide())
+    tab = coach.open_tab("/moves/{new_move(coach, "Archer pull")}")
+    pick(tab, easier_field, "Pull-up")
+    expect lead_ups(tab) == ["Pull-up"]
+  })
+}
+
+// Some of these names match others, which come first by their level or by the alphabet.
+test "a whole name picks its own move, however it's typed and whatever else matches" {
+  set_time_limit(2m)
+  play(() => {
+    coach = new_coach()
+    names: List<Text> = ["Бічний вис", "Вис", "Вис на одній", "Високий вис", "Ві", "Вї"]
+    var after = List<Text>()
+    is_chain = each(false, true)
+    for name in reverse names {
+      id = new_move(coach, name, after: after)
+      if is_chain { after = [id] }
+    }
+
+    for (side, field) in [("easier", easier_field), ("harder", harder_field)] {
+      for at, name in names {
+        tab = coach.open_tab("/moves/{new_move(coach, "{side} {at}")}")
+        pick(tab, field, if side == "easier" { unicode.upper(name) } else { "{name} " })
+        expect tab.texts(css(".neighbors a")) == [name]
+        tab.close()
+      }
+    }
+  })
+}
+
+test "a whole name picks its move even with another apostrophe or more space" {
+  play(() => {
+    coach = new_coach()
+    _ = new_move(coach, "Кидок м'яча", after: [new_move(coach, "Легкий кидок  м’яча")])
+    tab = coach.open_tab("/moves/{new_move(coach, "Стрибок")}")
+    pick(tab, easier_field, "Кидок  м’яча")
+    expect lead_ups(tab) == ["Кидок м'яча"]
+  })
 }
 
 test "a linked move's whole name links nothing more, and a click still picks a longer name" {
@@ -329,5 +375,22 @@ test "with nothing typed, Enter picks only an entry that she has moved to, and s
 
     expect expected.size == 4
     expect (tab.texts(css(".neighbors a")) + chips(tab)).sorted() == expected.sorted()
+  })
+}
+
+test "a long move's name is whole in the lists that a coach picks from" {
+  set_time_limit(2m)
+  play(() => {
+    coach = new_coach()
+    for name in ["Щоденно, й".repeat(6), "Щ".repeat(60)] { _ = new_move(coach, name) }
+    tab = coach.open_tab("/moves/{new_move(coach, "Squat")}")
+    tab.resize(360, 740)
+    for field in [easier_field, lead_ups_field] {
+      if field == lead_ups_field { tab.visit("/moves/new") }
+      tab.type(field, "щ")
+      expect tab.count(css("[role=option]")) == 2
+      expect not tab.overflows_horizontally(css("html, [role=listbox], [role=listbox] *"))
+      tab.type(field, "")
+    }
   })
 }

@@ -1,11 +1,11 @@
-// How the search on Moves treats spaces, hyphens and other ways of spelling a name.
+// The search on Moves, and how it treats spaces, hyphens and other ways of spelling a name.
 import random
 import test_tabs { BrowserTab, css }
 import text_search
 import unicode
 import server/scenarios
 import ../share/equipment { Equipment }
-import ./crew { disguised, load_starter_moves, new_coach, new_move }
+import ./crew { StarterCrew, disguised, load_starter_moves, new_coach, new_move }
 import ./main { play }
 import ./moves
 
@@ -14,6 +14,30 @@ with scenarios, test_tabs
 fn found(tab: BrowserTab, typed: Str) -> List<Text> {
   tab.type("Search", typed)
   tab.texts(css(".results h3"))
+}
+
+test "a search finds moves of every family, by name or by equipment" {
+  play(() => {
+    tab = StarterCrew(park: [:high_bar]).olha.open_tab("/moves")
+    expect found(tab, "NEGATIVE ") == ["Negative dip", "Negative pull-up"]
+    expect found(tab, "\u{a0}Dead hang\u{a0}") == ["Dead hang"]
+    expect found(tab, "parallettes") == ["Elbow lever", "Tuck sit", "L-sit"]
+    tab.type("Search", "backflip")
+    expect tab.is_visible("No move matches that.")
+  })
+}
+
+test "a search finds a move by any one setup's equipment, and names each setup's" {
+  play(() => {
+    tab = StarterCrew(park: [:high_bar]).olha.open_tab("/moves")
+    expect found(tab, "monkey")
+      == ["Dead hang", "Scapular pull", "Hanging knee raise", "Negative pull-up", "Pull-up"]
+    expect tab.texts(css(".results small"))[4] == "Pull · High bar; or Monkey bars; or Rings"
+    tab.resize(360, 800)
+    expect not tab.overflows_horizontally(css("html, .results small"))
+    tab.type("Search", "or monkey")
+    expect tab.is_visible("No move matches that.")
+  })
 }
 
 test "a search ignores spaces and hyphens, though names that differ by them aren't the same" {

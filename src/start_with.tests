@@ -23,7 +23,7 @@ fn press(tab: BrowserTab, favorite: Str) { tab.click(on_favorite_card(favorite, 
 
 test "a beginner presses her way from Dead hang up to Pull-up" {
   play(() => {
-    crew = StarterCrew(["Pull-up"])
+    crew = StarterCrew(starred: ["Pull-up"])
     tab = crew.olha.open_tab("/")
     expect favorite_card(tab, "Pull-up") == [
       "Tick first: Negative pull-up",
@@ -50,7 +50,8 @@ test "a beginner presses her way from Dead hang up to Pull-up" {
 
 test "what lies behind a tick doesn't hold her up, until she unticks that on another device" {
   play(() => {
-    StarterCrew { olha, .. } = StarterCrew(["Pull-up"], ticked: ["Dead hang", "Australian row"])
+    StarterCrew { olha, .. } =
+      StarterCrew(starred: ["Pull-up"], ticked: ["Dead hang", "Australian row"])
     tab = olha.open_tab("/")
     expect starts(tab) == ["Scapular pull"]
     olha.open_tab("/moves?family=pull", browser: "phone").click("I can do Australian row")
@@ -60,7 +61,8 @@ test "what lies behind a tick doesn't hold her up, until she unticks that on ano
 
 test "the card gives the setup of the move to start with, and the favorite's only once she's ready" {
   play(() => {
-    StarterCrew { olha, ids, .. } = StarterCrew(["Pull-up"], park: [:rings, :parallel_bars])
+    StarterCrew { olha, ids, .. } =
+      StarterCrew(starred: ["Pull-up"], park: [:rings, :parallel_bars])
     tab = olha.open_tab("/")
     expect favorite_card(tab, "Pull-up") == [
       "Tick first: Negative pull-up", "Start with", "Dead hang", "Hold for 30 seconds", "Rings",
@@ -90,7 +92,7 @@ test "the card gives the setup of the move to start with, and the favorite's onl
 
 test "two favorites can start with the same move, and Undo puts both back" {
   play(() => {
-    crew = StarterCrew(["Dip", "Archer push-up"])
+    crew = StarterCrew(starred: ["Dip", "Archer push-up"])
     tab = crew.olha.open_tab("/")
     expect starts(tab) == ["Incline push-up", "Incline push-up"]
     expect tab.count(css(".ready-card h3", text: "Incline push-up")) == 1
@@ -104,7 +106,7 @@ test "two favorites can start with the same move, and Undo puts both back" {
 
 test "a favorite that's ticked, ready or swapped has no move to start with" {
   play(() => {
-    crew = StarterCrew(["Pull-up", "Plank", "Muscle-up"], ticked: ["Pull-up"], park: [
+    crew = StarterCrew(starred: ["Pull-up", "Plank", "Muscle-up"], ticked: ["Pull-up"], park: [
       :rings, :parallel_bars,
     ])
     (tab, note) = (crew.olha.open_tab("/"), starter_note("Pull-up", :rings))
@@ -124,7 +126,7 @@ test "a favorite that's ticked, ready or swapped has no move to start with" {
 
 test "her open card follows a coach's links" {
   play(() => {
-    StarterCrew { coach, olha, ids, .. } = StarterCrew(["Pull-up"])
+    StarterCrew { coach, olha, ids, .. } = StarterCrew(starred: ["Pull-up"])
     tab = olha.open_tab("/")
     shrug = new_move(coach, "Active shrug")
     expect becomes_true(15s, () => tab.is_visible(css(".ready-card h3", text: "Active shrug")))
@@ -139,7 +141,7 @@ test "her open card follows a coach's links" {
 test "she's never told to start with a move that her park has no setup for" {
   play(() => {
     StarterCrew { coach, olha, park_id, .. } =
-      StarterCrew(["Pull-up"], ticked: ["Dead hang"], park: [:high_bar])
+      StarterCrew(starred: ["Pull-up"], ticked: ["Dead hang"], park: [:high_bar])
     tab = olha.open_tab("/")
     expect starts(tab) == ["Scapular pull"]  // Incline row is lower, but can't be done here.
     press(tab, "Pull-up")
@@ -154,7 +156,7 @@ test "she's never told to start with a move that her park has no setup for" {
 
 test "Undo is for the move that she pressed, though the card moved on before the reply came" {
   play(() => {
-    crew = StarterCrew(["Pull-up"])
+    crew = StarterCrew(starred: ["Pull-up"])
     tab = crew.olha.open_tab("/")
     tab.set_network(each(:lost_reply(1), :late_request(5s)))
     press(tab, "Pull-up")
@@ -170,7 +172,7 @@ test "Undo is for the move that she pressed, though the card moved on before the
 
 test "a double click ticks one move, and the keyboard stays on the card's button" {
   play(() => {
-    crew = StarterCrew(["Pull-up"])
+    crew = StarterCrew(starred: ["Pull-up"])
     tab = crew.olha.open_tab("/")
     tab.double_click(on_favorite_card("Pull-up", ".tick-button"))
     expect ticked_by(crew.olha) == ["Dead hang"]

@@ -15,7 +15,7 @@ fn scroll_to_end(tab: BrowserTab) { tab.scroll_by(css(".brand"), 0.0, 100_000.0)
 test "on a phone she presses her way up to Pull-up, and Undo takes back only the last tick" {
   set_time_limit(2m)
   play(() => {
-    crew = StarterCrew(["Pull-up"])
+    crew = StarterCrew(starred: ["Pull-up"])
     (width, height) = each((360, 740), (390, 844))
     tab = phone_of(crew.olha, true)
     tab.resize(width, height)
@@ -48,7 +48,7 @@ test "however she ticks, only the newest tick has a message, for 10 seconds, and
   set_time_limit(2m)
   play(() => {
     var rng = random.new(each(0..4))
-    crew = StarterCrew([])
+    crew = StarterCrew()
     tab = crew.olha.open_tab("/")
     var ticked = Set<Text>(), newest = "", time_left = 0s
     for _ in 0..20 {
@@ -113,7 +113,7 @@ test "on every screen from 360 pixels up, the bar is clear of it, and all else s
 test "a question's buttons are clear of it, on a phone that's held either way" {
   set_time_limit(2m)
   play(() => {
-    crew = StarterCrew([])
+    crew = StarterCrew()
     crew.coach.send(Server.training.choose_park(crew.park_id))
     tab = phone_of(crew.coach, true)
     tab.visit("/")

@@ -1,18 +1,81 @@
-// Names and pictures have to be whole wherever the map shows them.
+// The map of a family's moves, as it's drawn. site/src/map_layout.tests checks where each goes.
 import random
 import test_tabs { BoundingBox, BrowserTab, css, open_blank_tab }
 import unicode
 import server/scenarios { TestClient }
 import ../share/equipment { Equipment }
 import ../share/family { Family }
+import ./account { joined }
 import ./coaching
-import ./crew { is_inside_border, new_coach, new_move, phone_of }
+import ./crew {
+  StarterCrew, is_inside_border, load_starter_moves, new_coach, new_move, phone_of, train_at,
+}
 import ./guide { details_of }
 import ./linking
 import ./main { play }
 import ./moves
 
 with scenarios, test_tabs
+
+test "a tick on the map lights up what comes next, and counts toward its family" {
+  play(() => {
+    tab = StarterCrew(park: [:high_bar]).olha.open_tab("/moves")
+    expect tab.texts(css(".node.ready a")) == ["Dead hang"]
+    expect tab.texts(css(".node.lacks_equipment a")) == ["Incline row"]
+    expect tab.is_visible("Ready to try at Obolon")
+
+    tab.click("I can do Dead hang")
+    expect tab.texts(css(".node.ticked a")) == ["Dead hang"]
+    expect tab.texts(css(".node.ready a")) == ["Scapular pull"]
+    expect tab.texts(css(".families small"))
+      == ["1 of 11", "0 of 10", "0 of 10", "0 of 8", "0 of 7"]
+    pull_bar = css("[aria-selected=true] progress")
+    expect tab.attribute(pull_bar, "value") == "1" and tab.attribute(pull_bar, "max") == "11"
+
+    // The core's map borrows two pulls, one of which is the hang.
+    tab.click(css(".families strong", text: "Core"))
+    expect tab.count(css(".node")) == 12 and tab.texts(css(".node small")) == ["Pull", "Pull"]
+    expect tab.count(css(".lines path")) == 12 and tab.count(css(".lines .done")) == 1
+  })
+}
+
+test "a line runs from a lead-up down to its move, on a phone too" {
+  play(() => {
+    coach = new_coach()
+    name = each("Pull-up", "A PULL-UP WITH A NAME SO LONG THAT EVERY BOX HAS TO GROW")
+    _ = new_move(coach, name, after: [new_move(coach, "Hang"), new_move(coach, "Row")])
+    tab = coach.open_tab("/moves")
+    tab.resize(360, 800)
+    [hang, _, pull_up] = tab.bounding_boxes(css(".node")) else panic("there are three moves")
+    line = tab.bounding_boxes(css(".lines path"))[0]
+    expect is_near(line.x, hang.x + hang.width / 2.0) and is_near(line.y, hang.y + hang.height)
+    expect is_near(line.x + line.width, pull_up.x + pull_up.width / 2.0)
+    expect is_near(line.y + line.height, pull_up.y)
+    expect not tab.overflows_horizontally(css("html"))
+  })
+}
+
+fn is_near(a: F64, b: F64) -> Bool { (a - b).abs() < 2.0 }
+
+// The path that draws the one picture in a move's box.
+fn picture_on_map(tab: BrowserTab, name: Str) -> Text? {
+  tab.attribute(css(".node:has([aria-label='I can do {name}']) .grip"), "d")
+}
+
+test "a box on the map shows her setup's equipment" {
+  play(() => {
+    (_, olha) = (load_starter_moves(new_coach()), joined("olha"))
+    tab = olha.open_tab("/moves")
+    expect picture_on_map(tab, "Pull-up") == picture_on_map(tab, "Chest-to-bar")
+
+    _ = train_at(olha, [:rings])
+    tab.reload()
+    expect picture_on_map(tab, "Pull-up") == picture_on_map(tab, "Ring row")
+    expect picture_on_map(tab, "Pull-up") != picture_on_map(tab, "Chest-to-bar")
+  })
+}
+
+// ## Names and pictures have to be whole wherever the map shows them
 
 test "the starter guide's borrowed moves name their families whole on a phone" {
   set_time_limit(2m)
