@@ -1,14 +1,12 @@
+// How a coach adds, edits and removes a move.
 import tasks
-import test_tabs { BrowserTab, css }
-import server/scenarios { TestClient, wait }
+import test_tabs { css }
+import server/scenarios { wait }
 import ./account { joined }
-import ./crew {
-  load_starter_moves, new_coach, new_move, new_move_form, new_park, pick, ready_names,
-}
+import ./crew { load_starter_moves, new_coach, new_move, new_move_form, new_park, ready_names }
 import ./guide { details_of }
 import ./main { play }
 import ./moves
-import ./starter_guide { starter_moves }
 import ./training
 
 with scenarios
@@ -36,21 +34,6 @@ test "a coach describes a move, edits it and removes it" with test_tabs {
     tab.click("Remove this move")
     tab.click("Remove")
     expect tab.is_visible("The guide has no moves yet.")
-  })
-}
-
-test "a name that's taken or blank is refused, in any alphabet" with test_tabs {
-  play(() => {
-    coach = new_coach()
-    _ = new_move(coach, "Вихід силою")
-    tab = new_move_form(coach, "ВИХІД СИЛОЮ ")
-    tab.click("Add the move")
-    expect tab.is_visible("The guide already has a move with that name.")
-    expect tab.value("Goal for a tick") == "1 rep"
-
-    tab.type("Name", "\u{a0}")
-    tab.click("Add the move")
-    expect tab.is_visible("Enter a name of up to 60 characters.")
   })
 }
 
@@ -93,35 +76,6 @@ test "a move is added once, even if the reply is lost" with test_tabs {
     tab.click("Add the move")
     wait(45s)
     expect tab.texts(css("h1")) == ["Squat"] and coach.send(Server.moves.list()).size == 1
-  })
-}
-
-test "a coach can load the starter guide, but only into an empty one" with test_tabs {
-  play(() => {
-    coach = new_coach()
-    expect not joined("olha").open_tab("/moves").is_visible("Load the starter guide")
-    coach.open_tab("/moves").click("Load the starter guide")
-    expect coach.send(Server.moves.list()).size == 46
-    expect coach.send(Server.coaching.load_starter_guide()) fails e
-      and e.message == "The guide already has moves in it."
-  })
-}
-
-test "the starter guide is saved with each move's own lead-ups and setups" {
-  play(() => {
-    coach = new_coach()
-    coach.send(Server.coaching.load_starter_guide())
-    saved = Map.of(coach.send(Server.moves.list()), move => (move.name, move))
-    for starter in starter_moves {
-      expect saved[starter.name].lead_ups == starter.after.map(easier => saved[easier].id)
-      expect saved[starter.name].setups[0] == starter.needs
-
-      // Each passes the checks that a coach's own would, so she can edit it.
-      id = saved[starter.name].id
-      details = coach.send(Server.coaching.details(id))
-      expect details.other_setups == starter.other_setups
-      expect coach.send(Server.coaching.edit_move(id, Edit.of(details, details))) == details
-    }
   })
 }
 
@@ -170,21 +124,6 @@ test "a new move is refused if a lead-up has gone, and its form keeps everything
     expect tab.is_visible(warning)
     tab.click("Add the move")
     expect tab.texts(css("h1")) == ["Flag walk"] and tab.count(css(".easier a")) == 0
-  })
-}
-
-test "a lead-up that's typed but not picked stops the form" with test_tabs {
-  play(() => {
-    coach = new_coach()
-    _ = new_move(coach, "Hang")
-    tab = new_move_form(coach, "Pull-up", ["Hamg"])
-    tab.click("Add the move")
-    expect tab.is_visible("Pick that lead-up from the list, or clear it.")
-    expect coach.send(Server.moves.list()).size == 1
-
-    pick(tab, "Lead-ups", "Hang")
-    tab.click("Add the move")
-    expect tab.texts(css(".easier a")) == ["Hang"]
   })
 }
 

@@ -1,8 +1,9 @@
-// Nobody can hide what she did to a park.
+// A park's history, in which nobody can hide what she did.
 import calls { Edit, Seen }
 import random
 import test_tabs { css }
 import server/scenarios { TestClient, becomes_true }
+import ../share/equipment { Equipment }
 import ./account { joined, signed_in }
 import ./crew { confirm, new_coach, new_park }
 import ./main { play }
@@ -12,6 +13,18 @@ import ./parks
 import ./people { invited }
 
 with scenarios, test_tabs
+
+test "a park shows its last twelve changes" {
+  play(() => {
+    olha = joined("olha")
+    id = new_park(olha, "Obolon", [])
+    for item in Equipment.all { olha.send(Server.park_upkeep.set_equipment(id, item, true)) }
+
+    shown = olha.open_tab("/parks/{id}").texts(css(".history p"))
+    expect shown.size == 12
+    expect shown[0] == "olha added the rope" and shown[11] == "olha added the high bar"
+  })
+}
 
 test "a rename can't be buried, or blamed on the head coach" {
   play(() => {

@@ -128,18 +128,6 @@ test "only a coach is offered a park's removal" {
   })
 }
 
-test "a park shows its last twelve changes" {
-  play(() => {
-    olha = joined("olha")
-    id = new_park(olha, "Obolon", [])
-    for item in Equipment.all { olha.send(Server.park_upkeep.set_equipment(id, item, true)) }
-
-    shown = olha.open_tab("/parks/{id}").texts(css(".history p"))
-    expect shown.size == 12
-    expect shown[0] == "olha added the rope" and shown[11] == "olha added the high bar"
-  })
-}
-
 test "each member sees her own park marked, and the mark moves when she changes it" {
   set_time_limit(2m)
   play(() => {

@@ -236,6 +236,39 @@ test "in a form, Down moves to the first entry, and removing a chip moves to non
   })
 }
 
+test "a lead-up that's typed but not picked stops the form" {
+  play(() => {
+    coach = new_coach()
+    _ = new_move(coach, "Hang")
+    tab = new_move_form(coach, "Pull-up", ["Hamg"])
+    tab.click("Add the move")
+    expect tab.is_visible("Pick that lead-up from the list, or clear it.")
+    expect coach.send(Server.moves.list()).size == 1
+
+    pick(tab, lead_ups_field, "Hang")
+    tab.click("Add the move")
+    expect lead_ups(tab) == ["Hang"]
+  })
+}
+
+test "equipment that's typed but not picked stops the form" {
+  play(() => {
+    coach = new_coach()
+    id = new_move(coach, "Hang", [:high_bar])
+    tab = coach.open_tab("/moves/{id}/edit")
+    add_setup(tab, 1, ["Rnigs"], "Feet down.")
+    tab.click("Save")
+    expect tab.texts(css("[aria-label='Other setup 1'] .field-error"))
+      == ["Pick that equipment from the list, or clear it."]
+    expect coach.send(Server.coaching.details(id)).other_setups.is_empty()
+
+    pick(tab, setup_field, "rings")
+    tab.click("Save")
+    expect tab.texts(css(".setups :is(.needs li, .setup-note)"))
+      == ["High bar", "Rings", "Feet down."]
+  })
+}
+
 // Most of these are a part of another, so a search for one offers several.
 const nested_names: List<Text> = ["м'яч", "кидок м'яча", "м'яч вис", "вис", "бічний вис", "високий"]
 

@@ -99,22 +99,6 @@ test "a form with several faults is told of the name, then of the equipment, the
   })
 }
 
-test "equipment that's typed but not picked stops the form" {
-  play(() => {
-    coach = new_coach()
-    id = new_move(coach, "Hang", [:high_bar])
-    tab = coach.open_tab("/moves/{id}/edit")
-    add_setup(tab, 1, ["Rnigs"], "Feet down.")
-    tab.click("Save")
-    expect refusal_at(tab, 1) == ["Pick that equipment from the list, or clear it."]
-    expect coach.send(Server.coaching.details(id)).other_setups.is_empty()
-
-    pick(tab, equipment_field(1), "rings")
-    tab.click("Save")
-    expect listed_setups(tab) == ["High bar", "Rings", "Feet down."]
-  })
-}
-
 test "a coach can't save a main setup that hides the one that another coach has just added" {
   play(() => {
     (taras, iryna, olha) = (new_coach(), new_coach("iryna"), joined("olha"))

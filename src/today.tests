@@ -1,6 +1,7 @@
+// What Today suggests at her park. start_with.tests and setups_today.tests have more.
 import calls { Seen }
 import test_tabs { BrowserTab, css }
-import server/scenarios { TestClient, becomes_true, wait }
+import server/scenarios { becomes_true }
 import ./account { joined }
 import ./coaching
 import ./crew {
@@ -39,19 +40,6 @@ test "a move is suggested once all its lead-ups are ticked, and only where it ca
   })
 }
 
-test "a tick is saved though its reply is lost, and can be undone" {
-  play(() => {
-    tab = SmallCrew().olha.open_tab("/")
-    tab.click("Train at Lawn")
-    tab.set_network(:lost_reply(1))
-    tab.click("I can do Squat")
-    expect becomes_true(45s, () => tab.is_visible("Undo"))
-    expect tab.is_visible("All your next moves need something that this park doesn't have.")
-    tab.click("Undo")
-    expect ready_names(tab) == ["Squat"]
-  })
-}
-
 test "she can reload or sign out straight after a tick" {
   play(() => {
     tab = SmallCrew().olha.open_tab("/")
@@ -65,46 +53,6 @@ test "she can reload or sign out straight after a tick" {
     tab.click("Your account")
     tab.click("Sign out")
     expect tab.is_visible("Sign in")
-  })
-}
-
-test "the newest tick has the only Undo, which still works on another screen, and comes again" {
-  play(() => {
-    tab = SmallCrew().olha.open_tab("/")
-    tab.click("Train at Obolon")
-    tab.click("I can do Hang")
-    wait(6s)
-    tab.click("I can do Row")
-    tab.click("Parks")
-    expect tab.count("Undo") == 1 and tab.is_visible("Row is ticked.")
-    wait(6s)
-    tab.set_network(each(:ok, :lost_request(1)))
-    tab.click("Undo")
-    wait(20s)
-    tab.click("Today")
-    expect ready_names(tab) == ["Row", "Squat"]
-    tab.click("I can do Row")
-    expect tab.is_visible("Row is ticked.")
-  })
-}
-
-test "an Undo that can't be saved says so, and an old offer doesn't come back" {
-  play(() => {
-    SmallCrew { coach, olha, ids } = SmallCrew()
-    tab = olha.open_tab("/")
-    tab.click("Train at Obolon")
-    tab.click("I can do Hang")
-    tab.click("Squat")
-    coach.send(Server.coaching.remove_move(ids["Squat"], Seen.of(details_of("Squat"))))
-    wait(1m)
-    tab.click("Back to the start")
-    expect not tab.is_visible("Undo")
-
-    tab.click("I can do Row")
-    tab.set_network(:offline)
-    tab.click("Undo")
-    wait(1m)
-    expect tab.has_text(css("body"), "The server can't be reached")
   })
 }
 

@@ -1,8 +1,14 @@
 // The message that offers to undo a tick, which must never be where she taps next.
+import calls { Seen }
 import random
 import test_tabs { BrowserTab, css }
-import server/scenarios { wait }
-import ./crew { StarterCrew, is_inside_border, new_coach, new_move, new_park, phone_of, ticked_by }
+import server/scenarios { becomes_true, wait }
+import ./coaching
+import ./crew {
+  SmallCrew, StarterCrew, is_inside_border, new_coach, new_move, new_park, phone_of, ready_names,
+  ticked_by,
+}
+import ./guide { details_of }
 import ./main { play }
 import ./training
 
@@ -11,6 +17,59 @@ with scenarios, test_tabs
 const bar = ".shell > header nav"
 
 fn scroll_to_end(tab: BrowserTab) { tab.scroll_by(css(".brand"), 0.0, 100_000.0) }
+
+test "a tick is saved though its reply is lost, and can be undone" {
+  play(() => {
+    tab = SmallCrew().olha.open_tab("/")
+    tab.click("Train at Lawn")
+    tab.set_network(:lost_reply(1))
+    tab.click("I can do Squat")
+    expect becomes_true(45s, () => tab.is_visible("Undo"))
+    expect tab.is_visible("All your next moves need something that this park doesn't have.")
+    tab.click("Undo")
+    expect ready_names(tab) == ["Squat"]
+  })
+}
+
+test "the newest tick has the only Undo, which still works on another screen, and comes again" {
+  play(() => {
+    tab = SmallCrew().olha.open_tab("/")
+    tab.click("Train at Obolon")
+    tab.click("I can do Hang")
+    wait(6s)
+    tab.click("I can do Row")
+    tab.click("Parks")
+    expect tab.count("Undo") == 1 and tab.is_visible("Row is ticked.")
+    wait(6s)
+    tab.set_network(each(:ok, :lost_request(1)))
+    tab.click("Undo")
+    wait(20s)
+    tab.click("Today")
+    expect ready_names(tab) == ["Row", "Squat"]
+    tab.click("I can do Row")
+    expect tab.is_visible("Row is ticked.")
+  })
+}
+
+test "an Undo that can't be saved says so, and an old offer doesn't come back" {
+  play(() => {
+    SmallCrew { coach, olha, ids } = SmallCrew()
+    tab = olha.open_tab("/")
+    tab.click("Train at Obolon")
+    tab.click("I can do Hang")
+    tab.click("Squat")
+    coach.send(Server.coaching.remove_move(ids["Squat"], Seen.of(details_of("Squat"))))
+    wait(1m)
+    tab.click("Back to the start")
+    expect not tab.is_visible("Undo")
+
+    tab.click("I can do Row")
+    tab.set_network(:offline)
+    tab.click("Undo")
+    wait(1m)
+    expect tab.has_text(css("body"), "The server can't be reached")
+  })
+}
 
 test "on a phone she presses her way up to Pull-up, and Undo takes back only the last tick" {
   set_time_limit(2m)

@@ -1,11 +1,13 @@
-// Names that look the same count as the same, for parks and for moves.
+// Which names a park or a move may be given. Names that look the same count as the same.
 import calls { Edit }
 import random
 import test_tabs { css }
 import server/scenarios
 import ./account { joined }
 import ./coaching
-import ./crew { disguised, load_starter_moves, new_coach, new_move, new_park, park_named }
+import ./crew {
+  disguised, load_starter_moves, new_coach, new_move, new_move_form, new_park, park_named,
+}
 import ./guide { details_of }
 import ./main { play }
 import ./park_upkeep
@@ -14,7 +16,22 @@ with scenarios
 
 const park_is_taken = "There's already a park with that name."
 const move_is_taken = "The guide already has a move with that name."
-const is_blank = "Enter a name of up to 60 characters."
+const needs_a_name = "Enter a name of up to 60 characters."
+
+test "a name that's taken or blank is refused, in any alphabet" with test_tabs {
+  play(() => {
+    coach = new_coach()
+    _ = new_move(coach, "Вихід силою")
+    tab = new_move_form(coach, "ВИХІД СИЛОЮ ")
+    tab.click("Add the move")
+    expect tab.is_visible(move_is_taken)
+    expect tab.value("Goal for a tick") == "1 rep"
+
+    tab.type("Name", "\u{a0}")
+    tab.click("Add the move")
+    expect tab.is_visible(needs_a_name)
+  })
+}
 
 test "another apostrophe, more space or an invisible character doesn't make a new name" {
   play(() => {
@@ -31,7 +48,7 @@ test "another apostrophe, more space or an invisible character doesn't make a ne
       expect new_park(olha, twin, []) fails e and e.message == park_is_taken
     }
 
-    expect new_park(olha, "\u{ad}", []) fails e and e.message == is_blank
+    expect new_park(olha, "\u{ad}", []) fails e and e.message == needs_a_name
 
     // The last of these begins with a Latin letter.
     for name in ["Лукянівка", "ПаркСлави", "Oболонь"] { expect new_park(olha, name, []) succeeds }
@@ -79,7 +96,7 @@ test "however it's typed, a name is free until it's given, and then taken" (seed
 
       twin = disguised(name, edit rng) + "\u{ad}"
       (for_park, for_move) = if name == "" {
-        (is_blank, is_blank)
+        (needs_a_name, needs_a_name)
       } else {
         (park_is_taken, move_is_taken)
       }
