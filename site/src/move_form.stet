@@ -2,15 +2,17 @@
 import calls
 import editing { Draft }
 import router
+import widgets/combobox { Option }
 import widgets/dialog
 import ../../share/equipment { Equipment }
 import ../../share/family { Family }
 import ../../src/coaching
 import ../../src/guide { MoveDetails }
 import ../../src/moves
+import ../../src/outlook { ShownMove }
 import ./equipment_views { EquipmentTile }
 import ./layout { Field, Shell }
-import ./move_links { LeadUpsField }
+import ./pick_by_name { PickSeveral, entries_for }
 import ./setup_fields { OtherSetupsField }
 
 view NewMoveScreen() at "/moves/new" in Shell {
@@ -116,4 +118,35 @@ view MoveFields(edit move: Draft<MoveDetails>) {
     </div>
   </fieldset>
   <OtherSetupsField move={edit @move}/>
+}
+
+// The field `lead_ups` of a new move's form. A move that's removed from the guide stays chosen, so
+// that the new one isn't saved with fewer lead-ups than its coach meant.
+view LeadUpsField(guide: [ShownMove]) {
+  var chosen: List<Option> = []
+
+  <fieldset name="lead_ups">
+    <legend>"The easier moves that lead up to it"</legend>
+    <PickSeveral
+      aria-label="Lead-ups"
+      name="lead_ups"
+      placeholder="Add a lead-up…"
+      no_options="No move matches that."
+      if_unpicked="Pick that lead-up from the list, or clear it."
+      entries={entries_for(guide)}
+      chosen={@chosen}
+      on.change={@chosen = value}
+    >
+      view row(move) { {move.label} }
+      view chip(easier) {
+        is_listed = guide.any(move => move.id == easier.value)
+        <span>
+          {easier.label} if not is_listed { " (removed)" }
+        </span>
+      }
+    </PickSeveral>
+    if @chosen.is_empty() {
+      <p class="alert warning">"With no lead-ups, every beginner will be offered this move."</p>
+    }
+  </fieldset>
 }

@@ -7,8 +7,7 @@ import ../../src/linking
 import ../../src/moves { MovePage }
 import ../../src/outlook { ShownMove }
 import ./move_views { StandingBadge, TickBox }
-import ./pick_several { PickSeveral }
-import ./typed_name
+import ./pick_by_name { PickOne, entries_for }
 
 pub table Side | heading: Str             | if_empty: Str                     | add_label: Str {
   easier       | "Easier: its lead-ups"   | "None, so anyone can start here." | "Add an easier move"
@@ -64,7 +63,7 @@ view UnlinkButton(easier: ShownMove, harder: ShownMove, ...button) {
 view LinkPicker(page: MovePage, side: Side) {
   var typed = ""
   live all_moves = Server.moves.list()
-  live entries = options_for(@all_moves else [])
+  live entries = entries_for(@all_moves else [])
   live taken = ([page.move] + page.easier + page.harder).map(move => move.id)
 
   // The server says whether the link is there already, since this screen may be behind.
@@ -79,66 +78,11 @@ view LinkPicker(page: MovePage, side: Side) {
     }
   }
 
-  // This hears only the keys that the list doesn't use, such as Enter while it's closed.
-  <div
-    on.keydown={
-      if event.key == "Enter" and typed_name.whole(@entries, @typed) is some(named) { link(named) }
-    }
-  >
-    <combobox.Combobox
-      aria-label={side.add_label}
-      placeholder="{side.add_label}…"
-      mode={if typed_name.is_nothing(@entries, @typed) { :suggest } else { :auto_highlight }}
-      text={@typed}
-      options={typed_name.offered(@entries, @taken, @typed)}
-      on.input={@typed = value}
-      on.pick={link(value)}
-    >
-      view row(move) { {move.label} }
-    </combobox.Combobox>
-  </div>
-}
-
-// The field `lead_ups` of a new move's form. A move that's removed from the guide stays chosen, so
-// that the new one isn't saved with fewer lead-ups than its coach meant.
-pub view LeadUpsField(guide: [ShownMove]) {
-  var chosen: List<Option> = []
-  var typed = ""
-
-  <fieldset name="lead_ups">
-    <legend>"The easier moves that lead up to it"</legend>
-    <PickSeveral
-      aria-label="Lead-ups"
-      name="lead_ups"
-      placeholder="Add a lead-up…"
-      no_options="No move matches that."
-      entries={options_for(guide)}
-      chosen={@chosen}
-      typed={edit @typed}
-      on.change={@chosen = value}
-    >
-      view row(move) { {move.label} }
-      view chip(easier) {
-        is_listed = guide.any(move => move.id == easier.value)
-        <span>
-          {easier.label} if not is_listed { " (removed)" }
-        </span>
-      }
-    </PickSeveral>
-    // Without this, Enter after a misspelled name would save the move without that lead-up.
-    if not @typed.is_blank() {
-      <input
-        type="hidden"
-        name="lead_ups"
-        form-problem="Pick that lead-up from the list, or clear it."
-      />
-    }
-    if @chosen.is_empty() {
-      <p class="alert warning">"With no lead-ups, every beginner will be offered this move."</p>
-    }
-  </fieldset>
-}
-
-fn options_for(listed: [ShownMove]) -> List<Option> {
-  listed.map(move => Option { value: move.id, label: move.name })
+  <PickOne
+    label={side.add_label}
+    entries={@entries}
+    taken={@taken}
+    text={edit @typed}
+    on.pick={link(value)}
+  />
 }

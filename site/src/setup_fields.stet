@@ -6,7 +6,7 @@ import ../../share/equipment { Equipment }
 import ../../share/setup_limits { max_note_length, max_other_setups }
 import ../../src/guide { MoveDetails }
 import ./equipment_views { EquipmentPicture }
-import ./pick_several { PickSeveral }
+import ./pick_by_name { PickSeveral }
 
 pub view OtherSetupsField(edit move: Draft<MoveDetails>) {
   <fieldset>
@@ -56,7 +56,6 @@ pub view OtherSetupsField(edit move: Draft<MoveDetails>) {
 }
 
 view EquipmentField(edit needs: Draft<List<Equipment>>, label: Str) {
-  var typed = ""
   live chosen = @needs.value() else []
 
   <div>
@@ -64,14 +63,11 @@ view EquipmentField(edit needs: Draft<List<Equipment>>, label: Str) {
       aria-label={label}
       placeholder={if @chosen.is_empty() { "Add equipment…" } else { "Add…" }}
       no_options="No equipment matches that."
+      if_unpicked="Pick that equipment from the list, or clear it."
       form-part={edit @needs}
       entries={Equipment.all.map(item => option_for(item))}
       chosen={@chosen.map(item => option_for(item))}
-      typed={edit @typed}
       on.change={@needs.set(value.filter_map(option => Equipment.from_name(option.value)))}
-      // Without this, a misspelled item would be left out, and the move suggested where it's
-      // missing.
-      form-problem={if not @typed.is_blank() { "Pick that equipment from the list, or clear it." }}
     >
       view row(option) { <ItemLabel option={option}/> }
       view chip(option) { <ItemLabel option={option}/> }

@@ -1,11 +1,19 @@
-// Which moves or equipment a field offers for what a coach has typed in it.
+// What the text in a field means, and which moves or equipment the field then offers.
 import text_search
 import unicode
 import widgets/combobox { Option }
 import ../../share/same_name
 
+pub type Typed = nothing | whole_name(Option) | other_text
+
+pub fn reading(entries: [Option], typed: Str) -> Typed {
+  // This comes first, since an old guide may have a move whose name is one invisible character.
+  if whole(entries, typed) is some(named) { return :whole_name(named) }
+  if same_name.key(typed).is_empty() { :nothing } else { :other_text }
+}
+
 // The entry whose whole name was typed. Of twins, it's the one that's spelled as typed.
-pub fn whole(entries: [Option], typed: Str) -> Option? {
+fn whole(entries: [Option], typed: Str) -> Option? {
   claim (result is none)
     == (unicode.trim(typed).is_empty() or not entries.any(entry => is_called(entry, typed)))
   claim if result is some(named) { entries.has(named) and is_called(named, typed) }
@@ -19,12 +27,6 @@ pub fn whole(entries: [Option], typed: Str) -> Option? {
   entries
     .filter(entry => is_called(entry, typed))
     .min_by(entry => (not is_spelled_as(entry, typed), entry.label[..]))
-}
-
-// Whether nothing has been typed that Enter could go by.
-pub fn is_nothing(entries: [Option], typed: Str) -> Bool {
-  // An old guide may have a move whose name is one invisible character.
-  same_name.key(typed).is_empty() and whole(entries, typed) is none
 }
 
 // Enter picks the first of these. `taken` has the values of the entries that aren't on offer. One
