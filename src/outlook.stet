@@ -1,14 +1,14 @@
 // The guide as it looks to one member, at the park that she has chosen.
 import ../share/equipment { Equipment }
 import ../share/family { Family }
-import ./advice { Standing, Visit }
 import ./facts { equipment_at, has_lead_ups, her_park, is_equipped, is_ready }
 import ./guide { MoveDetails }
 import ./links
 import ./name_order
+import ./progress { Progress }
 import ./setups
 import ./state { State }
-import ./progress { Progress }
+import ./visit { Standing, Visit }
 
 pub data ShownMove {
   key id: Text,

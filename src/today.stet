@@ -2,25 +2,17 @@
 part proofs/today
 
 import server/backend { User }
-import ./advice { Visit }
-import ./chains { is_link, leads_up, leads_up_in }
+import ./advice { Adviser, FavoriteAdvice }
+import ./chains { leads_up }
 import ./facts { has_lead_ups, has_move, her_park, is_equipped, is_ready, is_whole, suits }
 import ./guide { Guide }
-import ./links
 import ./outlook { Outlook, ShownMove, are_true_for, lists }
 import ./park { Park }
 import ./parks { ParkLink, ShownPark }
+import ./plan_facts { is_right_advice, is_right_start }
 import ./progress { Progress }
 import ./state { State, saved_progress }
-
-// `moves` tie for nearest, at `steps` links back, and the best of them comes first.
-pub data Swap { moves: List<ShownMove>, steps: Int }
-
-// There's no `start` if her park suits none of the moves that she could start with.
-pub type FavoriteAdvice =
-  | go_ahead
-  | lead_ups_first(lead_ups: List<ShownMove>, start: ShownMove?)
-  | equipment_missing(Swap?)
+import ./visit { Visit }
 
 // `parks` are those that have all of one of the move's setups.
 pub data Favorite { move: ShownMove, advice: FavoriteAdvice, parks: List<ParkLink> }
@@ -178,17 +170,15 @@ pub fn plan_for(db: State, own: Progress) -> Plan? {
 
   park_id = try own.park_id
   chosen = try db.parks.get(park_id)
-  mine = Outlook(db, own)
+  adviser = Adviser(db, own)
+  mine = adviser.mine
   all_moves = mine.show_guide()
-  ready = mine.show_all(mine.visit.ready_to_try())
-  unticked = mine.visit.guide.filter((id, _) => not own.ticks.has(id))
-  prove is_unticked_part(unticked, db, own) and has_no_tick(ready, own)
   Plan {
     park: parks.shown_park(db, park_id, chosen),
-    ready,
+    ready: adviser.ready,
     favorites: all_moves.filter(move => move.is_favorite).map(move => Favorite {
       move,
-      advice: advice_for(mine, move, ready, unticked),
+      advice: adviser.advice_for(move),
       parks: parks_for(db, mine, move.id),
     }),
     elsewhere: all_moves
@@ -205,116 +195,4 @@ fn parks_for(db: State, mine: Outlook, id: Text) -> List<ParkLink> {
   }
 
   parks.with_everything(db, mine.visit.guide[id].details)
-}
-
-spec fn is_right_advice(db: State, own: Progress, favorite: Text, advice: FavoriteAdvice) -> Bool {
-  has_equipment = is_equipped(db, her_park(db, own), favorite)
-  match advice {
-    :go_ahead => suits(db, own, favorite)
-    :lead_ups_first(lead_ups, _) => has_equipment
-      and not suits(db, own, favorite)
-      and every id: Text {
-        lists(lead_ups, id)
-          == (is_link(db.moves.contents(), id, favorite) and not own.ticks.has(id))
-      }
-    :equipment_missing(swap) => not has_equipment and is_nearest(db, own, favorite, swap)
-  }
-}
-
-// There's none only if no move that she's ready to try is in her way.
-spec fn is_right_start(
-  db: State,
-  own: Progress,
-  favorite: Text,
-  ready: [ShownMove],
-  start: ShownMove?,
-) -> Bool {
-  opaque
-  identical(start, ready.first_where(move => facts.is_in_her_way(db, own, move.id, favorite)))
-}
-
-// A swap has all the moves that suit her at that many links back, and no nearer one suits her.
-// There's no swap only if nothing that leads up to the favorite suits her, however far back.
-spec fn is_nearest(db: State, own: Progress, favorite: Text, swap: Swap?) -> Bool {
-  moves = db.moves.contents()
-  if swap is some(offered) {
-    offered.steps >= 1
-      and not offered.moves.is_empty()
-      and are_true_for(offered.moves, db, own)
-      and every id: Text {
-        lists(offered.moves, id)
-            == (suits(db, own, id) and leads_up_in(moves, id, favorite, offered.steps))
-          and every fewer in 1..offered.steps {
-            not (suits(db, own, id) and leads_up_in(moves, id, favorite, fewer))
-          }
-      }
-  } else {
-    every id: Text {
-      if db.is_sound() and leads_up(moves, id, favorite) { not suits(db, own, id) }
-    }
-  }
-}
-
-fn advice_for(
-  mine: Outlook,
-  favorite: ShownMove,
-  ready: [ShownMove],
-  unticked: Guide,
-) -> FavoriteAdvice {
-  claim every db: State {
-    every own: Progress {
-      if mine.is_made_from(db, own) and favorite.is_true_for(db, own) {
-        is_right_advice(db, own, favorite.id, result)
-      }
-    }
-  }
-
-  claim every db: State {
-    every own: Progress {
-      if is_unticked_part(unticked, db, own)
-          and has_no_tick(ready, own)
-          and result is :lead_ups_first(_, start) {
-        is_right_start(db, own, favorite.id, ready, start)
-      }
-    }
-  }
-
-  if not favorite.missing.is_empty() { return :equipment_missing(swap_for(mine, favorite.id)) }
-  if favorite.standing is not :lacks_lead_ups { return :go_ahead }
-  lead_ups = mine.show_all(favorite.lead_ups).filter(move => move.standing is not :ticked)
-  :lead_ups_first(lead_ups, start_for(favorite.id, ready, unticked))
-}
-
-// It's a new move, so it's one of those that she's ready to try here, which are in order of level
-// and name. `unticked` is the guide without her ticked moves, so looking back stops at a tick.
-fn start_for(favorite: Text, ready: [ShownMove], unticked: Guide) -> ShownMove? {
-  claim every db: State {
-    every own: Progress {
-      if is_unticked_part(unticked, db, own) and has_no_tick(ready, own) {
-        is_right_start(db, own, favorite, ready, result)
-      }
-    }
-  } by {
-    looks_back_in_the_rows(db, own, unticked, favorite)
-  }
-
-  in_her_way = links.all_easier_than(unticked, favorite)
-  ready.first_where(move => in_her_way.has(move.id))
-}
-
-// In a tie, a move that she can already do comes before a new one, and a harder before an easier.
-fn swap_for(mine: Outlook, favorite: Text) -> Swap? {
-  claim every db: State {
-    every own: Progress {
-      if mine.is_made_from(db, own) { is_nearest(db, own, favorite, result) }
-    }
-  } by {
-    searches_the_rows(db, own, mine, favorite)
-  }
-
-  nearest = try mine.visit.nearest_easier(favorite)
-  moves = mine.show_all(nearest.ids).sorted_by(move => (move.standing is not :ticked, -move.level))
-  prove every id: Text { lists(moves, id) == nearest.ids.has(id) }
-  prove lists(moves, nearest.ids[0])
-  Swap { moves, steps: nearest.steps }
 }

@@ -1,7 +1,8 @@
 // What a member can do about each of her favorites at today's park.
 import icons { Icon }
+import ../../src/advice { Swap }
 import ../../src/outlook { ShownMove }
-import ../../src/today { Favorite, Swap }
+import ../../src/today { Favorite }
 import ./equipment_views { Missing }
 import ./move_views { MoveLinks, OtherSetupAdvice, ParkLinks, StandingBadge, Star, TickButton }
 

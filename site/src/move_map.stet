@@ -2,9 +2,9 @@
 import unicode
 import ../../share/equipment { Equipment }
 import ../../share/family { Family }
-import ../../src/advice { Standing }
 import ../../src/outlook { ShownMove }
 import ../../src/today
+import ../../src/visit { Standing }
 import ./equipment_views { EquipmentPicture }
 import ./map_layout { Node, Spot }
 import ./move_views { StandingBadge, Star, TickBox }
