@@ -6,8 +6,8 @@ import ./chains { leads_up, leads_up_in }
 import ./facts { suits }
 import ./guide { Guide }
 import ./links
-import ./outlook { Outlook, ShownMove, are_true_for, lists }
-import ./plan_facts { is_nearest, is_right_advice, is_right_start }
+import ./outlook { Outlook, ShownMove, lists }
+import ./plan_facts { are_the_ready_moves, is_nearest, is_right_advice, is_right_start }
 import ./progress { Progress }
 import ./state { State }
 import ./visit { Visit }
@@ -30,10 +30,7 @@ pub type Adviser {
 
 pub spec fn Adviser.is_made_from(self, db: State, own: Progress) -> Bool {
   @mine.is_made_from(db, own)
-    and are_true_for(@ready, db, own)
-    and (every id: Text {
-      lists(@ready, id) == facts.is_ready(db, own, facts.her_park(db, own), id)
-    })
+    and are_the_ready_moves(@ready, db, own)
     and is_unticked_part(@unticked, db, own)
 }
 

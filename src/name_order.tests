@@ -13,7 +13,8 @@ import ./moves
 import ./outlook { ShownMove }
 import ./park_upkeep
 import ./parks
-import ./today { Plan }
+import ./plan { Plan }
+import ./today
 import ./training
 
 test "Ukrainian parks are in the same alphabetical order on every screen"

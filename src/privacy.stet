@@ -3,8 +3,9 @@
 import server/backend { User }
 import ./moves { MovePage }
 import ./outlook { ShownMove }
+import ./plan { Plan }
 import ./state { State, differ_only_in_secrets }
-import ./today { Plan }
+import ./today
 import ./training
 
 // Whatever other members' rows hold, a user of any role gets the same replies and refusals.

@@ -32,15 +32,10 @@ pub spec fn Visit.is_ready_for(self, id: Text) -> Bool {
     and has_a_setup(@equipment, move.details)
 }
 
-pub spec fn Visit.ready_count(self) -> Int {
-  opaque
-  @guide.keys().count(id => @is_ready_for(id))
-}
-
 // The ids of the moves to suggest as new.
 pub fn Visit.ready_to_try(self) -> List<Text> {
   claim every id: Text { result.has(id) == @is_ready_for(id) }
-  claim result.size == @ready_count()
+  claim result.size == @guide.keys().count(id => @is_ready_for(id))
 
   @guide.keys().filter(id => @standing(id) is :ready)
 }

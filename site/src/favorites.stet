@@ -2,7 +2,7 @@
 import icons { Icon }
 import ../../src/advice { Swap }
 import ../../src/outlook { ShownMove }
-import ../../src/today { Favorite }
+import ../../src/plan { Favorite }
 import ./equipment_views { Missing }
 import ./move_views { MoveLinks, OtherSetupAdvice, ParkLinks, StandingBadge, Star, TickButton }
 

@@ -3,7 +3,8 @@ import icons { Icon }
 import widgets/menus
 import ../../src/outlook { ShownMove }
 import ../../src/parks { ShownPark }
-import ../../src/today { Elsewhere, Plan }
+import ../../src/plan { Elsewhere, Plan }
+import ../../src/today
 import ../../src/training
 import ./equipment_views { Missing, Needs, ParkScene }
 import ./favorites { Favorites }

@@ -1,5 +1,5 @@
-// This makes a plan from a generated State, and compares it with a plain model that works
-// on positions, and shares no code with it.
+// These make a plan from a generated State, and compare it with a plain model that works on
+// positions, and shares no code with it.
 import ../share/equipment { Equipment }
 import ./advice { Swap }
 import ./guide { Move, details_with }
@@ -7,7 +7,6 @@ import ./outlook { ShownMove }
 import ./park { Park, ParkDetails }
 import ./progress { Progress }
 import ./state { empty_state }
-import ./today { Plan, plan_for }
 
 // A move's lead-ups are given by how far back in the list they are, so there are no circles.
 type Distance = Int where 1 <= it <= 3
