@@ -55,7 +55,7 @@ pub fn Adviser.advice_for(self, favorite: ShownMove) -> FavoriteAdvice {
     }
   }
 
-  if not favorite.missing.is_empty() { return :equipment_missing(swap_for(@mine, favorite.id)) }
+  if not favorite.setups.fits() { return :equipment_missing(swap_for(@mine, favorite.id)) }
   if favorite.standing is not :lacks_lead_ups { return :go_ahead }
   lead_ups = @mine.show_all(favorite.lead_ups).filter(move => move.standing is not :ticked)
   :lead_ups_first(lead_ups, @start_for(favorite.id))

@@ -2,6 +2,7 @@
 // the exports' helpers, so a slip in one of those can't change what a claim means.
 import server/backend { User }
 import ../share/equipment { Equipment }
+import ../share/shown_setups { Notes, ShownSetups }
 import ./chains { Moves, leads_up }
 import ./guide { MoveDetails }
 import ./park { Park }
@@ -50,11 +51,6 @@ pub spec fn needs_at(details: MoveDetails, at: Int) -> List<Equipment> {
   details.other_setups.get(at - 1)?.needs else details.needs
 }
 
-pub spec fn are_setups_of(listed: [List<Equipment>], details: MoveDetails) -> Bool {
-  listed.size == details.other_setups.size + 1
-    and every at in 0..listed.size { listed[at] == needs_at(details, at) }
-}
-
 pub spec fn is_whole(equipment: [Equipment], needs: [Equipment]) -> Bool {
   every item in needs { equipment.has(item) }
 }
@@ -76,6 +72,28 @@ pub spec fn is_her_setup(equipment: [Equipment], details: MoveDetails, at: Int) 
     theirs = lacking(equipment, needs_at(details, other)).size
     if other < at { theirs > hers } else { theirs >= hers }
   }
+}
+
+// Every setup is there, hers is marked, and just its missing items are named. She gets its note
+// if it fits and isn't the main one, and no other note unless they were all asked for.
+pub spec fn are_shown_truly(
+  shown: ShownSetups,
+  details: MoveDetails,
+  equipment: [Equipment],
+  notes: Notes,
+) -> Bool {
+  opaque
+  hers = needs_at(details, shown.her_position)
+  is_her_setup(equipment, details, shown.her_position)
+    and shown.hers() == shown.all[shown.her_position]
+    and shown.missing == lacking(equipment, hers)
+    and shown.all.size == details.other_setups.size + 1
+    and every at in 0..shown.all.size {
+      is_sent = notes is :all or (at == shown.her_position and is_whole(equipment, hers))
+      shown.all[at].needs == needs_at(details, at)
+        and shown.all[at].note
+          == if is_sent { details.other_setups.get(at - 1)?.note } else { none }
+    }
 }
 
 // Each earlier setup needs something that this one doesn't.

@@ -3,7 +3,6 @@ import server/backend { User }
 import ./access
 import ./chains { is_link, leads_up }
 import ./facts { has_move }
-import ./guide { OtherSetup }
 import ./links
 import ./outlook { Outlook, ShownMove, are_true_for, lists }
 import ./parks { ParkLink }
@@ -18,9 +17,8 @@ export query list(user: User, db: State) -> List<ShownMove> {
 }
 
 pub data MovePage {
-  move: ShownMove,
+  move: ShownMove,  // This has the note of every setup.
   instructions: Text,
-  other_setups: List<OtherSetup>,
   easier: List<ShownMove>,
   harder: List<ShownMove>,
   unticked_before: List<ShownMove>,  // These lead up to it, directly or through others.
@@ -33,7 +31,10 @@ export query one(user: User, db: State, id: Text) -> MovePage {
   claim succeeds == (db.moves.row(id) is not none)
 
   // The move and its neighbors are marked by the same rule as on the map.
-  claim if succeeds { result.move.id == id and result.move.is_true_for(db, own) }
+  claim if succeeds {
+    result.move.id == id and result.move.is_true_with(:all, db, own)
+  }
+
   claim if succeeds {
     are_true_for(result.easier, db, own)
       and are_true_for(result.harder, db, own)
@@ -55,10 +56,6 @@ export query one(user: User, db: State, id: Text) -> MovePage {
     }
   }
 
-  claim if succeeds {
-    result.other_setups == db.moves.row(id)?.details.other_setups
-  }
-
   claim if succeeds { parks.are_all_equipped_for(result.parks, db, id) }
 
   saved = access.move(db, id)
@@ -69,9 +66,8 @@ export query one(user: User, db: State, id: Text) -> MovePage {
   }
 
   MovePage {
-    move: mine.show(id),
+    move: mine.show(id, notes: :all),
     instructions: saved.details.instructions,
-    other_setups: saved.details.other_setups,
     easier: mine.show_all(saved.lead_ups),
     harder: mine.show_all(links.next_after(mine.visit.guide, id)),
     unticked_before: mine.show_guide()

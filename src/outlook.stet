@@ -1,8 +1,7 @@
 // The guide as it looks to one member, at the park that she has chosen.
-import ../share/equipment { Equipment }
 import ../share/family { Family }
+import ../share/shown_setups { Notes, ShownSetups }
 import ./facts { equipment_at, has_lead_ups, her_park, is_equipped, is_ready }
-import ./guide { MoveDetails }
 import ./links
 import ./name_order
 import ./progress { Progress }
@@ -15,11 +14,7 @@ pub data ShownMove {
   name: Text,
   family: Family,
   goal: Text,
-  setups: List<List<Equipment>>,  // Each one's equipment, with the main one first.
-  her_setup: Size,                // This is a position in `setups`.
-  needs: List<Equipment>,         // This is her setup's equipment.
-  missing: List<Equipment>,       // This is what her setup needs and her park lacks.
-  note: Text?,                    // It's there if her setup fits, and isn't the main one.
+  setups: ShownSetups,
   lead_ups: List<Text>,
   level: Int,
   standing: Standing,
@@ -27,34 +22,26 @@ pub data ShownMove {
 }
 
 // The move is in the guide, and each of its marks is what the saved rows call for.
-pub spec fn ShownMove.is_true_for(self, db: State, own: Progress) -> Bool {
+pub spec fn ShownMove.is_true_with(self, notes: Notes, db: State, own: Progress) -> Bool {
   place = her_park(db, own)
   db.moves.row(@id) is some(saved)
     and @name == saved.details.name
     and @family == saved.details.family
     and @goal == saved.details.goal
-    and @shows_her_setup(saved.details, equipment_at(place))
+    and facts.are_shown_truly(@setups, saved.details, equipment_at(place), notes)
     and @lead_ups == saved.lead_ups
     and @is_favorite == own.favorites.has(@id)
-    and @missing.is_empty() == is_equipped(db, place, @id)
-    and @missing.is_empty() == facts.is_whole(equipment_at(place), @needs)
-    and (@missing.is_empty() or @note is none)
+    and @setups.fits() == is_equipped(db, place, @id)
+    and @setups.fits() == facts.is_whole(equipment_at(place), @setups.hers().needs)
+    and (@setups.fits() or @setups.hers().note is none or notes is :all)
     and (@standing is :ticked) == own.ticks.has(@id)
     and (@standing is :ready) == is_ready(db, own, place, @id)
     and (@standing is :lacks_lead_ups) != (own.ticks.has(@id) or has_lead_ups(db, own, @id))
 }
 
-spec fn ShownMove.shows_her_setup(self, details: MoveDetails, equipment: [Equipment]) -> Bool {
-  opaque
-  facts.are_setups_of(@setups, details)
-    and facts.is_her_setup(equipment, details, @her_setup)
-    and @needs == facts.needs_at(details, @her_setup)
-    and @missing == facts.lacking(equipment, @needs)
-    and if @her_setup > 0 and @missing.is_empty() {
-      @note == details.other_setups[@her_setup - 1].note
-    } else {
-      @note is none
-    }
+// The same, for a move in a list.
+pub spec fn ShownMove.is_true_for(self, db: State, own: Progress) -> Bool {
+  @is_true_with(:hers_if_it_fits, db, own)
 }
 
 pub spec fn are_true_for(shown: [ShownMove], db: State, own: Progress) -> Bool {
@@ -84,34 +71,21 @@ pub fn Outlook.new(db: State, own: Progress) -> Outlook {
   Outlook { levels: links.levels(visit.guide), visit, favorites: own.favorites }
 }
 
-pub fn Outlook.show(self, id: Str) -> ShownMove {
+pub fn Outlook.show(self, id: Str, notes: Notes = :hers_if_it_fits) -> ShownMove {
   claim result.id == id
   claim every db: State {
     every own: Progress {
-      if @is_made_from(db, own) { result.is_true_for(db, own) }
+      if @is_made_from(db, own) { result.is_true_with(notes, db, own) }
     }
   }
 
   move = @visit.guide[id]
-  (listed, her_setup) = (setups.all(move.details), setups.best(move.details, @visit.equipment))
-  needs = copy listed[her_setup]
-  missing = setups.missing(needs, @visit.equipment)
-  note: Text? = if her_setup > 0 and missing.is_empty() {
-    move.details.other_setups[her_setup - 1].note
-  } else {
-    none
-  }
-
   ShownMove {
     id,
     name: move.details.name,
     family: move.details.family,
     goal: move.details.goal,
-    setups: listed,
-    her_setup,
-    needs,
-    missing,
-    note,
+    setups: setups.show(move.details, @visit.equipment, notes),
     lead_ups: move.lead_ups,
     level: @levels[id],
     standing: @visit.standing(id),

@@ -1,9 +1,9 @@
 // These make a plan from a generated State, and compare it with a plain model that works on
 // positions, and shares no code with it.
 import ../share/equipment { Equipment }
+import ../share/shown_setups { ShownSetups }
 import ./advice { Swap }
 import ./guide { Move, details_with }
-import ./outlook { ShownMove }
 import ./park { Park, ParkDetails }
 import ./progress { Progress }
 import ./state { empty_state }
@@ -142,20 +142,21 @@ fn expect_agreement(crew: DrawnCrew) {
     if favorite.advice is :lead_ups_first(_, start) {
       expect start?.id == crew.start(at).map(easier => "{easier}")
       if crew.start(at) is some(easier) and start is some(shown) {
-        expect_her_setup(shown, crew, easier)
+        expect_her_setup(shown.setups, crew, easier)
       }
     }
 
     expect favorite.parks.size == if crew.suits(at) { 1 } else { 0 }
-    expect_her_setup(favorite.move, crew, at)
+    expect_her_setup(favorite.move.setups, crew, at)
   }
 }
 
-fn expect_her_setup(shown: ShownMove, crew: DrawnCrew, at: Int) {
+fn expect_her_setup(shown: ShownSetups, crew: DrawnCrew, at: Int) {
   hers = crew.her_setup(at)
   kit = crew.kits(at)[hers]
-  expect shown.her_setup == hers and shown.needs == items(kit) and shown.missing == crew.lacks(kit)
-  expect (shown.note else "none")
+  expect shown.her_position == hers and shown.hers().needs == items(kit)
+  expect shown.missing == crew.lacks(kit) and shown.fits() == crew.suits(at)
+  expect (shown.hers().note else "none")
     == if hers > 0 and crew.suits(at) { "Note {hers}" } else { "none" }
 }
 

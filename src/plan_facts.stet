@@ -58,22 +58,22 @@ pub spec fn has_no_useless_start(made: Plan, db: State, own: Progress) -> Bool {
         and leads_up(db.moves.contents(), start.id, favorite.move.id)
         and has_lead_ups(db, own, start.id)
         and start.is_true_for(db, own)
-        and is_whole(made.park.equipment, start.needs)
+        and is_whole(made.park.equipment, start.setups.hers().needs)
     }
   }
 }
 
 // Whatever she's told to do here, the park has all the equipment that's shown with it.
 pub spec fn needs_only_what_is_there(made: Plan) -> Bool {
-  (every move in made.ready { is_whole(made.park.equipment, move.needs) })
+  (every move in made.ready { is_whole(made.park.equipment, move.setups.hers().needs) })
     and every favorite in made.favorites {
       if favorite.advice is :equipment_missing(swap) {
-        favorite.move.note is none
+        favorite.move.setups.hers().note is none
           and if swap is some(offered) {
-            every move in offered.moves { is_whole(made.park.equipment, move.needs) }
+            every move in offered.moves { is_whole(made.park.equipment, move.setups.hers().needs) }
           }
       } else {
-        is_whole(made.park.equipment, favorite.move.needs)
+        is_whole(made.park.equipment, favorite.move.setups.hers().needs)
       }
     }
 }

@@ -122,7 +122,7 @@ test "a coach can't save a main setup that hides the one that another coach has 
     expect second.is_checked("Rings") and not second.is_checked("Parallel bars")
 
     shown = olha.send(Server.moves.one(dip)).move
-    expect shown.setups == [[:parallel_bars], [:rings]]
+    expect shown.setups.all.map(setup => setup.needs) == [[:parallel_bars], [:rings]]
     expect shown.standing is :ticked and shown.is_favorite
   })
 }

@@ -1,16 +1,12 @@
 // The sets of equipment that a move can be done on. Position 0 is its main setup, and its others
 // follow from 1.
 import ../share/equipment { Equipment }
+import ../share/shown_setups { Notes, ShownSetup, ShownSetups }
 import ./facts
 import ./guide { MoveDetails }
 
-// Each setup's equipment, by position.
-pub fn all(details: MoveDetails) -> List<List<Equipment>> {
-  claim facts.are_setups_of(result, details)
-
-  List.filled_by(details.other_setups.size + 1, at => {
-    if at == 0 { details.needs } else { details.other_setups[at - 1].needs }
-  })
+fn needs_of(details: MoveDetails, at: Size) -> read List<Equipment> {
+  if at == 0 { details.needs } else { details.other_setups[at - 1].needs }
 }
 
 fn has_all(equipment: [Equipment], needs: [Equipment]) -> Bool {
@@ -25,14 +21,14 @@ pub fn any_fits(details: MoveDetails, equipment: [Equipment]) -> Bool {
     or details.other_setups.any(other => has_all(equipment, other.needs))
 }
 
-pub fn missing(needs: [Equipment], equipment: [Equipment]) -> List<Equipment> {
+fn missing(needs: [Equipment], equipment: [Equipment]) -> List<Equipment> {
   claim result == facts.lacking(equipment, needs)
 
   needs.filter(item => not equipment.has(item))
 }
 
 // The position of the first setup that fits, or else of the first that lacks the fewest items.
-pub fn best(details: MoveDetails, equipment: [Equipment]) -> Size {
+fn best(details: MoveDetails, equipment: [Equipment]) -> Size {
   claim facts.is_her_setup(equipment, details, result)
   claim facts.is_whole(equipment, facts.needs_at(details, result))
     == facts.has_a_setup(equipment, details)
@@ -55,13 +51,35 @@ pub fn best(details: MoveDetails, equipment: [Equipment]) -> Size {
   found
 }
 
+pub fn show(details: MoveDetails, equipment: [Equipment], notes: Notes) -> ShownSetups {
+  claim facts.are_shown_truly(result, details, equipment, notes)
+  claim result.fits() == facts.has_a_setup(equipment, details)
+  claim result.fits() == facts.is_whole(equipment, result.hers().needs)
+  claim result.fits() or result.hers().note is none or notes is :all
+
+  her_position = best(details, equipment)
+  lacking = missing(needs_of(details, her_position), equipment)
+  listed = List.filled_by(details.other_setups.size + 1, at => {
+    has_note = at > 0 and (notes is :all or (at == her_position and lacking.is_empty()))
+    ShownSetup {
+      needs: needs_of(details, at),
+      note: if has_note { details.other_setups[at - 1].note } else { none },
+    }
+  })
+
+  ShownSetups { all: listed, her_position, missing: lacking }
+}
+
 // An earlier setup that fits wherever the one at `later` does, so that this would never be used.
 pub fn hidden_by(details: MoveDetails, later: Size) -> Size? {
   require later <= details.other_setups.size
   claim (result is none) == facts.is_usable(details, later)
 
-  listed = all(details)
-  listed[..later].find_where(earlier => has_all(listed[later], earlier))
+  for earlier in 0..later {
+    if has_all(needs_of(details, later), needs_of(details, earlier)) { return earlier }
+  }
+
+  none
 }
 
 pub fn are_all_usable(details: MoveDetails) -> Bool {

@@ -56,7 +56,7 @@ test "the starter guide is saved with each move's own lead-ups and setups" with 
     saved = Map.of(coach.send(Server.moves.list()), move => (move.name, move))
     for starter in starter_moves {
       expect saved[starter.name].lead_ups == starter.after.map(easier => saved[easier].id)
-      expect saved[starter.name].setups[0] == starter.needs
+      expect saved[starter.name].setups.all[0].needs == starter.needs
 
       // Each passes the checks that a coach's own would, so she can edit it.
       id = saved[starter.name].id

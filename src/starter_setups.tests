@@ -91,7 +91,8 @@ test "the starter setups go to just the moves that a coach hasn't made her own" 
     expect saved_guide(coach) == wanted
 
     pull_up = olha.send(Server.moves.one(ids["PULL-UP"])).move
-    expect pull_up.standing is :ready and pull_up.is_favorite and pull_up.needs == [:monkey_bars]
+    expect pull_up.standing is :ready and pull_up.is_favorite
+    expect pull_up.setups.hers().needs == [:monkey_bars]
   })
 }
 
@@ -130,8 +131,11 @@ test "a press at the moment of another coach's edit never replaces her setup" {
 
     var replies = List<scenarios.Reply>()
     simulate(only: [], () => { replies = tasks.map_index(2, i => both[i].send()) })
-    outcome =
-      (replies[0].body, replies[1].status(), taras.send(Server.moves.one(id)).move.setups[1])
+    outcome = (
+      replies[0].body,
+      replies[1].status(),
+      taras.send(Server.moves.one(id)).move.setups.all[1].needs,
+    )
     expect outcome is ("0", 200, [:bench]) | ("1", 400, [:parallel_bars])
   })
 }

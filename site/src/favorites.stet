@@ -39,7 +39,7 @@ view FavoriteCard(favorite: Favorite) {
         if start is some(first) { <StartWith move={first}/> }
       }
       :equipment_missing(swap) => {
-        <Missing items={@move.missing}/>
+        <Missing items={@move.setups.missing}/>
         if swap is some(offered) {
           <EasierMove swap={offered}/>
         } else {

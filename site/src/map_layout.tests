@@ -1,14 +1,16 @@
+import ../../share/shown_setups { ShownSetup, ShownSetups }
+
 fn shown(id: Str, after: List<Text> = [], family: Family = :pull) -> ShownMove {
   ShownMove {
     id,
     name: id,
     family,
     goal: "",
-    setups: [[]],
-    her_setup: 0,
-    needs: [],
-    missing: [],
-    note: none,
+    setups: ShownSetups {
+      all: [ShownSetup { needs: [], note: none }],
+      her_position: 0,
+      missing: [],
+    },
     lead_ups: after,
     level: 1,
     standing: :lacks_lead_ups,

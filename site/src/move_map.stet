@@ -58,7 +58,7 @@ view MapNode(node: Node, columns: F64, is_guest: Bool) {
     <span class="sr-only"><StandingBadge move={@move}/></span>
     <div class="controls">
       <label><TickBox move={@move}/></label>
-      if not is_guest { <Pictures needs={@move.needs}/> }
+      if not is_guest { <Pictures needs={@move.setups.hers().needs}/> }
       <Star move={@move}/>
     </div>
   </div>

@@ -1,5 +1,6 @@
 // One move, with the easier and harder ones next to it.
 import icons { Icon }
+import ../../share/shown_setups { ShownSetups }
 import ../../src/account
 import ../../src/moves { MovePage }
 import ../../src/training
@@ -43,8 +44,10 @@ view MoveScreen(id: Text) at "/moves/{id}" in Shell {
         }
         <div class="stack">
           <h2>"What it needs"</h2>
-          <Setups page={@page}/>
-          if not @move.setups.any(needs => needs.is_empty()) { <ParkLinks parks={@page.parks}/> }
+          <Setups setups={@move.setups}/>
+          if not @move.setups.all.any(setup => setup.needs.is_empty()) {
+            <ParkLinks parks={@page.parks}/>
+          }
         </div>
       </div>
       <aside class="stack roomy">
@@ -55,17 +58,17 @@ view MoveScreen(id: Text) at "/moves/{id}" in Shell {
   </main>
 }
 
-view Setups(page: MovePage) {
+view Setups(setups: ShownSetups) {
   <ol class="setups" aria-label="Setups">
-    for at, needs in page.move.setups key at {
-      is_hers = at == page.move.her_setup and page.move.missing.is_empty()
+    for at, setup in setups.all key at {
+      is_hers = at == setups.her_position and setups.fits()
       <li class="setup" class.hers={is_hers}>
         <div class="row">
           if at > 0 { <span class="muted">"or"</span> }
-          <Needs needs={needs}/>
+          <Needs needs={setup.needs}/>
           if is_hers { <span class="badge primary end">"Your setup"</span> }
         </div>
-        if at > 0 { <p class="setup-note">{page.other_setups[at - 1].note}</p> }
+        if setup.note is some(note) { <p class="setup-note">{note}</p> }
       </li>
     }
   </ol>

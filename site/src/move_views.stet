@@ -50,7 +50,7 @@ pub view StandingBadge(move: ShownMove) {
     :ticked => <span class="badge primary">"Can do"</span>
     :ready => <span class="badge ready">"Ready to try"</span>
     :lacks_equipment => <span class="badge">
-      "Needs {wording.equipment_list(move.missing).lower_ascii()}"
+      "Needs {wording.equipment_list(move.setups.missing).lower_ascii()}"
     </span>
     :lacks_lead_ups => <span class="badge">"Lead-ups first"</span>
   }
@@ -58,9 +58,9 @@ pub view StandingBadge(move: ShownMove) {
 
 // Draws nothing unless her setup fits, and isn't the main one.
 pub view OtherSetupAdvice(move: ShownMove) {
-  note = move.note else return
+  note = move.setups.hers().note else return
 
-  <Needs needs={move.needs}/>
+  <Needs needs={move.setups.hers().needs}/>
   <p class="setup-note">{note}</p>
 }
 

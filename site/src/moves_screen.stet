@@ -88,7 +88,7 @@ view SearchResults(guide: [ShownMove], typed: Str) {
         <TickBox move={move}/>
         <div>
           <h3><a href="/moves/{move.id}">{move.name}</a></h3>
-          <small>"{move.family.label} · {wording.setup_list(move.setups)}"</small>
+          <small>"{move.family.label} · {wording.setup_list(move.setups.all)}"</small>
         </div>
         <StandingBadge move={move}/>
         <Star move={move}/>

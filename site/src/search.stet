@@ -9,7 +9,7 @@ import ./wording
 pub fn results(guide: [ShownMove], typed: Str) -> List<ShownMove> {
   (as_typed, joined) = (unicode.trim(typed), without_gaps(typed))
   guide.filter(move => {
-    texts = [move.name] + move.setups.map(needs => wording.equipment_list(needs))
+    texts = [move.name] + move.setups.all.map(setup => wording.equipment_list(setup.needs))
 
     // A key may join two characters into one letter, which hides the first from a search.
     texts.any(text => {

@@ -103,9 +103,9 @@ view ReadyCard(move: ShownMove) {
       <Star move={move}/>
     </div>
     <p class="muted">"{move.family.label} · {move.goal}"</p>
-    if move.note is some(note) { <p class="setup-note">{note}</p> }
+    if move.setups.hers().note is some(note) { <p class="setup-note">{note}</p> }
     <footer class="row">
-      <Needs needs={move.needs}/>
+      <Needs needs={move.setups.hers().needs}/>
       <TickButton move={move}/>
     </footer>
   </li>
@@ -124,7 +124,7 @@ view OtherParks(waiting: [Elsewhere]) {
             <h3><a href="/moves/{entry.move.id}">{entry.move.name}</a></h3>
             <ParkLinks parks={entry.parks}/>
           </div>
-          <Missing items={entry.move.missing}/>
+          <Missing items={entry.move.setups.missing}/>
         </li>
       }
     </ul>
