@@ -2,7 +2,7 @@
 import unicode
 
 // Names share a key if they differ only in case, the kind of apostrophe, the kind or length of a
-// space, or invisible characters. A name whose key is empty is blank.
+// space, or invisible characters.
 pub fn key(name: Str) -> Text {
   var plain = ""
   for character in unicode.name_key(name).chars {
@@ -18,6 +18,9 @@ pub fn key(name: Str) -> Text {
   // An invisible character may have stood between a letter and its accent.
   unicode.name_key(unicode.words(plain).join(" "))
 }
+
+// Whether it has only white space and invisible characters. `is_blank` only knows ASCII's spaces.
+pub fn looks_blank(text: Str) -> Bool { key(text).is_empty() }
 
 const blank_braille_cell: Char = '\u{2800}'
 

@@ -10,6 +10,7 @@ import ./chains { is_link }
 import ./facts { has_move, has_usable_setups, is_coach, suits }
 import ./guide { Move, MoveDetails, OtherSetup }
 import ./links
+import ./names
 import ./outlook { Outlook }
 import ./progress { Progress }
 import ./setups
@@ -153,22 +154,17 @@ export query details(user: User, db: State, id: Text) -> MoveDetails {
 // The form for a new move asks this first, so that a member isn't left to fill it in for nothing.
 export query check_may_add(user: User) { access.check_changes_guide(user) }
 
-// Returns what's to be saved for the move `id`. Only a new or changed name is checked.
+// Returns what's to be saved for the move `id`.
 fn checked_details(db: State, id: Str, typed: MoveDetails) -> MoveDetails {
   claim succeeds == (is_name_free(db, typed.name, Text(id)) and has_fair_setups(typed))
   claim if succeeds { is_as_typed(result, typed) and has_usable_setups(result) }
 
-  name = unicode.trim(typed.name)
-  if db.moves.get(id)?.details.name != name {
-    key = same_name.key(name)
-    if key.is_empty() {
-      fail calls.invalid("Enter a name of up to 60 characters.", field: "name")
-    }
-
-    if is_taken(db, id, key) {
-      fail calls.invalid("The guide already has a move with that name.", field: "name")
-    }
-  }
+  name = names.checked(
+    typed.name,
+    db.moves.get(id)?.details.name,
+    "The guide already has a move with that name.",
+    key => is_taken(db, id, key),
+  )
 
   check_setups(typed)
   saved = MoveDetails {
@@ -205,7 +201,7 @@ fn check_setups(typed: MoveDetails) {
       )
     }
 
-    if setup.note.char_count() > max_note_length or same_name.key(setup.note).is_empty() {
+    if setup.note.char_count() > max_note_length or same_name.looks_blank(setup.note) {
       fail calls.invalid(
         "{title} needs a note of up to {max_note_length} characters.",
         field: "{field}.note",
@@ -234,7 +230,7 @@ fn is_taken(db: State, id: Str, name_key: Text) -> Bool {
 spec fn is_name_free(db: State, typed: Str, id: Text?) -> Bool {
   name = unicode.trim(typed)
   if id is some(own_id) and db.moves.row(own_id)?.details.name == name { return true }
-  not same_name.key(name).is_empty() and every other_id: Text {
+  not facts.looks_blank(name) and every other_id: Text {
     if db.moves.row(other_id) is some(other) and other_id != id {
       same_name.key(other.details.name) != same_name.key(name)
     }
@@ -244,7 +240,7 @@ spec fn is_name_free(db: State, typed: Str, id: Text?) -> Bool {
 spec fn has_fair_setups(typed: MoveDetails) -> Bool {
   others = typed.other_setups
   others.size <= 3 and has_usable_setups(typed) and every row in 0..others.size {
-    not same_name.key(others[row].note).is_empty()
+    not facts.looks_blank(others[row].note)
       and others[row].note.char_count() <= 200
       and every earlier in 0..row { others[earlier].id != others[row].id }
   }

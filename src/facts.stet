@@ -2,6 +2,7 @@
 // the exports' helpers, so a slip in one of those can't change what a claim means.
 import server/backend { User }
 import ../share/equipment { Equipment }
+import ../share/same_name
 import ../share/shown_setups { Notes, ShownSetups }
 import ./chains { Moves, leads_up }
 import ./guide { MoveDetails }
@@ -112,3 +113,5 @@ pub spec fn has_usable_setups(details: MoveDetails) -> Bool {
 
 pub spec fn is_coach(user: User) -> Bool { user.role >= Role.coach.rank() }
 pub spec fn has_move(db: State, id: Text) -> Bool { db.moves.row(id) is not none }
+
+pub spec fn looks_blank(text: Str) -> Bool { same_name.key(text).is_empty() }

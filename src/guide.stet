@@ -1,11 +1,9 @@
 // The guide is the crew's moves, and the links between them.
 import ../share/equipment { Equipment }
 import ../share/family { Family }
+import ./names { Name }
 
 // A form shows the message that follows each `where`.
-pub type MoveName = Text
-  where not it.is_blank() and it.char_count() <= 60, "Enter a name of up to 60 characters."
-
 pub type Goal = Text
   where not it.is_blank() and it.char_count() <= 100, "Enter a goal of up to 100 characters."
 
@@ -18,7 +16,7 @@ pub data OtherSetup { key id: Int, needs: List<Equipment>, note: Text }
 
 // What a coach writes about a move. `goal` says when it's fair to tick it.
 pub data MoveDetails {
-  name: MoveName,
+  name: Name,
   family: Family,
   goal: Goal,
   instructions: Instructions,

@@ -16,7 +16,7 @@ with scenarios
 
 const park_is_taken = "There's already a park with that name."
 const move_is_taken = "The guide already has a move with that name."
-const needs_a_name = "Enter a name of up to 60 characters."
+const name_is_blank = "Enter a name of up to 60 characters."
 
 test "a name that's taken or blank is refused, in any alphabet" with test_tabs {
   play(() => {
@@ -29,7 +29,7 @@ test "a name that's taken or blank is refused, in any alphabet" with test_tabs {
 
     tab.type("Name", "\u{a0}")
     tab.click("Add the move")
-    expect tab.is_visible(needs_a_name)
+    expect tab.is_visible(name_is_blank)
   })
 }
 
@@ -48,7 +48,7 @@ test "another apostrophe, more space or an invisible character doesn't make a ne
       expect new_park(olha, twin, []) fails e and e.message == park_is_taken
     }
 
-    expect new_park(olha, "\u{ad}", []) fails e and e.message == needs_a_name
+    expect new_park(olha, "\u{ad}", []) fails e and e.message == name_is_blank
 
     // The last of these begins with a Latin letter.
     for name in ["Лукянівка", "ПаркСлави", "Oболонь"] { expect new_park(olha, name, []) succeeds }
@@ -96,7 +96,7 @@ test "however it's typed, a name is free until it's given, and then taken" (seed
 
       twin = disguised(name, edit rng) + "\u{ad}"
       (for_park, for_move) = if name == "" {
-        (needs_a_name, needs_a_name)
+        (name_is_blank, name_is_blank)
       } else {
         (park_is_taken, move_is_taken)
       }

@@ -1,5 +1,6 @@
 // What's saved about a park.
 import ../share/equipment { Equipment }
+import ./names { Name }
 
 // Anyone who joins may add parks, and every member's first screen loads them all.
 pub const max_parks = 500
@@ -7,12 +8,9 @@ pub const max_parks = 500
 // How many changes to parks someone below a coach may make in a UTC day.
 pub const max_daily_changes = 100
 
-pub type ParkName = Text
-  where not it.is_blank() and it.char_count() <= 60, "Enter a name of up to 60 characters."
-
 pub type Directions = Text where it.char_count() <= 300, "Keep the directions to 300 characters."
 
-pub data ParkDetails { name: ParkName, directions: Directions }
+pub data ParkDetails { name: Name, directions: Directions }
 pub data Park { details: ParkDetails, equipment: List<Equipment> }
 
 pub type ParkChange =

@@ -7,6 +7,7 @@ import ../share/equipment { Equipment, in_order }
 import ../share/same_name
 import ./access
 import ./facts { is_coach }
+import ./names
 import ./park { Park, ParkChange, ParkDetails, Report, max_parks }
 import ./roles { Role }
 import ./state { State, author_and_day, changes_only_park }
@@ -143,19 +144,14 @@ fn record(edit db: State, edit tx: Tx, park_id: Str, change: ParkChange) {
   db.reports.insert((park_id, tx.new_id()), Report { author_id: tx.user_id, at: tx.now, change })
 }
 
-// Returns what's to be saved for the park `id`. Only a new or changed name is checked.
+// Returns what's to be saved for the park `id`.
 fn checked_details(db: State, id: Str, typed: ParkDetails) -> ParkDetails {
-  name = unicode.trim(typed.name)
-  if db.parks.get(id)?.details.name != name {
-    key = same_name.key(name)
-    if key.is_empty() {
-      fail calls.invalid("Enter a name of up to 60 characters.", field: "name")
-    }
-
-    if is_taken(db, id, key) {
-      fail calls.invalid("There's already a park with that name.", field: "name")
-    }
-  }
+  name = names.checked(
+    typed.name,
+    db.parks.get(id)?.details.name,
+    "There's already a park with that name.",
+    key => is_taken(db, id, key),
+  )
 
   ParkDetails { ..typed, name }
 }
@@ -175,7 +171,7 @@ fn is_taken(db: State, id: Str, name_key: Text) -> Bool {
 spec fn is_name_free(db: State, typed: Str, id: Text?) -> Bool {
   name = unicode.trim(typed)
   if id is some(own_id) and db.parks.row(own_id)?.details.name == name { return true }
-  not same_name.key(name).is_empty() and every other_id: Text {
+  not facts.looks_blank(name) and every other_id: Text {
     if db.parks.row(other_id) is some(other) and other_id != id {
       same_name.key(other.details.name) != same_name.key(name)
     }

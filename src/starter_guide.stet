@@ -1,11 +1,12 @@
 // A guide that a new crew can begin with, and then make their own.
 import ../share/equipment { Equipment }
 import ../share/family { Family }
-import ./guide { Goal, Instructions, MoveName, OtherSetup }
+import ./guide { Goal, Instructions, OtherSetup }
+import ./names { Name }
 
 // `after` has the names of its lead-ups, which have to come earlier in the list.
 pub data StarterMove {
-  name: MoveName,
+  name: Name,
   family: Family,
   needs: List<Equipment> = [],
   after: List<Text> = [],

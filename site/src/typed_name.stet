@@ -9,7 +9,7 @@ pub type Typed = nothing | whole_name(Option) | other_text
 pub fn reading(entries: [Option], typed: Str) -> Typed {
   // This comes first, since an old guide may have a move whose name is one invisible character.
   if whole(entries, typed) is some(named) { return :whole_name(named) }
-  if same_name.key(typed).is_empty() { :nothing } else { :other_text }
+  if same_name.looks_blank(typed) { :nothing } else { :other_text }
 }
 
 // The entry whose whole name was typed. Of twins, it's the one that's spelled as typed.
