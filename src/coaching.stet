@@ -4,14 +4,13 @@ import unicode
 import server/backend { Tx, User }
 import ../share/equipment { Equipment }
 import ../share/same_name
-import ../share/setup_limits { max_note_length, max_other_setups }
 import ./access
 import ./chains { is_link }
-import ./facts { has_move, has_usable_setups, is_coach, suits }
-import ./guide { Move, MoveDetails, OtherSetup }
+import ./facts { has_move, has_usable_setups, is_coach, may_save_setups, suits }
+import ./guide { Guide, Move, MoveDetails, OtherSetup }
 import ./links
+import ./name_order
 import ./names
-import ./outlook { Outlook }
 import ./progress { Progress }
 import ./setups
 import ./starter_guide { StarterMove, starter_moves }
@@ -28,7 +27,7 @@ export mutation add_move(
   claim succeeds
     == (is_coach(user)
       and is_name_free(old db, details.name, none)
-      and has_fair_setups(details)
+      and may_save_setups(details)
       and every id in lead_ups { has_move(old db, id) })
   claim if succeeds {
     not has_move(old db, result)
@@ -83,7 +82,7 @@ export mutation edit_move(
       and found is some(was)
       and details.over(was.details) returns typed
       and is_name_free(old db, typed.name, id)
-      and has_fair_setups(typed))
+      and may_save_setups(typed))
   claim if succeeds {
     found is some(was)
       and is_as_typed(result, details.over(was.details))
@@ -112,14 +111,21 @@ export mutation remove_move(user: User, edit db: State, id: Text, seen: Seen<Mov
   seen.check_unchanged(move.details)
 
   // Dropping its links along with it would suggest harder moves to people who aren't ready.
-  harder = links.next_after(db.guide(), id)
+  guide = db.guide()
+  harder = links.next_after(guide, id)
   if not harder.is_empty() {
-    names = Outlook(db, Progress {}).show_all(harder).map(next => next.name)  // in the usual order
-    fail calls.invalid("This move leads up to {names.join(", ")}. Unlink it first.")
+    fail calls.invalid("This move leads up to {listed_names(guide, harder)}. Unlink it first.")
   }
 
   db.moves.remove(id)
   proof chains.safe_edit_is_sound((old db).moves.contents(), db.moves.contents(), id)
+}
+
+// They're in the order that the screens have them.
+fn listed_names(guide: Guide, ids: [Text]) -> Text {
+  levels = links.levels(guide)
+  in_order = ids.sorted_by(id => name_order.move_key(levels[id], guide[id].details.name))
+  in_order.map(id => guide[id].details.name).join(", ")
 }
 
 export mutation load_starter_guide(user: User, edit db: State, edit tx: Tx) {
@@ -156,7 +162,7 @@ export query check_may_add(user: User) { access.check_changes_guide(user) }
 
 // Returns what's to be saved for the move `id`.
 fn checked_details(db: State, id: Str, typed: MoveDetails) -> MoveDetails {
-  claim succeeds == (is_name_free(db, typed.name, Text(id)) and has_fair_setups(typed))
+  claim succeeds == (is_name_free(db, typed.name, Text(id)) and may_save_setups(typed))
   claim if succeeds { is_as_typed(result, typed) and has_usable_setups(result) }
 
   name = names.checked(
@@ -166,7 +172,7 @@ fn checked_details(db: State, id: Str, typed: MoveDetails) -> MoveDetails {
     key => is_taken(db, id, key),
   )
 
-  check_setups(typed)
+  setups.check(typed)
   saved = MoveDetails {
     ..typed,
     name,
@@ -179,40 +185,6 @@ fn checked_details(db: State, id: Str, typed: MoveDetails) -> MoveDetails {
 
   proof stays_usable(saved, typed)
   saved
-}
-
-fn check_setups(typed: MoveDetails) {
-  claim succeeds == has_fair_setups(typed)
-
-  for row, setup in typed.other_setups {
-    (title, field) = ("Other setup {row + 1}", "other_setups[{row}]")
-    if row >= max_other_setups {
-      fail calls.invalid(
-        "{title} is one too many. A move can have up to {max_other_setups}.",
-        field: "{field}.needs",
-      )
-    }
-
-    if setups.hidden_by(typed, row + 1) is some(at) {
-      earlier: Text = if at == 0 { "the main setup" } else { "other setup {at}" }
-      fail calls.invalid(
-        "{title} needs everything that {earlier} needs, so it would never be used.",
-        field: "{field}.needs",
-      )
-    }
-
-    if setup.note.char_count() > max_note_length or same_name.looks_blank(setup.note) {
-      fail calls.invalid(
-        "{title} needs a note of up to {max_note_length} characters.",
-        field: "{field}.note",
-      )
-    }
-
-    // No form sends this, and none could edit the move afterward.
-    if typed.other_setups[..row].any(earlier => earlier.id == setup.id) {
-      fail calls.invalid("{title} has the id of an earlier one.")
-    }
-  }
 }
 
 fn is_taken(db: State, id: Str, name_key: Text) -> Bool {
@@ -234,15 +206,6 @@ spec fn is_name_free(db: State, typed: Str, id: Text?) -> Bool {
     if db.moves.row(other_id) is some(other) and other_id != id {
       same_name.key(other.details.name) != same_name.key(name)
     }
-  }
-}
-
-spec fn has_fair_setups(typed: MoveDetails) -> Bool {
-  others = typed.other_setups
-  others.size <= 3 and has_usable_setups(typed) and every row in 0..others.size {
-    not facts.looks_blank(others[row].note)
-      and others[row].note.char_count() <= 200
-      and every earlier in 0..row { others[earlier].id != others[row].id }
   }
 }
 

@@ -113,5 +113,14 @@ pub spec fn has_usable_setups(details: MoveDetails) -> Bool {
 
 pub spec fn is_coach(user: User) -> Bool { user.role >= Role.coach.rank() }
 pub spec fn has_move(db: State, id: Text) -> Bool { db.moves.row(id) is not none }
-
 pub spec fn looks_blank(text: Str) -> Bool { same_name.key(text).is_empty() }
+
+// There are at most three others, each could be used somewhere, and each has a note and its own id.
+pub spec fn may_save_setups(typed: MoveDetails) -> Bool {
+  others = typed.other_setups
+  others.size <= 3 and has_usable_setups(typed) and every row in 0..others.size {
+    not looks_blank(others[row].note)
+      and others[row].note.char_count() <= 200
+      and every earlier in 0..row { others[earlier].id != others[row].id }
+  }
+}

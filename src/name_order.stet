@@ -27,6 +27,9 @@ pub fn sort_key(name: Str) -> Text {
   key
 }
 
+// The easiest moves come first, and those of one level are in order of name.
+pub fn move_key(level: Int, name: Str) -> (Int, Text) { (level, sort_key(name)) }
+
 // Two names share a key only if they differ in no more than case, outer spaces or how an accent was
 // typed. Not even saved twins are that alike, so no list has a tie to break in its own way.
 pub proof fn only_the_same_names_tie(a: Text, b: Text) {

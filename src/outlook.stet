@@ -93,7 +93,7 @@ pub fn Outlook.show(self, id: Str, notes: Notes = :hers_if_it_fits) -> ShownMove
   }
 }
 
-// The easiest come first, and those of one level are in order of name.
+// They go by level, and then by name.
 pub fn Outlook.show_all(self, ids: [Text]) -> List<ShownMove> {
   claim every db: State {
     every own: Progress {
@@ -103,7 +103,7 @@ pub fn Outlook.show_all(self, ids: [Text]) -> List<ShownMove> {
 
   claim every id: Text { lists(result, id) == ids.has(id) }
 
-  ids.map(id => @show(id)).sorted_by(move => (move.level, name_order.sort_key(move.name)))
+  ids.map(id => @show(id)).sorted_by(move => name_order.move_key(move.level, move.name))
 }
 
 pub fn Outlook.show_guide(self) -> List<ShownMove> { @show_all(@visit.guide.keys()) }

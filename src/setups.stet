@@ -1,6 +1,9 @@
-// The sets of equipment that a move can be done on. Position 0 is its main setup, and its others
-// follow from 1.
+// The sets of equipment that a move can be done on: which is hers, and which may be saved.
+// Position 0 is its main setup, and its others follow from 1.
+import calls
 import ../share/equipment { Equipment }
+import ../share/same_name
+import ../share/setup_limits { max_note_length, max_other_setups }
 import ../share/shown_setups { Notes, ShownSetup, ShownSetups }
 import ./facts
 import ./guide { MoveDetails }
@@ -71,7 +74,7 @@ pub fn show(details: MoveDetails, equipment: [Equipment], notes: Notes) -> Shown
 }
 
 // An earlier setup that fits wherever the one at `later` does, so that this would never be used.
-pub fn hidden_by(details: MoveDetails, later: Size) -> Size? {
+fn hidden_by(details: MoveDetails, later: Size) -> Size? {
   require later <= details.other_setups.size
   claim (result is none) == facts.is_usable(details, later)
 
@@ -90,4 +93,39 @@ pub fn are_all_usable(details: MoveDetails) -> Bool {
   }
 
   true
+}
+
+// Refuses the first of a move's other setups that can't be saved, and says why.
+pub fn check(typed: MoveDetails) {
+  claim succeeds == facts.may_save_setups(typed)
+
+  for row, setup in typed.other_setups {
+    (title, field) = ("Other setup {row + 1}", "other_setups[{row}]")
+    if row >= max_other_setups {
+      fail calls.invalid(
+        "{title} is one too many. A move can have up to {max_other_setups}.",
+        field: "{field}.needs",
+      )
+    }
+
+    if hidden_by(typed, row + 1) is some(at) {
+      earlier: Text = if at == 0 { "the main setup" } else { "other setup {at}" }
+      fail calls.invalid(
+        "{title} needs everything that {earlier} needs, so it would never be used.",
+        field: "{field}.needs",
+      )
+    }
+
+    if setup.note.char_count() > max_note_length or same_name.looks_blank(setup.note) {
+      fail calls.invalid(
+        "{title} needs a note of up to {max_note_length} characters.",
+        field: "{field}.note",
+      )
+    }
+
+    // No form sends this, and none could edit the move afterward.
+    if typed.other_setups[..row].any(earlier => earlier.id == setup.id) {
+      fail calls.invalid("{title} has the id of an earlier one.")
+    }
+  }
 }
