@@ -1,17 +1,23 @@
 // Who may see and do what. Queries and mutations ask here, and don't test the user themselves.
 import calls
-import server/backend { Tx, User }
+import server/backend { Staff, Tx, User }
 import ./guide { Move }
 import ./park { Park, max_daily_changes }
 import ./roles { Role }
 import ./state { State }
 
 pub fn is_coach(user: User) -> Bool { user.role >= Role.coach.rank() }
+pub fn is_head_coach(rank: Int) -> Bool { rank >= Role.head_coach.rank() }
+
+// ## Accounts
 
 pub fn check_gives_roles(rank: Int) {
-  if rank < Role.head_coach.rank() {
-    fail calls.forbidden("Only a head coach can give out roles.")
-  }
+  if not is_head_coach(rank) { fail calls.forbidden("Only a head coach can give out roles.") }
+}
+
+// This only decides what People offers. Stet's accounts refuse a change by the same rule.
+pub fn may_change_account(staff: Staff, id: Str, rank: Int) -> Bool {
+  rank < staff.role or (rank == staff.role and is_head_coach(staff.role) and id != staff.id)
 }
 
 // ## The guide

@@ -4,7 +4,6 @@ import server/backend { Password, Session, User }
 import ../share/joining { anyone_may_join }
 import ./access
 import ./account_mail
-import ./roles { Role }
 import ./state { database, State }
 
 pub type UserName = state.UserName
@@ -14,7 +13,7 @@ pub fn name_of(db: State, user_id: Str) -> Text { db.names.get(user_id) else "" 
 export query my_name(user: User, db: State) -> Text { name_of(db, user.id) }
 
 export query is_coach(user: User) -> Bool { access.is_coach(user) }
-export query is_head_coach(user: User) -> Bool { user.role >= Role.head_coach.rank() }
+export query is_head_coach(user: User) -> Bool { access.is_head_coach(user.role) }
 
 // The page calls this twice: the first call mails a code, and the second brings it. Without that, a
 // stranger could take someone's address, and be given their role by a coach who goes by it. The

@@ -46,10 +46,7 @@ export query list(staff: Staff) -> List<Person> {
     role: roles.with_rank(member.role),
     is_invited: member.invited,
     is_disabled: member.disabled,
-    may_change: member.role < staff.role
-      or (member.role == staff.role
-        and staff.role >= Role.head_coach.rank()
-        and member.id != staff.id),
+    may_change: access.may_change_account(staff, member.id, member.role),
   })
 }
 

@@ -54,6 +54,21 @@ test "a coach can't give a role, or change another coach or a head coach" with s
   })
 }
 
+test "People offers to change those of a lower rank, and to a head coach the other head coaches"
+    with scenarios {
+  play(() => {
+    (ann, bo) = (invited("ann", :head_coach).0, invited("bo", :coach).0)
+    _ = (invited("cy", :coach), invited("di"))
+    expect changeable_by(ann) == ["Head coach", "bo", "cy", "di"]
+    expect changeable_by(bo) == ["di"]
+    expect ann.send(Server.account.is_head_coach()) and not bo.send(Server.account.is_head_coach())
+  })
+}
+
+fn changeable_by(staff: TestClient) -> List<Text> {
+  staff.send(Server.people.list()).filter(it => it.may_change).map(it => it.name).sorted()
+}
+
 test "a head coach can disable another, even the first, but not themselves" with scenarios {
   play(() => {
     ((ann, ann_id), first) = (invited("ann", :head_coach), signed_in("admin"))
