@@ -8,6 +8,7 @@ import ../../src/visit { Standing }
 import ./equipment_views { EquipmentPicture }
 import ./map_layout { Node, Spot }
 import ./move_views { StandingBadge, Star, TickBox }
+import ./wording
 
 // These are in pixels. If a name needs more room, every box and gap grows in proportion, so the
 // lines still meet the boxes.
@@ -92,13 +93,6 @@ fn path_through(spots: [Spot], columns: F64) -> Text {
   path
 }
 
-table legend_label(standing: Standing) -> Str {
-  :ticked          => "Can do"
-  :ready           => "Ready to try"
-  :lacks_equipment => "Needs equipment"
-  :lacks_lead_ups  => "Lead-ups first"
-}
-
 pub view Legend() {
   live park_name = Server.today.park_name()
 
@@ -106,7 +100,7 @@ pub view Legend() {
     for standing in Standing.all {
       <small>
         <span class="swatch {standing.name}"></span>
-        {legend_label(standing)} if standing is :ready and @park_name is some(some(name)) {
+        {wording.standing_label(standing)} if standing is :ready and @park_name is some(some(name)) {
           " at {name}"
         }
       </small>

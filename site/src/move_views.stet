@@ -46,14 +46,13 @@ pub view Star(move: ShownMove) {
 }
 
 pub view StandingBadge(move: ShownMove) {
-  match move.standing {
-    :ticked => <span class="badge primary">"Can do"</span>
-    :ready => <span class="badge ready">"Ready to try"</span>
-    :lacks_equipment => <span class="badge">
+  <span class="badge" class.primary={move.standing is :ticked} class.ready={move.standing is :ready}>
+    if move.standing is :lacks_equipment {
       "Needs {wording.equipment_list(move.setups.missing).lower_ascii()}"
-    </span>
-    :lacks_lead_ups => <span class="badge">"Lead-ups first"</span>
-  }
+    } else {
+      {wording.standing_label(move.standing)}
+    }
+  </span>
 }
 
 // Draws nothing unless her setup fits, and isn't the main one.
