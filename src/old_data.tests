@@ -1,5 +1,5 @@
-// Scenes on the data folder in old_data/. A scene wrote it with the release of saved/0002, and it
-// has rows that can't be made any more:
+// Scenes on the data folder in old_data/with_twin_names/. A scene wrote it with the release of
+// saved/0002, and it has rows that can't be made any more:
 // - The parks Солом'янка, whose directions were edited, Солом’янка, and one named by a soft hyphen.
 // - The moves Dead hang, the same with two spaces, and one named by a soft hyphen.
 // The head coach made them all, ticked the first move and chose the second park.
@@ -14,9 +14,9 @@ import ./today
 
 with scenarios, test_tabs
 
-const first_file: [u8] = embed "old_data/state.0"
-const second_file: [u8] = embed "old_data/state.1"
-const end_file: [u8] = embed "old_data/state.end"
+const first_file: [u8] = embed "old_data/with_twin_names/state.0"
+const second_file: [u8] = embed "old_data/with_twin_names/state.1"
+const end_file: [u8] = embed "old_data/with_twin_names/state.end"
 
 fn play(scene: fn()) { play_on_saved(first_file, second_file, end_file, scene) }
 

@@ -1,6 +1,7 @@
-// The first two scenes use the data folder in old_guide/, which the release of saved/0003 wrote. It
-// has the starter guide of that time, in which Dead hang was made to need a rope, L-sit was renamed
-// to Кут, and Pull-up to PULL-UP. Olha and Ivan each have ticks, a favorite and a park.
+// The first two scenes use the data folder in old_data/before_setups/, which the release of
+// saved/0003 wrote. It has the starter guide of that time, in which Dead hang was made to need a
+// rope, L-sit was renamed to Кут, and Pull-up to PULL-UP. Olha and Ivan each have ticks, a favorite
+// and a park.
 import calls { Edit }
 import tasks
 import test_tabs { css }
@@ -14,9 +15,9 @@ import ./moves
 
 with scenarios
 
-const first_file: [u8] = embed "old_guide/state.0"
-const second_file: [u8] = embed "old_guide/state.1"
-const end_file: [u8] = embed "old_guide/state.end"
+const first_file: [u8] = embed "old_data/before_setups/state.0"
+const second_file: [u8] = embed "old_data/before_setups/state.1"
+const end_file: [u8] = embed "old_data/before_setups/state.end"
 const button = "Add the starter setups"
 
 fn today_of(name: Str) -> Text {
