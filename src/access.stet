@@ -12,7 +12,9 @@ pub fn is_head_coach(rank: Int) -> Bool { rank >= Role.head_coach.rank() }
 // ## Accounts
 
 pub fn check_gives_roles(rank: Int) {
-  if not is_head_coach(rank) { fail calls.forbidden("Only a head coach can give out roles.") }
+  if not is_head_coach(rank) {
+    fail calls.forbidden("Only a head coach can give out roles.")
+  }
 }
 
 // This only decides what People offers. Stet's accounts refuse a change by the same rule.

@@ -100,7 +100,8 @@ pub view Legend() {
     for standing in Standing.all {
       <small>
         <span class="swatch {standing.name}"></span>
-        {wording.standing_label(standing)} if standing is :ready and @park_name is some(some(name)) {
+        {wording.standing_label(standing)} if standing is :ready
+            and @park_name is some(some(name)) {
           " at {name}"
         }
       </small>

@@ -46,7 +46,11 @@ pub view Star(move: ShownMove) {
 }
 
 pub view StandingBadge(move: ShownMove) {
-  <span class="badge" class.primary={move.standing is :ticked} class.ready={move.standing is :ready}>
+  <span
+    class="badge"
+    class.primary={move.standing is :ticked}
+    class.ready={move.standing is :ready}
+  >
     if move.standing is :lacks_equipment {
       "Needs {wording.equipment_list(move.setups.missing).lower_ascii()}"
     } else {
