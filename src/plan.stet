@@ -3,8 +3,8 @@ part proofs/plan
 
 import ./advice { Adviser, FavoriteAdvice }
 import ./chains
-import ./facts { her_park }
-import ./outlook { Outlook, ShownMove }
+import ./facts { has_move, her_park }
+import ./outlook { Outlook, ShownMove, lists }
 import ./parks { ParkLink, ShownPark }
 import ./plan_facts {
   are_her_favorites, are_the_moves_elsewhere, are_the_ready_moves, has_no_useless_start,
@@ -47,10 +47,15 @@ pub fn plan_for(db: State, own: Progress) -> Plan? {
   adviser = Adviser(db, own)
   mine = adviser.mine
   all_moves = mine.show_guide()
+  starred = all_moves.filter(move => move.is_favorite)
+  prove every id: Text {
+    lists(starred, id) == (own.favorites.has(id) and has_move(db, id))
+  }
+
   Plan {
     park: parks.shown_park(db, park_id, chosen),
     ready: adviser.ready,
-    favorites: all_moves.filter(move => move.is_favorite).map(move => Favorite {
+    favorites: starred.map(move => Favorite {
       move,
       advice: adviser.advice_for(move),
       parks: parks_for(db, mine, move.id),

@@ -23,8 +23,12 @@ export query ready_counts(user: User, db: State) -> Map<Text, Int> {
     }
   }
 
-  var visit = Visit { guide: db.guide(), ticks: db.own_progress(user).ticks, equipment: [] }
-  var counts = Map<Text, Int>()
+  count_at_each_park(db, db.own_progress(user).ticks)
+}
+
+// This has no way to anyone's ticks but these, which privacy.stet's proof needs.
+fn count_at_each_park(db: State, ticks: Set<Text>) -> Map<Text, Int> {
+  var visit = Visit { guide: db.guide(), ticks, equipment: [] }, counts = Map<Text, Int>()
   for park_id, place in db.parks.all().to_map() {
     visit.equipment = place.equipment
     counts[park_id] = visit.ready_to_try().size
