@@ -29,8 +29,8 @@ Press "I can do it" on Scapular pull, and Negative pull-up takes its place.
 A proof holds for every input. These cover what the server replies and saves, and one rule of the page. They say nothing of a call that panics or never ends. They take on trust Stet's store, sign-in and Unicode rules, and that a refused call saves nothing.
 
 - **New moves.** A move is ready to try exactly when she hasn't ticked it, has ticked all its direct lead-ups, and her park has all of one of its setups. "Ready to try here", the map, a move's screen and each park's count all follow that rule, and the map has every move. "Not at this park" has exactly the moves for which she lacks only the equipment.
-- **Her setup.** Hers is the first setup that fits her park, or else the first that lacks the fewest items, and just that one's missing items are named. For a ready move, a favorite, a move to start with or an easier move, Today is sent its note exactly when it fits and isn't the main one. Her park has all the equipment of whatever she's told to do there.
-- **Favorites.** Today lists just her starred moves that are still in the guide. If her park has no whole setup for one, she's offered all the nearest easier moves that she can do there, and nothing only if there's none, however far back.
+- **Her setup.** Everywhere but under "Not at this park", hers is the first setup that fits her park, or else the first that lacks the fewest items, and just that one's missing items are named. Today is sent its note exactly when it fits and isn't the main one. Her park has all the equipment of whatever she's told to do there.
+- **Favorites.** Today lists just her starred moves that are still in the guide. If her park has no whole setup for one, she's offered all the nearest easier moves that have one there, and where she has ticked either the move or all its lead-ups. She's offered nothing only if there's no such move, however far back.
 - **Where to start.** A favorite gets "Tick first", with just its unticked lead-ups, exactly when her park has a whole setup for it but she has ticked neither it nor all of those. Only then does it get "Start with", which is the first ready move that leads up to it through unticked moves, if there is one.
 - **A move's screen.** It's sent just the move's setups with their notes, its direct lead-ups, the moves that follow it, the unticked moves that lead up to it, and the parks that have all of one of its setups.
 - **Changes.** Ticking, starring, choosing a park, linking and unlinking do what was asked and nothing else, and it's proved exactly when each is refused. The same goes for adding, editing and removing a move or a park, and for correcting or confirming a park's equipment.
